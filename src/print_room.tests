@@ -1,0 +1,21 @@
+// What the scenes share. They run the real server on a simulated network, disk and clock.
+import multipart
+import server/scenarios { Reply, TestClient, anonymous, as_user }
+
+pub fn sign_up(name: Str) -> TestClient {
+  as_user(name).with_login(anonymous().post("/join", "name={name}&password={name}+password", :form))
+}
+
+pub fn log_in(name: Str) -> TestClient {
+  as_user(name)
+    .with_login(anonymous().post("/login", "name={name}&password={name}+password", :form))
+}
+
+pub fn post_form(desk: TestClient, parts: [multipart.Part]) -> Reply {
+  form = multipart.encode(parts)
+  desk.with_header("content-type", form.content_type).call_with_bytes("POST", "/jobs", form.body)
+}
+
+pub fn submit(desk: TestClient, document: [u8]) -> Reply {
+  post_form(desk, [:file("document", "report.txt", "text/plain", document)])
+}
