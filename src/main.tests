@@ -22,6 +22,16 @@ test "a job needs a desk and a document" with scenarios {
   })
 }
 
+test "a job has its document's pages, and one that can't be printed is rejected" with scenarios {
+  with_server(() => {
+    ann = sign_up("ann")
+    expect submit(ann, "one\u{c}two\u{c}").int_at("page_count") == 2
+    expect submit(ann, "").status() == 400
+    expect submit(ann, "%PDF-1.7").status() == 415
+    expect count_files_containing("%PDF") == 0
+  })
+}
+
 fn set_up_customer(name: Str) -> Customer {
   (owner, spare) = (sign_up(name), log_in(name))
   expect submit(owner, "{name}'s report").status() == 201

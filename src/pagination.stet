@@ -1,0 +1,41 @@
+// Finds the pages of a document, which is text with a form feed between pages.
+
+pub const max_pages = 100_000
+
+const form_feed: u8 = 12
+
+// Where a page's text is in the document. It leaves out the form feeds around it.
+pub data Span { start: Size, end: Size } where start <= end
+
+pub type Unprintable = empty | not_text | too_many_pages
+
+// PDF and PostScript can be all ASCII, but their form feeds aren't page breaks.
+fn is_plain_text(document: [u8]) -> Bool {
+  document.utf8() is not none
+    and not document.has(0)
+    and not document.starts_with("%PDF-")
+    and not document.starts_with("%!PS")
+}
+
+// Returns the pages in order, so that page 1 is the first item.
+pub fn split(document: [u8]) -> List<Span> {
+  claim if succeeds { 1 <= result.size <= max_pages }
+  claim if succeeds {
+    every page in result { page.end <= document.size }
+  }
+
+  if not is_plain_text(document) { fail Unprintable.not_text }
+
+  var pages = List<Span>(), start: Size = 0
+
+  // Editors end a file with a line break, and one after the last form feed isn't worth a sheet.
+  while start < document.size and not document[start..].all(byte => byte is '\r' | '\n') {
+    if pages.size == max_pages { fail Unprintable.too_many_pages }
+    end = start + document[start..].find_or_end(form_feed)
+    pages.push(Span { start, end })
+    start = end + 1
+  }
+
+  if pages.is_empty() { fail Unprintable.empty }
+  pages
+}

@@ -1,0 +1,33 @@
+fn texts(document: Str) -> List<Text> {
+  split(document).map(page => document.bytes[page.start..page.end].utf8_lossy())
+}
+
+test "form feeds separate pages" {
+  expect texts("one") == ["one"]
+  expect texts("one\n\u{c}twö\n") == ["one\n", "twö\n"]
+}
+
+test "a blank page counts if a form feed ends it" {
+  expect texts("\u{c}two\u{c}\n\u{c}") == ["", "two", "\n"]
+}
+
+test "the last form feed starts no page" {
+  expect texts("one\u{c}{each("", "\n", "\r\n\r\n")}") == ["one"]
+}
+
+test "a document with no pages is refused" { expect split(each("", "\r\n")) fails :empty }
+
+test "a document that isn't plain text is refused" {
+  expect split(each("%PDF-1.7\n", "%!PS-Adobe-3.0\n", "a\u{0}b")) fails :not_text
+  expect split([0x61, 0xff]) fails :not_text
+}
+
+test "a document has at most 100,000 pages" {
+  expect split("\u{c}".repeat(100_000)).size == 100_000
+  expect split("\u{c}".repeat(100_000) + "a") fails :too_many_pages
+}
+
+test "pages that are joined are found again" (drawn: List<Text>) {
+  pages = (drawn + ["last"]).map(text => text.replace("\u{c}", "").replace("\u{0}", ""))
+  expect texts(("first\u{c}" + pages.join("\u{c}")))[1..] == pages
+}
