@@ -2,7 +2,7 @@
 import server/access_test { Customer }
 import server/request_search
 import server/scenarios { anonymous, count_files_containing, day, power_loss, start, wait }
-import ./print_room { log_in, post_form, sign_up, submit }
+import ./print_room { document, log_in, post_form, sign_up, submit }
 
 fn with_server(scene: fn()) { scenarios.run(main, scene) }
 
@@ -29,6 +29,21 @@ test "a job has its document's pages, and one that can't be printed is rejected"
     expect submit(ann, "").status() == 400
     expect submit(ann, "%PDF-1.7").status() == 415
     expect count_files_containing("%PDF") == 0
+  })
+}
+
+test "a job has the pages that were selected, and a bad selection is rejected" with scenarios {
+  with_server(() => {
+    (ann, report) = (sign_up("ann"), document("report", 12))
+    expect submit(ann, report, "1-3,7,10-12,2").int_at("page_count") == 7
+
+    beyond = submit(ann, report, "1-3,13")
+    expect beyond.status() == 400 and beyond.contains("The document ends at page 12.")
+    expect submit(ann, report, "3-1").contains("bad_selection")
+
+    misspelled = post_form(ann, [:field("page", "1"), :file("document", "a", "", report)])
+    expect misspelled.contains("unknown_field")
+    expect count_files_containing("report 12") == 1
   })
 }
 

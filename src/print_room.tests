@@ -16,6 +16,11 @@ pub fn post_form(desk: TestClient, parts: [multipart.Part]) -> Reply {
   desk.with_header("content-type", form.content_type).call_with_bytes("POST", "/jobs", form.body)
 }
 
-pub fn submit(desk: TestClient, document: [u8]) -> Reply {
-  post_form(desk, [:file("document", "report.txt", "text/plain", document)])
+pub fn submit(desk: TestClient, contents: [u8], pages: Str = "") -> Reply {
+  post_form(desk, [:field("pages", pages), :file("document", "report.txt", "text/plain", contents)])
+}
+
+// Returns a document whose pages read "TITLE 1", "TITLE 2" and so on.
+pub fn document(title: Str, page_count: Size) -> Text {
+  List.filled_by(page_count, i => "{title} {i + 1}").join("\u{c}")
 }

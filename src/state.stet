@@ -2,12 +2,14 @@
 import server/attachments
 import server/saved_state { Tx }
 import server/store
+import ./order { Page }
 
 // The desk that submitted a job, and the job's id. Later ids sort after earlier ones.
 pub type JobKey = (Text, Text)
 
-// An uploaded document. Its file stays on disk for as long as this row does.
-pub data Document { file: attachments.File }
+// An uploaded document, and the pages of it that were selected. The file stays on disk for as long
+// as this row does.
+pub data Document { file: attachments.File, pages: List<Page> }
 
 pub type State { pub documents: store.Table<JobKey, Document> = store.Table() }
 pub State is store.Tables

@@ -12,7 +12,7 @@ fn is_allowed(user_id: Str, make_edit: fn(edit State)) -> Bool {
 }
 
 fn add_job(edit state: State, key: JobKey) {
-  state.documents.put(key, Document { file: attachments.fake_file("text") })
+  state.documents.put(key, Document { file: attachments.fake_file("text"), pages: [] })
 }
 
 test "only its desk adds or removes a job" {

@@ -1,0 +1,42 @@
+// Reads what a desk asks for from the form that it uploads.
+import error
+import multipart
+import ./pagination { Span }
+import ./selection
+
+// A page that's to be printed. `number` is its place in the whole document, counting from 1.
+pub data Page { number: Int, span: Span }
+
+// `pages` is the expanded selection.
+pub data Order { pages: List<Page> }
+
+const field_names: List<Text> = ["pages"]
+
+// Fails with a 4xx that says what's wrong.
+pub fn read(fields: multipart.Fields, document: [u8]) -> Order {
+  // If a misspelled field were ignored, the whole document might be printed.
+  if not fields.all.all(((name, _)) => field_names.has(name)) {
+    fail error.bad_request("The form has an unknown field.", code: "unknown_field")
+  }
+
+  Order { pages: select_pages(find_pages(document), fields.get("pages") else "") }
+}
+
+fn find_pages(document: [u8]) -> List<Span> {
+  pagination.split(document) catch e {
+    fail match e {
+      :empty => error.bad_request("The document has no pages.", code: "empty_document")
+      :not_text => error.new(415, "The document has to be plain UTF-8 text.", code: "not_text")
+      :too_many_pages => error.new(413, "The document has too many pages.", code: "too_many_pages")
+    }
+  }
+}
+
+// A blank selection, as a form's empty input sends, is the whole document.
+fn select_pages(spans: [Span], text: Str) -> List<Page> {
+  ranges = selection.parse(if text.is_blank() { "1-{spans.size}" } else { text })
+    else fail error.bad_request("Select pages as in 1-3,7,10-12.", code: "bad_selection")
+  numbers = selection.expand(ranges, spans.size)
+    else fail error.bad_request("The document ends at page {spans.size}.", code: "beyond_document")
+  numbers.map(number => Page { number, span: spans[number - 1] })
+}
