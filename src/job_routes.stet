@@ -3,25 +3,34 @@ import error
 import json { Json }
 import multipart
 import server/attachments
-import server/http { Created, Request, SignedIn }
+import server/http { Created, Request, Response, SignedIn }
 import server/verbs { Verbs }
 import ./access
 import ./order
-import ./state { Document, database }
+import ./progress { Progress }
+import ./report { Report }
+import ./state { Document, Job, database }
 
 const max_form_bytes = 32 << 20
+const max_title_bytes = 255
 
 pub fn add_routes(edit router: http.Router<Text>) {
+  router.read("GET /jobs", list)
+  router.read("GET /jobs/:id", show)
+  router.write("DELETE /jobs/:id", delete)
   router.with(http.Options { max_body: max_form_bytes, time_limit: 10m, cpu: 5s }, group => {
     group.write("POST /jobs", submit)
   })
 }
 
-data JobResponse is Json { id: Text, page_count: Int }
-
-fn submit(caller: SignedIn<Text>, request: Request, form: multipart.Form) -> Created<JobResponse> {
+fn submit(caller: SignedIn<Text>, request: Request, form: multipart.Form) -> Created<Report> {
   upload = form.file("document") else fail error.bad_request("Send a file named document.")
   wanted = request.compute(() => order.read(form.fields, upload.content))
+  job = Job {
+    title: upload.header.client_file_name.first_bytes(max_title_bytes),
+    progress: Progress(wanted.pages.size, wanted.copies),
+  }
+
   folder = database.upload_folder()
   attachments.create_many(
     caller,
@@ -30,13 +39,35 @@ fn submit(caller: SignedIn<Text>, request: Request, form: multipart.Form) -> Cre
     [upload.content],
     database,
     (state, tx, files) => {
-      id = tx.new_id()
-      state.documents.insert(access.writer_for(tx).key(id), Document {
-        file: files[0],
-        pages: wanted.pages,
-      })
-
-      Created(JobResponse { id, page_count: wanted.pages.size })
+      key = access.writer_for(tx).key(tx.new_id())
+      state.add_job(key, job, Document { file: files[0], pages: wanted.pages })
+      Created(report.of(state, key))
     },
   )
+}
+
+fn show(caller: SignedIn<Text>, request: Request, id: Str) -> Report {
+  database.read(request, state => report.of(state, access.viewer_for(caller).find(state, id)))
+}
+
+type ListSize = Int where 1 <= it <= 200
+data ListQuery is http.Query { from: Text = "", limit: ListSize = 50 }
+
+data JobList { jobs: List<Report>, next: Text? }
+JobList is Json { writes_null = true }
+
+// Lists the desk's jobs, newest first.
+fn list(caller: SignedIn<Text>, request: Request, query: ListQuery) -> JobList {
+  database.read(request, state => {
+    rows = state.jobs.all().under(access.viewer_for(caller).id).reversed()
+    found = rows.page(query.from, query.limit, (key, _) => report.of(state, key))
+    JobList { jobs: found.items, next: found.next }
+  })
+}
+
+fn delete(caller: SignedIn<Text>, request: Request, id: Str) -> Response {
+  database.write(request, caller, (state, tx) => {
+    state.remove_job(access.writer_for(tx).find(state, id))
+    http.empty(204)
+  })
 }

@@ -1,7 +1,9 @@
 // Scenes about desks and their jobs.
 import server/access_test { Customer }
 import server/request_search
-import server/scenarios { anonymous, count_files_containing, day, power_loss, start, wait }
+import server/scenarios {
+  anonymous, becomes_true, count_files_containing, day, power_loss, start, wait,
+}
 import ./print_room { document, log_in, post_form, sign_up, submit }
 
 fn with_server(scene: fn()) { scenarios.run(main, scene) }
@@ -47,9 +49,53 @@ test "a job has the pages that were selected, and a bad selection is rejected" w
   })
 }
 
+test "a job has 1 to 10,000 copies" with scenarios {
+  with_server(() => {
+    (ann, report) = (sign_up("ann"), document("report", 3))
+    expect submit(ann, report).int_at("total") == 3
+    expect submit(ann, report, "2-3", copies: "10000").int_at("total") == 20_000
+    for copies in ["0", "-1", "10001", "two", "99999999999999999999"] {
+      expect submit(ann, report, copies: copies).contains("bad_copies")
+    }
+  })
+}
+
+test "a desk sees its own jobs, newest first" with scenarios {
+  with_server(() => {
+    (ann, bo) = (sign_up("ann"), sign_up("bo"))
+    older = submit(ann, document("report", 9), "7,3", copies: "2").text_at("id")
+    newer = submit(ann, "memo").text_at("id")
+
+    job = ann.get("/jobs/{older}")
+    expect job.text_at("title") == "report.txt" and job.json_at("next") == `{"page":3,"copy":1}`
+
+    first = ann.get("/jobs?limit=1")
+    expect first.int_at("jobs.size") == 1 and first.text_at("jobs.0.id") == newer
+    expect ann.get("/jobs?from={first.text_at("next")}").text_at("jobs.0.id") == older
+
+    expect bo.get("/jobs").int_at("jobs.size") == 0
+    expect bo.get("/jobs/{older}").status() == 404 and bo.delete("/jobs/{older}").status() == 404
+  })
+}
+
+test "a document is deleted with its job, or with its desk's account" with scenarios {
+  with_server(() => {
+    ann = sign_up("ann")
+    id = submit(ann, "first secret").text_at("id")
+    expect submit(ann, "second secret").status() == 201
+
+    expect ann.delete("/jobs/{id}").status() == 204 and ann.get("/jobs/{id}").status() == 404
+    expect becomes_true(1m, () => count_files_containing("first secret") == 0)
+    expect count_files_containing("second secret") == 1
+
+    expect ann.delete("/me").status() == 204
+    expect becomes_true(1m, () => count_files_containing("second secret") == 0)
+  })
+}
+
 fn set_up_customer(name: Str) -> Customer {
   (owner, spare) = (sign_up(name), log_in(name))
-  expect submit(owner, "{name}'s report").status() == 201
+  expect post_form(owner, [:file("document", "{name}.txt", "", "{name}'s report")]).status() == 201
   Customer { people: [owner], leavers: [(spare, spare.new_request("POST", "/logout", ""))] }
 }
 

@@ -2,15 +2,16 @@
 import error
 import multipart
 import ./pagination { Span }
+import ./progress { Copies }
 import ./selection
 
 // A page that's to be printed. `number` is its place in the whole document, counting from 1.
 pub data Page { number: Int, span: Span }
 
 // `pages` is the expanded selection.
-pub data Order { pages: List<Page> }
+pub data Order { pages: List<Page>, copies: Copies }
 
-const field_names: List<Text> = ["pages"]
+const field_names: List<Text> = ["pages", "copies"]
 
 // Fails with a 4xx that says what's wrong.
 pub fn read(fields: multipart.Fields, document: [u8]) -> Order {
@@ -19,7 +20,19 @@ pub fn read(fields: multipart.Fields, document: [u8]) -> Order {
     fail error.bad_request("The form has an unknown field.", code: "unknown_field")
   }
 
-  Order { pages: select_pages(find_pages(document), fields.get("pages") else "") }
+  Order {
+    pages: select_pages(find_pages(document), fields.get("pages") else ""),
+    copies: read_copies(fields.get("copies") else ""),
+  }
+}
+
+fn read_copies(text: Str) -> Copies {
+  if text.is_blank() { return 1 }
+  if selection.parse_number(text) is some(number) and Copies.of(number) is some(copies) {
+    return copies
+  }
+
+  fail error.bad_request("Ask for 1 to 10,000 copies.", code: "bad_copies")
 }
 
 fn find_pages(document: [u8]) -> List<Span> {

@@ -16,8 +16,12 @@ pub fn post_form(desk: TestClient, parts: [multipart.Part]) -> Reply {
   desk.with_header("content-type", form.content_type).call_with_bytes("POST", "/jobs", form.body)
 }
 
-pub fn submit(desk: TestClient, contents: [u8], pages: Str = "") -> Reply {
-  post_form(desk, [:field("pages", pages), :file("document", "report.txt", "text/plain", contents)])
+pub fn submit(desk: TestClient, contents: [u8], pages: Str = "", copies: Str = "") -> Reply {
+  post_form(desk, [
+    :field("pages", pages),
+    :field("copies", copies),
+    :file("document", "report.txt", "text/plain", contents),
+  ])
 }
 
 // Returns a document whose pages read "TITLE 1", "TITLE 2" and so on.

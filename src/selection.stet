@@ -48,6 +48,7 @@ pub fn expand(ranges: [Range], page_count: Size) -> List<Int>? {
     invariant every done in ranges[..at] {
       done.last <= page_count and done.last <= longest[done.first]
     }
+
     invariant every start, end in longest {
       end == 0 or any done in ranges[..at] { done.first == start and done.last == end }
     }
@@ -59,9 +60,14 @@ pub fn expand(ranges: [Range], page_count: Size) -> List<Int>? {
   var pages = List<Int>(), reach = 0
   for page in 1..page_count + 1 {
     // `reach` is the furthest end of the ranges that start before this page.
-    invariant every range in ranges { if range.first < page { range.last <= reach } }
+    invariant every range in ranges {
+      if range.first < page { range.last <= reach }
+    }
+
     invariant reach == 0 or any range in ranges { range.first < page and range.last == reach }
-    invariant every other: Int { pages.has(other) == (other < page and selects(ranges, other)) }
+    invariant every other: Int {
+      pages.has(other) == (other < page and selects(ranges, other))
+    }
 
     reach = max(reach, longest[page])
     if page <= reach { pages.push(page) }

@@ -3,22 +3,58 @@ import server/attachments
 import server/saved_state { Tx }
 import server/store
 import ./order { Page }
+import ./progress { Place, Progress }
 
 // The desk that submitted a job, and the job's id. Later ids sort after earlier ones.
 pub type JobKey = (Text, Text)
+
+// This row is written again for each page, so its document is in a row of its own.
+pub data Job { title: Text, progress: Progress }
 
 // An uploaded document, and the pages of it that were selected. The file stays on disk for as long
 // as this row does.
 pub data Document { file: attachments.File, pages: List<Page> }
 
-pub type State { pub documents: store.Table<JobKey, Document> = store.Table() }
+pub data DocumentIndexes { desk_pages: store.Index<Text> }
+
+pub DocumentIndexes is store.Indexes<JobKey, Document> {
+  fn add_keys(edit self, key: JobKey, document: Document) {
+    @desk_pages.add_amount(key.0, document.pages.size)
+  }
+}
+
+pub type State {
+  pub jobs: store.Table<JobKey, Job> = store.Table(),
+  pub documents: store.Table<JobKey, Document, store.InMemory, DocumentIndexes> = store.Table(),
+}
+
 pub State is store.Tables
 
 pub const database = saved_state.Database<State>.new()
 
+// Jobs and their lists of pages are held in memory. The library limits the files on disk.
+const max_jobs_per_desk = 10_000
+const max_pages_per_desk = 1_000_000
+
+pub fn State.add_job(edit self, key: JobKey, take job: Job, take document: Document) {
+  @jobs.insert(key, job)
+  @documents.insert(key, document)
+}
+
+pub fn State.remove_job(edit self, key: JobKey) {
+  @jobs.remove(key)
+  @documents.remove(key)
+}
+
+// Returns the page at one of a job's places, without copying its list of pages.
+pub fn State.page_at(self, key: JobKey, place: Place) -> Page {
+  @documents.read(key, document => document.pages[place.index]) else panic("a job has a document")
+}
+
 // Deletes a removed member's jobs. The library calls it as that member.
 pub fn State.remove_member(edit self, edit tx: Tx, _member_id: Str) {
-  State { documents: _ } = self  // A new table won't compile until it's listed here.
+  State { jobs: _, documents: _ } = self  // A new table won't compile until it's listed here.
+  _ = @jobs.remove_range(:under(tx.user_id))
   _ = @documents.remove_range(:under(tx.user_id))
 }
 
@@ -28,9 +64,32 @@ pub State is saved_state.Stored {
 
   // This runs after every change. If a rule is broken, nothing is saved.
   fn rules(before: State, after: State, edit tx: Tx) {
-    State { documents } = after  // A new table won't compile until it's listed here.
+    State { jobs, documents } = after  // A new table won't compile until it's listed here.
 
-    own_documents = documents.all_changes(before.documents, ((desk, _), _, _) => desk == tx.user_id)
-    tx.guard_rule("only its desk adds or removes a document", own_documents)
+    own_jobs = jobs.all_changes(before.jobs, ((desk, _), was, now) => {
+      desk == tx.user_id or (was is not none and now is not none)
+    })
+
+    tx.guard_rule("only its desk adds or removes a job", own_jobs)
+
+    jobs_have_documents =
+      jobs.all_changes(before.jobs, (key, _, now) => { documents.has(key) == (now is not none) })
+    documents_stay = documents.all_changes(before.documents, (key, was, now) => {
+      if now is none { not jobs.has(key) } else { was is none and jobs.has(key) }
+    })
+
+    tx.guard_rule(
+      "a job keeps the document that it came with",
+      jobs_have_documents and documents_stay,
+    )
+
+    // An honest request can break this rule, so it has a message, and gets 409 and not 500.
+    within_quota = jobs.count_under(tx.user_id) <= max_jobs_per_desk
+      and documents.sum_by(it => it.desk_pages, tx.user_id) <= max_pages_per_desk
+    tx.guard_rule(
+      "a desk stays within its quota",
+      within_quota,
+      message: "You have too many jobs or pages. Delete some jobs first.",
+    )
   }
 }

@@ -1,5 +1,7 @@
 // These tests break each rule in `State.rules` on purpose. The routes never do, so nothing else
 // would notice if a rule were weakened or removed.
+import ./pagination { Span }
+import ./progress { PageCount }
 
 // Returns whether the rules let `user_id` make this edit to a State in which Ann has job "0".
 fn is_allowed(user_id: Str, make_edit: fn(edit State)) -> Bool {
@@ -11,20 +13,49 @@ fn is_allowed(user_id: Str, make_edit: fn(edit State)) -> Bool {
   tx.broken_rule is none
 }
 
-fn add_job(edit state: State, key: JobKey) {
-  state.documents.put(key, Document { file: attachments.fake_file("text"), pages: [] })
+fn add_job(edit state: State, key: JobKey, page_count: PageCount = 2) {
+  job = Job { title: "report.txt", progress: Progress(page_count, 2) }
+  state.add_job(key, job, blank_document(page_count))
+}
+
+fn blank_document(page_count: PageCount) -> Document {
+  pages = List.filled_by(page_count, i => Page { number: i + 1, span: Span { start: i, end: i } })
+  Document { file: attachments.fake_file("\u{c}".repeat(page_count)), pages }
 }
 
 test "only its desk adds or removes a job" {
   expect is_allowed("ann", state => add_job(edit state, ("ann", "1")))
   expect not is_allowed("bo", state => add_job(edit state, ("ann", "1")))
-  expect is_allowed("ann", state => state.documents.remove(("ann", "0")))
-  expect not is_allowed("bo", state => state.documents.remove(("ann", "0")))
+  expect is_allowed("ann", state => state.remove_job(("ann", "0")))
+  expect not is_allowed("bo", state => state.remove_job(("ann", "0")))
+}
+
+test "a job keeps the document that it came with" {
+  expect not is_allowed("ann", state => state.documents.remove(("ann", "0")))
+  expect not is_allowed("ann", state => state.jobs.remove(("ann", "0")))
+  expect not is_allowed("ann", state => state.documents.put(("ann", "0"), blank_document(3)))
+  expect not is_allowed("ann", state => state.documents.put(("ann", "1"), blank_document(3)))
+}
+
+test "a desk has at most 10,000 jobs" {
+  expect is_allowed("ann", state => for i in 1..10_000 { add_job(edit state, ("ann", "{i}")) })
+  expect not is_allowed("ann", state => for i in 1..10_001 { add_job(edit state, ("ann", "{i}")) })
+}
+
+test "a desk's jobs have at most a million pages" {
+  extra = each(0, 1)
+  allowed = is_allowed("ann", state => {
+    for i in 1..10 { add_job(edit state, ("ann", "{i}"), 100_000) }
+    add_job(edit state, ("ann", "10"), 99_998 + extra)
+  })
+
+  expect allowed == (extra == 0)
 }
 
 test "a removed member's jobs are deleted, and nobody else's are" {
   var state = State {}, tx = saved_state.fake_tx("ann", Moment.epoch())
   for desk in ["ann", "bo"] { add_job(edit state, (desk, "0")) }
   state.remove_member(edit tx, "ann")
+  expect state.jobs.all().keys() == [("bo", "0")]
   expect state.documents.all().keys() == [("bo", "0")]
 }

@@ -1,0 +1,36 @@
+// What a desk is told about a job.
+import json { Json }
+import ./state { JobKey, State }
+
+// The resume point. `page` is the page's number in the document.
+pub data NextPage { page: Int, copy_number: Int }
+pub NextPage is Json { copy_number as "copy" }
+
+pub data Report {
+  id: Text,
+  title: Text,
+  page_count: Int,
+  copies: Int,
+  total: Int,
+  confirmed: Int,
+  next: NextPage?,
+}
+
+pub Report is Json { writes_null = true }
+
+pub fn of(state: State, key: JobKey) -> Report {
+  job = state.jobs.get(key) else panic("the caller has found the job")
+  progress = job.progress
+  Report {
+    id: key.1,
+    title: job.title,
+    page_count: progress.page_count,
+    copies: progress.copies,
+    total: progress.total(),
+    confirmed: progress.confirmed,
+    next: progress.next().map(place => NextPage {
+      page: state.page_at(key, place).number,
+      copy_number: place.copy_number,
+    }),
+  }
+}
