@@ -7,6 +7,7 @@ import server/http { Created, Request, Response, SignedIn }
 import server/verbs { Verbs }
 import ./access
 import ./order
+import ./printers
 import ./progress { Progress }
 import ./report { Report }
 import ./state { Document, Job, database }
@@ -15,6 +16,7 @@ const max_form_bytes = 32 << 20
 const max_title_bytes = 255
 
 pub fn add_routes(edit router: http.Router<Text>) {
+  router.read("GET /printers", list_printers)
   router.read("GET /jobs", list)
   router.read("GET /jobs/:id", show)
   router.write("DELETE /jobs/:id", delete)
@@ -23,11 +25,17 @@ pub fn add_routes(edit router: http.Router<Text>) {
   })
 }
 
+data PrinterList is Json { printers: List<Text> }
+
+fn list_printers(_: SignedIn<Text>) -> PrinterList { PrinterList { printers: printers.names() } }
+
 fn submit(caller: SignedIn<Text>, request: Request, form: multipart.Form) -> Created<Report> {
   upload = form.file("document") else fail error.bad_request("Send a file named document.")
-  wanted = request.compute(() => order.read(form.fields, upload.content))
+  printer_names = printers.names()
+  wanted = request.compute(() => order.read(form.fields, upload.content, printer_names))
   job = Job {
     title: upload.header.client_file_name.first_bytes(max_title_bytes),
+    printer: wanted.printer,
     progress: Progress(wanted.pages.size, wanted.copies),
   }
 

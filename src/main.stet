@@ -11,6 +11,7 @@ import server/members
 import server/saved_state
 import ./accounts
 import ./job_routes
+import ./printers
 import ./state { database }
 
 fn add_routes(edit router: http.Router<Text>) {
@@ -23,11 +24,13 @@ fn sign_in(request: http.SignInRequest) -> auth.SignIn<Text> {
   members.identify_caller(request, database.members())
 }
 
-// HOSTS lists the names that the server answers to, and DATA is the folder for its data.
-fn main() {
+// HOSTS lists the names that the server answers to, DATA is the folder for its data, and
+// PRINTERS is the file that lists the printers.
+pub fn main() {
   system.private_file_modes()  // so that this machine's other users can't read what it saves
   host = settings.host("HOST") else "127.0.0.1"
   port = settings.port("PORT") else 8080
+  all_printers = printers.load()
 
   http_config = http.Config {
     max_body: 65_536,
@@ -36,7 +39,7 @@ fn main() {
 
   // Check the settings first, since opening the data may upgrade it, and that can't be undone.
   http_config.validate(host)
-  with saved_state.Store = database.open() {
+  with saved_state.Store = database.open(), settings.Given = settings.give(all_printers) {
     cores.each(config.core_count(port), _ => {
       http.serve(
         host,

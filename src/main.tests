@@ -4,9 +4,7 @@ import server/request_search
 import server/scenarios {
   anonymous, becomes_true, count_files_containing, day, power_loss, start, wait,
 }
-import ./print_room { document, log_in, post_form, sign_up, submit }
-
-fn with_server(scene: fn()) { scenarios.run(main, scene) }
+import ./print_room { document, log_in, post_form, sign_up, submit, with_server }
 
 test "an uploaded document outlasts a power loss" with scenarios {
   with_server(() => {
@@ -46,6 +44,24 @@ test "a job has the pages that were selected, and a bad selection is rejected" w
     misspelled = post_form(ann, [:field("page", "1"), :file("document", "a", "", report)])
     expect misspelled.contains("unknown_field")
     expect count_files_containing("report 12") == 1
+  })
+}
+
+test "a job goes to one of the listed printers" with scenarios {
+  with_server(() => {
+    ann = sign_up("ann")
+    expect ann.get("/printers").json_at("printers") == `["lobby","annex"]`
+    expect submit(ann, "memo", printer: "annex").text_at("printer") == "annex"
+    for printer in ["", "attic", "http://127.0.0.1:9"] {
+      expect submit(ann, "memo", printer: printer).contains("unknown_printer")
+    }
+  })
+}
+
+test "the server doesn't start without a usable list of printers" with scenarios {
+  config = each("", `{"printers":{}}`, `{"printers":{"lobby":"lobby:631"}}`)
+  scenarios.run(main, autostart: false, files: [("printers.json", config.bytes)], () => {
+    expect scenarios.run_command("").exit_code == 2
   })
 }
 
@@ -95,13 +111,16 @@ test "a document is deleted with its job, or with its desk's account" with scena
 
 fn set_up_customer(name: Str) -> Customer {
   (owner, spare) = (sign_up(name), log_in(name))
-  expect post_form(owner, [:file("document", "{name}.txt", "", "{name}'s report")]).status() == 201
+  expect post_form(owner, [
+    :field("printer", "lobby"),
+    :file("document", "{name}.txt", "", "{name}'s report"),
+  ]).status() == 201
   Customer { people: [owner], leavers: [(spare, spare.new_request("POST", "/logout", ""))] }
 }
 
 test "each route keeps desks apart" with scenarios {
   set_time_limit(5m)
-  access_test.run(with_server, set_up_customer)
+  access_test.run(with_server, set_up_customer, [:shared("/printers")])
 }
 
 test "no sequence of requests breaks a rule" (seed: request_search.Seed) with scenarios {

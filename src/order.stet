@@ -9,18 +9,24 @@ import ./selection
 pub data Page { number: Int, span: Span }
 
 // `pages` is the expanded selection.
-pub data Order { pages: List<Page>, copies: Copies }
+pub data Order { printer: Text, pages: List<Page>, copies: Copies }
 
-const field_names: List<Text> = ["pages", "copies"]
+const field_names: List<Text> = ["printer", "pages", "copies"]
 
 // Fails with a 4xx that says what's wrong.
-pub fn read(fields: multipart.Fields, document: [u8]) -> Order {
+pub fn read(fields: multipart.Fields, document: [u8], printer_names: [Text]) -> Order {
   // If a misspelled field were ignored, the whole document might be printed.
   if not fields.all.all(((name, _)) => field_names.has(name)) {
     fail error.bad_request("The form has an unknown field.", code: "unknown_field")
   }
 
+  printer = fields.get("printer") else ""
+  if not printer_names.has(printer) {
+    fail error.bad_request("Choose one of the printers.", code: "unknown_printer")
+  }
+
   Order {
+    printer,
     pages: select_pages(find_pages(document), fields.get("pages") else ""),
     copies: read_copies(fields.get("copies") else ""),
   }

@@ -9,6 +9,7 @@ pub NextPage is Json { copy_number as "copy" }
 pub data Report {
   id: Text,
   title: Text,
+  printer: Text,
   page_count: Int,
   copies: Int,
   total: Int,
@@ -24,6 +25,7 @@ pub fn of(state: State, key: JobKey) -> Report {
   Report {
     id: key.1,
     title: job.title,
+    printer: job.printer,
     page_count: progress.page_count,
     copies: progress.copies,
     total: progress.total(),

@@ -9,7 +9,7 @@ import ./progress { Place, Progress }
 pub type JobKey = (Text, Text)
 
 // This row is written again for each page, so its document is in a row of its own.
-pub data Job { title: Text, progress: Progress }
+pub data Job { title: Text, printer: Text, progress: Progress }
 
 // An uploaded document, and the pages of it that were selected. The file stays on disk for as long
 // as this row does.

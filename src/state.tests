@@ -14,7 +14,7 @@ fn is_allowed(user_id: Str, make_edit: fn(edit State)) -> Bool {
 }
 
 fn add_job(edit state: State, key: JobKey, page_count: PageCount = 2) {
-  job = Job { title: "report.txt", progress: Progress(page_count, 2) }
+  job = Job { title: "report.txt", printer: "lobby", progress: Progress(page_count, 2) }
   state.add_job(key, job, blank_document(page_count))
 }
 
