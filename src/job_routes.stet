@@ -10,6 +10,7 @@ import ./order
 import ./printers
 import ./progress { Progress }
 import ./report { Report }
+import ./spooler
 import ./state { Document, Job, database }
 
 const max_form_bytes = 32 << 20
@@ -49,6 +50,7 @@ fn submit(caller: SignedIn<Text>, request: Request, form: multipart.Form) -> Cre
     (state, tx, files) => {
       key = access.writer_for(tx).key(tx.new_id())
       state.add_job(key, job, Document { file: files[0], pages: wanted.pages })
+      spooler.wake(edit tx, job.printer)
       Created(report.of(state, key))
     },
   )

@@ -1,6 +1,7 @@
 // A print spooler, which forwards each job to its printer a page at a time, and resumes at the
 // first unacknowledged page. NOTES.md lists the rules that must always hold.
 
+import client
 import cores
 import settings
 import system
@@ -12,11 +13,13 @@ import server/saved_state
 import ./accounts
 import ./job_routes
 import ./printers
+import ./spooler
 import ./state { database }
 
 fn add_routes(edit router: http.Router<Text>) {
   accounts.add_routes(edit router)
   job_routes.add_routes(edit router)
+  spooler.start(edit router)
   router.health("/healthz", () => true)
 }
 
@@ -41,15 +44,17 @@ pub fn main() {
   http_config.validate(host)
   with saved_state.Store = database.open(), settings.Given = settings.give(all_printers) {
     cores.each(config.core_count(port), _ => {
-      http.serve(
-        host,
-        port,
-        http_config,
-        sign_in,
-        http.coded_errors,
-        add_routes,
-        store: database.upkeep(),
-      )
+      with Http = client.new_pool() {
+        http.serve(
+          host,
+          port,
+          http_config,
+          sign_in,
+          http.coded_errors,
+          add_routes,
+          store: database.upkeep(),
+        )
+      }
     })
   }
 }

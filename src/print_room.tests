@@ -1,7 +1,10 @@
 // What the scenes share. They run the real server on a simulated network, disk and clock.
 import json
 import multipart
-import server/scenarios { Reply, TestClient, anonymous, as_user, peer_address }
+import server/scenarios {
+  FakeResponse, PeerRequest, Peers, Reply, TestClient, anonymous, as_user, becomes_true,
+  peer_address,
+}
 import ./main
 
 // Runs a scene in a room with two printers, "lobby" and "annex".
@@ -44,4 +47,47 @@ pub fn submit(
 // Returns a document whose pages read "TITLE 1", "TITLE 2" and so on.
 pub fn document(title: Str, page_count: Size) -> Text {
   List.filled_by(page_count, i => "{title} {i + 1}").join("\u{c}")
+}
+
+// A page that reached a printer.
+pub data Arrival { printer: Text, id: Text, text: Text }
+
+// Both printers. `sent` is every page that arrived, and `printed` is those that used paper.
+// - `remembers`: they keep a record of ids, so they can be asked, and don't print a repeat.
+// - `drops`: for each of these texts, one connection drops after that page has been printed.
+// - `refused`: a text that they won't print.
+pub shared type FakePrinters {
+  pub remembers: Bool = true,
+  pub page_time: Duration = 1s,
+  pub drops: Set<Text> = Set(),
+  pub refused: Text? = none,
+  pub sent: List<Arrival> = [],
+  pub printed: List<Arrival> = [],
+}
+
+pub FakePrinters is Peers {
+  fn respond(edit self, request: PeerRequest) -> FakeResponse {
+    [method, "pages", id] = request.route else return FakeResponse { status: 404 }
+    acknowledgment = FakeResponse { body: json.object().put("printed", id).finish() }
+    is_known = @remembers and @printed.any(page => page.id == id)
+    if method == "GET" {
+      if is_known { return acknowledgment }
+      return FakeResponse { status: if @remembers { 404 } else { 405 } }
+    }
+
+    page = Arrival { printer: request.peer, id, text: request.body }
+    @sent.push(page)
+    if @refused == page.text { return FakeResponse { status: 422 } }
+    if not is_known { @printed.push(page) }
+    if @drops.swap_remove(page.text) { return FakeResponse { status: 0 } }
+    FakeResponse { ..acknowledgment, delay_ms: @page_time.ms() }
+  }
+}
+
+pub fn texts(pages: [Arrival], printer: Str = "lobby") -> List<Text> {
+  pages.filter(page => page.printer == printer).map(page => page.text)
+}
+
+pub fn await_status(desk: TestClient, id: Str, status: Str) {
+  expect becomes_true(5m, () => desk.get("/jobs/{id}").text_at("status") == status)
 }

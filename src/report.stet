@@ -1,6 +1,8 @@
 // What a desk is told about a job.
 import json { Json }
-import ./state { JobKey, State }
+import ./state { Job, JobKey, State }
+
+pub type Status = queued | printing | done | refused
 
 // The resume point. `page` is the page's number in the document.
 pub data NextPage { page: Int, copy_number: Int }
@@ -10,6 +12,7 @@ pub data Report {
   id: Text,
   title: Text,
   printer: Text,
+  status: Status,
   page_count: Int,
   copies: Int,
   total: Int,
@@ -26,6 +29,7 @@ pub fn of(state: State, key: JobKey) -> Report {
     id: key.1,
     title: job.title,
     printer: job.printer,
+    status: status_of(job, is_first: state.first_in_line(job.printer) == key),
     page_count: progress.page_count,
     copies: progress.copies,
     total: progress.total(),
@@ -34,5 +38,15 @@ pub fn of(state: State, key: JobKey) -> Report {
       page: state.page_at(key, place).number,
       copy_number: place.copy_number,
     }),
+  }
+}
+
+fn status_of(job: Job, is_first: Bool) -> Status {
+  claim (result is :done) == (job.progress.confirmed == job.progress.total())
+
+  if job.progress.next() is none { return :done }
+  match job.trouble {
+    some(:refused) => :refused
+    none => if is_first { :printing } else { :queued }
   }
 }

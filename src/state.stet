@@ -3,13 +3,38 @@ import server/attachments
 import server/saved_state { Tx }
 import server/store
 import ./order { Page }
+import ./printer { Answer }
 import ./progress { Place, Progress }
 
 // The desk that submitted a job, and the job's id. Later ids sort after earlier ones.
 pub type JobKey = (Text, Text)
 
 // This row is written again for each page, so its document is in a row of its own.
-pub data Job { title: Text, printer: Text, progress: Progress }
+pub data Job { title: Text, printer: Text, progress: Progress, trouble: Trouble? = none }
+
+// `:refused` ends the job, since the printer won't take its next page.
+pub type Trouble = refused
+
+pub fn Job.is_in_line(self) -> Bool {
+  @progress.confirmed < @progress.total() and @trouble is not some(:refused)
+}
+
+// Records the printer's answer about the page at `place`.
+pub fn Job.record(edit self, place: Place, answer: Answer) {
+  match answer {
+    :printed => @progress.confirm(place)
+    :refused => @trouble = :refused
+  }
+}
+
+// Each printer's unfinished jobs, in the order that they were submitted.
+pub data JobIndexes { line: store.Index<(Text, Text)> }
+
+pub JobIndexes is store.Indexes<JobKey, Job> {
+  fn add_keys(edit self, key: JobKey, job: Job) {
+    if job.is_in_line() { @line.add((job.printer, key.1)) }
+  }
+}
 
 // An uploaded document, and the pages of it that were selected. The file stays on disk for as long
 // as this row does.
@@ -24,7 +49,7 @@ pub DocumentIndexes is store.Indexes<JobKey, Document> {
 }
 
 pub type State {
-  pub jobs: store.Table<JobKey, Job> = store.Table(),
+  pub jobs: store.Table<JobKey, Job, store.InMemory, JobIndexes> = store.Table(),
   pub documents: store.Table<JobKey, Document, store.InMemory, DocumentIndexes> = store.Table(),
 }
 
@@ -46,6 +71,15 @@ pub fn State.remove_job(edit self, key: JobKey) {
   @documents.remove(key)
 }
 
+// Returns the job that this printer is working on. A new job joins the line behind it.
+pub fn State.first_in_line(self, printer_name: Str) -> JobKey? {
+  @jobs.all_by(it => it.line).under(printer_name).limit(1).keys().first()
+}
+
+pub fn State.file_of(self, key: JobKey) -> attachments.File {
+  @documents.read(key, document => document.file) else panic("a job has a document")
+}
+
 // Returns the page at one of a job's places, without copying its list of pages.
 pub fn State.page_at(self, key: JobKey, place: Place) -> Page {
   @documents.read(key, document => document.pages[place.index]) else panic("a job has a document")
@@ -61,6 +95,7 @@ pub fn State.remove_member(edit self, edit tx: Tx, _member_id: Str) {
 pub State is saved_state.Stored {
   keeps_members = true
   keeps_files = true
+  keeps_jobs = true
 
   // This runs after every change. If a rule is broken, nothing is saved.
   fn rules(before: State, after: State, edit tx: Tx) {

@@ -1,0 +1,89 @@
+// Forwards pages to the printers.
+//
+// A printer with work has exactly one *turn* in the queue. A turn sends the resume point of the
+// first job in that printer's line, and the change that saves the answer adds the next turn. So
+// only one page is on its way to a printer at a time, and nothing but the saved count says which
+// comes next. Resuming after a restart is then no different from going on.
+import error
+import server/attachments
+import server/blobs
+import server/http
+import server/jobs
+import server/saved_state { Tx }
+import ./order { Page }
+import ./printer { Answer }
+import ./printers
+import ./progress { Place }
+import ./state { JobKey, State, database }
+
+// A turn's owner and its value are both the printer's name.
+data Turns {}
+Turns is jobs.Queue { name = "printer turns" }
+
+pub fn start(edit router: http.Router<Text>) {
+  // A printer may be off for a whole holiday, so a turn is never given up.
+  options = jobs.Options {
+    waits: jobs.doubling(1s, 10s),
+    give_up: :not_ever,
+    try_timeout: printer.page_timeout + 1m,
+  }
+
+  router.background(() => Turns {}.run(database, :exact, take_turn, save, options))
+}
+
+// Call this in the change that adds a job.
+pub inline fn wake(edit tx: Tx, printer_name: Str) {
+  if Turns {}.count_for(tx, printer_name) == 0 { Turns {}.add(edit tx, printer_name, printer_name) }
+}
+
+// One page of one copy of a job, and the file that it's in.
+data Sheet { job: JobKey, place: Place, page: Page, file: attachments.File }
+
+// What the printer knows the page by.
+fn Sheet.id(self) -> Text { "{@job.1}-{@place.copy_number}-{@page.number}" }
+
+fn next_sheet(state: State, printer_name: Str) -> Sheet? {
+  key = try state.first_in_line(printer_name)
+  job = state.jobs.get(key) else panic("a job that's in line exists")
+  place = job.progress.next() else panic("a job that's in line has a page left")
+  Sheet { job: key, place, page: state.page_at(key, place), file: state.file_of(key) }
+}
+
+data Outcome { job: JobKey, place: Place, answer: Answer }
+
+// Returns none if the printer's jobs have all been deleted.
+fn take_turn(turn: jobs.Job<Text>) -> Outcome? {
+  sheet = try next_sheet(database.state(), turn.value)
+  Outcome { job: sheet.job, place: sheet.place, answer: forward(turn.value, sheet) }
+}
+
+fn forward(printer_name: Str, sheet: Sheet) -> Answer {
+  target = printers.find(printer_name) else fail error.other("{printer_name} is no longer listed")
+  target.deliver(sheet.id(), read_text(sheet))
+}
+
+fn read_text(sheet: Sheet) -> List<u8> {
+  span = sheet.page.span
+  var text = List<u8>()
+  blobs.read(
+    database.upload_folder(),
+    sheet.file.blob,
+    span.start,
+    span.end,
+    chunk => text.extend(chunk),
+  )
+  text
+}
+
+fn save(edit state: State, edit tx: Tx, printer_name: Text, outcome: Outcome?) {
+  tx.allow_when_full()  // The paper has been used already.
+
+  // The job may have been deleted while its page was printing, and then there's nothing to update.
+  if outcome is some(Outcome { job: key, place, answer }) {
+    _ = state.jobs.update(key, job => job.record(place, answer))
+  }
+
+  if state.first_in_line(printer_name) is not none {
+    Turns {}.add(edit tx, printer_name, printer_name)
+  }
+}
