@@ -2,7 +2,7 @@
 import json { Json }
 import ./state { Job, JobKey, State }
 
-pub type Status = queued | printing | done | refused
+pub type Status = queued | printing | interrupted | done | refused
 
 // The resume point. `page` is the page's number in the document.
 pub data NextPage { page: Int, copy_number: Int }
@@ -46,6 +46,7 @@ fn status_of(job: Job, is_first: Bool) -> Status {
 
   if job.progress.next() is none { return :done }
   match job.trouble {
+    some(:interrupted) => :interrupted
     some(:refused) => :refused
     none => if is_first { :printing } else { :queued }
   }

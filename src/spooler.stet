@@ -9,6 +9,7 @@ import server/attachments
 import server/blobs
 import server/http
 import server/jobs
+import server/rules
 import server/saved_state { Tx }
 import ./order { Page }
 import ./printer { Answer }
@@ -54,7 +55,21 @@ data Outcome { job: JobKey, place: Place, answer: Answer }
 // Returns none if the printer's jobs have all been deleted.
 fn take_turn(turn: jobs.Job<Text>) -> Outcome? {
   sheet = try next_sheet(database.state(), turn.value)
-  Outcome { job: sheet.job, place: sheet.place, answer: forward(turn.value, sheet) }
+  answer = forward(turn.value, sheet) catch e {
+    note_interruption(sheet.job)
+    fail e  // The queue tries the turn again, after a wait.
+  }
+
+  Outcome { job: sheet.job, place: sheet.place, answer }
+}
+
+// Lets the desk see that its job is held up. Only the first failure in a row writes anything.
+fn note_interruption(key: JobKey) {
+  if database.state().jobs.get(key) is some(saved) and saved.trouble is none {
+    database.change(rules.no_caller(), (state, _) => {
+      _ = state.jobs.update(key, job => { job.trouble = job.trouble else :interrupted })
+    })
+  }
 }
 
 fn forward(printer_name: Str, sheet: Sheet) -> Answer {

@@ -12,8 +12,9 @@ pub type JobKey = (Text, Text)
 // This row is written again for each page, so its document is in a row of its own.
 pub data Job { title: Text, printer: Text, progress: Progress, trouble: Trouble? = none }
 
-// `:refused` ends the job, since the printer won't take its next page.
-pub type Trouble = refused
+// - `interrupted`: the last try at its next page got no final answer, and there will be another.
+// - `refused`: the printer won't take its next page, which ends the job.
+pub type Trouble = interrupted | refused
 
 pub fn Job.is_in_line(self) -> Bool {
   @progress.confirmed < @progress.total() and @trouble is not some(:refused)
@@ -22,7 +23,10 @@ pub fn Job.is_in_line(self) -> Bool {
 // Records the printer's answer about the page at `place`.
 pub fn Job.record(edit self, place: Place, answer: Answer) {
   match answer {
-    :printed => @progress.confirm(place)
+    :printed => {
+      @progress.confirm(place)
+      @trouble = none
+    }
     :refused => @trouble = :refused
   }
 }

@@ -1,0 +1,122 @@
+// Scenes about dropped connections, terminations and a failing disk.
+import server/scenarios {
+  Peers, becomes_true, day, kill, power_loss, send_sigterm, set_disk_fault, set_peer, start, wait,
+}
+import ./print_room { FakePrinters, await_status, document, sign_up, submit, texts, with_server }
+
+with scenarios, Peers = FakePrinters {}
+
+test "a job resumes at its first unacknowledged page when its printer is back" {
+  with_server(() => {
+    ann = sign_up("ann")
+    id = submit(ann, document("p", 9), "2,5-6", copies: "2").text_at("id")
+    wait(3500ms)  // The first page of the second copy is printing.
+    set_peer("lobby", each(:drop, :stall, :status(503)))
+    await_status(ann, id, "interrupted")
+    job = ann.get("/jobs/{id}")
+    expect job.int_at("confirmed") == 4 and job.json_at("next") == `{"page":5,"copy":2}`
+
+    set_peer("lobby", :ok)
+    await_status(ann, id, "printing")
+    await_status(ann, id, "done")
+    expect texts(Peers.sent) == ["p 2", "p 5", "p 6", "p 2", "p 5", "p 6"]
+  })
+}
+
+test "a job waits for a printer that's off for a week, and holds up no other" {
+  with_server(() => {
+    ann = sign_up("ann")
+    set_peer("lobby", :down)
+    id = submit(ann, document("p", 2)).text_at("id")
+    await_status(ann, submit(ann, "memo", printer: "annex").text_at("id"), "done")
+
+    wait(day * 7)
+    set_peer("lobby", :ok)
+    expect becomes_true(15s, () => texts(Peers.sent) == ["p 1", "p 2"])
+    await_status(ann, id, "done")
+  })
+}
+
+test "a page whose acknowledgment is lost is sent again only if the printer keeps no record" {
+  with_server(() => {
+    Peers.remembers = each(true, false)
+    Peers.drops.add("p 2")
+    ann = sign_up("ann")
+    await_status(ann, submit(ann, document("p", 3)).text_at("id"), "done")
+    if Peers.remembers {
+      expect texts(Peers.sent) == ["p 1", "p 2", "p 3"]
+    } else {
+      expect texts(Peers.sent) == ["p 1", "p 2", "p 2", "p 3"] and Peers.sent[1] == Peers.sent[2]
+    }
+  })
+}
+
+test "after a kill or a power loss, only the page that was printing may be sent again" {
+  with_server(() => {
+    Peers.remembers = each(true, false)
+    ann = sign_up("ann")
+    id = submit(ann, document("p", 4)).text_at("id")
+    wait(2500ms)
+    if each(true, false) { kill() } else { power_loss() }
+    start([])
+    await_status(ann, id, "done")
+    if Peers.remembers {
+      expect texts(Peers.sent) == ["p 1", "p 2", "p 3", "p 4"]
+    } else {
+      expect texts(Peers.sent) == ["p 1", "p 2", "p 3", "p 3", "p 4"]
+    }
+  })
+}
+
+// A shutdown gives running work about 8 s. A slower page is left unacknowledged, as by a kill.
+test "SIGTERM starts no page, and waits a few seconds for the one that's printing" {
+  with_server(() => {
+    Peers.remembers = false
+    Peers.page_time = each(1s, 7s, 20s)
+    ann = sign_up("ann")
+    id = submit(ann, document("p", 4)).text_at("id")
+    wait(Peers.page_time + 100ms)
+    _ = send_sigterm()
+    expect texts(Peers.sent) == ["p 1", "p 2"]
+
+    start([])
+    await_status(ann, id, "done")
+    if Peers.page_time < 8s {
+      expect texts(Peers.sent) == ["p 1", "p 2", "p 3", "p 4"]
+    } else {
+      expect texts(Peers.sent) == ["p 1", "p 2", "p 2", "p 3", "p 4"]
+    }
+  })
+}
+
+test "while an acknowledgment can't be saved, nothing more is sent" {
+  with_server(() => {
+    Peers.remembers = false
+    ann = sign_up("ann")
+    id = submit(ann, document("p", 3)).text_at("id")
+    wait(1500ms)
+    set_disk_fault(:full)
+    wait(10m)
+    expect texts(Peers.sent) == ["p 1", "p 2"]
+
+    set_disk_fault(:ok)
+    await_status(ann, id, "done")
+    expect texts(Peers.sent) == ["p 1", "p 2", "p 3"]
+  })
+}
+
+test "a job whose printer has left the list waits until it's listed again" {
+  with_server(() => {
+    ann = sign_up("ann")
+    id = submit(ann, document("p", 3)).text_at("id")
+    kill()
+    scenarios.write_file("fewer.json", `{"printers":{"annex":"http://127.0.0.1:9"}}`)
+    start(["PRINTERS=fewer.json"])
+    await_status(ann, id, "interrupted")
+
+    kill()
+    start(["PRINTERS=printers.json"])
+    await_status(ann, id, "done")
+    expect texts(Peers.sent) == ["p 1", "p 2", "p 3"]
+  })
+}
