@@ -11,7 +11,7 @@ import ./printers
 import ./progress { Progress }
 import ./report { Report }
 import ./spooler
-import ./state { Document, Job, database }
+import ./state { Document, Job, JobKey, State, UploadKey, database }
 
 const max_form_bytes = 32 << 20
 const max_title_bytes = 255
@@ -30,7 +30,15 @@ data PrinterList is Json { printers: List<Text> }
 
 fn list_printers(_: SignedIn<Text>) -> PrinterList { PrinterList { printers: printers.names() } }
 
-fn submit(caller: SignedIn<Text>, request: Request, form: multipart.Form) -> Created<Report> {
+// The library doesn't look at the idempotency key of a form with files, so `submit` does.
+data SubmitHeaders is http.Header { idempotency_key: UploadKey? }
+
+fn submit(
+  caller: SignedIn<Text>,
+  request: Request,
+  headers: SubmitHeaders,
+  form: multipart.Form,
+) -> Created<Report> {
   upload = form.file("document") else fail error.bad_request("Send a file named document.")
   printer_names = printers.names()
   wanted = request.compute(() => order.read(form.fields, upload.content, printer_names))
@@ -48,12 +56,40 @@ fn submit(caller: SignedIn<Text>, request: Request, form: multipart.Form) -> Cre
     [upload.content],
     database,
     (state, tx, files) => {
-      key = access.writer_for(tx).key(tx.new_id())
-      state.add_job(key, job, Document { file: files[0], pages: wanted.pages })
+      desk = access.writer_for(tx)
+      document = Document {
+        file: files[0],
+        pages: wanted.pages,
+        upload_key: headers.idempotency_key,
+      }
+
+      if find_repeat(state, desk, job, document) is some(earlier) {
+        return Created(report.of(state, earlier))
+      }
+
+      key = desk.key(tx.new_id())
+      state.add_job(key, job, document)
       spooler.wake(edit tx, job.printer)
       Created(report.of(state, key))
     },
   )
+}
+
+// Returns the job that the desk has already submitted under this document's idempotency key. Fails
+// if that job would print something else. The forms' bytes aren't compared, since a client picks a
+// new boundary for each.
+fn find_repeat(state: State, desk: access.Desk, job: Job, document: Document) -> JobKey? {
+  (key, earlier) = try state.documents.find(it => it.upload_key, (desk.id, try document.upload_key))
+  earlier_job = state.jobs.get(key) else panic("a document has a job")
+  is_same = earlier.file.sha256 == document.file.sha256
+    and earlier.pages == document.pages
+    and earlier_job.printer == job.printer
+    and earlier_job.progress.copies == job.progress.copies
+  if not is_same {
+    fail error.conflict("That key was used for another job.", code: "key_reused")
+  }
+
+  key
 }
 
 fn show(caller: SignedIn<Text>, request: Request, id: Str) -> Report {

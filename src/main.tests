@@ -1,4 +1,5 @@
 // Scenes about desks and their jobs.
+import tasks
 import server/access_test { Customer }
 import server/request_search
 import server/scenarios {
@@ -76,6 +77,32 @@ test "a job has 1 to 10,000 copies" with scenarios {
   })
 }
 
+test "an upload that's repeated under one idempotency key makes one job" with scenarios {
+  with_server(() => {
+    ann = sign_up("ann").with_header("idempotency-key", "k")
+    report = document("report", 3)
+    replies = simulate(only: [], () => tasks.map_index(2, _ => submit(ann, report, "1-2")))
+    expect replies.all(reply => reply.status() == 201)
+    expect replies[0].text_at("id") == replies[1].text_at("id")
+    expect ann.get("/jobs").int_at("jobs.size") == 1
+  })
+}
+
+test "a desk can't use one idempotency key for two different jobs" with scenarios {
+  with_server(() => {
+    ann = sign_up("ann").with_header("idempotency-key", "k")
+    report = document("report", 3)
+    id = submit(ann, report).text_at("id")
+    expect submit(ann, document("resort", 3)).status() == 409
+    expect submit(ann, report, "1-2").status() == 409
+    expect submit(ann, report, copies: "2").status() == 409
+    expect submit(ann, report, printer: "annex").status() == 409
+    expect count_files_containing("report 3") == 1
+
+    expect submit(sign_up("bo").with_header("idempotency-key", "k"), report).text_at("id") != id
+  })
+}
+
 test "a desk sees its own jobs, newest first" with scenarios {
   with_server(() => {
     (ann, bo) = (sign_up("ann"), sign_up("bo"))
@@ -111,7 +138,7 @@ test "a document is deleted with its job, or with its desk's account" with scena
 
 fn set_up_customer(name: Str) -> Customer {
   (owner, spare) = (sign_up(name), log_in(name))
-  expect post_form(owner, [
+  expect post_form(owner.with_header("idempotency-key", "first"), [
     :field("printer", "lobby"),
     :file("document", "{name}.txt", "", "{name}'s report"),
   ]).status() == 201

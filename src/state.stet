@@ -41,14 +41,17 @@ pub JobIndexes is store.Indexes<JobKey, Job> {
 }
 
 // An uploaded document, and the pages of it that were selected. The file stays on disk for as long
-// as this row does.
-pub data Document { file: attachments.File, pages: List<Page> }
+// as this row does. `upload_key` is the idempotency key that it was sent with, if any.
+pub data Document { file: attachments.File, pages: List<Page>, upload_key: UploadKey? = none }
 
-pub data DocumentIndexes { desk_pages: store.Index<Text> }
+pub type UploadKey = Text where 1 <= it.size <= 255
+
+pub data DocumentIndexes { desk_pages: store.Index<Text>, upload_key: store.Index<(Text, Text)> }
 
 pub DocumentIndexes is store.Indexes<JobKey, Document> {
   fn add_keys(edit self, key: JobKey, document: Document) {
     @desk_pages.add_amount(key.0, document.pages.size)
+    if document.upload_key is some(sent) { @upload_key.add_unique((key.0, sent)) }
   }
 }
 
