@@ -1,0 +1,67 @@
+// Each of these runs many times, with a different fault inside `simulate`: a crash, a power loss,
+// a full disk or a failed sync at each write, and a lost, late or failed call to the printer.
+import server/scenarios { Peers, TestClient, wait }
+import ./print_room { FakePrinters, await_status, document, sign_up, submit, texts, with_server }
+
+with scenarios, Peers = FakePrinters { page_time: 100ms }
+
+const expanded: List<Text> = ["p 1", "p 3", "p 1", "p 3"]
+
+fn submit_job(desk: TestClient) -> scenarios.Reply {
+  submit(desk.with_header("idempotency-key", "k"), document("p", 3), "3,1", copies: "2")
+}
+
+// Submits the job, and gives it time to print.
+fn print_job(desk: TestClient) -> scenarios.Reply {
+  reply = submit_job(desk)
+  wait(1s)
+  reply
+}
+
+// A desk that got no reply can't tell if its job was saved, so it sends it again.
+fn finish_job(desk: TestClient, first_reply: scenarios.Reply) {
+  id = submit_job(desk).text_at("id")
+  if first_reply.end is :status(201) { expect first_reply.text_at("id") == id }
+
+  await_status(desk, id, "done")
+  wait(40s)  // A call that was held up has arrived by now.
+  expect desk.get("/jobs/{id}").int_at("confirmed") == expanded.size
+}
+
+test "whatever fails, an accepted job is kept, and each page is printed once and in order" {
+  set_time_limit(5m)
+  with_server(() => {
+    ann = sign_up("ann")
+    finish_job(ann, simulate(() => print_job(ann)))
+    expect texts(Peers.printed) == expanded
+  })
+}
+
+// In the test above, a printer may take up a call 30 s after it was sent. A page that was sent once
+// before it was confirmed can then arrive afterward. The tests below are about what is sent, and
+// see only what arrives, so their printer takes up a call before the spooler could try again.
+fn act_promptly() { scenarios.set_peer_deadline("lobby", 50ms) }
+
+test "a printer that keeps a record is never sent a page that it has printed" {
+  set_time_limit(5m)
+  with_server(() => {
+    ann = sign_up("ann")
+    act_promptly()
+    finish_job(ann, simulate(() => print_job(ann)))
+    expect texts(Peers.sent) == expanded
+  })
+}
+
+test "a printer that keeps no record only ever gets the latest page again" {
+  set_time_limit(5m)
+  with_server(() => {
+    Peers.remembers = false
+    ann = sign_up("ann")
+    act_promptly()
+    finish_job(ann, simulate(() => print_job(ann)))
+
+    var pages = copy Peers.sent
+    pages.dedup()
+    expect texts(pages) == expanded
+  })
+}
