@@ -12,6 +12,7 @@ import server/members
 import server/saved_state
 import ./accounts
 import ./job_routes
+import ./live
 import ./printers
 import ./spooler
 import ./state { database }
@@ -19,6 +20,7 @@ import ./state { database }
 fn add_routes(edit router: http.Router<Text>) {
   accounts.add_routes(edit router)
   job_routes.add_routes(edit router)
+  live.add_routes(edit router)
   spooler.start(edit router)
   router.health("/healthz", () => true)
 }
