@@ -1,0 +1,118 @@
+// Checks the built server on real sockets and files: kills in the middle of a job, and the largest
+// job that it takes. It runs in an empty folder, with the program's path in PROGRAM, a free port in
+// PORT, and its address in URL. The fake printer listens on the next port.
+import exec
+import io
+import json { Json }
+import multipart
+import net
+import settings
+import tasks
+import web
+import ../demo/fake_printer
+
+data Login is Json { name: Text, password: Text }
+data Joined is Json { token: Text }
+data Job is Json { id: Text, status: Text, total: Int, confirmed: Int }
+
+// The text of every page that has reached the printer.
+port Arrivals {
+  add(text: Str)
+  take_all() -> List<Text>
+}
+
+shared type ArrivalList { texts: List<Text> = [] }
+
+ArrivalList is Arrivals {
+  fn add(edit self, text: Str) { @texts.push(text) }
+  fn take_all(edit self) -> List<Text> { replace(edit @texts, []) }
+}
+
+// Starts the server, and waits until it says that it's ready.
+fn start() -> exec.Child {
+  program = settings.program("PROGRAM") else panic("PROGRAM isn't set")
+  options = exec.Start { output: :pipe, error: :inherit, overrides: exec.any_environment() }
+  :started(server) = exec.start(program, options) else panic("the server didn't start")
+  if Exec.stream(server, :output)?.next() is none { panic("the server didn't start") }
+  server
+}
+
+fn submit(api: web.Client, document: Str, pages: Str, copies: Int) -> Job {
+  form = multipart.encode([
+    :field("printer", "lobby"),
+    :field("pages", pages),
+    :field("copies", "{copies}"),
+    :file("document", "report.txt", "text/plain", document),
+  ])
+
+  api.post("/jobs", :bytes(form.content_type, form.body)).parse_json<Job>()
+}
+
+fn await_confirmed(api: web.Client, job: Job, count: Int) {
+  deadline = Clock.monotonic() + 2m
+  while api.get_json<Job>("/jobs/{job.id}").confirmed < count {
+    if Clock.monotonic() > deadline { panic("the job is stuck") }
+    _ = tasks.sleep(5ms)
+  }
+}
+
+fn check_resuming(api: web.Client, edit server: exec.Child) {
+  document = List.filled_by(50, i => "page {i + 1}").join("\u{c}")
+  job = submit(api, document, "31-50,1-20,5", copies: 3)
+  for round in 1..=10 {
+    await_confirmed(api, job, round * 10)
+    _ = exec.stop(server, if round % 2 == 0 { :term } else { :kill }, 10s)
+    server = start()
+  }
+
+  await_confirmed(api, job, job.total)
+  one_copy = List.filled_by(40, i => "page {if i < 20 { i + 1 } else { i + 11 }}")
+  if Arrivals.take_all() != one_copy + one_copy + one_copy { panic("a page was skipped or resent") }
+}
+
+fn check_largest_jobs(api: web.Client) {
+  // This document has the most pages, and nearly the most bytes.
+  pages = List.filled_by(100_000, i => "{i + 1}".pad_end(320))
+  most = submit(api, pages.join("\u{c}"), "99999-100000", copies: 1)
+  await_confirmed(api, most, 2)
+  if Arrivals.take_all() != pages[99_998..] { panic("the last pages are wrong") }
+
+  longest = "a".repeat((32 << 20) - 1000)
+  await_confirmed(api, submit(api, longest, "", copies: 1), 1)
+  if Arrivals.take_all() != [longest] { panic("the longest page is wrong") }
+
+  // This has the most copies, and a selection that covers the document 50,000 times.
+  overlapping = List.filled(50_000, "1-100000").join(",")
+  biggest = submit(api, pages.join("\u{c}"), overlapping, copies: 10_000)
+  if biggest.total != 1_000_000_000 { panic("the biggest job has the wrong total") }
+  await_confirmed(api, biggest, 50)
+  if Arrivals.take_all()[..50] != pages[..50] { panic("the first pages are wrong") }
+}
+
+fn run_checks() {
+  url = settings.url("URL") else panic("URL isn't set")
+  var api = web.Client { site: web.site(url), timeout: 1m }, server = start()
+  login = Login { name: "ann", password: "a long password" }
+  token = api.post_json<Joined>("/join", json.encode(login)).token
+  api.auth = web.bearer_from_secret(copy token, url)
+
+  check_resuming(api, edit server)
+  check_largest_jobs(api)
+  if exec.stop(server, :term, 10s) is not :exited(0) { panic("the server didn't stop cleanly") }
+}
+
+fn main() {
+  number = Int(settings.port("PORT") else panic("PORT isn't set")) + 1
+  printer_port = net.Port.of(number) else panic("there's no port after PORT")
+  addresses = json.object().put("lobby", "http://127.0.0.1:{number}")
+  io.save("printers.json", json.object().object("printers", addresses).finish())
+
+  with Arrivals = ArrivalList {} {
+    _ = tasks.race(
+      () => run_checks() catch e { panic("a call failed: {e}") },
+      () => fake_printer.serve(printer_port, 10ms, (_, text) => Arrivals.add(text)) catch e {
+        panic("the printer failed: {e}")
+      },
+    )
+  }
+}
