@@ -13,9 +13,13 @@ import server/saved_state
 import ./accounts
 import ./job_routes
 import ./live
+import ./printer
 import ./printers
 import ./spooler
 import ./state { database }
+
+// Only a printer's turn sends it anything.
+claim never uses printer.Printer.deliver except [spooler.take_turn]
 
 fn add_routes(edit router: http.Router<Text>) {
   accounts.add_routes(edit router)

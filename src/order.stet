@@ -53,6 +53,16 @@ fn find_pages(document: [u8]) -> List<Span> {
 
 // A blank selection, as a form's empty input sends, is the whole document.
 fn select_pages(spans: [Span], text: Str) -> List<Page> {
+  claim if succeeds {
+    every page in result {
+      1 <= page.number <= spans.size and page.span == spans[page.number - 1]
+    }
+  }
+
+  claim if succeeds {
+    every i in 1..result.size { result[i - 1].number < result[i].number }
+  }
+
   ranges = selection.parse(if text.is_blank() { "1-{spans.size}" } else { text })
     else fail error.bad_request("Select pages as in 1-3,7,10-12.", code: "bad_selection")
   numbers = selection.expand(ranges, spans.size)

@@ -56,3 +56,11 @@ pub fn Progress.confirm(edit self, place: Place) {
 
   if @next() == place { @confirmed += 1 }
 }
+
+// Once a page has been confirmed, it's never the resume point again. The rules in state.stet keep
+// a saved count from going down.
+pub proof fn confirmed_page_never_returns(earlier: Progress, later: Progress) {
+  require later.page_count == earlier.page_count and later.copies == earlier.copies
+  require later.confirmed > earlier.confirmed
+  claim later.next() != earlier.next()
+}

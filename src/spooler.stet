@@ -44,6 +44,15 @@ data Sheet { job: JobKey, place: Place, page: Page, file: attachments.File }
 fn Sheet.id(self) -> Text { "{@job.1}-{@place.copy_number}-{@page.number}" }
 
 fn next_sheet(state: State, printer_name: Str) -> Sheet? {
+  claim if result is some(sheet) {
+    state.jobs.row(sheet.job) is some(saved) and saved.progress.next() == sheet.place
+  }
+
+  claim if result is some(sheet) {
+    state.documents.row(sheet.job) is some(saved)
+      and saved.pages.get(sheet.place.index) == sheet.page
+  }
+
   key = try state.first_in_line(printer_name)
   job = state.jobs.get(key) else panic("a job that's in line exists")
   place = job.progress.next() else panic("a job that's in line has a page left")
@@ -54,6 +63,18 @@ data Outcome { job: JobKey, place: Place, answer: Answer }
 
 // Returns none if the printer's jobs have all been deleted.
 fn take_turn(turn: jobs.Job<Text>) -> Outcome? {
+  // A turn sends nothing but the resume point, and reports on the page that it sent.
+  claim before forward(_, sent) {
+    last next_sheet(_, _) returned some(due) and identical(due, sent)
+  }
+
+  claim forward.calls.size <= 1
+  claim if succeeds and result is some(outcome) {
+    any forward(_, sent) returned answer {
+      outcome.job == sent.job and outcome.place == sent.place and outcome.answer == answer
+    }
+  }
+
   sheet = try next_sheet(database.state(), turn.value)
   answer = forward(turn.value, sheet) catch e {
     note_interruption(sheet.job)

@@ -31,6 +31,14 @@ pub fn Job.record(edit self, place: Place, answer: Answer) {
   }
 }
 
+// Whether one change may turn `earlier` into this job.
+fn Job.follows(self, earlier: Job) -> Bool {
+  @printer == earlier.printer
+    and @progress.page_count == earlier.progress.page_count
+    and @progress.copies == earlier.progress.copies
+    and 0 <= @progress.confirmed - earlier.progress.confirmed <= 1
+}
+
 // Each printer's unfinished jobs, in the order that they were submitted.
 pub data JobIndexes { line: store.Index<(Text, Text)> }
 
@@ -112,7 +120,18 @@ pub State is saved_state.Stored {
       desk == tx.user_id or (was is not none and now is not none)
     })
 
-    tx.guard_rule("only its desk adds or removes a job", own_jobs)
+    kept_own_jobs = tx.keeps_rule("only its desk adds or removes a job", own_jobs)
+    proved require kept_own_jobs
+
+    // Together with `Progress.next`, this is what keeps a page from being skipped or sent again.
+    in_step = jobs.all_changes(before.jobs, (_, was, now) => match (was, now) {
+      (some(earlier), some(later)) => later.follows(earlier)
+      (none, some(added)) => added.progress.confirmed == 0
+      (_, none) => true
+    })
+
+    kept_in_step = tx.keeps_rule("a job moves on from its first page, a page at a time", in_step)
+    proved require kept_in_step
 
     jobs_have_documents =
       jobs.all_changes(before.jobs, (key, _, now) => { documents.has(key) == (now is not none) })

@@ -3,10 +3,12 @@
 import ./pagination { Span }
 import ./progress { PageCount }
 
-// Returns whether the rules let `user_id` make this edit to a State in which Ann has job "0".
+// Returns whether the rules let `user_id` make this edit to a State in which Ann has job "0", of
+// which one page is confirmed.
 fn is_allowed(user_id: Str, make_edit: fn(edit State)) -> Bool {
   var before = State {}
   add_job(edit before, ("ann", "0"))
+  confirm_next(edit before, ("ann", "0"))
   var after = copy before, tx = saved_state.fake_tx(user_id, Moment.epoch())
   make_edit(edit after)
   saved_state.run_rules(before, after, edit tx)
@@ -28,6 +30,35 @@ test "only its desk adds or removes a job" {
   expect not is_allowed("bo", state => add_job(edit state, ("ann", "1")))
   expect is_allowed("ann", state => state.remove_job(("ann", "0")))
   expect not is_allowed("bo", state => state.remove_job(("ann", "0")))
+}
+
+fn confirm_next(edit state: State, key: JobKey) {
+  expect state.jobs.update(
+    key,
+    job => job.record(job.progress.next() else panic("it's done"), :printed),
+  )
+}
+
+test "a job moves on from its first page, a page at a time" {
+  key: JobKey = ("ann", "0")
+  expect is_allowed("", state => confirm_next(edit state, key))
+  expect not is_allowed("", state => for _ in 0..2 { confirm_next(edit state, key) })
+  expect not is_allowed("ann", state => {
+    add_job(edit state, ("ann", "1"))
+    confirm_next(edit state, ("ann", "1"))
+  })
+}
+
+test "a job never goes back, and keeps its printer, pages and copies" {
+  key: JobKey = ("ann", "0")
+  expect not is_allowed("", state => _ = state.jobs.update(key, job => { job.printer = "annex" }))
+  progress = each(Progress(2, 2), moved_on(Progress(1, 2)), moved_on(Progress(2, 3)))
+  expect not is_allowed("", state => _ = state.jobs.update(key, job => { job.progress = progress }))
+}
+
+fn moved_on(take progress: Progress) -> Progress {
+  progress.confirm(Place { copy_number: 1, index: 0 })
+  progress
 }
 
 test "a job keeps the document that it came with" {
