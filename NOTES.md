@@ -21,3 +21,20 @@
 4. A job's confirmed count never exceeds its page count times its copies, and never goes down.
 5. Nobody else's pages land in the middle of my job.
 6. A job that was accepted isn't lost, and no other desk can see it or remove it.
+
+## Other rules
+- A selection may have spaces, overlaps and any order. Page 0, a backward range such as 5-3 and an
+  empty item are rejected, and so is a form with an unknown field.
+- A blank page counts if a form feed ends it. Line breaks after the last form feed aren't a page.
+- A form has at most 32 MiB, a document 100,000 pages, and a job 10,000 copies. A job's title is the
+  first 255 bytes of its file's name.
+- A job stays, even when it's done, until its desk deletes it. A desk may keep 10,000 jobs, with a
+  million selected pages and 1 GiB of documents between them.
+- An idempotency key lasts as long as its job. A repeat gets that job as it is now, and one with
+  another document, printer, selection or copy count gets 409.
+- Each printer takes its jobs in the order that they were submitted.
+- An interrupted job is retried for as long as it takes, at most 10 s apart, and the jobs behind it
+  wait. That includes one whose printer is no longer listed, or whose document can't be read.
+- A refused job is over, and the printer goes on to the next. Its `next` shows where it stopped.
+- A page that's on its way when its job is deleted may still be printed.
+- At SIGTERM no new page is started, and one that's printing gets about 8 s to be acknowledged.
