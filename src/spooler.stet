@@ -94,6 +94,9 @@ fn note_interruption(key: JobKey) {
 }
 
 fn forward(printer_name: Str, sheet: Sheet) -> Answer {
+  claim printer.Printer.deliver.calls.size <= 1
+  claim before printer.Printer.deliver(_, id, _) { id == sheet.id() }
+
   target = printers.find(printer_name) else fail error.other("{printer_name} is no longer listed")
   target.deliver(sheet.id(), read_text(sheet))
 }
