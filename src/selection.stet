@@ -65,6 +65,8 @@ pub fn expand(ranges: [Range], page_count: Size) -> List<Int>? {
     }
 
     invariant reach == 0 or any range in ranges { range.first < page and range.last == reach }
+
+    // `pages` has just the selected pages that come before this one.
     invariant every other: Int {
       pages.has(other) == (other < page and selects(ranges, other))
     }
