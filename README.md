@@ -20,7 +20,10 @@ Sign up as a desk, submit a job and watch it. Stop and start either program mean
     printf 'This is page %s.\n\f' $(seq 12) > tmp/report.txt
     JOB=$(curl -s 127.0.0.1:8080/jobs -H "Authorization: Bearer $TOKEN" -F document=@tmp/report.txt \
       -F printer=lobby -F pages=1-3,7,10-12 -F copies=2 | cut -d '"' -f 4)
-    curl -sN 127.0.0.1:8080/jobs/$JOB/events -H "Authorization: Bearer $TOKEN"
+    curl -sN 127.0.0.1:8080/jobs/$JOB/events -H "Authorization: Bearer $TOKEN" --max-time 20 |
+      while read -r line; do
+        case $line in *changed*) curl -s 127.0.0.1:8080/jobs/$JOB -H "Authorization: Bearer $TOKEN"; echo; esac
+      done
 
 The settings are `PRINTERS` (a file like demo/printers.json, by default printers.json), `DATA` (the
 folder for its data, by default data), `HOST` (127.0.0.1), `PORT` (8080) and `HOSTS` (the names that
@@ -36,7 +39,7 @@ it answers to).
 | `POST /jobs` | Takes a multipart form with the file `document`, `printer`, `pages` (all, if blank) and `copies` (1, if blank). Send an `idempotency-key` header to make a retry safe |
 | `GET /jobs` | Lists the desk's jobs, newest first. Takes `limit`, and `from`, which is the last reply's `next` |
 | `GET /jobs/ID` | Shows a job |
-| `GET /jobs/ID/events` | Sends the job as a `progress` event at each change until it ends, or `gone` if it's deleted |
+| `GET /jobs/ID/events` | Sends a server-sent event, `changed`, at once and whenever the job changes. Read the job again at each. The stream ends if the job is deleted |
 | `DELETE /jobs/ID` | Stops a job, and deletes it and its document |
 
 A job looks like this. `page_count` is how many pages were selected, and `next` is the resume point,

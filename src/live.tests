@@ -1,11 +1,13 @@
-import server/scenarios { OpenStream, Peers, send_sigterm, set_peer, start }
+import server/scenarios { OpenStream, Peers, TestClient, send_sigterm, set_peer, start }
 import ./print_room { FakePrinters, await_status, document, sign_up, submit, with_server }
 
-with scenarios, Peers = FakePrinters {}
+with scenarios, Peers = FakePrinters { page_time: 2s }
 
-fn next_progress(events: OpenStream) -> Text {
-  event = events.next(3s)
-  "{event.text_at("status")} {event.int_at("confirmed")}"
+// Waits for the next event, and then reads the job as a desk would.
+fn next_progress(desk: TestClient, id: Str, events: OpenStream) -> Text {
+  expect events.next(5s).contains("changed")
+  job = desk.get("/jobs/{id}")
+  "{job.text_at("status")} {job.int_at("confirmed")}"
 }
 
 test "a desk sees its job wait, print page by page and end" {
@@ -15,40 +17,38 @@ test "a desk sees its job wait, print page by page and end" {
     id = submit(ann, document("a", 2)).text_at("id")
     events = ann.stream("/jobs/{id}/events")
     for expected in ["queued 0", "printing 0", "printing 1", "done 2"] {
-      expect next_progress(events) == expected
+      expect next_progress(ann, id, events) == expected
     }
 
-    _ = events.wait_for_close(1s)
+    expect events.read_for(10s).is_empty()
     expect bo.get("/jobs/{id}/events").status() == 404
   })
 }
 
-test "a desk sees an interruption, and then that its job is gone" {
-  with_server(() => {
-    ann = sign_up("ann")
-    set_peer("lobby", :down)
-    id = submit(ann, "memo").text_at("id")
-    await_status(ann, id, "interrupted")
-    events = ann.stream("/jobs/{id}/events")
-    expect next_progress(events) == "interrupted 0"
-
-    expect ann.delete("/jobs/{id}").status() == 204
-    expect events.next(1s).contains("gone")
-    _ = events.wait_for_close(1s)
-  })
-}
-
-test "a desk that reconnects after a restart is sent only news" {
+test "a desk sees an interruption, and its stream ends when the job is deleted" {
   with_server(() => {
     ann = sign_up("ann")
     id = submit(ann, document("a", 2)).text_at("id")
+    events = ann.stream("/jobs/{id}/events")
+    expect next_progress(ann, id, events) == "printing 0"
+    scenarios.wait(1s)
+    set_peer("lobby", :down)
+    expect next_progress(ann, id, events) == "interrupted 0"
+
+    expect ann.delete("/jobs/{id}").status() == 204
+    _ = events.wait_for_close(2s)
+    expect ann.get("/jobs/{id}/events").status() == 404
+  })
+}
+
+test "a desk that reconnects after a restart catches up" {
+  with_server(() => {
+    ann = sign_up("ann")
+    id = submit(ann, document("a", 2)).text_at("id")
+    scenarios.wait(1s)
     _ = send_sigterm()
     start([])
-    events = ann.with_header("last-event-id", "1-printing").stream("/jobs/{id}/events")
-    expect next_progress(events) == "done 2"
-    _ = events.wait_for_close(1s)
-
-    expect ann.get("/jobs/{id}/events").contains("id: 2-done")
-    expect ann.with_header("last-event-id", "2-done").get("/jobs/{id}/events").status() == 410
+    events = ann.stream("/jobs/{id}/events")
+    for expected in ["printing 1", "done 2"] { expect next_progress(ann, id, events) == expected }
   })
 }

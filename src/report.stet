@@ -4,8 +4,6 @@ import ./state { Job, JobKey, State }
 
 pub type Status = queued | printing | interrupted | done | refused
 
-pub fn Status.is_final(self) -> Bool { self is :done | :refused }
-
 // The resume point. `page` is the page's number in the document.
 pub data NextPage { page: Int, copy_number: Int }
 pub NextPage is Json { copy_number as "copy" }
