@@ -2,7 +2,7 @@
 import error
 import json { Json }
 import multipart
-import server/attachments
+import sha256
 import server/http { Created, Request, Response, SignedIn }
 import server/verbs { Verbs }
 import ./access
@@ -30,7 +30,8 @@ data PrinterList is Json { printers: List<Text> }
 
 fn list_printers(_: SignedIn<Text>) -> PrinterList { PrinterList { printers: printers.names() } }
 
-// The library doesn't look at the idempotency key of a form with files, so `submit` does.
+// `database.write` would compare a repeat's bytes, but a client picks a new boundary each time it
+// sends a form. So `submit` looks at the idempotency key itself.
 data SubmitHeaders is http.Header { idempotency_key: UploadKey? }
 
 fn submit(
@@ -48,40 +49,32 @@ fn submit(
     progress: Progress(wanted.pages.size, wanted.copies),
   }
 
-  folder = database.upload_folder()
-  attachments.create_many(
-    caller,
-    caller.id,
-    folder,
-    [upload.content],
-    database,
-    (state, tx, files) => {
-      desk = access.writer_for(tx)
-      document = Document {
-        file: files[0],
-        pages: wanted.pages,
-        upload_key: headers.idempotency_key,
-      }
+  document = Document {
+    size: upload.content.size,
+    sha256: request.compute(() => sha256.sha256(upload.content)),
+    pages: wanted.pages,
+    upload_key: headers.idempotency_key,
+  }
 
-      if find_repeat(state, desk, job, document) is some(earlier) {
-        return Created(report.of(state, earlier))
-      }
+  database.change(caller, (state, tx) => {
+    desk = access.writer_for(tx)
+    if find_repeat(state, desk, job, document) is some(earlier) {
+      return Created(report.of(state, earlier))
+    }
 
-      key = desk.key(tx.new_id())
-      state.add_job(key, job, document)
-      spooler.wake(edit tx, job.printer)
-      Created(report.of(state, key))
-    },
-  )
+    key = desk.key(tx.new_id())
+    state.add_job(key, job, document, upload.content)
+    spooler.wake(edit tx, job.printer)
+    Created(report.of(state, key))
+  })
 }
 
 // Returns the job that the desk has already submitted under this document's idempotency key. Fails
-// if that job would print something else. The forms' bytes aren't compared, since a client picks a
-// new boundary for each.
+// if that job would print something else.
 fn find_repeat(state: State, desk: access.Desk, job: Job, document: Document) -> JobKey? {
   (key, earlier) = try state.documents.find(it => it.upload_key, (desk.id, try document.upload_key))
   earlier_job = state.jobs.get(key) else panic("a document has a job")
-  is_same = earlier.file.sha256 == document.file.sha256
+  is_same = earlier.sha256 == document.sha256
     and earlier.pages == document.pages
     and earlier_job.printer == job.printer
     and earlier_job.progress.copies == job.progress.copies

@@ -10,6 +10,7 @@ import server/config
 import server/http
 import server/members
 import server/saved_state
+import server/saved_state_disk
 import ./accounts
 import ./job_routes
 import ./live
@@ -48,7 +49,8 @@ pub fn main() {
 
   // Check the settings first, since opening the data may upgrade it, and that can't be undone.
   http_config.validate(host)
-  with saved_state.Store = database.open(), settings.Given = settings.give(all_printers) {
+  with saved_state.Store = saved_state_disk.open(database),
+      settings.Given = settings.give(all_printers) {
     cores.each(config.core_count(port), _ => {
       with Http = client.new_pool() {
         http.serve(

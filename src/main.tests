@@ -121,18 +121,20 @@ test "a desk sees its own jobs, newest first" with scenarios {
   })
 }
 
-test "a document is deleted with its job, or with its desk's account" with scenarios {
+test "a document is erased within a day of its job, or of its desk's account" with scenarios {
   with_server(() => {
     ann = sign_up("ann")
     id = submit(ann, "first secret").text_at("id")
     expect submit(ann, "second secret").status() == 201
 
     expect ann.delete("/jobs/{id}").status() == 204 and ann.get("/jobs/{id}").status() == 404
-    expect becomes_true(1m, () => count_files_containing("first secret") == 0)
+    wait(day)
+    expect count_files_containing("first secret") == 0
     expect count_files_containing("second secret") == 1
 
-    expect ann.delete("/me").status() == 204
-    expect becomes_true(1m, () => count_files_containing("second secret") == 0)
+    expect ann.call("DELETE", "/me", `{"password":"ann password"}`).status() == 204
+    wait(day)
+    expect count_files_containing("second secret") == 0
   })
 }
 

@@ -5,17 +5,17 @@
 // only one page is on its way to a printer at a time, and nothing but the saved count says which
 // comes next. Resuming after a restart is then no different from going on.
 import error
-import server/attachments
-import server/blobs
 import server/http
 import server/jobs
 import server/rules
 import server/saved_state { Tx }
+import server/store
 import ./order { Page }
 import ./printer { Answer }
 import ./printers
 import ./progress { Place }
 import ./state { JobKey, State, database }
+import ./texts
 
 // A turn's owner and its value are both the printer's name.
 data Turns {}
@@ -37,8 +37,8 @@ pub inline fn wake(edit tx: Tx, printer_name: Str) {
   if Turns {}.count_for(tx, printer_name) == 0 { Turns {}.add(edit tx, printer_name, printer_name) }
 }
 
-// One page of one copy of a job, and the file that it's in.
-data Sheet { job: JobKey, place: Place, page: Page, file: attachments.File }
+// One page of one copy of a job.
+data Sheet { job: JobKey, place: Place, page: Page }
 
 // What the printer knows the page by.
 fn Sheet.id(self) -> Text { "{@job.1}-{@place.copy_number}-{@page.number}" }
@@ -56,7 +56,7 @@ fn next_sheet(state: State, printer_name: Str) -> Sheet? {
   key = try state.first_in_line(printer_name)
   job = state.jobs.get(key) else panic("a job that's in line exists")
   place = job.progress.next() else panic("a job that's in line has a page left")
-  Sheet { job: key, place, page: state.page_at(key, place), file: state.file_of(key) }
+  Sheet { job: key, place, page: state.page_at(key, place) }
 }
 
 data Outcome { job: JobKey, place: Place, answer: Answer }
@@ -101,17 +101,12 @@ fn forward(printer_name: Str, sheet: Sheet) -> Answer {
   target.deliver(sheet.id(), read_text(sheet))
 }
 
+// This fails if the job has just been deleted, and the next try then goes on to the next job.
 fn read_text(sheet: Sheet) -> List<u8> {
-  span = sheet.page.span
-  var text = List<u8>()
-  blobs.read(
-    database.upload_folder(),
-    sheet.file.blob,
-    span.start,
-    span.end,
-    chunk => text.extend(chunk),
-  )
-  text
+  store.read_state(database.state(), state => {
+    if not state.jobs.has(sheet.job) { fail error.other("the job was deleted") }
+    texts.read(state.chunks, sheet.job, sheet.page.span)
+  })
 }
 
 fn save(edit state: State, edit tx: Tx, printer_name: Text, outcome: Outcome?) {

@@ -1,10 +1,10 @@
 // The stored data, and the rules that it follows.
-import server/attachments
 import server/saved_state { Tx }
 import server/store
 import ./order { Page }
 import ./printer { Answer }
 import ./progress { Place, Progress }
+import ./texts
 
 // The desk that submitted a job, and the job's id. Later ids sort after earlier ones.
 pub type JobKey = (Text, Text)
@@ -48,17 +48,22 @@ pub JobIndexes is store.Indexes<JobKey, Job> {
   }
 }
 
-// An uploaded document, and the pages of it that were selected. The file stays on disk for as long
-// as this row does. `upload_key` is the idempotency key that it was sent with, if any.
-pub data Document { file: attachments.File, pages: List<Page>, upload_key: UploadKey? = none }
+// An uploaded document, and the pages of it that were selected. Its text is in `State.chunks`.
+// `upload_key` is the idempotency key that it was sent with, if any.
+pub data Document { size: Size, sha256: [u8; 32], pages: List<Page>, upload_key: UploadKey? = none }
 
 pub type UploadKey = Text where 1 <= it.size <= 255
 
-pub data DocumentIndexes { desk_pages: store.Index<Text>, upload_key: store.Index<(Text, Text)> }
+pub data DocumentIndexes {
+  desk_pages: store.Index<Text>,
+  desk_bytes: store.Index<Text>,
+  upload_key: store.Index<(Text, Text)>,
+}
 
 pub DocumentIndexes is store.Indexes<JobKey, Document> {
   fn add_keys(edit self, key: JobKey, document: Document) {
     @desk_pages.add_amount(key.0, document.pages.size)
+    @desk_bytes.add_amount(key.0, document.size)
     if document.upload_key is some(sent) { @upload_key.add_unique((key.0, sent)) }
   }
 }
@@ -66,22 +71,27 @@ pub DocumentIndexes is store.Indexes<JobKey, Document> {
 pub type State {
   pub jobs: store.Table<JobKey, Job, store.InMemory, JobIndexes> = store.Table(),
   pub documents: store.Table<JobKey, Document, store.InMemory, DocumentIndexes> = store.Table(),
+  pub chunks: texts.Chunks = store.Table(),
 }
 
 pub State is store.Tables
 
 pub const database = saved_state.Database<State>.new()
 
-// Jobs and their lists of pages are held in memory. The library limits the files on disk.
+// Jobs and their lists of pages are held in memory, and their texts on disk.
 const max_jobs_per_desk = 10_000
 const max_pages_per_desk = 1_000_000
+const max_bytes_per_desk = 1 << 30
 
-pub fn State.add_job(edit self, key: JobKey, take job: Job, take document: Document) {
+pub fn State.add_job(edit self, key: JobKey, take job: Job, take document: Document, text: [u8]) {
   @jobs.insert(key, job)
   @documents.insert(key, document)
+  texts.add(edit @chunks, key, text)
 }
 
 pub fn State.remove_job(edit self, key: JobKey) {
+  size = @documents.read(key, document => document.size) else panic("a job has a document")
+  texts.remove(edit @chunks, key, size)
   @jobs.remove(key)
   @documents.remove(key)
 }
@@ -91,10 +101,6 @@ pub fn State.first_in_line(self, printer_name: Str) -> JobKey? {
   @jobs.all_by(it => it.line).under(printer_name).limit(1).keys().first()
 }
 
-pub fn State.file_of(self, key: JobKey) -> attachments.File {
-  @documents.read(key, document => document.file) else panic("a job has a document")
-}
-
 // Returns the page at one of a job's places, without copying its list of pages.
 pub fn State.page_at(self, key: JobKey, place: Place) -> Page {
   @documents.read(key, document => document.pages[place.index]) else panic("a job has a document")
@@ -102,19 +108,17 @@ pub fn State.page_at(self, key: JobKey, place: Place) -> Page {
 
 // Deletes a removed member's jobs. The library calls it as that member.
 pub fn State.remove_member(edit self, edit tx: Tx, _member_id: Str) {
-  State { jobs: _, documents: _ } = self  // A new table won't compile until it's listed here.
-  _ = @jobs.remove_range(:under(tx.user_id))
-  _ = @documents.remove_range(:under(tx.user_id))
+  State { jobs: _, documents: _, chunks: _ } = self  // A new table won't compile until it's listed.
+  for key in @jobs.keys_in(:under(tx.user_id)) { @remove_job(key) }
 }
 
 pub State is saved_state.Stored {
   keeps_members = true
-  keeps_files = true
   keeps_jobs = true
 
   // This runs after every change. If a rule is broken, nothing is saved.
   fn rules(before: State, after: State, edit tx: Tx) {
-    State { jobs, documents } = after  // A new table won't compile until it's listed here.
+    State { jobs, documents, chunks } = after  // A new table won't compile until it's listed here.
 
     own_jobs = jobs.all_changes(before.jobs, ((desk, _), was, now) => {
       desk == tx.user_id or (was is not none and now is not none)
@@ -139,18 +143,23 @@ pub State is saved_state.Stored {
       if now is none { not jobs.has(key) } else { was is none and jobs.has(key) }
     })
 
+    texts_stay = chunks.all_changes(before.chunks, ((desk, id, _), _, now) => {
+      jobs.has((desk, id)) == (now is not none) and before.jobs.has((desk, id)) == (now is none)
+    })
+
     tx.guard_rule(
       "a job keeps the document that it came with",
-      jobs_have_documents and documents_stay,
+      jobs_have_documents and documents_stay and texts_stay,
     )
 
     // An honest request can break this rule, so it has a message, and gets 409 and not 500.
     within_quota = jobs.count_under(tx.user_id) <= max_jobs_per_desk
       and documents.sum_by(it => it.desk_pages, tx.user_id) <= max_pages_per_desk
+      and documents.sum_by(it => it.desk_bytes, tx.user_id) <= max_bytes_per_desk
     tx.guard_rule(
       "a desk stays within its quota",
       within_quota,
-      message: "You have too many jobs or pages. Delete some jobs first.",
+      message: "Your jobs take up too much room. Delete some first.",
     )
   }
 }

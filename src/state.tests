@@ -17,12 +17,12 @@ fn is_allowed(user_id: Str, make_edit: fn(edit State)) -> Bool {
 
 fn add_job(edit state: State, key: JobKey, page_count: PageCount = 2) {
   job = Job { title: "report.txt", printer: "lobby", progress: Progress(page_count, 2) }
-  state.add_job(key, job, blank_document(page_count))
+  state.add_job(key, job, blank_document(page_count), "\u{c}".repeat(page_count))
 }
 
 fn blank_document(page_count: PageCount) -> Document {
   pages = List.filled_by(page_count, i => Page { number: i + 1, span: Span { start: i, end: i } })
-  Document { file: attachments.fake_file("\u{c}".repeat(page_count)), pages }
+  Document { size: page_count, sha256: [0; 32], pages }
 }
 
 test "only its desk adds or removes a job" {
@@ -66,6 +66,8 @@ test "a job keeps the document that it came with" {
   expect not is_allowed("ann", state => state.jobs.remove(("ann", "0")))
   expect not is_allowed("ann", state => state.documents.put(("ann", "0"), blank_document(3)))
   expect not is_allowed("ann", state => state.documents.put(("ann", "1"), blank_document(3)))
+  expect not is_allowed("ann", state => state.chunks.remove(("ann", "0", 0)))
+  expect not is_allowed("ann", state => state.chunks.put(("ann", each("0", "1"), 0), ['x']))
 }
 
 test "a desk has at most 10,000 jobs" {
@@ -83,10 +85,18 @@ test "a desk's jobs have at most a million pages" {
   expect allowed == (extra == 0)
 }
 
+test "a desk's documents have at most 1 GiB" {
+  extra = each(0, 1)
+  job = Job { title: "report.txt", printer: "lobby", progress: Progress(1, 1) }
+  document = Document { ..blank_document(1), size: (1 << 30) - 2 + extra }
+  expect is_allowed("ann", state => state.add_job(("ann", "1"), job, document, "")) == (extra == 0)
+}
+
 test "a removed member's jobs are deleted, and nobody else's are" {
   var state = State {}, tx = saved_state.fake_tx("ann", Moment.epoch())
   for desk in ["ann", "bo"] { add_job(edit state, (desk, "0")) }
   state.remove_member(edit tx, "ann")
   expect state.jobs.all().keys() == [("bo", "0")]
+  expect state.chunks.all().keys() == [("bo", "0", 0)]
   expect state.documents.all().keys() == [("bo", "0")]
 }

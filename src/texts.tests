@@ -1,0 +1,22 @@
+test "any part of a text is read back, even at the edge of a chunk" {
+  text = List.filled_by(2 * chunk_bytes + each(0, 1), i => u8(i % 251))
+  var chunks: Chunks = store.Table()
+  add(edit chunks, ("ann", "1"), text)
+  edges = [0, 1, chunk_bytes - 1, chunk_bytes, chunk_bytes + 1, text.size]
+  for start in edges {
+    for end in edges {
+      if start <= end {
+        expect read(chunks, ("ann", "1"), Span { start, end }) == text[start..end]
+      }
+    }
+  }
+}
+
+test "removing a text removes all of it, and no other" {
+  size = each(1, chunk_bytes, chunk_bytes + 1)
+  var chunks: Chunks = store.Table()
+  add(edit chunks, ("ann", "1"), List.filled(size, u8(0)))
+  add(edit chunks, ("ann", "2"), "other")
+  remove(edit chunks, ("ann", "1"), size)
+  expect chunks.all().keys() == [("ann", "2", 0)]
+}
