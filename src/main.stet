@@ -21,6 +21,7 @@ import ./state { database }
 
 // Only a printer's turn sends it anything.
 claim never uses printer.Printer.deliver except [spooler.take_turn]
+claim never uses Http.send except [printer.Printer.deliver]
 
 fn add_routes(edit router: http.Router<Text>) {
   accounts.add_routes(edit router)

@@ -18,9 +18,45 @@ pub type Answer = printed | refused
 // It names the page, so that a bare 200, as from the wrong server, doesn't count as printing.
 data Acknowledgment is Json { printed: Text }
 
+// Whether this reply says that the page with this id has been printed.
+spec fn acknowledges(reply: web.SendResult, id: Str) -> Bool {
+  reply is :response(response)
+    and response.status is 200 | 201
+    and response.body.utf8() is some(body)
+    and json.try_decode<Acknowledgment>(body) is some(acknowledgment)
+    and acknowledgment.printed == id
+}
+
 // Has the page printed, unless it already has been. `id` has to be the same at every try. This
 // fails if the printer gives no final answer, and the page may then have been printed or not.
 pub fn Printer.deliver(self, id: Str, text: [u8]) -> Answer {
+  // It answers `printed` exactly when the printer has acknowledged this id.
+  claim (succeeds and result is :printed)
+    == any web.Client.send(_, _, _) returned reply { acknowledges(reply, id) }
+
+  // It answers `refused` only if the printer turned down the page itself.
+  claim if succeeds and result is :refused {
+    any web.Client.send(_, _, call) returned reply {
+      call.method == "PUT" and reply.status() is some(400 | 413 | 415 | 422)
+    }
+  }
+
+  // Every call is to this printer, and about this id.
+  claim before web.Client.send(api, path, _) { identical(api, @api) and path == page_path(id) }
+
+  // Any call but a question has this text, and follows an answer that the page isn't known.
+  claim before web.Client.send(_, _, call) {
+    if call.method != "GET" {
+      call.method == "PUT"
+        and call.effect is :once
+        and call.body is :bytes(_, sent)
+        and sent == text
+        and last web.Client.send(_, _, question) returned reply
+        and question.method == "GET"
+        and reply.status() is some(404 | 405 | 501)
+    }
+  }
+
   claim before Printer.send(_, sent, _) { last Printer.has_printed(_, sent) returned false }
   claim Printer.send.calls.size <= 1
 
@@ -29,9 +65,11 @@ pub fn Printer.deliver(self, id: Str, text: [u8]) -> Answer {
   if @has_printed(id) { :printed } else { @send(id, text) }
 }
 
+fn page_path(id: Str) -> Url { "/pages/{id}" }
+
 fn Printer.has_printed(self, id: Str) -> Bool {
   question = web.Request { timeout: question_timeout, max_body: max_answer_bytes }
-  result = @api.send("/pages/{id}", question)
+  result = @api.send(page_path(id), question)
 
   // A printer that keeps no record answers with 405 or 501.
   if result.status() is some(404 | 405 | 501) { return false }
@@ -40,7 +78,7 @@ fn Printer.has_printed(self, id: Str) -> Bool {
 }
 
 fn Printer.send(self, id: Str, text: [u8]) -> Answer {
-  result = @api.send("/pages/{id}", web.Request {
+  result = @api.send(page_path(id), web.Request {
     method: "PUT",
     body: :bytes("text/plain; charset=utf-8", text),
     effect: :once,  // Otherwise the client may send it again without asking first.
