@@ -88,7 +88,7 @@ fn take_turn(turn: jobs.Job<Text>) -> Outcome? {
 fn note_interruption(key: JobKey) {
   if database.state().jobs.get(key) is some(saved) and saved.trouble is none {
     database.change(rules.no_caller(), (state, _) => {
-      _ = state.jobs.update(key, job => { job.trouble = job.trouble else :interrupted })
+      _ = state.jobs.update(key, job => job.interrupt())
     })
   }
 }

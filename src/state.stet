@@ -20,8 +20,24 @@ pub fn Job.is_in_line(self) -> Bool {
   @progress.confirmed < @progress.total() and @trouble is not some(:refused)
 }
 
-// Records the printer's answer about the page at `place`.
+// Whether the job is waiting for an answer about the page at `place`.
+pub spec fn Job.awaits(self, place: Place) -> Bool {
+  @progress.next() == place and @trouble is not some(:refused)
+}
+
+// Records the printer's answer about the page at `place`. One about any other page than the resume
+// point changes nothing, and neither does one that comes after the job has ended.
 pub fn Job.record(edit self, place: Place, answer: Answer) {
+  claim if not (old self).awaits(place) { self == old self }
+  claim if (old self).awaits(place) {
+    match answer {
+      :printed => @progress.confirmed == old @progress.confirmed + 1 and @trouble is none
+      :refused => @progress == old @progress and @trouble is some(:refused)
+    }
+  }
+
+  if not @is_in_line() or @progress.next() != place { return }
+
   match answer {
     :printed => {
       @progress.confirm(place)
@@ -29,6 +45,13 @@ pub fn Job.record(edit self, place: Place, answer: Answer) {
     }
     :refused => @trouble = :refused
   }
+}
+
+// Notes that a try got no final answer. A job that has ended is left alone.
+pub fn Job.interrupt(edit self) {
+  claim @progress == old @progress
+
+  if @is_in_line() { @trouble = :interrupted }
 }
 
 // Whether one change may turn `earlier` into this job.
@@ -136,6 +159,21 @@ pub State is saved_state.Stored {
 
     kept_in_step = tx.keeps_rule("a job moves on from its first page, a page at a time", in_step)
     proved require kept_in_step
+
+    ends_are_final = jobs.all_changes(before.jobs, (_, was, now) => match (was, now) {
+      (some(earlier), some(later)) => later == earlier
+        or (earlier.trouble is not some(:refused) and earlier.progress.next() is not none)
+      else => true
+    })
+
+    kept_ends_final = tx.keeps_rule("a job that's done or refused stays so", ends_are_final)
+    proved require kept_ends_final
+
+    // The spooler's changes are made for no user.
+    unedited =
+      jobs.all_changes(before.jobs, (_, was, now) => tx.user_id == "" or was is none or now is none)
+    kept_unedited = tx.keeps_rule("no desk edits a job, even its own", unedited)
+    proved require kept_unedited
 
     jobs_have_documents =
       jobs.all_changes(before.jobs, (key, _, now) => { documents.has(key) == (now is not none) })

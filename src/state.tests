@@ -9,6 +9,10 @@ fn is_allowed(user_id: Str, make_edit: fn(edit State)) -> Bool {
   var before = State {}
   add_job(edit before, ("ann", "0"))
   confirm_next(edit before, ("ann", "0"))
+  is_allowed_from(before, user_id, make_edit)
+}
+
+fn is_allowed_from(before: State, user_id: Str, make_edit: fn(edit State)) -> Bool {
   var after = copy before, tx = saved_state.fake_tx(user_id, Moment.epoch())
   make_edit(edit after)
   saved_state.run_rules(before, after, edit tx)
@@ -59,6 +63,41 @@ test "a job never goes back, and keeps its printer, pages and copies" {
 fn moved_on(take progress: Progress) -> Progress {
   progress.confirm(Place { copy_number: 1, index: 0 })
   progress
+}
+
+test "a job that's done or refused stays so" {
+  key: JobKey = ("ann", "0")
+  var before = State {}
+  add_job(edit before, key)
+  if each(true, false) {
+    for _ in 0..4 { confirm_next(edit before, key) }
+  } else {
+    expect before.jobs.update(key, job => job.record(Place { copy_number: 1, index: 0 }, :refused))
+    expect not is_allowed_from(before, "", state => {
+      _ = state.jobs.update(key, job => { job.trouble = none })
+    })
+  }
+
+  expect not is_allowed_from(before, "", state => {
+    _ = state.jobs.update(key, job => { job.trouble = :interrupted })
+  })
+
+  expect is_allowed_from(before, "ann", state => state.remove_job(key))
+}
+
+test "an answer that comes after a refusal, or is about another page, changes nothing" {
+  var job = Job { title: "report.txt", printer: "lobby", progress: Progress(2, 1) }
+  job.record(Place { copy_number: 1, index: 1 }, each(:printed, :refused))
+  expect job.is_in_line() and job.progress.confirmed == 0
+
+  job.record(Place { copy_number: 1, index: 0 }, :refused)
+  job.record(Place { copy_number: 1, index: 0 }, :printed)
+  job.interrupt()
+  expect job.trouble == :refused and job.progress.confirmed == 0
+}
+
+test "no desk edits a job, even its own" {
+  expect not is_allowed(each("ann", "bo"), state => confirm_next(edit state, ("ann", "0")))
 }
 
 test "a job keeps the document that it came with" {
