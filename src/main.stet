@@ -16,12 +16,18 @@ import ./job_routes
 import ./live
 import ./printer
 import ./printers
+import ./progress
 import ./spooler
 import ./state { database }
 
 // Only a printer's turn sends it anything.
 claim never uses printer.Printer.deliver except [spooler.take_turn]
 claim never uses Http.send except [printer.Printer.deliver]
+
+// Only the change that ends a turn counts a page.
+claim never uses progress.Progress.confirm except [state.State.record]
+claim never uses state.State.record except [spooler.save]
+claim never uses spooler.save except [spooler.start]
 
 fn add_routes(edit router: http.Router<Text>) {
   accounts.add_routes(edit router)

@@ -69,6 +69,9 @@ fn take_turn(turn: jobs.Job<Text>) -> Outcome? {
   }
 
   claim forward.calls.size <= 1
+
+  // No answer is dropped, since its page would then be tried again.
+  claim if forward returned _ { succeeds and result is not none }
   claim if succeeds and result is some(outcome) {
     any forward(_, sent) returned answer {
       outcome.job == sent.job and outcome.place == sent.place and outcome.answer == answer
@@ -87,14 +90,17 @@ fn take_turn(turn: jobs.Job<Text>) -> Outcome? {
 // Lets the desk see that its job is held up. Only the first failure in a row writes anything.
 fn note_interruption(key: JobKey) {
   if database.state().jobs.get(key) is some(saved) and saved.trouble is none {
-    database.change(rules.no_caller(), (state, _) => {
-      _ = state.jobs.update(key, job => job.interrupt())
-    })
+    database.change(rules.no_caller(), (state, _) => { state.interrupt(key) })
   }
 }
 
 fn forward(printer_name: Str, sheet: Sheet) -> Answer {
   claim printer.Printer.deliver.calls.size <= 1
+  claim if succeeds {
+    last printer.Printer.deliver returned answer and answer == result
+  }
+
+  claim if printer.Printer.deliver returned _ { succeeds }
   claim before printer.Printer.deliver(_, id, _) { id == sheet.id() }
 
   target = printers.find(printer_name) else fail error.other("{printer_name} is no longer listed")
@@ -109,13 +115,31 @@ fn read_text(sheet: Sheet) -> List<u8> {
   })
 }
 
+// Whether the outcome is this answer about the page that the saved job is waiting on.
+spec fn settles(state: State, key: JobKey, outcome: Outcome?, answer: Answer) -> Bool {
+  outcome is some(reported)
+    and reported.job == key
+    and reported.answer == answer
+    and state.jobs.row(key) is some(job)
+    and job.awaits(reported.place)
+}
+
 fn save(edit state: State, edit tx: Tx, printer_name: Text, outcome: Outcome?) {
+  // A job's count rises by one if its resume point was acknowledged, and otherwise stays as it is.
+  claim every key: JobKey {
+    state.confirmed(key)
+      == (old state).confirmed(key) + if settles(old state, key, outcome, :printed) { 1 } else { 0 }
+  }
+
+  // A job ends as refused exactly when its printer refuses that page.
+  claim every key: JobKey {
+    state.is_refused(key)
+      == ((old state).is_refused(key) or settles(old state, key, outcome, :refused))
+  }
+
   tx.allow_when_full()  // The paper has been used already.
 
-  // The job may have been deleted while its page was printing, and then there's nothing to update.
-  if outcome is some(Outcome { job: key, place, answer }) {
-    _ = state.jobs.update(key, job => job.record(place, answer))
-  }
+  if outcome is some(Outcome { job: key, place, answer }) { state.record(key, place, answer) }
 
   if state.first_in_line(printer_name) is not none {
     Turns {}.add(edit tx, printer_name, printer_name)

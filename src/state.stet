@@ -27,7 +27,7 @@ pub spec fn Job.awaits(self, place: Place) -> Bool {
 
 // Records the printer's answer about the page at `place`. One about any other page than the resume
 // point changes nothing, and neither does one that comes after the job has ended.
-pub fn Job.record(edit self, place: Place, answer: Answer) {
+fn Job.record(edit self, place: Place, answer: Answer) {
   claim if not (old self).awaits(place) { self == old self }
   claim if (old self).awaits(place) {
     match answer {
@@ -48,9 +48,7 @@ pub fn Job.record(edit self, place: Place, answer: Answer) {
 }
 
 // Notes that a try got no final answer. A job that has ended is left alone.
-pub fn Job.interrupt(edit self) {
-  claim @progress == old @progress
-
+fn Job.interrupt(edit self) {
   if @is_in_line() { @trouble = :interrupted }
 }
 
@@ -91,10 +89,12 @@ pub DocumentIndexes is store.Indexes<JobKey, Document> {
   }
 }
 
+// Only this module edits the tables, so the methods below are all that a change can do to them.
 pub type State {
-  pub jobs: store.Table<JobKey, Job, store.InMemory, JobIndexes> = store.Table(),
-  pub documents: store.Table<JobKey, Document, store.InMemory, DocumentIndexes> = store.Table(),
-  pub chunks: texts.Chunks = store.Table(),
+  pub readonly jobs: store.Table<JobKey, Job, store.InMemory, JobIndexes> = store.Table(),
+  pub readonly documents: store.Table<JobKey, Document, store.InMemory, DocumentIndexes> =
+    store.Table(),
+  pub readonly chunks: texts.Chunks = store.Table(),
 }
 
 pub State is store.Tables
@@ -117,6 +117,26 @@ pub fn State.remove_job(edit self, key: JobKey) {
   texts.remove(edit @chunks, key, size)
   @jobs.remove(key)
   @documents.remove(key)
+}
+
+pub spec fn State.confirmed(self, key: JobKey) -> Int { @jobs.row(key)?.progress.confirmed else 0 }
+
+pub spec fn State.is_refused(self, key: JobKey) -> Bool {
+  @jobs.row(key) is some(job) and job.trouble is some(:refused)
+}
+
+// The job may have been deleted while its page was printing, and then there's nothing to update.
+pub fn State.record(edit self, key: JobKey, place: Place, answer: Answer) {
+  _ = @jobs.update(key, job => job.record(place, answer))
+}
+
+pub fn State.interrupt(edit self, key: JobKey) {
+  claim every other: JobKey {
+    @confirmed(other) == (old self).confirmed(other)
+      and @is_refused(other) == (old self).is_refused(other)
+  }
+
+  _ = @jobs.update(key, job => job.interrupt())
 }
 
 // Returns the job that this printer is working on. A new job joins the line behind it.
