@@ -7,6 +7,7 @@ limits src/main.stet
   may read $BACKUP_SENT, ($PRINTERS or printers.json)
   // `including` lets an operator link a subfolder to another disk, which they name in MORE_DATA.
   may edit ($DATA or data) including $MORE_DATA
+  nobody may use saved_state.Tx.skip_proof
 
 limits demo/fake_printer.stet
   may listen on 127.0.0.1:($PORT or 9100)

@@ -107,6 +107,10 @@ const max_pages_per_desk = 1_000_000
 const max_bytes_per_desk = 1 << 30
 
 pub fn State.add_job(edit self, key: JobKey, take job: Job, take document: Document, text: [u8]) {
+  // Later ids sort after earlier ones, but a proof doesn't know that, so it's tested at each call.
+  require @is_behind_all(key.1, job.printer)
+  claim @keeps_first_places(old self)
+
   @jobs.insert(key, job)
   @documents.insert(key, document)
   texts.add(edit @chunks, key, text)
@@ -139,9 +143,50 @@ pub fn State.interrupt(edit self, key: JobKey) {
   _ = @jobs.update(key, job => job.interrupt())
 }
 
+// Whether this job is for this printer, and is neither done nor refused.
+pub spec fn State.waits_for(self, key: JobKey, printer_name: Str) -> Bool {
+  @jobs.row(key) is some(job)
+    and job.printer == printer_name
+    and job.progress.confirmed < job.progress.page_count * job.progress.copies
+    and job.trouble is not some(:refused)
+}
+
+// Whether this is the oldest of the jobs that are waiting for this printer.
+pub spec fn State.is_first(self, key: JobKey, printer_name: Str) -> Bool {
+  @waits_for(key, printer_name) and every other: JobKey {
+    if @waits_for(other, printer_name) { key.1 <= other.1 }
+  }
+}
+
+// Whether each job that was first in its line still is, unless it has left the line.
+spec fn State.keeps_first_places(self, before: State) -> Bool {
+  every key: JobKey {
+    if before.jobs.row(key) is some(job) and before.is_first(key, job.printer) {
+      @is_first(key, job.printer) or not @waits_for(key, job.printer)
+    }
+  }
+}
+
 // Returns the job that this printer is working on. A new job joins the line behind it.
 pub fn State.first_in_line(self, printer_name: Str) -> JobKey? {
+  claim if result is some(key) { @is_first(key, printer_name) }
+  claim if result is none {
+    every key: JobKey { not @waits_for(key, printer_name) }
+  }
+
   @jobs.all_by(it => it.line).under(printer_name).limit(1).keys().first()
+}
+
+// Whether a job with this id would come after all that are waiting for this printer.
+fn State.is_behind_all(self, id: Str, printer_name: Str) -> Bool {
+  claim if result {
+    every other: JobKey {
+      if @waits_for(other, printer_name) { other.1 < id }
+    }
+  }
+
+  line = @jobs.all_by(it => it.line).under(printer_name)
+  line.from((printer_name, id)).limit(1).keys().is_empty()
 }
 
 // Returns the page at one of a job's places, without copying its list of pages.
@@ -194,6 +239,11 @@ pub State is saved_state.Stored {
       jobs.all_changes(before.jobs, (_, was, now) => tx.user_id == "" or was is none or now is none)
     kept_unedited = tx.keeps_rule("no desk edits a job, even its own", unedited)
     proved require kept_unedited
+
+    // No job is overtaken once it's first in line, so nobody else's pages land in the middle of it.
+    if not tx.skips_proof {
+      proved require after.keeps_first_places(before)
+    }
 
     jobs_have_documents =
       jobs.all_changes(before.jobs, (key, _, now) => { documents.has(key) == (now is not none) })

@@ -1,5 +1,7 @@
 // These tests break each rule in `State.rules` on purpose. The routes never do, so nothing else
 // would notice if a rule were weakened or removed.
+import sim
+import tasks
 import ./pagination { Span }
 import ./progress { PageCount }
 
@@ -19,8 +21,8 @@ fn is_allowed_from(before: State, user_id: Str, make_edit: fn(edit State)) -> Bo
   tx.broken_rule is none
 }
 
-fn add_job(edit state: State, key: JobKey, page_count: PageCount = 2) {
-  job = Job { title: "report.txt", printer: "lobby", progress: Progress(page_count, 2) }
+fn add_job(edit state: State, key: JobKey, page_count: PageCount = 2, printer: Str = "lobby") {
+  job = Job { title: "report.txt", printer, progress: Progress(page_count, 2) }
   state.add_job(key, job, blank_document(page_count), "\u{c}".repeat(page_count))
 }
 
@@ -100,6 +102,18 @@ test "no desk edits a job, even its own" {
   expect not is_allowed(each("ann", "bo"), state => confirm_next(edit state, ("ann", "0")))
 }
 
+test "a new job joins the back of its printer's line" {
+  var before = State {}
+  for id in ["2", "4"] { add_job(edit before, ("ann", id)) }
+  expect is_allowed_from(before, "bo", state => add_job(edit state, ("bo", "5")))
+
+  early: JobKey = ("bo", each("1", "3", "4"))
+  sim.allow_panics(1)
+  expect tasks.isolated(
+    () => is_allowed_from(before, "bo", state => add_job(edit state, early))
+  ) fails tasks.StopReport { .. }
+}
+
 test "a job keeps the document that it came with" {
   expect not is_allowed("ann", state => state.documents.remove(("ann", "0")))
   expect not is_allowed("ann", state => state.jobs.remove(("ann", "0")))
@@ -110,15 +124,21 @@ test "a job keeps the document that it came with" {
 }
 
 test "a desk has at most 10,000 jobs" {
-  expect is_allowed("ann", state => for i in 1..10_000 { add_job(edit state, ("ann", "{i}")) })
-  expect not is_allowed("ann", state => for i in 1..10_001 { add_job(edit state, ("ann", "{i}")) })
+  expect is_allowed(
+    "ann",
+    state => for i in 1..10_000 { add_job(edit state, ("ann", i.zero_pad(5))) },
+  )
+  expect not is_allowed(
+    "ann",
+    state => for i in 1..10_001 { add_job(edit state, ("ann", i.zero_pad(5))) },
+  )
 }
 
 test "a desk's jobs have at most a million pages" {
   extra = each(0, 1)
   allowed = is_allowed("ann", state => {
     for i in 1..10 { add_job(edit state, ("ann", "{i}"), 100_000) }
-    add_job(edit state, ("ann", "10"), 99_998 + extra)
+    add_job(edit state, ("ann", "last"), 99_998 + extra)
   })
 
   expect allowed == (extra == 0)
@@ -133,7 +153,8 @@ test "a desk's documents have at most 1 GiB" {
 
 test "a removed member's jobs are deleted, and nobody else's are" {
   var state = State {}, tx = saved_state.fake_tx("ann", Moment.epoch())
-  for desk in ["ann", "bo"] { add_job(edit state, (desk, "0")) }
+  add_job(edit state, ("ann", "0"))
+  add_job(edit state, ("bo", "0"), printer: "annex")
   state.remove_member(edit tx, "ann")
   expect state.jobs.all().keys() == [("bo", "0")]
   expect state.chunks.all().keys() == [("bo", "0", 0)]
