@@ -8,6 +8,7 @@ import system
 import server/auth
 import server/config
 import server/http
+import server/jobs
 import server/members
 import server/saved_state
 import server/saved_state_disk
@@ -23,6 +24,10 @@ import ./state { database }
 // Only a printer's turn sends it anything.
 claim never uses printer.Printer.deliver except [spooler.take_turn]
 claim never uses Http.send except [printer.Printer.deliver]
+
+// There's one place that adds a turn, and one that runs them.
+claim never uses jobs.Queue.add except [spooler.wake]
+claim never uses spooler.take_turn except [spooler.start]
 
 // Only the change that ends a turn counts a page.
 claim never uses progress.Progress.confirm except [state.State.record]

@@ -22,18 +22,27 @@ data Turns {}
 Turns is jobs.Queue { name = "printer turns" }
 
 pub fn start(edit router: http.Router<Text>) {
+  // Even if a printer had two turns, the second would wait until the first had been saved.
+  claim before jobs.Queue.run(options: given) { given.max_concurrent_per_owner == 1 }
+
   // A printer may be off for a whole holiday, so a turn is never given up.
   options = jobs.Options {
     waits: jobs.doubling(1s, 10s),
     give_up: :not_ever,
+    max_concurrent_per_owner: 1,
     try_timeout: printer.page_timeout + 1m,
   }
 
   router.background(() => Turns {}.run(database, :exact, take_turn, save, options))
 }
 
-// Call this in the change that adds a job.
+// Gives the printer a turn, unless it has one. Call this in the change that adds a job.
 pub inline fn wake(edit tx: Tx, printer_name: Str) {
+  claim before jobs.Queue.add(_, _, owner, _) { owner == printer_name }
+
+  claim jobs.Queue.add.calls.size
+    == if Turns {}.count_for(old tx, printer_name) == 0 { 1 } else { 0 }
+
   if Turns {}.count_for(tx, printer_name) == 0 { Turns {}.add(edit tx, printer_name, printer_name) }
 }
 
@@ -44,6 +53,11 @@ data Sheet { job: JobKey, place: Place, page: Page }
 fn Sheet.id(self) -> Text { "{@job.1}-{@place.copy_number}-{@page.number}" }
 
 fn next_sheet(state: State, printer_name: Str) -> Sheet? {
+  claim if result is some(sheet) { state.is_first(sheet.job, printer_name) }
+  claim if result is none {
+    every key: JobKey { not state.waits_for(key, printer_name) }
+  }
+
   claim if result is some(sheet) {
     state.jobs.row(sheet.job) is some(saved) and saved.progress.next() == sheet.place
   }
@@ -137,11 +151,15 @@ fn save(edit state: State, edit tx: Tx, printer_name: Text, outcome: Outcome?) {
       == ((old state).is_refused(key) or settles(old state, key, outcome, :refused))
   }
 
+  // A printer that still has work isn't left idle.
+  claim every key: JobKey {
+    if state.waits_for(key, printer_name) { wake(_, printer_name) called }
+  }
+
   tx.allow_when_full()  // The paper has been used already.
 
   if outcome is some(Outcome { job: key, place, answer }) { state.record(key, place, answer) }
 
-  if state.first_in_line(printer_name) is not none {
-    Turns {}.add(edit tx, printer_name, printer_name)
-  }
+  // The queue has already removed the turn that's ending.
+  if state.first_in_line(printer_name) is not none { wake(edit tx, printer_name) }
 }
