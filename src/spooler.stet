@@ -52,6 +52,16 @@ data Sheet { job: JobKey, place: Place, page: Page }
 // What the printer knows the page by.
 fn Sheet.id(self) -> Text { "{@job.1}-{@place.copy_number}-{@page.number}" }
 
+// If two sheets had one id, a printer would take the second for a repeat, and skip it.
+pub proof fn ids_differ(a: Sheet, b: Sheet) {
+  require a.place.copy_number >= 1, b.place.copy_number >= 1, a.page.number >= 1, b.page.number >= 1
+  claim if a.id() == b.id() {
+    a.job.1 == b.job.1
+      and a.place.copy_number == b.place.copy_number
+      and a.page.number == b.page.number
+  }
+}
+
 fn next_sheet(state: State, printer_name: Str) -> Sheet? {
   claim if result is some(sheet) { state.is_first(sheet.job, printer_name) }
   claim if result is none {
@@ -78,9 +88,11 @@ data Outcome { job: JobKey, place: Place, answer: Answer }
 // Returns none if the printer's jobs have all been deleted.
 fn take_turn(turn: jobs.Job<Text>) -> Outcome? {
   // A turn sends nothing but the resume point, and reports on the page that it sent.
-  claim before forward(_, sent) {
-    last next_sheet(_, _) returned some(due) and identical(due, sent)
+  claim before forward(target, sent) {
+    last next_sheet(_, line) returned some(due) and identical(due, sent) and line == target
   }
+
+  claim before next_sheet(_, line) { line == turn.value }
 
   claim forward.calls.size <= 1
 
@@ -109,13 +121,25 @@ fn note_interruption(key: JobKey) {
 }
 
 fn forward(printer_name: Str, sheet: Sheet) -> Answer {
+  // It sends this sheet's id and text to the printer of this name.
+  claim before printer.Printer.deliver(_, id, _) { id == sheet.id() }
+  claim before printer.Printer.deliver(_, _, text) {
+    last read_text(wanted) returned found and identical(wanted, sheet) and found == text
+  }
+
+  claim before printer.Printer.deliver(target, _, _) {
+    last printers.find(name) returned some(found)
+      and name == printer_name
+      and identical(found, target)
+  }
+
+  // It does so once, and passes on the printer's answer.
   claim printer.Printer.deliver.calls.size <= 1
   claim if succeeds {
     last printer.Printer.deliver returned answer and answer == result
   }
 
   claim if printer.Printer.deliver returned _ { succeeds }
-  claim before printer.Printer.deliver(_, id, _) { id == sheet.id() }
 
   target = printers.find(printer_name) else fail error.other("{printer_name} is no longer listed")
   target.deliver(sheet.id(), read_text(sheet))
@@ -123,6 +147,12 @@ fn forward(printer_name: Str, sheet: Sheet) -> Answer {
 
 // This fails if the job has just been deleted, and the next try then goes on to the next job.
 fn read_text(sheet: Sheet) -> List<u8> {
+  claim if succeeds {
+    any texts.read(_, job, span) returned text {
+      job == sheet.job and span == sheet.page.span and text == result
+    }
+  }
+
   store.read_state(database.state(), state => {
     if not state.jobs.has(sheet.job) { fail error.other("the job was deleted") }
     texts.read(state.chunks, sheet.job, sheet.page.span)
@@ -152,9 +182,7 @@ fn save(edit state: State, edit tx: Tx, printer_name: Text, outcome: Outcome?) {
   }
 
   // A printer that still has work isn't left idle.
-  claim every key: JobKey {
-    if state.waits_for(key, printer_name) { wake(_, printer_name) called }
-  }
+  claim wake(_, printer_name) called or every key: JobKey { not state.waits_for(key, printer_name) }
 
   tx.allow_when_full()  // The paper has been used already.
 

@@ -7,8 +7,33 @@ const chunk_bytes = 65_536
 // A chunk's key is its job's key, and then its number.
 pub type Chunks = store.Table<(Text, Text, Int), List<u8>, store.OnDisk>
 
+// The part of a text that goes in the chunk with this number.
+spec fn piece(text: [u8], number: Int) -> [u8] {
+  if 0 <= number * chunk_bytes < text.size {
+    text[number * chunk_bytes..min((number + 1) * chunk_bytes, text.size)]
+  } else {
+    []
+  }
+}
+
+// Whether the first `count` chunks of this job have their parts of this text.
+spec fn holds_first(chunks: Chunks, job: (Text, Text), text: [u8], count: Int) -> Bool {
+  every number in 0..count {
+    chunks.row((job.0, job.1, number)) is some(chunk) and chunk == piece(text, number)
+  }
+}
+
+// Whether this is the text that's kept for this job.
+pub spec fn holds(chunks: Chunks, job: (Text, Text), text: [u8]) -> Bool {
+  holds_first(chunks, job, text, text.size.ceil_div(chunk_bytes))
+}
+
 pub fn add(edit chunks: Chunks, job: (Text, Text), text: [u8]) {
+  claim holds(chunks, job, text)
+
   for number, chunk in text.chunks(chunk_bytes) {
+    invariant holds_first(chunks, job, text, number)
+
     chunks.insert((job.0, job.1, number), copy chunk)
   }
 }
@@ -19,8 +44,19 @@ pub fn remove(edit chunks: Chunks, job: (Text, Text), size: Size) {
 }
 
 pub fn read(chunks: Chunks, job: (Text, Text), span: Span) -> List<u8> {
+  claim every whole: List<u8> {
+    if holds(chunks, job, whole) and span.end <= whole.size {
+      result == whole[span.start..span.end]
+    }
+  }
+
   var text = List<u8>(), at: Int = span.start
   while at < span.end {
+    invariant span.start <= at <= span.end
+    invariant every whole: List<u8> {
+      if holds(chunks, job, whole) and span.end <= whole.size { text == whole[span.start..at] }
+    }
+
     chunk = chunks.get((job.0, job.1, at / chunk_bytes)) else panic("a job has all of its text")
     offset = at % chunk_bytes
     length = min(chunk_bytes - offset, span.end - at)
