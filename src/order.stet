@@ -15,6 +15,14 @@ const field_names: List<Text> = ["printer", "pages", "copies"]
 
 // Fails with a 4xx that says what's wrong.
 pub fn read(fields: multipart.Fields, document: [u8], printer_names: [Text]) -> Order {
+  // Each part of the order is read from its own field of the form.
+  claim if succeeds {
+    result.printer == (fields.get("printer") else "")
+      and printer_names.has(result.printer)
+      and result.copies == read_copies(fields.get("copies") else "")
+      and result.pages == select_pages(find_pages(document), fields.get("pages") else "")
+  }
+
   // If a misspelled field were ignored, the whole document might be printed.
   if not fields.all.all(((name, _)) => field_names.has(name)) {
     fail error.bad_request("The form has an unknown field.", code: "unknown_field")
@@ -33,6 +41,10 @@ pub fn read(fields: multipart.Fields, document: [u8], printer_names: [Text]) -> 
 }
 
 fn read_copies(text: Str) -> Copies {
+  claim if succeeds {
+    result == if text.is_blank() { 1 } else { selection.parse_number(text) else 0 }
+  }
+
   if text.is_blank() { return 1 }
   if selection.parse_number(text) is some(number) and Copies.of(number) is some(copies) {
     return copies
@@ -42,6 +54,8 @@ fn read_copies(text: Str) -> Copies {
 }
 
 fn find_pages(document: [u8]) -> List<Span> {
+  claim if succeeds { pagination.are_pages(document, result) }
+
   pagination.split(document) catch e {
     fail match e {
       :empty => error.bad_request("The document has no pages.", code: "empty_document")
@@ -63,7 +77,24 @@ fn select_pages(spans: [Span], text: Str) -> List<Page> {
     every i in 1..result.size { result[i - 1].number < result[i].number }
   }
 
-  ranges = selection.parse(if text.is_blank() { "1-{spans.size}" } else { text })
+  // It has every page that's asked for and no other, and fails just if the selection is bad.
+  claim if text.is_blank() { succeeds and result.size == spans.size }
+  claim if not text.is_blank() {
+    if selection.parse(text) is some(ranges)
+        and every range in ranges { range.last <= spans.size } {
+      succeeds and every number: Int {
+        (any page in result { page.number == number }) == selection.selects(ranges, number)
+      }
+    } else {
+      fails
+    }
+  }
+
+  if text.is_blank() {
+    return List.filled_by(spans.size, i => Page { number: i + 1, span: spans[i] })
+  }
+
+  ranges = selection.parse(text)
     else fail error.bad_request("Select pages as in 1-3,7,10-12.", code: "bad_selection")
   numbers = selection.expand(ranges, spans.size)
     else fail error.bad_request("The document ends at page {spans.size}.", code: "beyond_document")

@@ -17,6 +17,29 @@ fn is_plain_text(document: [u8]) -> Bool {
     and not document.starts_with("%!PS")
 }
 
+// Where the page after these begins, which is just past the form feed that ends the last.
+spec fn next_start(pages: [Span], count: Int) -> Int {
+  if 1 <= count <= pages.size { pages[count - 1].end + 1 } else { 0 }
+}
+
+// Whether these are the document's first pages: each begins where the one before it left off, and
+// runs up to the next form feed or the document's end.
+spec fn are_first_pages(document: [u8], pages: [Span]) -> Bool {
+  every i, page in pages {
+    page.start == next_start(pages, i)
+      and page.start < document.size
+      and page.end <= document.size
+      and (page.end == document.size or document[page.end] == 12)
+      and every at in page.start..page.end { document[at] != 12 }
+  }
+}
+
+// Whether these are all of the document's pages, so that only line breaks are left after them.
+pub spec fn are_pages(document: [u8], pages: [Span]) -> Bool {
+  are_first_pages(document, pages)
+    and every at in next_start(pages, pages.size)..document.size { document[at] is '\r' | '\n' }
+}
+
 // Returns the pages in order, so that page 1 is the first item.
 pub fn split(document: [u8]) -> List<Span> {
   claim if succeeds { 1 <= result.size <= max_pages }
@@ -24,12 +47,16 @@ pub fn split(document: [u8]) -> List<Span> {
     every page in result { page.end <= document.size }
   }
 
+  claim if succeeds { are_pages(document, result) }
+
   if not is_plain_text(document) { fail Unprintable.not_text }
 
   var pages = List<Span>(), start: Size = 0
 
   // Editors end a file with a line break, and one after the last form feed isn't worth a sheet.
   while start < document.size and not document[start..].all(byte => byte is '\r' | '\n') {
+    invariant are_first_pages(document, pages) and start == next_start(pages, pages.size)
+
     if pages.size == max_pages { fail Unprintable.too_many_pages }
     end = start + document[start..].find_or_end(form_feed)
     pages.push(Span { start, end })

@@ -5,6 +5,21 @@ pub data Range { first: Int, last: Int } where 1 <= first <= last
 
 // Returns none unless the text is one or more pages or ranges, with commas between them.
 pub fn parse(text: Str) -> List<Range>? {
+  // No item is dropped or added.
+  claim if result is some(ranges) {
+    every item in text.split(',') { parse_range(item) is some(range) and ranges.has(range) }
+  }
+
+  claim if result is some(ranges) {
+    every range in ranges {
+      any item in text.split(',') { parse_range(item) == range }
+    }
+  }
+
+  claim if result is none {
+    any item in text.split(',') { parse_range(item) is none }
+  }
+
   var ranges = List<Range>()
   for item in text.split(',') { ranges.push(try parse_range(item)) }
   ranges
@@ -15,6 +30,13 @@ fn parse_range(item: Str) -> Range? {
   first = try parse_number(left)
   last = try parse_number(right else left)
   if 1 <= first <= last { Range { first, last } } else { none }
+}
+
+// A page or a range is read as it was written.
+pub proof fn range_reads_back(first: Int, last: Int) {
+  require 1 <= first <= last
+  claim parse_range("{first}") == Range { first, last: first }
+  claim parse_range("{first}-{last}") == Range { first, last }
 }
 
 // Reads digits, with no sign. There may be spaces around them.
