@@ -4,6 +4,7 @@ import json { Json }
 import multipart
 import sha256
 import server/http { Created, Request, Response, SignedIn }
+import server/saved_state { Tx }
 import server/verbs { Verbs }
 import ./access
 import ./order
@@ -40,6 +41,18 @@ fn submit(
   headers: SubmitHeaders,
   form: multipart.Form,
 ) -> Created<Report> {
+  // What's saved is the order that was read from this form, and the text that it was read from.
+  claim before State.add_job(_, _, job, document, text) {
+    any order.read(fields, content, _) returned wanted {
+      identical(fields, form.fields)
+        and content == text
+        and document.size == text.size
+        and document.pages == wanted.pages
+        and job.printer == wanted.printer
+        and job.progress.copies == wanted.copies
+    }
+  }
+
   upload = form.file("document") else fail error.bad_request("Send a file named document.")
   printer_names = printers.names()
   wanted = request.compute(() => order.read(form.fields, upload.content, printer_names))
@@ -57,16 +70,42 @@ fn submit(
   }
 
   database.change(caller, (state, tx) => {
-    desk = access.writer_for(tx)
-    if find_repeat(state, desk, job, document) is some(earlier) {
-      return Created(report.of(state, earlier))
-    }
-
-    key = desk.key(tx.new_id())
-    state.add_job(key, job, document, upload.content)
-    spooler.wake(edit tx, job.printer)
+    key = accept(edit state, edit tx, job, document, upload.content)
     Created(report.of(state, key))
   })
+}
+
+// Saves the job, unless it's a repeat of one that's saved already, and returns its key.
+inline fn accept(
+  edit state: State,
+  edit tx: Tx,
+  job: Job,
+  document: Document,
+  text: [u8],
+) -> JobKey {
+  // Even for a repeat, the desk is given a job of its own, which prints what it asked for.
+  claim if succeeds {
+    result.0 == old tx.user_id
+      and state.jobs.row(result) is some(saved_job)
+      and saved_job.printer == job.printer
+      and saved_job.progress.copies == job.progress.copies
+      and state.documents.row(result) is some(saved)
+      and saved.pages == document.pages
+      and saved.sha256 == document.sha256
+  }
+
+  // A new job's printer is woken.
+  claim if succeeds {
+    after State.add_job(_, _, _, _, _) returned _ { spooler.wake(_, job.printer) called }
+  }
+
+  desk = access.writer_for(tx)
+  if find_repeat(state, desk, job, document) is some(earlier) { return earlier }
+
+  key = desk.key(tx.new_id())
+  state.add_job(key, job, document, text)
+  spooler.wake(edit tx, job.printer)
+  key
 }
 
 // Returns the job that the desk has already submitted under this document's idempotency key. Fails

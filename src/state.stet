@@ -110,6 +110,8 @@ pub fn State.add_job(edit self, key: JobKey, take job: Job, take document: Docum
   // Later ids sort after earlier ones, but a proof doesn't know that, so it's tested at each call.
   require @is_behind_all(key.1, job.printer)
   claim @keeps_first_places(old self)
+  claim @jobs.row(key) == old job and @documents.row(key) == old document
+  claim texts.holds(@chunks, key, text)
 
   @jobs.insert(key, job)
   @documents.insert(key, document)
@@ -245,20 +247,37 @@ pub State is saved_state.Stored {
       proved require after.keeps_first_places(before)
     }
 
-    jobs_have_documents =
-      jobs.all_changes(before.jobs, (key, _, now) => { documents.has(key) == (now is not none) })
+    jobs_have_documents = jobs.all_changes(before.jobs, (key, was, now) => {
+      if now is none { not documents.has(key) } else { was is not none or documents.has(key) }
+    })
+
     documents_stay = documents.all_changes(before.documents, (key, was, now) => {
       if now is none { not jobs.has(key) } else { was is none and jobs.has(key) }
     })
+
+    kept_documents = tx.keeps_rule(
+      "a job keeps the document that it came with",
+      jobs_have_documents and documents_stay,
+    )
+
+    proved require kept_documents
+
+    // Neither number changes afterward, by the rules above.
+    counts_match = jobs.all_changes(before.jobs, (key, was, now) => match (was, now) {
+      (none, some(added)) =>
+        documents.read(key, document => document.pages.size) == some(added.progress.page_count)
+      else => true
+    })
+
+    kept_counts = tx.keeps_rule("a job's page count is the length of its list", counts_match)
+    proved require kept_counts
 
     texts_stay = chunks.all_changes(before.chunks, ((desk, id, _), _, now) => {
       jobs.has((desk, id)) == (now is not none) and before.jobs.has((desk, id)) == (now is none)
     })
 
-    tx.guard_rule(
-      "a job keeps the document that it came with",
-      jobs_have_documents and documents_stay and texts_stay,
-    )
+    kept_texts = tx.keeps_rule("a job keeps the text that it came with", texts_stay)
+    proved require kept_texts
 
     // An honest request can break this rule, so it has a message, and gets 409 and not 500.
     within_quota = jobs.count_under(tx.user_id) <= max_jobs_per_desk

@@ -119,6 +119,16 @@ test "a job keeps the document that it came with" {
   expect not is_allowed("ann", state => state.jobs.remove(("ann", "0")))
   expect not is_allowed("ann", state => state.documents.put(("ann", "0"), blank_document(3)))
   expect not is_allowed("ann", state => state.documents.put(("ann", "1"), blank_document(3)))
+}
+
+test "a job's page count is the length of its list" {
+  job = Job { title: "report.txt", printer: "lobby", progress: Progress(2, 1) }
+  listed = each(1, 2, 3)
+  allowed = is_allowed("ann", state => state.add_job(("ann", "1"), job, blank_document(listed), ""))
+  expect allowed == (listed == 2)
+}
+
+test "a job keeps the text that it came with" {
   expect not is_allowed("ann", state => state.chunks.remove(("ann", "0", 0)))
   expect not is_allowed("ann", state => state.chunks.put(("ann", each("0", "1"), 0), ['x']))
 }
