@@ -24,7 +24,8 @@ pub fn Desk.key(self, job_id: Str) -> JobKey { (@id, job_id) }
 
 // Another desk's job gets 404, as if it didn't exist.
 pub fn Desk.find(self, state: State, job_id: Str) -> JobKey {
-  claim if succeeds { result.0 == @id }
+  claim if succeeds { result.0 == @id and result.1 == job_id }
+  claim succeeds == (state.jobs.row(@key(job_id)) is not none)
 
   key = @key(job_id)
   if not state.jobs.has(key) { fail error.not_found() }

@@ -125,6 +125,11 @@ fn find_repeat(state: State, desk: access.Desk, job: Job, document: Document) ->
 }
 
 fn show(caller: SignedIn<Text>, request: Request, id: Str) -> Report {
+  claim before report.of(_, key) { key.0 == caller.id and key.1 == id }
+  claim if succeeds {
+    any report.of(_, _) returned made { made == result }
+  }
+
   database.read(request, state => report.of(state, access.viewer_for(caller).find(state, id)))
 }
 
@@ -136,6 +141,8 @@ JobList is Json { writes_null = true }
 
 // Lists the desk's jobs, newest first.
 fn list(caller: SignedIn<Text>, request: Request, query: ListQuery) -> JobList {
+  claim before report.of(_, key) { key.0 == caller.id }
+
   database.read(request, state => {
     rows = state.jobs.all().under(access.viewer_for(caller).id).reversed()
     found = rows.page(query.from, query.limit, (key, _) => report.of(state, key))

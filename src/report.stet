@@ -23,6 +23,30 @@ pub data Report {
 pub Report is Json { writes_null = true }
 
 pub fn of(state: State, key: JobKey) -> Report {
+  // Its numbers are the saved ones.
+  claim state.jobs.row(key) is some(job)
+    and result.id == key.1
+    and result.title == job.title
+    and result.printer == job.printer
+    and result.page_count == job.progress.page_count
+    and result.copies == job.progress.copies
+    and result.total == result.page_count * result.copies
+    and result.confirmed == job.progress.confirmed
+
+  // `next` is the page of the saved list that has just the confirmed ones before it.
+  claim (result.next is none) == (result.confirmed == result.total)
+  claim if result.next is some(next) {
+    spec index = result.confirmed - (next.copy_number - 1) * result.page_count
+    0 <= index < result.page_count
+      and state.documents.row(key) is some(document)
+      and document.pages.get(index)?.number == next.page
+  }
+
+  // Its status says whether it has ended, and how. Only a printer's oldest job is `printing`.
+  claim (result.status is :done) == (result.confirmed == result.total)
+  claim (result.status is :refused) == (state.is_refused(key) and result.confirmed < result.total)
+  claim if result.status is :printing { state.is_first(key, result.printer) }
+
   job = state.jobs.get(key) else panic("the caller has found the job")
   progress = job.progress
   Report {
