@@ -130,7 +130,7 @@ fn show(caller: SignedIn<Text>, request: Request, id: Str) -> Report {
     any report.of(_, _) returned made { made == result }
   }
 
-  database.read(request, state => report.of(state, access.viewer_for(caller).find(state, id)))
+  database.read(request, state => report.for_desk(state, access.viewer_for(caller), id))
 }
 
 type ListSize = Int where 1 <= it <= 200

@@ -14,7 +14,6 @@ fn watch(caller: SignedIn<Text>, edit out: http.Stream, request: Request, id: St
   claim before report.of(_, key) { key.0 == caller.id and key.1 == id }
 
   updates.notify_on_change(request, caller.id, edit out, () => {
-    state = database.state()
-    some(report.of(state, access.viewer_for(caller).find(state, id)))
+    some(report.for_desk(database.state(), access.viewer_for(caller), id))
   })
 }

@@ -17,6 +17,7 @@ import ./job_routes
 import ./live
 import ./printer
 import ./printers
+import ./privacy
 import ./progress
 import ./spooler
 import ./state { database }

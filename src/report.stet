@@ -1,5 +1,6 @@
 // What a desk is told about a job.
 import json { Json }
+import ./access { Desk }
 import ./state { Job, JobKey, State }
 
 pub type Status = queued | printing | interrupted | done | refused
@@ -21,6 +22,9 @@ pub data Report {
 }
 
 pub Report is Json { writes_null = true }
+
+// Reports on one of the desk's own jobs, or fails with 404. privacy.stet proves what this hides.
+pub fn for_desk(state: State, desk: Desk, id: Str) -> Report { of(state, desk.find(state, id)) }
 
 pub fn of(state: State, key: JobKey) -> Report {
   // Its numbers are the saved ones.
