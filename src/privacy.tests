@@ -1,7 +1,8 @@
 // Each scene is played twice, and outsiders have to get the same replies from every route in both.
+import tasks
 import server/scenarios { Peers, anonymous, set_peer }
 import server/two_worlds
-import ./print_room { FakePrinters, await_status, document, sign_up, submit, with_server }
+import ./print_room { FakePrinters, await_status, document, sign_up, submit, texts, with_server }
 
 with scenarios, Peers = FakePrinters {}
 
@@ -36,5 +37,80 @@ test "a desk that waits behind another's job can't tell what it is" {
 
     behind = submit(bo.with_header("idempotency-key", "k"), "payslips")
     expect behind.text_at("status") == "queued"
+  })
+}
+
+// The access test in main.tests can't judge events, which carry no data, and never repeats a key.
+// So the scenes below do that.
+test "another desk's events are refused just as those of a job that doesn't exist" {
+  with_server(() => {
+    (ann, bo) = (sign_up("ann"), sign_up("bo"))
+    id = submit(ann, document("a", 60)).text_at("id")
+    (real, made_up) = (bo.get("/jobs/{id}/events"), bo.get("/jobs/{"0".repeat(32)}/events"))
+    expect real.status() == 404 and made_up.status() == 404 and real.body == made_up.body
+    expect anonymous().get("/jobs/{id}/events").status() == 401
+  })
+}
+
+test "a desk gets no event when other desks' jobs come, print or go" {
+  with_server(() => {
+    (ann, bo) = (sign_up("ann"), sign_up("bo"))
+    ahead = submit(ann, document("a", 60)).text_at("id")
+    events = bo.stream("/jobs/{submit(bo, "memo").text_at("id")}/events")
+    expect events.next(1s).contains("changed")
+
+    behind = submit(ann, "behind").text_at("id")
+    await_status(ann, submit(ann, "elsewhere", printer: "annex").text_at("id"), "done")
+    expect ann.delete("/jobs/{behind}").status() == 204
+    set_peer("lobby", :down)
+    await_status(ann, ahead, "interrupted")
+    expect events.read_for(10s).is_empty()
+
+    expect ann.delete("/jobs/{ahead}").status() == 204
+    expect events.next(1s).contains("changed")  // It's no longer queued.
+  })
+}
+
+test "a stream ends soon after its desk logs out" {
+  with_server(() => {
+    ann = sign_up("ann")
+    id = submit(ann, "memo").text_at("id")
+    await_status(ann, id, "done")
+    events = ann.stream("/jobs/{id}/events")
+    expect events.next(1s).contains("changed")
+    expect ann.post("/logout", "").status() == 204
+    _ = events.wait_for_close(1m)
+  })
+}
+
+test "desks that use one idempotency key at the same time each get a job of their own" {
+  with_server(() => {
+    desks = [sign_up("ann"), sign_up("bo")].map(desk => desk.with_header("idempotency-key", "k"))
+    contents: List<Text> = ["memo", each("memo", "payslips")]
+    ids = simulate(only: [], () => {
+      tasks.map_index(4, i => submit(desks[i % 2], contents[i % 2]).text_at("id"))
+    })
+
+    expect ids[0] == ids[2] and ids[1] == ids[3] and ids[0] != ids[1]
+    for i, desk in desks { await_status(desk, ids[i], "done") }
+    expect texts(Peers.sent).sorted() == contents
+
+    // Deleting a job frees its own desk's key, and nobody else's.
+    expect desks[0].delete("/jobs/{ids[0]}").status() == 204
+    expect not ids.has(submit(desks[0], "another").text_at("id"))
+    expect submit(desks[1], contents[1]).text_at("id") == ids[1]
+  })
+}
+
+test "another desk's cursor lists none of its jobs" {
+  with_server(() => {
+    (ann, bo) = (sign_up("ann"), sign_up("bo"))
+    for desk in [ann, bo, ann, bo] { expect submit(desk, "memo").status() == 201 }
+    for (owner, other) in [(ann, bo), (bo, ann)] {
+      jobs = owner.get("/jobs")
+      listed = other.get("/jobs?from={owner.get("/jobs?limit=1").text_at("next")}")
+      expect listed.status() == 200
+      for i in 0..2 { expect not listed.contains(jobs.text_at("jobs.{i}.id")) }
+    }
   })
 }
