@@ -1,0 +1,150 @@
+// Runs generated days in the print room, and compares the paper and the desks' reports with a plain
+// model. This covers what joins the proved parts: the form, the queue, the store and the JSON.
+import server/scenarios { Peers, TestClient, kill, power_loss, send_sigterm, set_peer, start, wait }
+import ./print_room { FakePrinters, document, sign_up, submit, texts, with_server }
+
+with scenarios, Peers = FakePrinters {}
+
+const page_count = 4
+
+// The printers refuse this page, which is in the second job if that selects it.
+const bad_page = "job1 3"
+
+type Desk = ann | bo
+type Tray = lobby | annex
+type PageNumber = Int where 1 <= it <= page_count
+type Few = Int where 1 <= it <= 3
+data Upload { desk: Desk, printer: Tray, ends: [(PageNumber, PageNumber); 2], copies: Few }
+
+type Mishap = kill | power_loss | sigterm | outage(Tray) | lost_answers | delete(Few)
+
+// Each step submits a job, lets it print for a while, and may then have something go wrong.
+data Step { upload: Upload, pause: Few, mishap: Mishap? }
+type Steps = List<Step> where it.size <= 6
+
+data Sheet { page: Int, copy_number: Int, text: Text }
+
+// `sheets` is the job's expanded list, and `confirmed` is the count that its desk last saw.
+data ModelJob {
+  id: Text,
+  upload: Upload,
+  title: Text,
+  sheets: List<Sheet>,
+  confirmed: Int = 0,
+  is_deleted: Bool = false,
+}
+
+fn submit_job(desk: TestClient, upload: Upload, title: Str) -> ModelJob {
+  ranges = upload.ends.map(((a, b)) => (min(a, b), max(a, b)))
+  var sheets = List<Sheet>()
+  for copy_number in 1..=upload.copies {
+    for page in 1..=page_count {
+      if ranges.any(((first, last)) => first <= page <= last) {
+        sheets.push(Sheet { page, copy_number, text: "{title} {page}" })
+      }
+    }
+  }
+
+  pages = ranges.map(((first, last)) => "{first}-{last}").join(",")
+  reply = submit(desk, document(title, page_count), pages, "{upload.copies}", upload.printer.name)
+  ModelJob { id: reply.text_at("id"), upload, title, sheets }
+}
+
+// The job's sheets that have come out of its printer. One that's printed twice running counts once.
+fn ModelJob.printed(self) -> List<Text> {
+  var pages = Peers.printed.filter(page => page.text.starts_with(@title))
+  if not Peers.remembers { pages.dedup() }
+  texts(pages, @upload.printer.name)
+}
+
+// `since` is how many pages had been sent when the desk last looked.
+fn ModelJob.check_report(edit self, desk: TestClient, since: Size) {
+  for sheet in @sheets[..@confirmed] {
+    id = "{@id}-{sheet.copy_number}-{sheet.page}"
+    expect not Peers.sent[since..].any(page => page.id == id)
+  }
+
+  report = desk.get("/jobs/{@id}")
+  confirmed = report.int_at("confirmed")
+  expect @confirmed <= confirmed <= @printed().size and report.int_at("total") == @sheets.size
+  expect report.json_at("next") == match @sheets.get(confirmed) {
+    some(next) => "\{\"page\":{next.page},\"copy\":{next.copy_number}}"
+    none => "null"
+  }
+
+  @confirmed = confirmed
+}
+
+// Checks a job that has had all the time that it needs.
+fn ModelJob.check_ending(self, desk: TestClient) {
+  all = @sheets.map(sheet => sheet.text)
+  printable = all[..all.find(bad_page) else all.size]
+  if @is_deleted {
+    expect @printed() == printable.first_items(@printed().size)
+  } else {
+    expect @printed() == printable and @confirmed == printable.size
+    status = if all.has(bad_page) { "refused" } else { "done" }
+    expect desk.get("/jobs/{@id}").text_at("status") == status
+  }
+}
+
+fn suffer(mishap: Mishap, desks: [TestClient], edit jobs: List<ModelJob>) {
+  match mishap {
+    :kill => kill()
+    :power_loss => power_loss()
+    :sigterm => _ = send_sigterm()
+    :outage(printer) => {
+      set_peer(printer.name, :down)
+      wait(5s)
+      set_peer(printer.name, :ok)
+    }
+    :lost_answers => for job in jobs { Peers.drops.extend(job.sheets.map(sheet => sheet.text)) }
+    :delete(number) => {
+      edit job = jobs[(number - 1) % jobs.size]
+      status = desks[Int(job.upload.desk)].delete("/jobs/{job.id}").status()
+      expect status == if job.is_deleted { 404 } else { 204 }
+      job.is_deleted = true
+    }
+  }
+
+  if mishap is :kill | :power_loss | :sigterm { start([]) }
+}
+
+fn check_reports(desks: [TestClient], edit jobs: List<ModelJob>, since: Size) {
+  for edit job in jobs {
+    if not job.is_deleted { job.check_report(desks[Int(job.upload.desk)], since) }
+  }
+}
+
+test "each printer prints its jobs whole and in turn, whatever happens" (
+  steps: Steps,
+  remembers: Bool,
+) {
+  set_time_limit(5m)
+  with_server(() => {
+    Peers.remembers = remembers
+    Peers.refused = bad_page
+    desks = [sign_up("ann"), sign_up("bo")]
+    var jobs = List<ModelJob>(), since: Size = 0
+    for number, step in steps {
+      jobs.push(submit_job(desks[Int(step.upload.desk)], step.upload, "job{number}"))
+      wait(700ms * step.pause)
+      if step.mishap is some(mishap) { suffer(mishap, desks, edit jobs) }
+      check_reports(desks, edit jobs, since)
+      since = Peers.sent.size
+    }
+
+    wait(10m)
+    check_reports(desks, edit jobs, since)
+    for job in jobs { job.check_ending(desks[Int(job.upload.desk)]) }
+
+    // A page's text begins with its job's title, and titles sort as their jobs were submitted.
+    for printer in Tray.all {
+      titles = texts(Peers.sent, printer.name).map(text => copy text.cut(' ').0)
+      expect titles.is_sorted()
+      expect titles.all(
+        title => jobs.any(job => job.title == title and job.upload.printer == printer)
+      )
+    }
+  })
+}
