@@ -37,9 +37,22 @@ test "whatever fails, an accepted job is kept, and each page is printed once and
   })
 }
 
-// In the test above, a printer may take up a call 30 s after it was sent. A page that was sent once
-// before it was confirmed can then arrive afterward. The tests below are about what is sent, and
-// see only what arrives, so their printer takes up a call before the spooler could try again.
+test "whatever fails as a printer goes from one job to the next, the two aren't mixed" {
+  set_time_limit(5m)
+  with_server(() => {
+    (ann, bo) = (sign_up("ann"), sign_up("bo"))
+    expect submit(ann, document("a", 2)).status() == 201
+    second = submit(bo, document("b", 2)).text_at("id")
+    simulate(() => wait(1s))
+    await_status(bo, second, "done")
+    wait(40s)
+    expect texts(Peers.printed) == ["a 1", "a 2", "b 1", "b 2"]
+  })
+}
+
+// In the tests above, a printer may take up a call 30 s after it was sent. A page that was sent
+// once before it was confirmed can then arrive afterward. The tests below are about what is sent,
+// and see only what arrives, so their printer takes up a call before the spooler could try again.
 fn act_promptly() { scenarios.set_peer_deadline("lobby", 50ms) }
 
 test "a printer that keeps a record is never sent a page that it has printed" {

@@ -1,4 +1,5 @@
 // Scenes about desks and their jobs.
+import multipart
 import tasks
 import server/access_test { Customer }
 import server/request_search
@@ -74,6 +75,34 @@ test "a job has 1 to 10,000 copies" with scenarios {
     for copies in ["0", "-1", "10001", "two", "99999999999999999999"] {
       expect submit(ann, report, copies: copies).contains("bad_copies")
     }
+  })
+}
+
+test "a form that's too large, or that leaves out or repeats a field, is rejected" with scenarios {
+  with_server(() => {
+    ann = sign_up("ann")
+    file: multipart.Part = :file("document", "report.txt", "", "memo")
+    lobby: multipart.Part = :field("printer", "lobby")
+    expect post_form(ann, [file]).contains("unknown_printer")
+    expect post_form(ann, [lobby, file, file]).status() == 400
+    expect post_form(ann, [lobby, :field("pages", "1"), :field("pages", ""), file]).status() == 400
+    expect submit(ann, "\u{c}".repeat(100_001)).contains("too_many_pages")
+    expect submit(ann, "a".repeat(32 << 20)).status() == 413
+    expect ann.get("/jobs").int_at("jobs.size") == 0
+  })
+}
+
+test "a long title is cut between characters, and a long id finds no job" with scenarios {
+  with_server(() => {
+    ann = sign_up("ann")
+    job = post_form(ann, [
+      :field("printer", "lobby"),
+      :file("document", "é".repeat(200), "", "memo"),
+    ])
+    expect job.text_at("title") == "é".repeat(127)
+
+    path = "/jobs/{"a".repeat(4000)}"  // A much longer path gets 414.
+    expect ann.get(path).status() == 404 and ann.delete(path).status() == 404
   })
 }
 

@@ -37,6 +37,23 @@ test "a job waits for a printer that's off for a week, and holds up no other" {
   })
 }
 
+test "a printer whose only job is deleted during an outage takes the next one" {
+  with_server(() => {
+    ann = sign_up("ann")
+    set_peer("lobby", :down)
+    first = submit(ann, document("a", 2)).text_at("id")
+    await_status(ann, first, "interrupted")
+    expect ann.delete("/jobs/{first}").status() == 204
+
+    // The next job comes either while the old turn is still waiting, or once it has found no work.
+    wait(each(0s, 1m))
+    second = submit(ann, document("b", 2)).text_at("id")
+    set_peer("lobby", :ok)
+    await_status(ann, second, "done")
+    expect texts(Peers.sent) == ["b 1", "b 2"]
+  })
+}
+
 test "a page whose acknowledgment is lost is sent again only if the printer keeps no record" {
   with_server(() => {
     Peers.remembers = each(true, false)
