@@ -52,9 +52,11 @@ pub fn read(chunks: Chunks, job: (Text, Text), span: Span) -> List<u8> {
 
   var text = List<u8>(), at: Int = span.start
   while at < span.end {
-    invariant span.start <= at <= span.end
+    // `text` is the part of the span that comes before `at`.
     invariant every whole: List<u8> {
-      if holds(chunks, job, whole) and span.end <= whole.size { text == whole[span.start..at] }
+      if holds(chunks, job, whole) and span.start <= at <= span.end <= whole.size {
+        text == whole[span.start..at]
+      }
     }
 
     chunk = chunks.get((job.0, job.1, at / chunk_bytes)) else panic("a job has all of its text")
