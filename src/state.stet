@@ -220,7 +220,7 @@ pub State is saved_state.Stored {
     // Together with `Progress.next`, this is what keeps a page from being skipped or sent again.
     in_step = jobs.all_changes(before.jobs, (_, was, now) => match (was, now) {
       (some(earlier), some(later)) => later.follows(earlier)
-      (none, some(added)) => added.progress.confirmed == 0
+      (none, some(added)) => added.progress.confirmed == 0 and added.trouble is none
       (_, none) => true
     })
 

@@ -55,6 +55,12 @@ test "a job moves on from its first page, a page at a time" {
   })
 }
 
+test "a new job isn't refused or interrupted" {
+  trouble: Trouble = each(:refused, :interrupted)
+  job = Job { title: "report.txt", printer: "lobby", progress: Progress(2, 1), trouble }
+  expect not is_allowed("ann", state => state.add_job(("ann", "1"), job, blank_document(2), ""))
+}
+
 test "a job never goes back, and keeps its printer, pages and copies" {
   key: JobKey = ("ann", "0")
   expect not is_allowed("", state => _ = state.jobs.update(key, job => { job.printer = "annex" }))
