@@ -21,6 +21,9 @@
 4. A job's confirmed count never exceeds its page count times its copies, and never goes down.
 5. Nobody else's pages land in the middle of my job.
 6. A job that was accepted isn't lost, and no other desk can see it or remove it.
+7. A page counts as confirmed only if my job's own printer acknowledged that very page.
+8. The count and the resume point that I'm shown are the saved ones.
+9. A job that's done or refused stays so.
 
 ## Other rules
 - A selection may have spaces, overlaps and any order. Page 0, a backward range such as 5-3 and an
@@ -34,6 +37,7 @@
 - An idempotency key lasts as long as its job. A repeat gets that job as it is now, and one with
   another document, printer, selection or copy count gets 409.
 - Each printer takes its jobs in the order that they were submitted.
+- A desk can tell that some job is ahead of its own, from `queued`, but not whose or what it is.
 - An interrupted job is retried for as long as it takes, at most 10 s apart, and the jobs behind it
   wait. That includes one whose printer is no longer listed, or whose document can't be read.
 - A refused job is over, and the printer goes on to the next. Its `next` shows where it stopped.

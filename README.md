@@ -66,25 +66,61 @@ again. A page is *confirmed* once the spooler has saved its acknowledgment.
 
 ## What's proved, and what isn't
 
-Proved:
-- A selection's ranges expand to exactly their pages, in ascending order with no duplicates, and are
-  rejected exactly when a page lies beyond the document.
+The proofs take the library's word for its store, its job queue and its HTTP client. Those about
+saved data cover every route and all background work, but not rows that are edited from outside.
+
+Proved, about which pages a job has:
+- A document is cut at its form feeds and nowhere else. No text is left out but line breaks at its
+  end.
+- A selection expands to exactly its pages, in ascending order with no duplicates, and a blank one
+  to all of them. It's rejected exactly when an item can't be read or a page lies beyond the
+  document. An item written as `7` or `10-12` is read as those pages. Other spellings are only
+  tested.
+- A new job is saved with the printer, pages and copies of its form, and the text that those pages
+  were found in. Its page count is the length of its list of pages, and none of these changes later.
+- A repeated upload is only ever answered with a job of that desk's, which has the same printer,
+  pages, copies and document hash. That a repeat is recognized is only tested.
+
+About printing and resuming:
 - The resume point is the first unacknowledged page of the expanded list, and a page that was
   confirmed is never the resume point again.
-- A job's confirmed count never exceeds its page count times its copies. No route or background
-  work lowers it, or raises it by more than one at a time.
-- Each try forwards at most one page, which is a job's saved resume point. It's sent only after the
-  printer has been asked about it.
-- Only its own desk adds or removes a job.
+- Each try forwards at most one page, which is the saved resume point of the oldest job that's
+  waiting for that printer. It sends that page's own text and id, and only after the printer has
+  answered that it has no record of the id. Another job id, copy or page number gives another id.
+- A try reports a page as printed exactly when the printer has acknowledged its id. Saving that
+  report adds one to the job's count if the job is waiting on that page, and nothing else adds to
+  it.
+- A job's confirmed count never exceeds its page count times its copies, never goes down, and rises
+  by at most one in any change.
+- A job is refused only if its printer turned down the page, and one that's done or refused stays
+  so.
+- A printer is given a turn in the queue only if it has none. It's left with one after each new job,
+  and after each saved try that leaves it work. The queue is told to run one at a time for it.
 
-Checked at every change: a job keeps the document that it came with, and a desk stays in its quota.
+About what a desk can do and see:
+- Only its own desk adds or removes a job, and no desk edits one.
+- A job's report has its saved count and resume point, and says `done` or `refused` exactly when
+  that's so. Showing, listing and watching jobs only make reports on the caller's own.
+- Other desks' jobs make no difference to `GET /jobs/ID`, or to what its events watch, except
+  between `queued` and `printing`. That includes a 404. The proof says nothing of timing, and trusts
+  those two handlers to add nothing to what `report.for_desk` gives them.
+
+Checked at every change:
+- A new job's id sorts after all that are waiting for its printer. Given that check, it's proved
+  that a job stays first in line until it's done, refused or deleted.
+- A desk stays in its quota.
 
 Only tested:
-- Reading a selection's text, finding a document's pages, reading a page from disk, and telling an
-  acknowledgment from any other answer.
-- That a printer has only one try under way, and finishes one job before it starts the next. "A
-  confirmed page is never sent again" rests on that as well as on the proofs.
+- That the queue runs a printer's turns one at a time, under that printer's name, and saves each
+  try's own report before it starts the next. "A confirmed page is never sent again" and "nobody
+  else's pages land in my job" rest on that as well as on the proofs.
 - That jobs survive and resume after kills, power losses, disk faults and dropped connections. A
-  printer that keeps a record prints each page once. One that doesn't may print the page that was
-  in doubt again.
-- That no desk sees another's jobs, that a repeated upload makes one job, and the live events.
+  printer that keeps a record prints each page once. One that doesn't may print the page that was in
+  doubt again.
+- That a valid upload is accepted and is printed in the end, and that a PDF or a form that's too
+  large is rejected.
+- Taking a form apart, finding a printer's address by its name, signing a desk in, and the JSON of a
+  report. src/model.tests compares the whole server with a plain model.
+- That a list has all of the desk's jobs, when events are sent, and that no list, upload,
+  idempotency key or event gives away another desk's job. The access test notes that it can't judge
+  the last two, so src/privacy.tests has scenes for them.
