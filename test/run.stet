@@ -1,6 +1,6 @@
-// Checks the built server on real sockets and files: kills in the middle of a job, and the largest
-// job that it takes. It runs in an empty folder, with the program's path in PROGRAM, a free port in
-// PORT, and its address in URL. The fake printer listens on the next port.
+// Checks the built server on real sockets and files: a large desk that leaves, kills in the middle
+// of a job, and the largest job that it takes. It runs in an empty folder, with the program's path
+// in PROGRAM, a free port in PORT, and its address in URL. The fake printer is on the next port.
 import exec
 import io
 import json { Json }
@@ -29,12 +29,27 @@ ArrivalList is Arrivals {
 }
 
 // Starts the server, and waits until it says that it's ready.
-fn start() -> exec.Child {
+fn start(variables: List<exec.EnvVar> = []) -> exec.Child {
   program = settings.program("PROGRAM") else panic("PROGRAM isn't set")
-  options = exec.Start { output: :pipe, error: :inherit, overrides: exec.any_environment() }
+  options = exec.Start {
+    output: :pipe,
+    error: :inherit,
+    settings: variables,
+    overrides: exec.any_environment(),
+  }
+
   :started(server) = exec.start(program, options) else panic("the server didn't start")
   if Exec.stream(server, :output)?.next() is none { panic("the server didn't start") }
   server
+}
+
+fn sign_up(name: Str) -> web.Client {
+  url = settings.url("URL") else panic("URL isn't set")
+  var api = web.Client { site: web.site(url), timeout: 1m }
+  login = Login { name, password: "a long password" }
+  token = api.post_json<Joined>("/join", json.encode(login)).token
+  api.auth = web.bearer_from_secret(copy token, url)
+  api
 }
 
 fn submit(api: web.Client, document: Str, pages: Str, copies: Int) -> Job {
@@ -54,6 +69,20 @@ fn await_confirmed(api: web.Client, job: Job, count: Int) {
     if Clock.monotonic() > deadline { panic("the job is stuck") }
     _ = tasks.sleep(5ms)
   }
+}
+
+// The desk's documents are within its quota, but don't fit in the server's memory all at once.
+fn check_leaving() {
+  server = start([exec.EnvVar { name: "STET_MEMORY", value: "128M" }])
+  (leaver, next_in_line) = (sign_up("bo"), sign_up("cy"))
+  _ = submit(leaver, "page\u{c}".repeat(100), "", copies: 10_000)
+  for _ in 0..80 { _ = submit(leaver, "a".repeat(2 << 20), "", copies: 1) }
+  memo = submit(next_in_line, "memo", "", copies: 1)
+
+  _ = leaver.request("/me", web.Request { method: "DELETE" })
+  await_confirmed(next_in_line, memo, 1)
+  _ = Arrivals.take_all()
+  if exec.stop(server, :term, 10s) is not :exited(0) { panic("the server didn't stop cleanly") }
 }
 
 fn check_resuming(api: web.Client, edit server: exec.Child) {
@@ -90,12 +119,10 @@ fn check_largest_jobs(api: web.Client) {
 }
 
 fn run_checks() {
-  url = settings.url("URL") else panic("URL isn't set")
-  var api = web.Client { site: web.site(url), timeout: 1m }, server = start()
-  login = Login { name: "ann", password: "a long password" }
-  token = api.post_json<Joined>("/join", json.encode(login)).token
-  api.auth = web.bearer_from_secret(copy token, url)
+  check_leaving()
 
+  var server = start()
+  api = sign_up("ann")
   check_resuming(api, edit server)
   check_largest_jobs(api)
   if exec.stop(server, :term, 10s) is not :exited(0) { panic("the server didn't stop cleanly") }
