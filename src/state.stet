@@ -106,6 +106,11 @@ const max_jobs_per_desk = 10_000
 const max_pages_per_desk = 1_000_000
 const max_bytes_per_desk = 1 << 30
 
+// The store holds all that a change removes in memory, even from a table on disk, and other changes
+// wait meanwhile. So this is the most that one may remove, unless it's a single job.
+const max_jobs_removed = 500
+const max_bytes_removed = 4 << 20
+
 pub fn State.add_job(edit self, key: JobKey, take job: Job, take document: Document, text: [u8]) {
   // Later ids sort after earlier ones, but a proof doesn't know that, so it's tested at each call.
   require @is_behind_all(key.1, job.printer)
@@ -278,6 +283,14 @@ pub State is saved_state.Stored {
 
     kept_texts = tx.keeps_rule("a job keeps the text that it came with", texts_stay)
     proved require kept_texts
+
+    removed_jobs = before.jobs.size() - jobs.size()
+    removed_bytes = -documents.total_change(before.documents, document => document.size)
+    tx.guard_rule(
+      "a change removes one job, or a batch of small ones",
+      removed_jobs <= 1
+        or (removed_jobs <= max_jobs_removed and removed_bytes <= max_bytes_removed),
+    )
 
     // An honest request can break this rule, so it has a message, and gets 409 and not 500.
     within_quota = jobs.count_under(tx.user_id) <= max_jobs_per_desk

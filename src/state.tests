@@ -167,6 +167,46 @@ test "a desk's documents have at most 1 GiB" {
   expect is_allowed("ann", state => state.add_job(("ann", "1"), job, document, "")) == (extra == 0)
 }
 
+// Gives Ann a job for each of these sizes of document. Their texts are left out, to save time.
+fn state_with_documents(sizes: [Size]) -> State {
+  var state = State {}
+  job = Job { title: "report.txt", printer: "lobby", progress: Progress(1, 1) }
+  for i, size in sizes {
+    state.add_job(("ann", i.zero_pad(5)), job, Document { ..blank_document(1), size }, "")
+  }
+
+  state
+}
+
+fn can_remove_at_once(sizes: [Size]) -> Bool {
+  is_allowed_from(state_with_documents(sizes), "ann", state => {
+    for key in state.jobs.all().keys() { state.remove_job(key) }
+  })
+}
+
+test "a change removes one job, or a batch of small ones" {
+  expect can_remove_at_once([32 << 20])
+  expect can_remove_at_once([2 << 20, 2 << 20]) and not can_remove_at_once([4 << 20, 1])
+  expect can_remove_at_once(List.filled(500, 1)) and not can_remove_at_once(List.filled(501, 1))
+}
+
+type DocumentSize = Int where 1 <= it <= 32 << 20
+type LargeSizes = List<DocumentSize> where it.size <= 20
+type SmallJobCount = Int where 0 <= it <= 1200
+
+test "whatever jobs a member has, the rules let them all be removed" (
+  large: LargeSizes,
+  small: SmallJobCount,
+) {
+  var state = state_with_documents(List.filled(small, Size(1)) + large.map(size => Size(size)))
+  var tx = saved_state.fake_tx("ann", Moment.epoch())
+  before = copy state
+  state.remove_member(edit tx, "ann")
+  saved_state.run_rules(before, state, edit tx)
+  expect tx.broken_rule is none
+  expect state.jobs.size() == 0
+}
+
 test "a removed member's jobs are deleted, and nobody else's are" {
   var state = State {}, tx = saved_state.fake_tx("ann", Moment.epoch())
   add_job(edit state, ("ann", "0"))
