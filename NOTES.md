@@ -33,6 +33,8 @@
   first 255 bytes of its file's name.
 - A job stays, even when it's done, until its desk deletes it. A desk may keep 10,000 jobs, with a
   million selected pages and 1 GiB of documents between them.
+- A deleted account's jobs are removed in batches, so if it had many, a few more of its pages may be
+  printed meanwhile.
 - A deleted job's document may stay in the store's files for up to a day.
 - An idempotency key lasts as long as its job. A repeat gets that job as it is now, and one with
   another document, printer, selection or copy count gets 409.

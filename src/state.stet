@@ -123,9 +123,12 @@ pub fn State.add_job(edit self, key: JobKey, take job: Job, take document: Docum
   texts.add(edit @chunks, key, text)
 }
 
+fn State.document_size(self, key: JobKey) -> Size {
+  @documents.read(key, document => document.size) else panic("a job has a document")
+}
+
 pub fn State.remove_job(edit self, key: JobKey) {
-  size = @documents.read(key, document => document.size) else panic("a job has a document")
-  texts.remove(edit @chunks, key, size)
+  texts.remove(edit @chunks, key, @document_size(key))
   @jobs.remove(key)
   @documents.remove(key)
 }
@@ -201,10 +204,17 @@ pub fn State.page_at(self, key: JobKey, place: Place) -> Page {
   @documents.read(key, document => document.pages[place.index]) else panic("a job has a document")
 }
 
-// Deletes a removed member's jobs. The library calls it as that member.
-pub fn State.remove_member(edit self, edit tx: Tx, _member_id: Str) {
+// Deletes a batch of a removed member's jobs, oldest first, and returns whether any are left.
+pub fn State.remove_member(edit self, member_id: Str) -> Bool {
   State { jobs: _, documents: _, chunks: _ } = self  // A new table won't compile until it's listed.
-  for key in @jobs.keys_in(:under(tx.user_id)) { @remove_job(key) }
+  var bytes = 0
+  for number, key in @jobs.all().under(member_id).limit(max_jobs_removed).keys() {
+    bytes += @document_size(key)
+    if number > 0 and bytes > max_bytes_removed { break }
+    @remove_job(key)
+  }
+
+  @jobs.count_under(member_id) > 0
 }
 
 pub State is saved_state.Stored {

@@ -199,19 +199,19 @@ test "whatever jobs a member has, the rules let them all be removed" (
   small: SmallJobCount,
 ) {
   var state = state_with_documents(List.filled(small, Size(1)) + large.map(size => Size(size)))
-  var tx = saved_state.fake_tx("ann", Moment.epoch())
-  before = copy state
-  state.remove_member(edit tx, "ann")
-  saved_state.run_rules(before, state, edit tx)
-  expect tx.broken_rule is none
-  expect state.jobs.size() == 0
+  while state.jobs.size() > 0 {
+    expect is_allowed_from(state, "ann", after => _ = after.remove_member("ann"))
+    count = state.jobs.size()
+    has_more = state.remove_member("ann")
+    expect state.jobs.size() < count and has_more == (state.jobs.size() > 0)
+  }
 }
 
 test "a removed member's jobs are deleted, and nobody else's are" {
-  var state = State {}, tx = saved_state.fake_tx("ann", Moment.epoch())
+  var state = State {}
   add_job(edit state, ("ann", "0"))
   add_job(edit state, ("bo", "0"), printer: "annex")
-  state.remove_member(edit tx, "ann")
+  expect not state.remove_member("ann")
   expect state.jobs.all().keys() == [("bo", "0")]
   expect state.chunks.all().keys() == [("bo", "0", 0)]
   expect state.documents.all().keys() == [("bo", "0")]
