@@ -49,6 +49,21 @@ test "a job has the pages that were selected, and a bad selection is rejected" w
   })
 }
 
+// Python's requests sends every field this way if it's passed in `files`.
+test "a selection that's sent as a file is rejected, and not ignored" with scenarios {
+  with_server(() => {
+    ann = sign_up("ann")
+    reply = post_form(ann, [
+      :field("printer", "lobby"),
+      :file("pages", "pages", "", "2"),
+      :file("document", "report.txt", "", document("report", 12)),
+    ])
+
+    expect reply.status() == 400 and reply.contains("unknown_field")
+    expect ann.get("/jobs").int_at("jobs.size") == 0
+  })
+}
+
 test "a job goes to one of the listed printers" with scenarios {
   with_server(() => {
     ann = sign_up("ann")
