@@ -53,6 +53,11 @@ fn submit(
     }
   }
 
+  // No part of the form is passed over. `order.read` claims that of its text fields.
+  claim if succeeds {
+    every file in form.files { file.header.field_name == "document" }
+  }
+
   upload = form.file("document") else fail error.bad_request("Send a file named document.")
   printer_names = printers.names()
   wanted = request.compute(() => order.read(form.fields, upload.content, printer_names))

@@ -23,6 +23,11 @@ pub fn read(fields: multipart.Fields, document: [u8], printer_names: [Text]) -> 
       and result.pages == select_pages(find_pages(document), fields.get("pages") else "")
   }
 
+  // A form with any other field is rejected.
+  claim if succeeds {
+    every field in fields.all { field.0 is "printer" | "pages" | "copies" }
+  }
+
   // If a misspelled field were ignored, the whole document might be printed.
   if not fields.all.all(((name, _)) => field_names.has(name)) {
     fail error.bad_request("The form has an unknown field.", code: "unknown_field")
