@@ -27,7 +27,7 @@
 
 ## Other rules
 - A selection may have spaces, overlaps and any order. Page 0, a backward range such as 5-3 and an
-  empty item are rejected, and so is a form with an unknown field.
+  empty item are rejected, and so is a form with an unknown field, or with any file but `document`.
 - A blank page counts if a form feed ends it. Line breaks after the last form feed aren't a page.
 - A form has at most 32 MiB, a document 100,000 pages, and a job 10,000 copies. A job's title is the
   first 255 bytes of its file's name.

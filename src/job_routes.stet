@@ -59,6 +59,10 @@ fn submit(
   }
 
   upload = form.file("document") else fail error.bad_request("Send a file named document.")
+  if not form.files.all(file => file.header.field_name == "document") {
+    fail error.bad_request("Only the document may be sent as a file.", code: "unknown_field")
+  }
+
   printer_names = printers.names()
   wanted = request.compute(() => order.read(form.fields, upload.content, printer_names))
   job = Job {
