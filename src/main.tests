@@ -82,6 +82,13 @@ test "the server doesn't start without a usable list of printers" with scenarios
   })
 }
 
+test "the server doesn't start with one printer under two names" with scenarios {
+  config = `{"printers":{"lobby":"http://lobby:631","default":"http://lobby:631"}}`
+  scenarios.run(main, autostart: false, files: [("printers.json", config.bytes)], () => {
+    expect scenarios.start_command("").wait_for_exit(1m) == 2
+  })
+}
+
 test "a job has 1 to 10,000 copies" with scenarios {
   with_server(() => {
     (ann, report) = (sign_up("ann"), document("report", 3))
