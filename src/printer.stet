@@ -1,6 +1,7 @@
 // Talks to one printer. README.md describes the protocol.
 import error
 import json { Json }
+import url
 import web
 
 // How long a printer may take to print a page and acknowledge it.
@@ -9,9 +10,19 @@ pub const page_timeout = 2m
 const question_timeout = 10s
 const max_answer_bytes = 65_536
 
-pub type Printer { api: web.Client }
+pub type Printer { api: web.Client, pub readonly address: Text }
 
-pub fn Printer.new(url: Url) -> Printer { Printer { api: web.Client { site: web.site(url) } } }
+pub fn Printer.new(base: Url) -> Printer {
+  Printer { api: web.Client { site: web.site(base) }, address: usual_spelling(base) }
+}
+
+// Spells an address in one way, whatever its host's case, default port or final slash.
+fn usual_spelling(address: Str) -> Text {
+  parts = url.parse(address) else return address
+  host = parts.normalized_host() else return address
+  port = parts.port else if parts.normalized_scheme() == "https" { 443 } else { 80 }
+  "{host}:{port}{parts.path.trim_suffix("/")}?{parts.query else ""}"
+}
 
 pub type Answer = printed | refused
 

@@ -7,7 +7,12 @@ import ./printer { Printer }
 // Each printer's name and address.
 data Config is Json { printers: Map<Text, system.Setting> }
 
-pub type Printers { by_name: Map<Text, Printer> }
+// Each name has its own line of jobs, so two names for one printer would mix their pages.
+pub type Printers { by_name: Map<Text, Printer> } where are_distinct(by_name)
+
+fn are_distinct(by_name: Map<Text, Printer>) -> Bool {
+  Set.of(by_name.map((_, printer) => printer.address)).size == by_name.size
+}
 
 // Reads the file that the setting PRINTERS names.
 pub fn load() -> Printers {
