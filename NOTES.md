@@ -38,6 +38,8 @@
 - A deleted job's document may stay in the store's files for up to a day.
 - An idempotency key lasts as long as its job. A repeat gets that job as it is now, and one with
   another document, printer, selection or copy count gets 409.
+- The server doesn't start if two printers have one address. It can't tell if two different
+  addresses lead to one printer, and rule 5 doesn't hold between those.
 - Each printer takes its jobs in the order that they were submitted.
 - A desk can tell that some job is ahead of its own, from `queued`, but not whose or what it is.
 - An interrupted job is retried for as long as it takes, at most 10 s apart, and the jobs behind it

@@ -31,6 +31,10 @@ pub fn load() -> Printers {
     fail settings.invalid("PRINTERS", "the file lists no printers")
   }
 
+  if not are_distinct(by_name) {
+    fail settings.invalid("PRINTERS", "two names have one address, so their jobs would be mixed")
+  }
+
   Printers { by_name }
 }
 
