@@ -106,6 +106,22 @@ test "SIGTERM starts no page, and waits a few seconds for the one that's printin
   })
 }
 
+test "SIGTERM starts no page even if the printer is just being asked about it" {
+  with_server(() => {
+    Peers.remembers = false
+    Peers.page_time = 0s
+    ann = sign_up("ann")
+    set_peer("lobby", :slow(5s))
+    id = submit(ann, "memo").text_at("id")
+    wait(1s)
+    _ = send_sigterm()
+
+    start([])
+    await_status(ann, id, "done")
+    expect texts(Peers.sent) == ["memo"]
+  })
+}
+
 test "while an acknowledgment can't be saved, nothing more is sent" {
   with_server(() => {
     Peers.remembers = false
