@@ -122,6 +122,27 @@ test "SIGTERM starts no page even if the printer is just being asked about it" {
   })
 }
 
+// Each call takes a second, so the signal comes during every call of two pages and of the next job.
+test "whenever SIGTERM comes, no page is sent after it, and none is lost or repeated" {
+  with_server(() => {
+    Peers.remembers = each(true, false)
+    Peers.page_time = 0s
+    ann = sign_up("ann")
+    set_peer("lobby", :slow(1s))
+    expect submit(ann, document("a", 2)).status() == 201
+    id = submit(ann, "b").text_at("id")
+    wait(500ms + 1s * each(0..6))
+
+    since = scenarios.checkpoint()
+    _ = send_sigterm()
+    expect since.outgoing_calls("PUT").is_empty()
+
+    start([])
+    await_status(ann, id, "done")
+    expect texts(Peers.sent) == ["a 1", "a 2", "b"]
+  })
+}
+
 test "while an acknowledgment can't be saved, nothing more is sent" {
   with_server(() => {
     Peers.remembers = false
