@@ -1,6 +1,7 @@
 // Talks to one printer. README.md describes the protocol.
 import error
 import json { Json }
+import serving
 import url
 import web
 
@@ -73,7 +74,11 @@ pub fn Printer.deliver(self, id: Str, text: [u8]) -> Answer {
 
   // An acknowledgment can be lost on its way, or with a process that's killed before it saves it.
   // Neither leaves a trace here, so every try begins by asking.
-  if @has_printed(id) { :printed } else { @send(id, text) }
+  if @has_printed(id) { return :printed }
+
+  // A shutdown may have begun during the question, and may not leave time for an acknowledgment.
+  if serving.is_shutting_down() { fail error.other("page {id} waits for the next start") }
+  @send(id, text)
 }
 
 fn page_path(id: Str) -> Url { "/pages/{id}" }
