@@ -22,6 +22,11 @@ test "a document that isn't plain text is refused" {
   expect split([0x61, 0xff]) fails :not_text
 }
 
+test "PostScript is refused as a print driver writes it" {
+  expect split("\u{4}%!PS-Adobe-3.0\nshowpage\n") fails :not_text
+  expect split("%!\nshowpage\n") fails :not_text
+}
+
 test "a document has at most 100,000 pages" {
   expect split("\u{c}".repeat(100_000)).size == 100_000
   expect split("\u{c}".repeat(100_000) + "a") fails :too_many_pages
