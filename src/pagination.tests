@@ -27,6 +27,27 @@ test "PostScript is refused as a print driver writes it" {
   expect split("%!\nshowpage\n") fails :not_text
 }
 
+// What editors, mailers and print drivers put before a file's own first line.
+table Lead        | text: Str {
+  byte_order_mark | "\u{feff}"
+  blank_line      | "\r\n"
+  indent          | " \t"
+  end_of_job      | "\u{4}"
+  job_header      | "\u{1b}%-12345X@PJL JOB\r\n"
+}
+
+test "PDF and PostScript are refused, whatever leads up to their marks" (leads: List<Lead>) {
+  start = leads.map(lead => lead.text).join("")
+  for mark in ["%PDF-1.4\n", "%!PS-Adobe-3.0\n", "%!\n", "%!\r\n"] {
+    expect split("{start}{mark}showpage\n") fails :not_text
+  }
+}
+
+test "text that only resembles them is printed" {
+  text = each("%!TEX root = a", "%! TeX program = b", "% PDF", "See\n%PDF-1.4", "\u{feff}\n a", " ")
+  expect texts(text) == [text]
+}
+
 test "a document has at most 100,000 pages" {
   expect split("\u{c}".repeat(100_000)).size == 100_000
   expect split("\u{c}".repeat(100_000) + "a") fails :too_many_pages
