@@ -3,7 +3,8 @@
 ## Open questions about the spec
 - **What is a page?** The spec names no document format. Here a document is UTF-8 text with a form
   feed between pages, as line printers take it. PDF and PostScript are refused, since cutting them
-  at form feeds would print rubbish.
+  at form feeds would print rubbish, and so is a file with a print driver's PJL header. Any other
+  format that's valid text, such as RTF or HTML, is printed as its source.
 - **How does a printer talk?** The spec names no protocol, so README.md defines a small one on HTTP.
 - **What if a page is printed and its acknowledgment is lost?** The spooler can't tell that from a
   page that never arrived. So it asks the printer before it sends a page, and a page has the same id

@@ -9,12 +9,23 @@ pub data Span { start: Size, end: Size } where start <= end
 
 pub type Unprintable = empty | not_text | too_many_pages
 
-// PDF and PostScript can be all ASCII, but their form feeds aren't page breaks.
+// How PDF, PostScript and a print driver's PJL header begin. They can be all ASCII, but their form
+// feeds aren't page breaks. A line such as "%!TEX" is ordinary text.
+const format_marks: List<Text> = ["%PDF-", "%!PS", "%!\n", "%!\r", "\u{1b}%-12345X"]
+
+// White space, a driver's Ctrl-D or a byte order mark may come before a mark.
+fn is_padding(char: Char) -> Bool { char.is_space() or char is '\u{4}' | '\u{feff}' }
+
 fn is_plain_text(document: [u8]) -> Bool {
-  document.utf8() is not none
-    and not document.has(0)
-    and not document.starts_with("%PDF-")
-    and not document.starts_with("%!PS")
+  text = document.utf8() else return false
+
+  var start = 0
+  for char in text.chars {
+    if not is_padding(char) { break }
+    start += char.utf8_size()
+  }
+
+  not document.has(0) and not format_marks.any(mark => document[start..].starts_with(mark))
 }
 
 // Where the page after these begins, which is just past the form feed that ends the last.
