@@ -159,13 +159,29 @@ test "while an acknowledgment can't be saved, nothing more is sent" {
   })
 }
 
+fn restart_without_lobby() {
+  kill()
+  scenarios.write_file("fewer.json", `{"printers":{"annex":"http://127.0.0.1:9"}}`)
+  start(["PRINTERS=fewer.json"])
+}
+
+test "a repeated upload gets its job even if the printer has left the list" {
+  with_server(() => {
+    ann = sign_up("ann")
+    id = submit(ann.with_header("idempotency-key", "k"), "memo").text_at("id")
+    restart_without_lobby()
+
+    repeat = submit(ann.with_header("idempotency-key", "k"), "memo")
+    expect repeat.status() == 201 and repeat.text_at("id") == id
+    expect submit(ann.with_header("idempotency-key", "new"), "memo").contains("unknown_printer")
+  })
+}
+
 test "a job whose printer has left the list waits until it's listed again" {
   with_server(() => {
     ann = sign_up("ann")
     id = submit(ann, document("p", 3)).text_at("id")
-    kill()
-    scenarios.write_file("fewer.json", `{"printers":{"annex":"http://127.0.0.1:9"}}`)
-    start(["PRINTERS=fewer.json"])
+    restart_without_lobby()
     await_status(ann, id, "interrupted")
 
     kill()
