@@ -177,6 +177,41 @@ test "a repeated upload gets its job even if the printer has left the list" {
   })
 }
 
+type Change = time_passes | page_refused | outage | restart | lobby_unlisted | lobby_listed
+type Changes = List<Change> where it.size <= 4
+
+fn make_change(change: Change) {
+  match change {
+    :time_passes => wait(1m)
+    :page_refused => Peers.refused = "p 2"
+    :outage => set_peer("lobby", :down, optional: true)
+    :restart => {
+      power_loss()
+      start([])
+    }
+    :lobby_unlisted => restart_without_lobby()
+    :lobby_listed => {
+      kill()
+      start(["PRINTERS=printers.json"])
+    }
+  }
+}
+
+test "a repeated upload gets its job, whatever has changed since" (changes: Changes) {
+  set_time_limit(5m)
+  with_server(() => {
+    ann = sign_up("ann").with_header("idempotency-key", "k")
+    id = submit(ann, document("p", 3)).text_at("id")
+    for change in changes {
+      make_change(change)
+      repeat = submit(ann, document("p", 3))
+      expect repeat.status() == 201 and repeat.text_at("id") == id
+    }
+
+    expect ann.get("/jobs").int_at("jobs.size") == 1
+  })
+}
+
 test "a job whose printer has left the list waits until it's listed again" {
   with_server(() => {
     ann = sign_up("ann")
