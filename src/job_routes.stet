@@ -43,7 +43,7 @@ fn submit(
 ) -> Created<Report> {
   // What's saved is the order that was read from this form, and the text that it was read from.
   claim before State.add_job(_, _, job, document, text) {
-    any order.read(fields, content, _) returned wanted {
+    any order.read(fields, content) returned wanted {
       identical(fields, form.fields)
         and content == text
         and document.size == text.size
@@ -51,6 +51,11 @@ fn submit(
         and job.printer == wanted.printer
         and job.progress.copies == wanted.copies
     }
+  }
+
+  // A new job's printer is one of those listed.
+  claim before State.add_job(_, _, job, _, _) {
+    any printers.names() returned listed { listed.has(job.printer) }
   }
 
   // No part of the form is passed over. `order.read` claims that of its text fields.
@@ -63,8 +68,7 @@ fn submit(
     fail error.bad_request("Only the document may be sent as a file.", code: "unknown_field")
   }
 
-  printer_names = printers.names()
-  wanted = request.compute(() => order.read(form.fields, upload.content, printer_names))
+  wanted = request.compute(() => order.read(form.fields, upload.content))
   job = Job {
     title: upload.header.client_file_name.first_bytes(max_title_bytes),
     printer: wanted.printer,
@@ -78,8 +82,9 @@ fn submit(
     upload_key: headers.idempotency_key,
   }
 
+  printer_names = printers.names()
   database.change(caller, (state, tx) => {
-    key = accept(edit state, edit tx, job, document, upload.content)
+    key = accept(edit state, edit tx, job, document, upload.content, printer_names)
     Created(report.of(state, key))
   })
 }
@@ -91,6 +96,7 @@ inline fn accept(
   job: Job,
   document: Document,
   text: [u8],
+  printer_names: [Text],
 ) -> JobKey {
   // Even for a repeat, the desk is given a job of its own, which prints what it asked for.
   claim if succeeds {
@@ -110,6 +116,11 @@ inline fn accept(
 
   desk = access.writer_for(tx)
   if find_repeat(state, desk, job, document) is some(earlier) { return earlier }
+
+  // This comes second, since a repeat's printer may have left the list after its job was saved.
+  if not printer_names.has(job.printer) {
+    fail error.bad_request("Choose one of the printers.", code: "unknown_printer")
+  }
 
   key = desk.key(tx.new_id())
   state.add_job(key, job, document, text)

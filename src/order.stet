@@ -14,11 +14,10 @@ pub data Order { printer: Text, pages: List<Page>, copies: Copies }
 const field_names: List<Text> = ["printer", "pages", "copies"]
 
 // Fails with a 4xx that says what's wrong.
-pub fn read(fields: multipart.Fields, document: [u8], printer_names: [Text]) -> Order {
+pub fn read(fields: multipart.Fields, document: [u8]) -> Order {
   // Each part of the order is read from its own field of the form.
   claim if succeeds {
     result.printer == (fields.get("printer") else "")
-      and printer_names.has(result.printer)
       and result.copies == read_copies(fields.get("copies") else "")
       and result.pages == select_pages(find_pages(document), fields.get("pages") else "")
   }
@@ -33,13 +32,8 @@ pub fn read(fields: multipart.Fields, document: [u8], printer_names: [Text]) -> 
     fail error.bad_request("The form has an unknown field.", code: "unknown_field")
   }
 
-  printer = fields.get("printer") else ""
-  if not printer_names.has(printer) {
-    fail error.bad_request("Choose one of the printers.", code: "unknown_printer")
-  }
-
   Order {
-    printer,
+    printer: fields.get("printer") else "",
     pages: select_pages(find_pages(document), fields.get("pages") else ""),
     copies: read_copies(fields.get("copies") else ""),
   }
