@@ -9,10 +9,24 @@
 - **What if a page is printed and its acknowledgment is lost?** The spooler can't tell that from a
   page that never arrived. So it asks the printer before it sends a page, and a page has the same id
   at every try. A printer that remembers no ids gets that one page again, which is better than a gap.
+- **How often may that page be sent?** There's no limit. If such a printer prints a page and never
+  acknowledges it properly, as by answering 204 or taking over two minutes, it prints that page at
+  every try until the job is deleted. The alternative is to hold the job after a few tries, and have
+  a person release it.
+- **How long may a shutdown take?** About 8 s, so a printer that remembers no ids prints a slower
+  page twice. The alternative is to wait up to two minutes for it.
+- **Should a printer wait for a deleted job's last page?** If that page got no final answer, the
+  next job starts without one. A printer that takes the page up late prints it in the middle of that
+  job, despite rule 5. The alternative is to keep asking, but then deleting a stuck job wouldn't
+  free the printer.
 - **In what order are copies printed?** They're collated: 1, 2, 3, 1, 2, 3. So the "expanded list"
   that a job resumes in is the selection, once for each copy.
 - **Who may print?** The spec doesn't say, so anyone who can reach the server may sign up as a desk
-  and use every printer. Keep it on the print room's own network.
+  and use every printer. Keep it on the print room's own network. One desk can hold a printer with a
+  billion pages, which only it can delete, and a few dozen can fill 1 GiB of memory. The alternative
+  is an operator, who admits desks and can delete any job.
+- **May a desk know that a printer is busy?** From `queued`, it can tell that some job is ahead of
+  its own, but not whose or what it is. The alternative is one status for `queued` and `printing`.
 
 ## Rules that must always hold
 1. I get the pages that I selected, in ascending order, once in each copy. If I select a page that
@@ -29,11 +43,14 @@
 ## Other rules
 - A selection may have spaces, overlaps and any order. Page 0, a backward range such as 5-3 and an
   empty item are rejected, and so is a form with an unknown field, or with any file but `document`.
+  An upload's query string is ignored.
 - A blank page counts if a form feed ends it. Line breaks after the last form feed aren't a page.
 - A form has at most 32 MiB, a document 100,000 pages, and a job 10,000 copies. A job's title is the
   first 255 bytes of its file's name.
 - A job stays, even when it's done, until its desk deletes it. A desk may keep 10,000 jobs, with a
   million selected pages and 1 GiB of documents between them.
+- When the server's memory is full, printing goes on and uploads get 507. So may deleting a large
+  job, until there's room for its document.
 - A deleted account's jobs are removed in batches, so if it had many, a few more of its pages may be
   printed meanwhile.
 - A deleted job's document may stay in the store's files for up to a day.
@@ -42,7 +59,7 @@
 - The server doesn't start if two printers have one address. It can't tell if two different
   addresses lead to one printer, and rule 5 doesn't hold between those.
 - Each printer takes its jobs in the order that they were submitted.
-- A desk can tell that some job is ahead of its own, from `queued`, but not whose or what it is.
+- A desk may have 100 event streams open, and gets 429 for another.
 - An interrupted job is retried for as long as it takes, at most 10 s apart, and the jobs behind it
   wait. That includes one whose printer is no longer listed, or whose document can't be read.
 - A refused job is over, and the printer goes on to the next. Its `next` shows where it stopped.

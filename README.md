@@ -27,7 +27,7 @@ Sign up as a desk, submit a job and watch it. Stop and start either program mean
 
 The settings are `PRINTERS` (a file like demo/printers.json, by default printers.json), `DATA` (the
 folder for its data, by default data), `HOST` (127.0.0.1), `PORT` (8080) and `HOSTS` (the names that
-it answers to).
+it answers to). List each printer once, and allow 512 MiB of memory for the largest uploads.
 
 ## Routes
 
@@ -62,7 +62,8 @@ with the body `{"printed":"ID"}`.
   printed, or refuses it for good with 400, 413, 415 or 422. It shouldn't print one id twice.
 
 After any other answer, such as a 202 for a page that's still printing, the spooler waits and asks
-again. A page is *confirmed* once the spooler has saved its acknowledgment.
+again. A printer that keeps no record is then sent the page again, so it has to hold its answer until
+the page is printed. A page is *confirmed* once the spooler has saved its acknowledgment.
 
 ## What's proved, and what isn't
 
@@ -78,6 +79,8 @@ Proved, about which pages a job has:
   tested.
 - A new job is saved with the printer, pages and copies of its form, and the text that those pages
   were found in. Its page count is the length of its list of pages, and none of these changes later.
+- An upload is accepted only if its form has no other field or file, and a new job's printer is a
+  listed one.
 - A repeated upload is only ever answered with a job of that desk's, which has the same printer,
   pages, copies and document hash. That a repeat is recognized is only tested.
 
@@ -109,6 +112,7 @@ Checked at every change:
 - A new job's id sorts after all that are waiting for its printer. Given that check, it's proved
   that a job stays first in line until it's done, refused or deleted.
 - A desk stays in its quota.
+- A change removes one job, or at most 500 jobs and 4 MiB of documents.
 
 Only tested:
 - That the queue runs a printer's turns one at a time, under that printer's name, and saves each
@@ -116,7 +120,10 @@ Only tested:
   else's pages land in my job" rest on that as well as on the proofs.
 - That jobs survive and resume after kills, power losses, disk faults and dropped connections. A
   printer that keeps a record prints each page once. One that doesn't may print the page that was in
-  doubt again.
+  doubt again, at every try until it acknowledges it.
+- That no page is started after SIGTERM, that a job is shown as `interrupted` when it is, and that
+  two names for one address are refused. The proofs know a printer only by its name.
+- That deleting a job or an account stops its printing and erases its documents.
 - That a valid upload is accepted and is printed in the end, and that a PDF or a form that's too
   large is rejected.
 - Taking a form apart, finding a printer's address by its name, signing a desk in, and the JSON of a
