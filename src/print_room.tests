@@ -52,13 +52,31 @@ pub fn document(title: Str, page_count: Size) -> Text {
 // A page that reached a printer.
 pub data Arrival { printer: Text, id: Text, text: Text }
 
+// What a printer does with one send of a page.
+// - `prints_and_answers`: it gives this status, with no acknowledgment.
+// - `prints_and_stalls`: it gives no answer in the time that the spooler allows.
+// - `drops` and `is_busy`: it prints nothing, and drops the connection or answers 503.
+pub type Handling =
+  | acknowledges
+  | prints_and_answers(SuccessStatus)
+  | prints_and_drops
+  | prints_and_stalls
+  | drops
+  | is_busy
+
+pub type SuccessStatus = Int where 200 <= it <= 299
+
 // Both printers. `sent` is every page that arrived, and `printed` is those that used paper.
 // - `remembers`: they keep a record of ids, so they can be asked, and don't print a repeat.
+// - `forgetful`: one of them that keeps no record even so.
+// - `scripts`: for each of these texts, what they do with its next sends.
 // - `drops`: for each of these texts, one connection drops after that page has been printed.
 // - `refused`: a text that they won't print.
 pub shared type FakePrinters {
   pub remembers: Bool = true,
+  pub forgetful: Text? = none,
   pub page_time: Duration = 1s,
+  pub scripts: Map<Text, List<Handling>> = Map(),
   pub drops: Set<Text> = Set(),
   pub refused: Text? = none,
   pub sent: List<Arrival> = [],
@@ -69,19 +87,32 @@ pub FakePrinters is Peers {
   fn respond(edit self, request: PeerRequest) -> FakeResponse {
     [method, "pages", id] = request.route else return FakeResponse { status: 404 }
     acknowledgment = FakeResponse { body: json.object().put("printed", id).finish() }
-    is_known = @remembers and @printed.any(page => page.id == id)
+    keeps_record = @remembers and @forgetful != request.peer
+    is_known = keeps_record and @printed.any(page => page.id == id)
     if method == "GET" {
       if is_known { return acknowledgment }
-      return FakeResponse { status: if @remembers { 404 } else { 405 } }
+      return FakeResponse { status: if keeps_record { 404 } else { 405 } }
     }
 
     page = Arrival { printer: request.peer, id, text: request.body }
     @sent.push(page)
     if @refused == page.text { return FakeResponse { status: 422 } }
-    if not is_known { @printed.push(page) }
-    if @drops.swap_remove(page.text) { return FakeResponse { status: 0 } }
-    FakeResponse { ..acknowledgment, delay_ms: @page_time.ms() }
+    handling = @next_handling(page.text)
+    if not is_known and handling is not :drops | :is_busy { @printed.push(page) }
+    match handling {
+      :acknowledges => FakeResponse { ..acknowledgment, delay_ms: @page_time.ms() }
+      :prints_and_answers(status) => FakeResponse { status }
+      :prints_and_stalls => FakeResponse { ..acknowledgment, delay_ms: 150_000 }
+      :prints_and_drops | :drops => FakeResponse { status: 0 }
+      :is_busy => FakeResponse { status: 503 }
+    }
   }
+}
+
+fn FakePrinters.next_handling(edit self, text: Str) -> Handling {
+  if @drops.swap_remove(text) { return :prints_and_drops }
+  edit script = @scripts.get(text) else return :acknowledges
+  if script.is_empty() { :acknowledges } else { script.remove(0) }
 }
 
 pub fn texts(pages: [Arrival], printer: Str = "lobby") -> List<Text> {
@@ -91,3 +122,5 @@ pub fn texts(pages: [Arrival], printer: Str = "lobby") -> List<Text> {
 pub fn await_status(desk: TestClient, id: Str, status: Str) {
   expect becomes_true(5m, () => desk.get("/jobs/{id}").text_at("status") == status)
 }
+
+pub fn status_of(desk: TestClient, id: Str) -> Text { desk.get("/jobs/{id}").text_at("status") }
