@@ -27,3 +27,39 @@ test "a page that's never acknowledged is sent three times, and then its job is 
     }
   })
 }
+
+type Script = [Handling; 10]
+
+test "whatever a printer does with each send, no page gets more than three doubtful ones" (
+  script: Script,
+  keeps_record: Bool,
+) {
+  set_time_limit(5m)
+  with_server(() => {
+    Peers.scripts["p"] = copy script[..]
+    (ann, printer) = (sign_up("ann"), if keeps_record { "lobby" } else { "annex" })
+    id = submit(ann, "p", copies: "3", printer: printer).text_at("id")
+
+    var expected = List<Text>()
+    for copy_number in 1..=3 {
+      var doubtful = 0
+      loop {
+        handling = script.get(expected.size) else :acknowledges
+        expected.push("{id}-{copy_number}-1")
+        if handling is :acknowledges or (keeps_record and handling is not :drops | :is_busy) {
+          break
+        }
+
+        if not keeps_record and handling is not :is_busy { doubtful += 1 }
+        if doubtful == 3 {
+          wait(30m)
+          expect Peers.sent.map(page => page.id) == expected and status_of(ann, id) == "held"
+          return
+        }
+      }
+    }
+
+    wait(30m)
+    expect Peers.sent.map(page => page.id) == expected and status_of(ann, id) == "done"
+  })
+}
