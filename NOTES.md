@@ -9,10 +9,6 @@
 - **What if a page is printed and its acknowledgment is lost?** The spooler can't tell that from a
   page that never arrived. So it asks the printer before it sends a page, and a page has the same id
   at every try. A printer that remembers no ids gets that one page again, which is better than a gap.
-- **How often may that page be sent?** There's no limit. If such a printer prints a page and never
-  acknowledges it properly, as by answering 204 or taking over two minutes, it prints that page at
-  every try until the job is deleted. The alternative is to hold the job after a few tries, and have
-  a person release it.
 - **How long may a shutdown take?** About 8 s, so a printer that remembers no ids prints a slower
   page twice. The alternative is to wait up to two minutes for it.
 - **Should a printer wait for a deleted job's last page?** If that page got no final answer, the
@@ -31,7 +27,8 @@
 ## Rules that must always hold
 1. I get the pages that I selected, in ascending order, once in each copy. If I select a page that
    the document doesn't have, the job is rejected and nothing is printed.
-2. After any interruption, my job goes on at its first unacknowledged page. No page is skipped.
+2. After any interruption, my job goes on at its first unacknowledged page, unless it's held. No page
+   is skipped.
 3. A page that was confirmed is never sent to a printer again.
 4. A job's confirmed count never exceeds its page count times its copies, and never goes down.
 5. Nobody else's pages land in the middle of my job.
@@ -39,6 +36,7 @@
 7. A page counts as confirmed only if my job's own printer acknowledged that very page.
 8. The count and the resume point that I'm shown are the saved ones.
 9. A job that's done or refused stays so.
+10. No page gets more than three doubtful sends.
 
 ## Other rules
 - A selection may have spaces, overlaps and any order. Page 0, a backward range such as 5-3 and an
@@ -62,6 +60,7 @@
 - A desk may have 100 event streams open, and gets 429 for another.
 - An interrupted job is retried for as long as it takes, at most 10 s apart, and the jobs behind it
   wait. That includes one whose printer is no longer listed, or whose document can't be read.
+- A doubtful send isn't counted if the spooler stops before it has saved the result.
 - A refused job is over, and the printer goes on to the next. Its `next` shows where it stopped.
 - A page that's on its way when its job is deleted may still be printed.
 - At SIGTERM no new page is started, and one that's printing gets about 8 s to be acknowledged.

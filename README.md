@@ -48,8 +48,8 @@ or null once it's done.
     {"id":"…","title":"report.txt","printer":"lobby","status":"printing",
      "page_count":7,"copies":2,"total":14,"confirmed":3,"next":{"page":7,"copy":1}}
 
-Its status is `queued` (behind another job), `printing`, `interrupted` (it's being retried), `done`,
-or `refused` (the printer won't take its next page).
+Its status is `queued` (behind another job), `printing`, `interrupted` (it's being retried), `held`
+(see below), `done`, or `refused` (the printer won't take its next page).
 
 ## What a printer has to do
 
@@ -64,6 +64,11 @@ with the body `{"printed":"ID"}`.
 After any other answer, such as a 202 for a page that's still printing, the spooler waits and asks
 again. A printer that keeps no record is then sent the page again, so it has to hold its answer until
 the page is printed. A page is *confirmed* once the spooler has saved its acknowledgment.
+
+A send is *doubtful* if the printer has just said that it keeps no record, the page went out, and it
+got no answer, or a 2xx that isn't its acknowledgment. After the third doubtful send of one page of
+one copy, its job is `held`. Nothing more is sent, and the jobs behind it wait. Every other failure
+is retried without limit.
 
 ## What's proved, and what isn't
 
@@ -120,7 +125,7 @@ Only tested:
   else's pages land in my job" rest on that as well as on the proofs.
 - That jobs survive and resume after kills, power losses, disk faults and dropped connections. A
   printer that keeps a record prints each page once. One that doesn't may print the page that was in
-  doubt again, at every try until it acknowledges it.
+  doubt again.
 - That no page is started after SIGTERM, that a job is shown as `interrupted` when it is, and that
   two names for one address are refused. The proofs know a printer only by its name.
 - That deleting a job or an account stops its printing and erases its documents.

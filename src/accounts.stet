@@ -3,6 +3,7 @@ import server/account
 import server/http { Anyone, NoLimit, Request, Response, SignedIn }
 import server/members
 import server/verbs { Verbs }
+import ./spooler
 import ./state { database }
 
 pub fn add_routes(edit router: http.Router<Text>) {
@@ -17,7 +18,10 @@ pub fn add_routes(edit router: http.Router<Text>) {
 
   // The library makes each of these changes as the removed member.
   database.background(edit router, operator => {
-    members.clean_up_removed(operator, database, (state, tx, _) => state.remove_member(tx.user_id))
+    members.clean_up_removed(operator, database, (state, tx, _) => {
+      for key in state.batch_to_remove(tx.user_id) { spooler.delete_job(edit state, edit tx, key) }
+      state.jobs.count_under(tx.user_id) > 0
+    })
   })
 }
 

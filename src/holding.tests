@@ -1,7 +1,7 @@
 // Scenes about doubtful sends, and the jobs that they hold. Annex keeps no record, and lobby does.
-import server/scenarios { Peers, kill, start, wait }
+import server/scenarios { Peers, becomes_true, kill, power_loss, set_disk_fault, start, wait }
 import ./print_room {
-  FakePrinters, Handling, document, sign_up, status_of, submit, texts, with_server,
+  FakePrinters, Handling, await_status, document, sign_up, status_of, submit, texts, with_server,
 }
 
 with scenarios, Peers = FakePrinters { forgetful: "annex" }
@@ -25,6 +25,79 @@ test "a page that's never acknowledged is sent three times, and then its job is 
       kill()
       start([])
     }
+  })
+}
+
+test "each page of each copy has its own three sends" {
+  with_server(() => {
+    third_time: List<Handling> = [:prints_and_drops, :prints_and_drops, :acknowledges]
+    for text in ["a 1", "a 2"] { Peers.scripts[text] = third_time + third_time }
+    ann = sign_up("ann")
+    id = submit(ann, document("a", 2), copies: "2", printer: "annex").text_at("id")
+    await_status(ann, id, "done")
+    expect Peers.sent.size == 12 and ann.get("/jobs/{id}").int_at("confirmed") == 4
+  })
+}
+
+test "other failures are retried without limit" {
+  with_server(() => {
+    Peers.scripts["a"] = List.filled(5, :is_busy)
+    Peers.scripts["b"] = List.filled(5, :drops)
+    ann = sign_up("ann")
+    ids = [submit(ann, "a", printer: "annex"), submit(ann, "b")].map(job => job.text_at("id"))
+    for status in ["interrupted", "done"] {
+      for id in ids { await_status(ann, id, status) }
+    }
+
+    expect texts(Peers.sent, "annex").size == 6 and texts(Peers.sent).size == 6
+  })
+}
+
+test "a page's tally outlasts a restart, and its watchers are told of the hold" {
+  with_server(() => {
+    Peers.scripts["a"] = never_acknowledges
+    ann = sign_up("ann")
+    id = submit(ann, "a", printer: "annex").text_at("id")
+    wait(2s)
+    expect Peers.sent.size == 2 and status_of(ann, id) == "interrupted"
+    if each(true, false) { kill() } else { power_loss() }
+    start([])
+
+    events = ann.stream("/jobs/{id}/events")
+    expect events.next(1s).contains("changed") and status_of(ann, id) == "interrupted"
+    expect events.next(5s).contains("changed") and status_of(ann, id) == "held"
+    wait(1m)
+    expect Peers.sent.size == 3
+  })
+}
+
+test "while a doubtful send can't be counted, nothing more is sent" {
+  with_server(() => {
+    Peers.scripts["a"] = never_acknowledges
+    ann = sign_up("ann")
+    id = submit(ann, "a", printer: "annex").text_at("id")
+    wait(500ms)
+    set_disk_fault(:full)
+    wait(10m)
+    expect Peers.sent.size == 2
+
+    set_disk_fault(:ok)
+    await_status(ann, id, "held")
+    expect Peers.sent.size == 3
+  })
+}
+
+test "deleting a held job, or its account, starts the job behind it" {
+  with_server(() => {
+    Peers.scripts["a"] = never_acknowledges
+    (ann, bob) = (sign_up("ann"), sign_up("bob"))
+    first = submit(ann, "a", printer: "annex").text_at("id")
+    await_status(ann, first, "held")
+    second = submit(bob, "b", printer: "annex").text_at("id")
+    wait(1m)
+    expect ann.delete(each("/jobs/{first}", "/me")).status() == 204
+    expect becomes_true(5s, () => status_of(bob, second) == "done")
+    expect texts(Peers.sent, "annex") == ["a", "a", "a", "b"]
   })
 }
 

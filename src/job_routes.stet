@@ -172,7 +172,8 @@ fn list(caller: SignedIn<Text>, request: Request, query: ListQuery) -> JobList {
 
 fn delete(caller: SignedIn<Text>, request: Request, id: Str) -> Response {
   database.write(request, caller, (state, tx) => {
-    state.remove_job(access.writer_for(tx).find(state, id))
+    key = access.writer_for(tx).find(state, id)
+    spooler.delete_job(edit state, edit tx, key)
     http.empty(204)
   })
 }

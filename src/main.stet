@@ -30,6 +30,9 @@ claim never uses Http.send except [printer.Printer.deliver]
 claim never uses jobs.Queue.add except [spooler.wake]
 claim never uses spooler.take_turn except [spooler.start]
 
+// There's one way to delete a job.
+claim never uses state.State.remove_job except [spooler.delete_job]
+
 // Only the change that ends a turn counts a page.
 claim never uses progress.Progress.confirm except [state.State.record]
 claim never uses state.State.record except [spooler.save]

@@ -25,7 +25,11 @@ fn usual_spelling(address: Str) -> Text {
   "{host}:{port}{parts.path.trim_suffix("/")}?{parts.query else ""}"
 }
 
-pub type Answer = printed | refused
+// A send is `doubtful` if the page may have been printed, and the printer keeps no record to ask.
+pub type Answer = printed | refused | doubtful
+
+// What a printer says when it's asked about a page.
+type Record = printed | not_sent | not_kept
 
 // It names the page, so that a bare 200, as from the wrong server, doesn't count as printing.
 data Acknowledgment is Json { printed: Text }
@@ -39,8 +43,15 @@ spec fn acknowledges(reply: web.SendResult, id: Str) -> Bool {
     and acknowledgment.printed == id
 }
 
+// Whether the page went out, and got no answer, or a 2xx that isn't its acknowledgment.
+spec fn leaves_doubt(reply: web.SendResult, id: Str) -> Bool {
+  reply is not :not_sent(_) | :invalid(_)
+    and reply.status() is none | some(200..=299)
+    and not acknowledges(reply, id)
+}
+
 // Has the page printed, unless it already has been. `id` has to be the same at every try. This
-// fails if the printer gives no final answer, and the page may then have been printed or not.
+// fails if the printer gives no final answer, unless the send is doubtful.
 pub fn Printer.deliver(self, id: Str, text: [u8]) -> Answer {
   // It answers `printed` exactly when the printer has acknowledged this id.
   claim (succeeds and result is :printed)
@@ -52,6 +63,15 @@ pub fn Printer.deliver(self, id: Str, text: [u8]) -> Answer {
       call.method == "PUT" and reply.status() is some(400 | 413 | 415 | 422)
     }
   }
+
+  // It answers `doubtful` exactly when the printer keeps no record, and the send leaves a doubt.
+  claim (succeeds and result is :doubtful)
+    == ((any web.Client.send(_, _, call) returned reply {
+      call.method == "GET" and reply.status() is some(405 | 501)
+    })
+      and any web.Client.send(_, _, call) returned reply {
+        call.method == "PUT" and leaves_doubt(reply, id)
+      })
 
   // Every call is to this printer, and about this id.
   claim before web.Client.send(api, path, _) { identical(api, @api) and path == page_path(id) }
@@ -69,31 +89,34 @@ pub fn Printer.deliver(self, id: Str, text: [u8]) -> Answer {
     }
   }
 
-  claim before Printer.send(_, sent, _) { last Printer.has_printed(_, sent) returned false }
+  claim before Printer.send(_, sent, _, _) {
+    last Printer.ask(_, sent) returned :not_sent | :not_kept
+  }
+
   claim Printer.send.calls.size <= 1
 
   // An acknowledgment can be lost on its way, or with a process that's killed before it saves it.
   // Neither leaves a trace here, so every try begins by asking.
-  if @has_printed(id) { return :printed }
+  record = @ask(id)
+  if record is :printed { return :printed }
 
   // A shutdown may have begun during the question, and may not leave time for an acknowledgment.
   if serving.is_shutting_down() { fail error.other("page {id} waits for the next start") }
-  @send(id, text)
+  @send(id, text, keeps_record: record is not :not_kept)
 }
 
 fn page_path(id: Str) -> Url { "/pages/{id}" }
 
-fn Printer.has_printed(self, id: Str) -> Bool {
+fn Printer.ask(self, id: Str) -> Record {
   question = web.Request { timeout: question_timeout, max_body: max_answer_bytes }
   result = @api.send(page_path(id), question)
-
-  // A printer that keeps no record answers with 405 or 501.
-  if result.status() is some(404 | 405 | 501) { return false }
+  if result.status() is some(404) { return :not_sent }
+  if result.status() is some(405 | 501) { return :not_kept }
   require_acknowledgment(result, id)
-  true
+  :printed
 }
 
-fn Printer.send(self, id: Str, text: [u8]) -> Answer {
+fn Printer.send(self, id: Str, text: [u8], keeps_record: Bool) -> Answer {
   result = @api.send(page_path(id), web.Request {
     method: "PUT",
     body: :bytes("text/plain; charset=utf-8", text),
@@ -104,7 +127,13 @@ fn Printer.send(self, id: Str, text: [u8]) -> Answer {
 
   // These are about the page itself, so another try would only hold up the jobs behind it.
   if result.status() is some(400 | 413 | 415 | 422) { return :refused }
-  require_acknowledgment(result, id)
+  require_acknowledgment(result, id) catch e {
+    went_out = result is not :not_sent(_) | :invalid(_)
+    if keeps_record or not went_out or result.status() is some(..200 | 300..) { fail e }
+    Log.line("{e}")
+    return :doubtful
+  }
+
   :printed
 }
 

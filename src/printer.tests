@@ -62,6 +62,19 @@ test "only an acknowledgment of this very page confirms it" {
   expect deliver_with([http_reply(404), reply]).0 is none
 }
 
+test "a send is doubtful only if the printer keeps no record, and gives no answer or a bare 2xx" {
+  question = each(404, 405, 501)
+  status = each(0, 200, 202, 204, 302, 404, 429, 500, 503)
+  (answer, _) =
+    deliver_with([http_reply(question), if status == 0 { "" } else { http_reply(status) }])
+  expect answer == if question != 404 and status < 300 { some(:doubtful) } else { none }
+}
+
+test "a page that never went out isn't doubtful" {
+  expect deliver_with([http_reply(405)]).0 is none
+  expect Http.send.calls.size == 2
+}
+
 test "a printer can refuse a page for good" {
   expect deliver_with([http_reply(404), http_reply(each(400, 413, 415, 422))]).0 == :refused
 }

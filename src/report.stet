@@ -3,7 +3,7 @@ import json { Json }
 import ./access { Desk }
 import ./state { Job, JobKey, State }
 
-pub type Status = queued | printing | interrupted | done | refused
+pub type Status = queued | printing | interrupted | held | done | refused
 
 // The resume point. `page` is the page's number in the document.
 pub data NextPage { page: Int, copy_number: Int }
@@ -46,9 +46,11 @@ pub fn of(state: State, key: JobKey) -> Report {
       and document.pages.get(index)?.number == next.page
   }
 
-  // Its status says whether it has ended, and how. Only a printer's oldest job is `printing`.
+  // Its status says if it's held or has ended, and how. Only a printer's oldest job is `printing`.
   claim (result.status is :done) == (result.confirmed == result.total)
   claim (result.status is :refused) == (state.is_refused(key) and result.confirmed < result.total)
+  claim (result.status is :held)
+    == (state.waits_for(key, result.printer) and state.doubtful_sends(key) >= 3)
   claim if result.status is :printing { state.is_first(key, result.printer) }
 
   job = state.jobs.get(key) else panic("the caller has found the job")
@@ -73,6 +75,7 @@ fn status_of(job: Job, is_first: Bool) -> Status {
   claim (result is :done) == (job.progress.confirmed == job.progress.total())
 
   if job.progress.next() is none { return :done }
+  if job.is_held() { return :held }
   match job.trouble {
     some(:interrupted) => :interrupted
     some(:refused) => :refused

@@ -3,8 +3,10 @@
 // A printer with work has exactly one *turn* in the queue. A turn sends the resume point of the
 // first job in that printer's line, and the change that saves the answer adds the next turn. So
 // only one page is on its way to a printer at a time, and nothing but the saved count says which
-// comes next. Resuming after a restart is then no different from going on.
+// comes next. Resuming after a restart is then no different from going on. A printer whose first
+// job is held has no work.
 import error
+import tasks
 import server/http
 import server/jobs
 import server/rules
@@ -46,6 +48,13 @@ pub inline fn wake(edit tx: Tx, printer_name: Str) {
   if Turns {}.count_for(tx, printer_name) == 0 { Turns {}.add(edit tx, printer_name, printer_name) }
 }
 
+// Deletes a job. If it was held, that gives its printer work again.
+pub inline fn delete_job(edit state: State, edit tx: Tx, key: JobKey) {
+  job = state.jobs.get(key) else panic("the caller has found the job")
+  state.remove_job(key)
+  if state.job_to_print(job.printer) is not none { wake(edit tx, job.printer) }
+}
+
 // One page of one copy of a job.
 data Sheet { job: JobKey, place: Place, page: Page }
 
@@ -64,10 +73,8 @@ pub proof fn ids_differ(a: Sheet, b: Sheet) {
 
 fn next_sheet(state: State, printer_name: Str) -> Sheet? {
   claim if result is some(sheet) { state.is_first(sheet.job, printer_name) }
-  claim if result is none {
-    every key: JobKey { not state.waits_for(key, printer_name) }
-  }
-
+  claim if result is some(sheet) { state.doubtful_sends(sheet.job) < 3 }
+  claim if result is none { state.is_at_rest(printer_name) }
   claim if result is some(sheet) {
     state.jobs.row(sheet.job) is some(saved) and saved.progress.next() == sheet.place
   }
@@ -77,15 +84,14 @@ fn next_sheet(state: State, printer_name: Str) -> Sheet? {
       and saved.pages.get(sheet.place.index) == sheet.page
   }
 
-  key = try state.first_in_line(printer_name)
-  job = state.jobs.get(key) else panic("a job that's in line exists")
+  (key, job) = try state.job_to_print(printer_name)
   place = job.progress.next() else panic("a job that's in line has a page left")
   Sheet { job: key, place, page: state.page_at(key, place) }
 }
 
 data Outcome { job: JobKey, place: Place, answer: Answer }
 
-// Returns none if the printer's jobs have all been deleted.
+// Returns none if the printer's jobs have all been deleted, or the first is held.
 fn take_turn(turn: jobs.Job<Text>) -> Outcome? {
   // A turn sends nothing but the resume point, and reports on the page that it sent.
   claim before forward(target, sent) {
@@ -104,6 +110,7 @@ fn take_turn(turn: jobs.Job<Text>) -> Outcome? {
     }
   }
 
+  if turn.earlier_tries == 0 { pause_if_in_doubt(turn.value) }
   sheet = try next_sheet(database.state(), turn.value)
   answer = forward(turn.value, sheet) catch e {
     note_interruption(sheet.job)
@@ -111,6 +118,13 @@ fn take_turn(turn: jobs.Job<Text>) -> Outcome? {
   }
 
   Outcome { job: sheet.job, place: sheet.place, answer }
+}
+
+// A doubtful send ends its turn as an answer does, so that nothing more is sent until it has been
+// counted. But the queue only waits after a failure, so the next turn does that itself.
+fn pause_if_in_doubt(printer_name: Str) {
+  doubtful_sends = database.state().job_to_print(printer_name)?.1.doubtful_sends else 0
+  if doubtful_sends > 0 { _ = tasks.sleep(1s * doubtful_sends) }
 }
 
 // Lets the desk see that its job is held up. Only the first failure in a row writes anything.
@@ -181,13 +195,24 @@ fn save(edit state: State, edit tx: Tx, printer_name: Text, outcome: Outcome?) {
       == ((old state).is_refused(key) or settles(old state, key, outcome, :refused))
   }
 
+  // Each doubtful send is counted, and the next page starts afresh.
+  claim every key: JobKey {
+    state.doubtful_sends(key)
+      == if settles(old state, key, outcome, :printed) {
+        0
+      } else {
+        (old state).doubtful_sends(key)
+          + if settles(old state, key, outcome, :doubtful) { 1 } else { 0 }
+      }
+  }
+
   // A printer that still has work isn't left idle.
-  claim wake(_, printer_name) called or every key: JobKey { not state.waits_for(key, printer_name) }
+  claim wake(_, printer_name) called or state.is_at_rest(printer_name)
 
   tx.allow_when_full()  // The paper has been used already.
 
   if outcome is some(Outcome { job: key, place, answer }) { state.record(key, place, answer) }
 
   // The queue has already removed the turn that's ending.
-  if state.first_in_line(printer_name) is not none { wake(edit tx, printer_name) }
+  if state.job_to_print(printer_name) is not none { wake(edit tx, printer_name) }
 }

@@ -10,7 +10,16 @@ import ./texts
 pub type JobKey = (Text, Text)
 
 // This row is written again for each page, so its document is in a row of its own.
-pub data Job { title: Text, printer: Text, progress: Progress, trouble: Trouble? = none }
+// `doubtful_sends` counts those of its next page.
+pub data Job {
+  title: Text,
+  printer: Text,
+  progress: Progress,
+  trouble: Trouble? = none,
+  doubtful_sends: Size = 0,
+}
+
+const max_doubtful_sends = 3
 
 // - `interrupted`: the last try at its next page got no final answer, and there will be another.
 // - `refused`: the printer won't take its next page, which ends the job.
@@ -20,36 +29,49 @@ pub fn Job.is_in_line(self) -> Bool {
   @progress.confirmed < @progress.total() and @trouble is not some(:refused)
 }
 
+// A held job keeps its place in line, but nothing is sent.
+pub fn Job.is_held(self) -> Bool { @is_in_line() and @doubtful_sends >= max_doubtful_sends }
+
 // Whether the job is waiting for an answer about the page at `place`.
 pub spec fn Job.awaits(self, place: Place) -> Bool {
-  @progress.next() == place and @trouble is not some(:refused)
+  @progress.next() == place and @trouble is not some(:refused) and @doubtful_sends < 3
 }
 
 // Records the printer's answer about the page at `place`. One about any other page than the resume
-// point changes nothing, and neither does one that comes after the job has ended.
+// point changes nothing, and neither does one that comes when the job is held or has ended.
 fn Job.record(edit self, place: Place, answer: Answer) {
   claim if not (old self).awaits(place) { self == old self }
   claim if (old self).awaits(place) {
     match answer {
-      :printed => @progress.confirmed == old @progress.confirmed + 1 and @trouble is none
+      :printed => @progress.confirmed == old @progress.confirmed + 1
+        and @trouble is none
+        and @doubtful_sends == 0
       :refused => @progress == old @progress and @trouble is some(:refused)
+      :doubtful => @progress == old @progress
+        and @trouble is some(:interrupted)
+        and @doubtful_sends == old @doubtful_sends + 1
     }
   }
 
-  if not @is_in_line() or @progress.next() != place { return }
+  if not @is_in_line() or @is_held() or @progress.next() != place { return }
 
   match answer {
     :printed => {
       @progress.confirm(place)
       @trouble = none
+      @doubtful_sends = 0
     }
     :refused => @trouble = :refused
+    :doubtful => {
+      @trouble = :interrupted
+      @doubtful_sends += 1
+    }
   }
 }
 
-// Notes that a try got no final answer. A job that has ended is left alone.
+// Notes that a try got no final answer. A job that's held or has ended is left alone.
 fn Job.interrupt(edit self) {
-  if @is_in_line() { @trouble = :interrupted }
+  if @is_in_line() and not @is_held() { @trouble = :interrupted }
 }
 
 // Whether one change may turn `earlier` into this job.
@@ -139,6 +161,8 @@ pub spec fn State.is_refused(self, key: JobKey) -> Bool {
   @jobs.row(key) is some(job) and job.trouble is some(:refused)
 }
 
+pub spec fn State.doubtful_sends(self, key: JobKey) -> Int { @jobs.row(key)?.doubtful_sends else 0 }
+
 // The job may have been deleted while its page was printing, and then there's nothing to update.
 pub fn State.record(edit self, key: JobKey, place: Place, answer: Answer) {
   _ = @jobs.update(key, job => job.record(place, answer))
@@ -187,6 +211,24 @@ pub fn State.first_in_line(self, printer_name: Str) -> JobKey? {
   @jobs.all_by(it => it.line).under(printer_name).limit(1).keys().first()
 }
 
+// Whether this printer has no job waiting, or the oldest is held.
+pub spec fn State.is_at_rest(self, printer_name: Str) -> Bool {
+  (every key: JobKey { not @waits_for(key, printer_name) })
+    or any key: JobKey { @is_first(key, printer_name) and @doubtful_sends(key) >= 3 }
+}
+
+// Returns the job that's first in this printer's line, unless it's held.
+pub fn State.job_to_print(self, printer_name: Str) -> (JobKey, Job)? {
+  claim if result is none { @is_at_rest(printer_name) }
+  claim if result is some((key, job)) {
+    @is_first(key, printer_name) and @jobs.row(key) == job and job.doubtful_sends < 3
+  }
+
+  key = try @first_in_line(printer_name)
+  job = @jobs.get(key) else panic("a job that's in line exists")
+  if job.is_held() { none } else { (key, job) }
+}
+
 // Whether a job with this id would come after all that are waiting for this printer.
 fn State.is_behind_all(self, id: Str, printer_name: Str) -> Bool {
   claim if result {
@@ -204,17 +246,19 @@ pub fn State.page_at(self, key: JobKey, place: Place) -> Page {
   @documents.read(key, document => document.pages[place.index]) else panic("a job has a document")
 }
 
-// Deletes a batch of a removed member's jobs, oldest first, and returns whether any are left.
-pub fn State.remove_member(edit self, member_id: Str) -> Bool {
+// Returns a removed member's oldest jobs, as many as one change may remove.
+pub fn State.batch_to_remove(self, member_id: Str) -> List<JobKey> {
+  claim every key in result { key.0 == member_id }
+
   State { jobs: _, documents: _, chunks: _ } = self  // A new table won't compile until it's listed.
+  keys = @jobs.all().under(member_id).limit(max_jobs_removed).keys()
   var bytes = 0
-  for number, key in @jobs.all().under(member_id).limit(max_jobs_removed).keys() {
+  for number, key in keys {
     bytes += @document_size(key)
-    if number > 0 and bytes > max_bytes_removed { break }
-    @remove_job(key)
+    if number > 0 and bytes > max_bytes_removed { return keys[..number] }
   }
 
-  @jobs.count_under(member_id) > 0
+  keys
 }
 
 pub State is saved_state.Stored {
@@ -235,7 +279,8 @@ pub State is saved_state.Stored {
     // Together with `Progress.next`, this is what keeps a page from being skipped or sent again.
     in_step = jobs.all_changes(before.jobs, (_, was, now) => match (was, now) {
       (some(earlier), some(later)) => later.follows(earlier)
-      (none, some(added)) => added.progress.confirmed == 0 and added.trouble is none
+      (none, some(added)) =>
+        added.progress.confirmed == 0 and added.trouble is none and added.doubtful_sends == 0
       (_, none) => true
     })
 
@@ -250,6 +295,19 @@ pub State is saved_state.Stored {
 
     kept_ends_final = tx.keeps_rule("a job that's done or refused stays so", ends_are_final)
     proved require kept_ends_final
+
+    // Together with `job_to_print`, this is what limits a page's doubtful sends.
+    tallies_stay = jobs.all_changes(before.jobs, (_, was, now) => match (was, now) {
+      (some(earlier), some(later)) => if earlier.is_held() {
+        later == earlier
+      } else {
+        later.doubtful_sends >= earlier.doubtful_sends or later.progress != earlier.progress
+      }
+      else => true
+    })
+
+    kept_tallies = tx.keeps_rule("a page keeps its tally, and a held job stays so", tallies_stay)
+    proved require kept_tallies
 
     // The spooler's changes are made for no user.
     unedited =

@@ -104,6 +104,29 @@ test "an answer that comes after a refusal, or is about another page, changes no
   expect job.trouble == :refused and job.progress.confirmed == 0
 }
 
+// Returns a State in which the first page of Ann's job "0" has had this many doubtful sends.
+fn state_in_doubt(doubtful_sends: Size) -> State {
+  var state = State {}
+  add_job(edit state, ("ann", "0"))
+  for _ in 0..doubtful_sends {
+    state.record(("ann", "0"), Place { copy_number: 1, index: 0 }, :doubtful)
+  }
+
+  state
+}
+
+test "a page keeps its tally, and a held job stays so" {
+  key: JobKey = ("ann", "0")
+  expect is_allowed_from(state_in_doubt(2), "", state => confirm_next(edit state, key))
+  expect not is_allowed_from(state_in_doubt(each(1, 2, 3)), "", state => {
+    _ = state.jobs.update(key, job => { job.doubtful_sends = 0 })
+  })
+
+  expect not is_allowed_from(state_in_doubt(3), "", state => {
+    _ = state.jobs.update(key, job => { job.progress = moved_on(job.progress) })
+  })
+}
+
 test "no desk edits a job, even its own" {
   expect not is_allowed(each("ann", "bo"), state => confirm_next(edit state, ("ann", "0")))
 }
@@ -190,6 +213,10 @@ test "a change removes one job, or a batch of small ones" {
   expect can_remove_at_once(List.filled(500, 1)) and not can_remove_at_once(List.filled(501, 1))
 }
 
+fn remove_batch(edit state: State, member_id: Str) {
+  for key in state.batch_to_remove(member_id) { state.remove_job(key) }
+}
+
 type DocumentSize = Int where 1 <= it <= 32 << 20
 type LargeSizes = List<DocumentSize> where it.size <= 20
 type SmallJobCount = Int where 0 <= it <= 1200
@@ -200,10 +227,10 @@ test "whatever jobs a member has, the rules let them all be removed" (
 ) {
   var state = state_with_documents(List.filled(small, Size(1)) + large.map(size => Size(size)))
   while state.jobs.size() > 0 {
-    expect is_allowed_from(state, "ann", after => _ = after.remove_member("ann"))
+    expect is_allowed_from(state, "ann", after => remove_batch(edit after, "ann"))
     count = state.jobs.size()
-    has_more = state.remove_member("ann")
-    expect state.jobs.size() < count and has_more == (state.jobs.size() > 0)
+    remove_batch(edit state, "ann")
+    expect state.jobs.size() < count
   }
 }
 
@@ -211,7 +238,7 @@ test "a removed member's jobs are deleted, and nobody else's are" {
   var state = State {}
   add_job(edit state, ("ann", "0"))
   add_job(edit state, ("bo", "0"), printer: "annex")
-  expect not state.remove_member("ann")
+  remove_batch(edit state, "ann")
   expect state.jobs.all().keys() == [("bo", "0")]
   expect state.chunks.all().keys() == [("bo", "0", 0)]
   expect state.documents.all().keys() == [("bo", "0")]
