@@ -27,8 +27,8 @@
 ## Rules that must always hold
 1. I get the pages that I selected, in ascending order, once in each copy. If I select a page that
    the document doesn't have, the job is rejected and nothing is printed.
-2. After any interruption, my job goes on at its first unacknowledged page, unless it's held. No page
-   is skipped.
+2. After any interruption, my job goes on at its first unacknowledged page, once I've released it if
+   it's held. No page is skipped.
 3. A page that was confirmed is never sent to a printer again.
 4. A job's confirmed count never exceeds its page count times its copies, and never goes down.
 5. Nobody else's pages land in the middle of my job.
@@ -36,7 +36,7 @@
 7. A page counts as confirmed only if my job's own printer acknowledged that very page.
 8. The count and the resume point that I'm shown are the saved ones.
 9. A job that's done or refused stays so.
-10. No page gets more than three doubtful sends.
+10. No page gets more than three doubtful sends, unless I release its job.
 
 ## Other rules
 - A selection may have spaces, overlaps and any order. Page 0, a backward range such as 5-3 and an
@@ -60,6 +60,8 @@
 - A desk may have 100 event streams open, and gets 429 for another.
 - An interrupted job is retried for as long as it takes, at most 10 s apart, and the jobs behind it
   wait. That includes one whose printer is no longer listed, or whose document can't be read.
+- A released job is `printing`. A release that repeats an idempotency key gets the first reply, and
+  gives no more sends.
 - A doubtful send isn't counted if the spooler stops before it has saved the result.
 - A refused job is over, and the printer goes on to the next. Its `next` shows where it stopped.
 - A page that's on its way when its job is deleted may still be printed.

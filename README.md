@@ -40,6 +40,7 @@ it answers to). List each printer once, and allow 512 MiB of memory for the larg
 | `GET /jobs` | Lists the desk's jobs, newest first. Takes `limit`, and `from`, which is the last reply's `next` |
 | `GET /jobs/ID` | Shows a job |
 | `GET /jobs/ID/events` | Sends a server-sent event, `changed`, at once and whenever the job changes. Read the job again at each. The stream ends if the job is deleted |
+| `POST /jobs/ID/release` | Lets a held job go on at the same page, which gets three more sends, and returns the job. One that isn't held gets 409 `not_held` |
 | `DELETE /jobs/ID` | Stops a job, and deletes it and its document |
 
 A job looks like this. `page_count` is how many pages were selected, and `next` is the resume point,
@@ -67,8 +68,8 @@ the page is printed. A page is *confirmed* once the spooler has saved its acknow
 
 A send is *doubtful* if the printer has just said that it keeps no record, the page went out, and it
 got no answer, or a 2xx that isn't its acknowledgment. After the third doubtful send of one page of
-one copy, its job is `held`. Nothing more is sent, and the jobs behind it wait. Every other failure
-is retried without limit.
+one copy, its job is `held`. Nothing more is sent, and the jobs behind it wait, until its desk
+releases or deletes it. Every other failure is retried without limit.
 
 ## What's proved, and what isn't
 

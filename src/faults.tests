@@ -1,7 +1,9 @@
 // Each of these runs many times, with a different fault inside `simulate`: a crash, a power loss,
 // a full disk or a failed sync at each write, and a lost, late or failed call to the printer.
 import server/scenarios { Peers, TestClient, wait }
-import ./print_room { FakePrinters, await_status, document, sign_up, submit, texts, with_server }
+import ./print_room {
+  FakePrinters, await_status, document, release, sign_up, status_of, submit, texts, with_server,
+}
 
 with scenarios, Peers = FakePrinters { page_time: 100ms }
 
@@ -76,5 +78,34 @@ test "a printer that keeps no record only ever gets the latest page again" {
     var pages = copy Peers.sent
     pages.dedup()
     expect texts(pages) == expanded
+  })
+}
+
+// A fault may leave one send out of the tally, by answering it with a 500, or by stopping the
+// spooler before it has saved the result.
+test "whatever fails, a page that's never acknowledged is held, and stays first in line" {
+  set_time_limit(5m)
+  with_server(() => {
+    Peers.remembers = false
+    Peers.scripts["a"] = List.filled(100, :prints_and_answers(204))
+    ann = sign_up("ann")
+    id = submit(ann, "a").text_at("id")
+    behind = submit(ann, "b").text_at("id")
+    await_status(ann, id, "held")
+
+    act_promptly()
+    simulate(() => {
+      _ = release(ann, id)
+      wait(4s)
+    })
+
+    wait(10m)
+    expect status_of(ann, id) == "held" and Peers.sent.all(page => page.text == "a")
+    expect Peers.sent.size <= 3 + 3 + 1
+
+    Peers.scripts.clear()
+    expect release(ann, id).status() == 200
+    await_status(ann, behind, "done")
+    expect status_of(ann, id) == "done"
   })
 }

@@ -1,12 +1,18 @@
 // Scenes about doubtful sends, and the jobs that they hold. Annex keeps no record, and lobby does.
+import tasks
 import server/scenarios { Peers, becomes_true, kill, power_loss, set_disk_fault, start, wait }
 import ./print_room {
-  FakePrinters, Handling, await_status, document, sign_up, status_of, submit, texts, with_server,
+  FakePrinters, Handling, await_status, document, release, sign_up, status_of, submit, texts,
+  with_server,
 }
 
 with scenarios, Peers = FakePrinters { forgetful: "annex" }
 
 const never_acknowledges: List<Handling> = List.filled(100, :prints_and_answers(204))
+
+fn is_not_held(reply: scenarios.Reply) -> Bool {
+  reply.status() == 409 and reply.text_at("error") == "not_held"
+}
 
 test "a page that's never acknowledged is sent three times, and then its job is held" {
   with_server(() => {
@@ -25,6 +31,62 @@ test "a page that's never acknowledged is sent three times, and then its job is 
       kill()
       start([])
     }
+  })
+}
+
+test "only its desk releases a held job, which goes on at the same page" {
+  with_server(() => {
+    Peers.scripts["a 2"] = never_acknowledges
+    (ann, bob) = (sign_up("ann"), sign_up("bob"))
+    first = submit(ann, document("a", 3), printer: "annex").text_at("id")
+    second = submit(bob, "b", printer: "annex").text_at("id")
+    await_status(ann, first, "held")
+    kill()
+    start([])
+    expect release(bob, first).status() == 404 and is_not_held(release(bob, second))
+
+    Peers.scripts.clear()
+    job = release(ann, first)
+    expect job.status() == 200 and job.text_at("status") == "printing"
+    expect job.int_at("confirmed") == 1 and job.json_at("next") == `{"page":2,"copy":1}`
+    await_status(bob, second, "done")
+    expect texts(Peers.sent, "annex")[4..] == ["a 2", "a 3", "b"]
+    expect status_of(ann, first) == "done" and is_not_held(release(ann, first))
+  })
+}
+
+test "a release gives three more sends, even if it's asked for twice at once" {
+  with_server(() => {
+    Peers.scripts["a"] = never_acknowledges
+    ann = sign_up("ann")
+    id = submit(ann, "a", printer: "annex").text_at("id")
+    await_status(ann, id, "interrupted")
+    expect is_not_held(release(ann, id))
+    await_status(ann, id, "held")
+
+    // A new job gives the printer a turn, which finds the first one either held or released.
+    statuses = simulate(only: [], () => tasks.map_index(3, i => {
+      if i == 0 { submit(ann, "b", printer: "annex").status() } else { release(ann, id).status() }
+    }))
+
+    expect statuses.sorted() == [200, 201, 409]
+    wait(1m)
+    expect texts(Peers.sent, "annex") == List.filled(6, "a") and status_of(ann, id) == "held"
+  })
+}
+
+test "a release that's repeated under one idempotency key gives no more sends" {
+  with_server(() => {
+    Peers.scripts["a"] = never_acknowledges
+    ann = sign_up("ann")
+    id = submit(ann, "a", printer: "annex").text_at("id")
+    for _ in 0..2 {
+      wait(1m)
+      expect release(ann.with_header("idempotency-key", "k"), id).status() == 200
+    }
+
+    wait(1m)
+    expect Peers.sent.size == 6
   })
 }
 
@@ -127,7 +189,8 @@ test "whatever a printer does with each send, no page gets more than three doubt
         if doubtful == 3 {
           wait(30m)
           expect Peers.sent.map(page => page.id) == expected and status_of(ann, id) == "held"
-          return
+          expect release(ann, id).status() == 200
+          doubtful = 0
         }
       }
     }

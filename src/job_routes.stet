@@ -22,6 +22,7 @@ pub fn add_routes(edit router: http.Router<Text>) {
   router.read("GET /jobs", list)
   router.read("GET /jobs/:id", show)
   router.write("DELETE /jobs/:id", delete)
+  router.write("POST /jobs/:id/release", release)
   router.with(http.Options { max_body: max_form_bytes, time_limit: 10m, cpu: 5s }, group => {
     group.write("POST /jobs", submit)
   })
@@ -167,6 +168,16 @@ fn list(caller: SignedIn<Text>, request: Request, query: ListQuery) -> JobList {
     rows = state.jobs.all().under(access.viewer_for(caller).id).reversed()
     found = rows.page(query.from, query.limit, (key, _) => report.of(state, key))
     JobList { jobs: found.items, next: found.next }
+  })
+}
+
+fn release(caller: SignedIn<Text>, request: Request, id: Str) -> Response {
+  database.write(request, caller, (state, tx) => {
+    tx.allow_when_full()  // The jobs behind it are waiting too.
+    key = access.writer_for(tx).find(state, id)
+    printer = state.release(key) else fail error.conflict("That job isn't held.", code: "not_held")
+    spooler.wake(edit tx, printer)
+    http.json_of(200, report.of(state, key))
   })
 }
 

@@ -1,12 +1,10 @@
 // Scenes about desks and their jobs.
 import multipart
 import tasks
-import server/access_test { Customer }
-import server/request_search
 import server/scenarios {
   anonymous, becomes_true, count_files_containing, day, power_loss, start, wait,
 }
-import ./print_room { document, log_in, post_form, sign_up, submit, with_server }
+import ./print_room { document, post_form, sign_up, submit, with_server }
 
 test "an uploaded document outlasts a power loss" with scenarios {
   with_server(() => {
@@ -187,25 +185,6 @@ test "a document is erased within a day of its job, or of its desk's account" wi
     wait(day)
     expect count_files_containing("second secret") == 0
   })
-}
-
-fn set_up_customer(name: Str) -> Customer {
-  (owner, spare) = (sign_up(name), log_in(name))
-  expect post_form(owner.with_header("idempotency-key", "first"), [
-    :field("printer", "lobby"),
-    :file("document", "{name}.txt", "", "{name}'s report"),
-  ]).status() == 201
-  Customer { people: [owner], leavers: [(spare, spare.new_request("POST", "/logout", ""))] }
-}
-
-test "each route keeps desks apart" with scenarios {
-  set_time_limit(5m)
-  access_test.run(with_server, set_up_customer, [:shared("/printers")])
-}
-
-test "no sequence of requests breaks a rule" (seed: request_search.Seed) with scenarios {
-  set_time_limit(5m)
-  request_search.run(with_server, seed, set_up_customer)
 }
 
 test "an old session needs the password to delete the account" with scenarios {

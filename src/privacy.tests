@@ -2,7 +2,9 @@
 import tasks
 import server/scenarios { Peers, anonymous, set_peer }
 import server/two_worlds
-import ./print_room { FakePrinters, await_status, document, sign_up, submit, texts, with_server }
+import ./print_room {
+  FakePrinters, await_status, document, release, sign_up, submit, texts, with_server,
+}
 
 with scenarios, Peers = FakePrinters {}
 
@@ -11,7 +13,8 @@ test "a desk can't tell that another has a job" {
   set_time_limit(5m)
   two_worlds.run(with_server, worlds => {
     (ann, bo) = (sign_up("ann"), sign_up("bo"))
-    await_status(bo, submit(bo, "memo").text_at("id"), "done")
+    own = submit(bo, "memo").text_at("id")
+    await_status(bo, own, "done")
     _ = worlds.secretly(owner: ann, outsiders: [bo, anonymous()], () => {
       reply = submit(ann.with_header("idempotency-key", "k"), "payslips")
       await_status(ann, reply.text_at("id"), "done")
@@ -19,6 +22,7 @@ test "a desk can't tell that another has a job" {
     })
 
     expect submit(bo.with_header("idempotency-key", "k"), "minutes").status() == 201
+    expect release(bo, own).status() == 409
     worlds.also_get(["/jobs?limit=1"])
   })
 }
@@ -37,6 +41,7 @@ test "a desk that waits behind another's job can't tell what it is" {
 
     behind = submit(bo.with_header("idempotency-key", "k"), "payslips")
     expect behind.text_at("status") == "queued"
+    expect release(bo, behind.text_at("id")).status() == 409
   })
 }
 
@@ -49,6 +54,19 @@ test "another desk's events are refused just as those of a job that doesn't exis
     (real, made_up) = (bo.get("/jobs/{id}/events"), bo.get("/jobs/{"0".repeat(32)}/events"))
     expect real.status() == 404 and made_up.status() == 404 and real.body == made_up.body
     expect anonymous().get("/jobs/{id}/events").status() == 401
+  })
+}
+
+test "another desk's held job is refused a release just as one that doesn't exist" {
+  with_server(() => {
+    Peers.remembers = false
+    Peers.scripts["a"] = List.filled(3, :drops)
+    (ann, bo) = (sign_up("ann"), sign_up("bo"))
+    id = submit(ann, "a").text_at("id")
+    await_status(ann, id, "held")
+    (real, made_up) = (release(bo, id), release(bo, "0".repeat(32)))
+    expect real.status() == 404 and made_up.status() == 404 and real.body == made_up.body
+    expect release(anonymous(), id).status() == 401
   })
 }
 

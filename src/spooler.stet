@@ -38,7 +38,7 @@ pub fn start(edit router: http.Router<Text>) {
   router.background(() => Turns {}.run(database, :exact, take_turn, save, options))
 }
 
-// Gives the printer a turn, unless it has one. Call this in the change that adds a job.
+// Gives the printer a turn, unless it has one. Call this in the change that gives it work.
 pub inline fn wake(edit tx: Tx, printer_name: Str) {
   claim before jobs.Queue.add(_, _, owner, _) { owner == printer_name }
 

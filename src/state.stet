@@ -29,7 +29,7 @@ pub fn Job.is_in_line(self) -> Bool {
   @progress.confirmed < @progress.total() and @trouble is not some(:refused)
 }
 
-// A held job keeps its place in line, but nothing is sent.
+// A held job keeps its place in line, but nothing is sent until its desk releases it.
 pub fn Job.is_held(self) -> Bool { @is_in_line() and @doubtful_sends >= max_doubtful_sends }
 
 // Whether the job is waiting for an answer about the page at `place`.
@@ -177,6 +177,18 @@ pub fn State.interrupt(edit self, key: JobKey) {
   _ = @jobs.update(key, job => job.interrupt())
 }
 
+// Lets a held job go on at the same page, and returns its printer. Returns none if it isn't held.
+pub fn State.release(edit self, key: JobKey) -> Text? {
+  claim (result is not none) == ((old @jobs).row(key) is some(job) and job.is_held())
+  claim if result is not none { @doubtful_sends(key) == 0 }
+  claim every other: JobKey { @confirmed(other) == (old self).confirmed(other) }
+
+  job = try @jobs.get(key)
+  if not job.is_held() { return none }
+  @jobs.put(key, Job { ..job, trouble: none, doubtful_sends: 0 })
+  job.printer
+}
+
 // Whether this job is for this printer, and is neither done nor refused.
 pub spec fn State.waits_for(self, key: JobKey, printer_name: Str) -> Bool {
   @jobs.row(key) is some(job)
@@ -297,22 +309,31 @@ pub State is saved_state.Stored {
     proved require kept_ends_final
 
     // Together with `job_to_print`, this is what limits a page's doubtful sends.
-    tallies_stay = jobs.all_changes(before.jobs, (_, was, now) => match (was, now) {
+    tallies_stay = jobs.all_changes(before.jobs, ((desk, _), was, now) => match (was, now) {
       (some(earlier), some(later)) => if earlier.is_held() {
-        later == earlier
+        later == earlier or desk == tx.user_id
       } else {
         later.doubtful_sends >= earlier.doubtful_sends or later.progress != earlier.progress
       }
       else => true
     })
 
-    kept_tallies = tx.keeps_rule("a page keeps its tally, and a held job stays so", tallies_stay)
+    kept_tallies = tx.keeps_rule("a page keeps its tally until its desk releases it", tallies_stay)
     proved require kept_tallies
 
     // The spooler's changes are made for no user.
-    unedited =
-      jobs.all_changes(before.jobs, (_, was, now) => tx.user_id == "" or was is none or now is none)
-    kept_unedited = tx.keeps_rule("no desk edits a job, even its own", unedited)
+    unedited = jobs.all_changes(before.jobs, ((desk, _), was, now) => match (was, now) {
+      (some(earlier), some(later)) => tx.user_id == ""
+        or (desk == tx.user_id
+          and earlier.is_held()
+          and later.title == earlier.title
+          and later.progress == earlier.progress
+          and later.trouble is none
+          and later.doubtful_sends == 0)
+      else => true
+    })
+
+    kept_unedited = tx.keeps_rule("no desk edits a job, except to release its own", unedited)
     proved require kept_unedited
 
     // No job is overtaken once it's first in line, so nobody else's pages land in the middle of it.

@@ -115,7 +115,7 @@ fn state_in_doubt(doubtful_sends: Size) -> State {
   state
 }
 
-test "a page keeps its tally, and a held job stays so" {
+test "a page keeps its tally until its desk releases it" {
   key: JobKey = ("ann", "0")
   expect is_allowed_from(state_in_doubt(2), "", state => confirm_next(edit state, key))
   expect not is_allowed_from(state_in_doubt(each(1, 2, 3)), "", state => {
@@ -127,8 +127,22 @@ test "a page keeps its tally, and a held job stays so" {
   })
 }
 
-test "no desk edits a job, even its own" {
-  expect not is_allowed(each("ann", "bo"), state => confirm_next(edit state, ("ann", "0")))
+test "no desk edits a job, except to release its own" {
+  key: JobKey = ("ann", "0")
+  expect not is_allowed(each("ann", "bo"), state => confirm_next(edit state, key))
+  for user_id in ["ann", "bo", ""] {
+    expect is_allowed_from(state_in_doubt(3), user_id, state => _ = state.release(key))
+      == (user_id == "ann")
+  }
+
+  expect not is_allowed_from(state_in_doubt(2), "ann", state => {
+    _ = state.jobs.update(key, job => { job.trouble = none })
+  })
+
+  expect not is_allowed_from(state_in_doubt(3), "ann", state => {
+    _ = state.release(key)
+    confirm_next(edit state, key)
+  })
 }
 
 test "a new job joins the back of its printer's line" {

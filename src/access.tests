@@ -1,0 +1,37 @@
+// These call every route as every kind of caller, starting from two desks that have jobs.
+import server/access_test { Customer }
+import server/request_search
+import server/scenarios { Peers, set_peer }
+import ./print_room {
+  FakePrinters, await_status, log_in, post_form, release, sign_up, submit, with_server,
+}
+
+with scenarios, Peers = FakePrinters { forgetful: "annex" }
+
+// The customer has one job that has been held and released, and one that's still waiting.
+fn set_up_customer(name: Str) -> Customer {
+  (owner, spare) = (sign_up(name), log_in(name))
+  Peers.scripts["memo"] = List.filled(3, :drops)
+  expect submit(owner, "memo", printer: "annex").status() == 201
+  id = owner.get("/jobs").text_at("jobs.0.id")
+  await_status(owner, id, "held")
+  expect release(owner, id).status() == 200
+  await_status(owner, id, "done")
+
+  set_peer("lobby", :status(503), optional: true)
+  expect post_form(owner.with_header("idempotency-key", "first"), [
+    :field("printer", "lobby"),
+    :file("document", "{name}.txt", "", "{name}'s report"),
+  ]).status() == 201
+  Customer { people: [owner], leavers: [(spare, spare.new_request("POST", "/logout", ""))] }
+}
+
+test "each route keeps desks apart" {
+  set_time_limit(5m)
+  access_test.run(with_server, set_up_customer, [:shared("/printers")])
+}
+
+test "no sequence of requests breaks a rule" (seed: request_search.Seed) {
+  set_time_limit(5m)
+  request_search.run(with_server, seed, set_up_customer)
+}
