@@ -73,6 +73,7 @@ pub type SuccessStatus = Int where 200 <= it <= 299
 // - `forgetful`: one of them that keeps no record even so.
 // - `scripts`: for each of these texts, what they do with its next sends.
 // - `drops`: for each of these texts, one connection drops after that page has been printed.
+// - `delays`: for each of these texts, they answer 202 until they print the page this much later.
 // - `refused`: a text that they won't print.
 pub shared type FakePrinters {
   pub remembers: Bool = true,
@@ -80,25 +81,37 @@ pub shared type FakePrinters {
   pub page_time: Duration = 1s,
   pub scripts: Map<Text, List<Handling>> = Map(),
   pub drops: Set<Text> = Set(),
+  pub delays: Map<Text, Duration> = Map(),
   pub refused: Text? = none,
   pub sent: List<Arrival> = [],
   pub printed: List<Arrival> = [],
+  pub delayed: List<(Arrival, Moment)> = [],
 }
 
 pub FakePrinters is Peers {
   fn respond(edit self, request: PeerRequest) -> FakeResponse {
     [method, "pages", id] = request.route else return FakeResponse { status: 404 }
+    @print_delayed(request.at)
     acknowledgment = FakeResponse { body: json.object().put("printed", id).finish() }
     keeps_record = @remembers and @forgetful != request.peer
     is_known = keeps_record and @printed.any(page => page.id == id)
     if method == "GET" {
       if is_known { return acknowledgment }
+      if keeps_record and @delayed.any(((page, _)) => page.id == id) {
+        return FakeResponse { status: 202 }
+      }
+
       return FakeResponse { status: if keeps_record { 404 } else { 405 } }
     }
 
     page = Arrival { printer: request.peer, id, text: request.body }
     @sent.push(page)
     if @refused == page.text { return FakeResponse { status: 422 } }
+    if @delays.get(page.text) is some(delay) {
+      @delayed.push((page, request.at + delay))
+      return FakeResponse { status: 202 }
+    }
+
     handling = @next_handling(page.text)
     if not is_known and handling is not :drops | :is_busy { @printed.push(page) }
     match handling {
@@ -109,6 +122,15 @@ pub FakePrinters is Peers {
       :is_busy => FakeResponse { status: 503 }
     }
   }
+}
+
+// The printers only act when they're called, so each call first catches up with the time.
+fn FakePrinters.print_delayed(edit self, now: Moment) {
+  for (page, due) in @delayed {
+    if due <= now { @printed.push(page) }
+  }
+
+  @delayed.retain(((_, due)) => due > now)
 }
 
 fn FakePrinters.next_handling(edit self, text: Str) -> Handling {
