@@ -11,10 +11,6 @@
   at every try. A printer that remembers no ids gets that one page again, which is better than a gap.
 - **How long may a shutdown take?** About 8 s, so a printer that remembers no ids prints a slower
   page twice. The alternative is to wait up to two minutes for it.
-- **Should a printer wait for a deleted job's last page?** If that page got no final answer, the
-  next job starts without one. A printer that takes the page up late prints it in the middle of that
-  job, despite rule 5. The alternative is to keep asking, but then deleting a stuck job wouldn't
-  free the printer.
 - **In what order are copies printed?** They're collated: 1, 2, 3, 1, 2, 3. So the "expanded list"
   that a job resumes in is the selection, once for each copy.
 - **Who may print?** The spec doesn't say, so anyone who can reach the server may sign up as a desk
@@ -31,7 +27,8 @@
    it's held. No page is skipped.
 3. A page that was confirmed is never sent to a printer again.
 4. A job's confirmed count never exceeds its page count times its copies, and never goes down.
-5. Nobody else's pages land in the middle of my job.
+5. Nobody else's pages land in the middle of my job, unless a deleted job's page is printed after
+   the wait for it.
 6. A job that was accepted isn't lost, and no other desk can see it or remove it.
 7. A page counts as confirmed only if my job's own printer acknowledged that very page.
 8. The count and the resume point that I'm shown are the saved ones.
@@ -49,8 +46,8 @@
   million selected pages and 1 GiB of documents between them.
 - When the server's memory is full, printing goes on and uploads get 507. So may deleting a large
   job, until there's room for its document.
-- A deleted account's jobs are removed in batches, so if it had many, a few more of its pages may be
-  printed meanwhile.
+- A deleted account's printing stops at once. Its jobs are removed moments later, in batches, and
+  the wait for a page of theirs counts from then.
 - A deleted job's document may stay in the store's files for up to a day.
 - An idempotency key lasts as long as its job. A repeat gets that job as it is now, and one with
   another document, printer, selection or copy count gets 409.
@@ -65,4 +62,6 @@
 - A doubtful send isn't counted if the spooler stops before it has saved the result.
 - A refused job is over, and the printer goes on to the next. Its `next` shows where it stopped.
 - A page that's on its way when its job is deleted may still be printed.
+- The wait for a deleted job's page follows any job that was first in line, even if that page never
+  went out. So if the printer is off or unlisted, the next job is `queued` for the two minutes.
 - At SIGTERM no new page is started, and one that's printing gets about 8 s to be acknowledged.

@@ -71,6 +71,11 @@ got no answer, or a 2xx that isn't its acknowledgment. After the third doubtful 
 one copy, its job is `held`. Nothing more is sent, and the jobs behind it wait, until its desk
 releases or deletes it. Every other failure is retried without limit.
 
+When a job is deleted, alone or with its account, its page is never sent again. If that page has had
+no final answer, the next job waits as `queued`. It starts once the printer acknowledges or refuses
+the page, or answers a question about it with 404, 405 or 501, and at most two minutes after the
+deletion. **A page that's printed after that wait can still land in the next job.**
+
 ## What's proved, and what isn't
 
 The proofs take the library's word for its store, its job queue and its HTTP client. Those about

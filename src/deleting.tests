@@ -1,5 +1,8 @@
 // Scenes about a job that's deleted while its page has had no final answer.
-import server/scenarios { Checkpoint, Peers, checkpoint, kill, power_loss, set_peer, start, wait }
+import server/scenarios {
+  Checkpoint, Peers, TestClient, becomes_true, checkpoint, kill, move_clock, power_loss,
+  send_sigterm, set_peer, start, wait,
+}
 import ./print_room {
   FakePrinters, Handling, await_status, document, sign_up, status_of, submit, texts, with_server,
 }
@@ -24,6 +27,101 @@ test "the next job waits until a deleted job's page has been printed" {
     await_status(bob, second, "done")
     expect texts(Peers.printed) == ["a 1", "a 2", "b 1", "b 2", "b 3", "b 4"]
     expect waited and Peers.sent == Peers.printed
+  })
+}
+
+// Leaves Ann's job with a page that lobby takes for ever over, and deletes it.
+fn leave_stray(ann: TestClient) {
+  Peers.delays["a 2"] = forever
+  id = submit(ann, document("a", 3)).text_at("id")
+  await_status(ann, id, "interrupted")
+  wait(1m)
+  expect ann.delete("/jobs/{id}").status() == 204
+}
+
+type Meanwhile =
+  | nothing
+  | kill
+  | sigterm
+  | questions_stall
+  | outage
+  | another_deletion
+  | date_set_back
+
+test "the next job waits two minutes from the deletion, and no longer" {
+  with_server(() => {
+    (ann, bob) = (sign_up("ann"), sign_up("bob"))
+    leave_stray(ann)
+    deadline = scenarios.now() + 120_000
+    ahead = submit(ann, "c").text_at("id")
+    id = submit(bob, "b").text_at("id")
+    wait(1m)
+    meanwhile = each(Meanwhile.all)
+    match meanwhile {
+      :nothing => {}
+      :kill => kill()
+      :sigterm => _ = send_sigterm()
+      :questions_stall => set_peer("lobby", :stall)
+      :outage => set_peer("lobby", :down)
+      :another_deletion => expect ann.delete("/jobs/{ahead}").status() == 204
+      :date_set_back => move_clock(-1h)
+    }
+
+    if meanwhile is :kill | :sigterm { start([]) }
+    wait(Duration.from_ms(deadline - scenarios.now()) - 100ms)
+    expect texts(Peers.sent) == ["a 1", "a 2"]
+    expect status_of(bob, id) == "queued"
+    if meanwhile is not :another_deletion { expect status_of(ann, ahead) == "queued" }
+
+    set_peer("lobby", :ok)
+    wait(1s)
+    expect texts(Peers.sent)
+      == ["a 1", "a 2", if meanwhile is :another_deletion { "b" } else { "c" }]
+  })
+}
+
+test "the next job starts once the printer has no record of the deleted page" {
+  with_server(() => {
+    ann = sign_up("ann")
+    leave_stray(ann)
+    id = submit(ann, "b").text_at("id")
+    set_peer("lobby", :status(each(200, 422, 503)))
+    wait(20s)
+    expect status_of(ann, id) == "queued"
+
+    set_peer("lobby", :status(each(404, 405, 501)))
+    expect becomes_true(2s, () => status_of(ann, id) == "interrupted")
+  })
+}
+
+fn count_calls(since: Checkpoint, method: Str, job_id: Str) -> Int {
+  since.outgoing_calls(method).count(call => call.text.contains(job_id))
+}
+
+test "the printer's own answer to the deleted page ends the wait, with no question" {
+  with_server(() => {
+    if each(false, true) { Peers.refused = "a" }
+    set_peer("lobby", :slow(5s))
+    ann = sign_up("ann")
+    first = submit(ann, "a").text_at("id")
+    second = submit(ann, "b").text_at("id")
+    wait(6s)
+    since = checkpoint()
+    expect ann.delete("/jobs/{first}").status() == 204 and status_of(ann, second) == "queued"
+    await_status(ann, second, "done")
+    expect count_calls(since, "GET", first) == 0 and count_calls(since, "GET", second) == 1
+  })
+}
+
+test "a page isn't sent if its job is deleted while the printer is asked about it" {
+  with_server(() => {
+    set_peer("lobby", :slow(5s))
+    (ann, bob) = (sign_up("ann"), sign_up("bob"))
+    first = submit(ann, "a").text_at("id")
+    wait(1s)
+    expect ann.delete(each("/jobs/{first}", "/me")).status() == 204
+    await_status(bob, submit(bob, "b").text_at("id"), "done")
+    expect texts(Peers.sent) == ["b"]
   })
 }
 
@@ -71,6 +169,6 @@ test "whenever jobs are deleted, none of their pages is sent afterward, or lands
     wait(10m)
     expect status_of(bob, last) == "done" and Peers.delayed.is_empty()
     expect texts(Peers.printed).is_sorted()
-    for (id, since) in deleted { expect since.outgoing_calls("PUT /pages/{id}").is_empty() }
+    for (id, since) in deleted { expect count_calls(since, "PUT", id) == 0 }
   })
 }

@@ -109,3 +109,22 @@ test "whatever fails, a page that's never acknowledged is held, and stays first 
     expect status_of(ann, id) == "done"
   })
 }
+
+test "whatever fails as a job is deleted, its late page doesn't land in the next" {
+  set_time_limit(5m)
+  with_server(() => {
+    Peers.delays["a 1"] = 20s
+    (ann, bo) = (sign_up("ann"), sign_up("bo"))
+    first = submit(ann, document("a", 1)).text_at("id")
+    second = submit(bo, document("b", 2)).text_at("id")
+    await_status(ann, first, "interrupted")
+    simulate(() => {
+      _ = ann.delete("/jobs/{first}")
+      wait(2s)
+    })
+
+    expect ann.delete("/jobs/{first}").status() is 204 | 404
+    await_status(bo, second, "done")
+    expect texts(Peers.printed) == ["a 1", "b 1", "b 2"] and Peers.sent == Peers.printed
+  })
+}

@@ -51,8 +51,9 @@ spec fn leaves_doubt(reply: web.SendResult, id: Str) -> Bool {
 }
 
 // Has the page printed, unless it already has been. `id` has to be the same at every try. This
-// fails if the printer gives no final answer, unless the send is doubtful.
-pub fn Printer.deliver(self, id: Str, text: [u8]) -> Answer {
+// fails if the printer gives no final answer, unless the send is doubtful. It also fails if the
+// page is no longer wanted when it's about to go out.
+pub fn Printer.deliver(self, id: Str, text: [u8], is_wanted: fn() -> Bool) -> Answer {
   // It answers `printed` exactly when the printer has acknowledged this id.
   claim (succeeds and result is :printed)
     == any web.Client.send(_, _, _) returned reply { acknowledges(reply, id) }
@@ -102,7 +103,23 @@ pub fn Printer.deliver(self, id: Str, text: [u8]) -> Answer {
 
   // A shutdown may have begun during the question, and may not leave time for an acknowledgment.
   if serving.is_shutting_down() { fail error.other("page {id} waits for the next start") }
+  if not is_wanted() { fail error.other("page {id} is no longer wanted") }
   @send(id, text, keeps_record: record is not :not_kept)
+}
+
+// Whether asking again could tell no more: the page is printed, or there's no record of it.
+pub fn Printer.is_done_with(self, id: Str) -> Bool {
+  claim result == any web.Client.send(_, _, _) returned reply {
+    acknowledges(reply, id) or reply.status() is some(404 | 405 | 501)
+  }
+
+  // It only asks, and only this printer about this id.
+  claim before web.Client.send(api, path, call) {
+    identical(api, @api) and path == page_path(id) and call.method == "GET"
+  }
+
+  _ = @ask(id) catch _ { return false }
+  true
 }
 
 fn page_path(id: Str) -> Url { "/pages/{id}" }

@@ -19,7 +19,9 @@ fn deliver_with(replies: [Str]) -> (Answer?, List<Text>) {
     () => replies.map(reply => fakes.serve_once(631, reply)),
     () => {
       _ = tasks.sleep(10ms)  // so that the printer is listening
-      some(Printer("http://printer:631").deliver("j-1-7", "page seven")) catch _ { none }
+      some(Printer("http://printer:631").deliver("j-1-7", "page seven", () => true)) catch _ {
+        none
+      }
     },
   )
 

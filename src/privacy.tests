@@ -85,7 +85,9 @@ test "a desk gets no event when other desks' jobs come, print or go" {
     expect events.read_for(10s).is_empty()
 
     expect ann.delete("/jobs/{ahead}").status() == 204
-    expect events.next(1s).contains("changed")  // It's no longer queued.
+    expect events.read_for(10s).is_empty()  // It's still queued, behind the deleted job's page.
+    set_peer("lobby", :ok)
+    expect events.next(2s).contains("changed")
   })
 }
 

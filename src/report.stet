@@ -51,7 +51,9 @@ pub fn of(state: State, key: JobKey) -> Report {
   claim (result.status is :refused) == (state.is_refused(key) and result.confirmed < result.total)
   claim (result.status is :held)
     == (state.waits_for(key, result.printer) and state.doubtful_sends(key) >= 3)
-  claim if result.status is :printing { state.is_first(key, result.printer) }
+  claim if result.status is :printing {
+    state.is_first(key, result.printer) and state.strays.row(result.printer) is none
+  }
 
   job = state.jobs.get(key) else panic("the caller has found the job")
   progress = job.progress
@@ -59,7 +61,7 @@ pub fn of(state: State, key: JobKey) -> Report {
     id: key.1,
     title: job.title,
     printer: job.printer,
-    status: status_of(job, is_first: state.first_in_line(job.printer) == key),
+    status: status_of(job, is_first: state.job_to_print(job.printer)?.0 == key),
     page_count: progress.page_count,
     copies: progress.copies,
     total: progress.total(),

@@ -4,19 +4,20 @@
 // first job in that printer's line, and the change that saves the answer adds the next turn. So
 // only one page is on its way to a printer at a time, and nothing but the saved count says which
 // comes next. Resuming after a restart is then no different from going on. A printer whose first
-// job is held has no work.
+// job is held has no work, and one with a stray spends its turn waiting for that.
 import error
+import serving
 import tasks
 import server/http
 import server/jobs
 import server/rules
 import server/saved_state { Tx }
 import server/store
-import ./order { Page }
 import ./printer { Answer }
 import ./printers
 import ./progress { Place }
-import ./state { JobKey, State, database }
+import ./sheets { Sheet }
+import ./state { JobKey, State, Stray, database }
 import ./texts
 
 // A turn's owner and its value are both the printer's name.
@@ -48,50 +49,30 @@ pub inline fn wake(edit tx: Tx, printer_name: Str) {
   if Turns {}.count_for(tx, printer_name) == 0 { Turns {}.add(edit tx, printer_name, printer_name) }
 }
 
-// Deletes a job. If it was held, that gives its printer work again.
+// Deletes a job. If it was held, its printer has no turn, and now needs one.
 pub inline fn delete_job(edit state: State, edit tx: Tx, key: JobKey) {
   job = state.jobs.get(key) else panic("the caller has found the job")
-  state.remove_job(key)
-  if state.job_to_print(job.printer) is not none { wake(edit tx, job.printer) }
-}
-
-// One page of one copy of a job.
-data Sheet { job: JobKey, place: Place, page: Page }
-
-// What the printer knows the page by.
-fn Sheet.id(self) -> Text { "{@job.1}-{@place.copy_number}-{@page.number}" }
-
-// If two sheets had one id, a printer would take the second for a repeat, and skip it.
-pub proof fn ids_differ(a: Sheet, b: Sheet) {
-  require a.place.copy_number >= 1, b.place.copy_number >= 1, a.page.number >= 1, b.page.number >= 1
-  claim if a.id() == b.id() {
-    a.job.1 == b.job.1
-      and a.place.copy_number == b.place.copy_number
-      and a.page.number == b.page.number
-  }
+  state.remove_job(key, tx.now)
+  if state.has_work(job.printer) { wake(edit tx, job.printer) }
 }
 
 fn next_sheet(state: State, printer_name: Str) -> Sheet? {
   claim if result is some(sheet) { state.is_first(sheet.job, printer_name) }
   claim if result is some(sheet) { state.doubtful_sends(sheet.job) < 3 }
-  claim if result is none { state.is_at_rest(printer_name) }
-  claim if result is some(sheet) {
-    state.jobs.row(sheet.job) is some(saved) and saved.progress.next() == sheet.place
+  claim if result is some(sheet) { state.resumes_at(sheet) }
+  claim if state.strays.row(printer_name) is none {
+    result is not none or state.is_at_rest(printer_name)
+  } else {
+    result is none
   }
 
-  claim if result is some(sheet) {
-    state.documents.row(sheet.job) is some(saved)
-      and saved.pages.get(sheet.place.index) == sheet.page
-  }
-
-  (key, job) = try state.job_to_print(printer_name)
-  place = job.progress.next() else panic("a job that's in line has a page left")
-  Sheet { job: key, place, page: state.page_at(key, place) }
+  (key, _) = try state.job_to_print(printer_name)
+  state.next_sheet_of(key)
 }
 
 data Outcome { job: JobKey, place: Place, answer: Answer }
 
-// Returns none if the printer's jobs have all been deleted, or the first is held.
+// Returns none if there's no answer to save, as when the printer's first job is held or deleted.
 fn take_turn(turn: jobs.Job<Text>) -> Outcome? {
   // A turn sends nothing but the resume point, and reports on the page that it sent.
   claim before forward(target, sent) {
@@ -110,14 +91,43 @@ fn take_turn(turn: jobs.Job<Text>) -> Outcome? {
     }
   }
 
+  if database.state().strays.get(turn.value) is some(stray) {
+    await_stray(turn.value, stray)
+    return none
+  }
+
   if turn.earlier_tries == 0 { pause_if_in_doubt(turn.value) }
   sheet = try next_sheet(database.state(), turn.value)
   answer = forward(turn.value, sheet) catch e {
+    if not database.state().jobs.has(sheet.job) { return none }
     note_interruption(sheet.job)
     fail e  // The queue tries the turn again, after a wait.
   }
 
   Outcome { job: sheet.job, place: sheet.place, answer }
+}
+
+const max_stray_wait = 2m
+
+// Asks about the page until the printer is done with it or the time is up, and then forgets it.
+fn await_stray(printer_name: Str, stray: Stray) {
+  // The date may have been set back since the deletion.
+  time_left = min(stray.deleted_at + max_stray_wait - Clock.now(), max_stray_wait)
+  tasks.limit_waits(time_left, () => {
+    while not tasks.is_canceled() {
+      if printers.find(printer_name) is some(target) and target.is_done_with(stray.sheet.id()) {
+        break
+      }
+
+      if serving.is_shutting_down() { fail error.other("the wait goes on after the next start") }
+      _ = tasks.sleep(1s)
+    }
+  })
+
+  database.change(rules.no_caller(), (state, tx) => {
+    tx.allow_when_full()
+    state.forget_stray(printer_name, stray.sheet.job)
+  })
 }
 
 // A doubtful send ends its turn as an answer does, so that nothing more is sent until it has been
@@ -136,15 +146,20 @@ fn note_interruption(key: JobKey) {
 
 fn forward(printer_name: Str, sheet: Sheet) -> Answer {
   // It sends this sheet's id and text to the printer of this name.
-  claim before printer.Printer.deliver(_, id, _) { id == sheet.id() }
-  claim before printer.Printer.deliver(_, _, text) {
+  claim before printer.Printer.deliver(_, id, _, _) { id == sheet.id() }
+  claim before printer.Printer.deliver(_, _, text, _) {
     last read_text(wanted) returned found and identical(wanted, sheet) and found == text
   }
 
-  claim before printer.Printer.deliver(target, _, _) {
+  claim before printer.Printer.deliver(target, _, _, _) {
     last printers.find(name) returned some(found)
       and name == printer_name
       and identical(found, target)
+  }
+
+  // The page only goes out if its job was still wanted.
+  claim before printer.Printer.send(_, _, _, _) {
+    last is_wanted(key) returned true and key == sheet.job
   }
 
   // It does so once, and passes on the printer's answer.
@@ -156,10 +171,15 @@ fn forward(printer_name: Str, sheet: Sheet) -> Answer {
   claim if printer.Printer.deliver returned _ { succeeds }
 
   target = printers.find(printer_name) else fail error.other("{printer_name} is no longer listed")
-  target.deliver(sheet.id(), read_text(sheet))
+  target.deliver(sheet.id(), read_text(sheet), () => is_wanted(sheet.job))
 }
 
-// This fails if the job has just been deleted, and the next try then goes on to the next job.
+// A deleted account's jobs are only removed afterward, so this looks for the desk too.
+fn is_wanted(key: JobKey) -> Bool {
+  database.state().jobs.has(key) and database.members().get(key.0) is not none
+}
+
+// This fails if the job has just been deleted.
 fn read_text(sheet: Sheet) -> List<u8> {
   claim if succeeds {
     any texts.read(_, job, span) returned text {
@@ -206,13 +226,25 @@ fn save(edit state: State, edit tx: Tx, printer_name: Text, outcome: Outcome?) {
       }
   }
 
+  // A stray is forgotten exactly when this is the printer's final answer to its job's page.
+  claim if (old state).strays.row(printer_name) is some(stray) {
+    (state.strays.row(printer_name) is none)
+      == (outcome is some(reported)
+        and reported.job == stray.sheet.job
+        and reported.answer is :printed | :refused)
+  }
+
   // A printer that still has work isn't left idle.
-  claim wake(_, printer_name) called or state.is_at_rest(printer_name)
+  claim wake(_, printer_name) called
+    or (state.is_at_rest(printer_name) and state.strays.row(printer_name) is none)
 
   tx.allow_when_full()  // The paper has been used already.
 
-  if outcome is some(Outcome { job: key, place, answer }) { state.record(key, place, answer) }
+  if outcome is some(Outcome { job: key, place, answer }) {
+    state.record(key, place, answer)
+    if answer is not :doubtful { state.forget_stray(printer_name, key) }
+  }
 
   // The queue has already removed the turn that's ending.
-  if state.job_to_print(printer_name) is not none { wake(edit tx, printer_name) }
+  if state.has_work(printer_name) { wake(edit tx, printer_name) }
 }

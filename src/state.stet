@@ -4,6 +4,7 @@ import server/store
 import ./order { Page }
 import ./printer { Answer }
 import ./progress { Place, Progress }
+import ./sheets { Sheet }
 import ./texts
 
 // The desk that submitted a job, and the job's id. Later ids sort after earlier ones.
@@ -111,12 +112,17 @@ pub DocumentIndexes is store.Indexes<JobKey, Document> {
   }
 }
 
+// The page that a printer's first job was at when it was deleted. Nothing that's saved says whether
+// it had gone out, so it may still be printed, and the printer's other jobs wait.
+pub data Stray { sheet: Sheet, deleted_at: Moment }
+
 // Only this module edits the tables, so the methods below are all that a change can do to them.
 pub type State {
   pub readonly jobs: store.Table<JobKey, Job, store.InMemory, JobIndexes> = store.Table(),
   pub readonly documents: store.Table<JobKey, Document, store.InMemory, DocumentIndexes> =
     store.Table(),
   pub readonly chunks: texts.Chunks = store.Table(),
+  pub readonly strays: store.Table<Text, Stray> = store.Table(),  // by the printer's name
 }
 
 pub State is store.Tables
@@ -149,10 +155,31 @@ fn State.document_size(self, key: JobKey) -> Size {
   @documents.read(key, document => document.size) else panic("a job has a document")
 }
 
-pub fn State.remove_job(edit self, key: JobKey) {
+pub fn State.remove_job(edit self, key: JobKey, now: Moment) {
+  // A job that was ahead of all the others leaves its resume point as its printer's stray.
+  claim if (old @jobs).row(key) is some(job)
+      and (old self).is_only_first(key, job.printer)
+      and (old @strays).row(job.printer) is none {
+    @strays.row(job.printer) is some(stray)
+      and (old self).resumes_at(stray.sheet)
+      and stray.sheet.job == key
+      and stray.deleted_at == now
+  }
+
+  // If the printer has a stray already, this job hasn't started.
+  job = @jobs.get(key) else panic("the caller has found the job")
+  if @first_in_line(job.printer) == key and not @strays.has(job.printer) {
+    @strays.insert(job.printer, Stray { sheet: @next_sheet_of(key), deleted_at: now })
+  }
+
   texts.remove(edit @chunks, key, @document_size(key))
   @jobs.remove(key)
   @documents.remove(key)
+}
+
+// Lets the printer's line go on, if it's waiting for this deleted job's page.
+pub fn State.forget_stray(edit self, printer_name: Str, key: JobKey) {
+  if @strays.get(printer_name)?.sheet.job == key { @strays.remove(printer_name) }
 }
 
 pub spec fn State.confirmed(self, key: JobKey) -> Int { @jobs.row(key)?.progress.confirmed else 0 }
@@ -204,6 +231,13 @@ pub spec fn State.is_first(self, key: JobKey, printer_name: Str) -> Bool {
   }
 }
 
+// Whether it's first, and no other desk's job has the same id.
+spec fn State.is_only_first(self, key: JobKey, printer_name: Str) -> Bool {
+  @is_first(key, printer_name) and every other: JobKey {
+    if @is_first(other, printer_name) { other == key }
+  }
+}
+
 // Whether each job that was first in its line still is, unless it has left the line.
 spec fn State.keeps_first_places(self, before: State) -> Bool {
   every key: JobKey {
@@ -229,16 +263,26 @@ pub spec fn State.is_at_rest(self, printer_name: Str) -> Bool {
     or any key: JobKey { @is_first(key, printer_name) and @doubtful_sends(key) >= 3 }
 }
 
-// Returns the job that's first in this printer's line, unless it's held.
+// Returns the job that's first in this printer's line, unless it's held or behind a stray.
 pub fn State.job_to_print(self, printer_name: Str) -> (JobKey, Job)? {
-  claim if result is none { @is_at_rest(printer_name) }
+  claim if @strays.row(printer_name) is none {
+    result is not none or @is_at_rest(printer_name)
+  } else {
+    result is none
+  }
+
   claim if result is some((key, job)) {
     @is_first(key, printer_name) and @jobs.row(key) == job and job.doubtful_sends < 3
   }
 
+  if @strays.has(printer_name) { return none }
   key = try @first_in_line(printer_name)
   job = @jobs.get(key) else panic("a job that's in line exists")
   if job.is_held() { none } else { (key, job) }
+}
+
+pub fn State.has_work(self, printer_name: Str) -> Bool {
+  @strays.has(printer_name) or @job_to_print(printer_name) is not none
 }
 
 // Whether a job with this id would come after all that are waiting for this printer.
@@ -258,11 +302,27 @@ pub fn State.page_at(self, key: JobKey, place: Place) -> Page {
   @documents.read(key, document => document.pages[place.index]) else panic("a job has a document")
 }
 
+// Whether this sheet is its job's saved resume point.
+pub spec fn State.resumes_at(self, sheet: Sheet) -> Bool {
+  @jobs.row(sheet.job) is some(job)
+    and job.progress.next() == sheet.place
+    and @documents.row(sheet.job) is some(document)
+    and document.pages.get(sheet.place.index) == sheet.page
+}
+
+pub fn State.next_sheet_of(self, key: JobKey) -> Sheet {
+  claim result.job == key and @resumes_at(result)
+
+  place = @jobs.get(key)?.progress.next() else panic("a job that's in line has a page left")
+  Sheet { job: key, place, page: @page_at(key, place) }
+}
+
 // Returns a removed member's oldest jobs, as many as one change may remove.
 pub fn State.batch_to_remove(self, member_id: Str) -> List<JobKey> {
   claim every key in result { key.0 == member_id }
 
-  State { jobs: _, documents: _, chunks: _ } = self  // A new table won't compile until it's listed.
+  // A new table won't compile until it's listed.
+  State { jobs: _, documents: _, chunks: _, strays: _ } = self
   keys = @jobs.all().under(member_id).limit(max_jobs_removed).keys()
   var bytes = 0
   for number, key in keys {
@@ -279,7 +339,8 @@ pub State is saved_state.Stored {
 
   // This runs after every change. If a rule is broken, nothing is saved.
   fn rules(before: State, after: State, edit tx: Tx) {
-    State { jobs, documents, chunks } = after  // A new table won't compile until it's listed here.
+    // A new table won't compile until it's listed here.
+    State { jobs, documents, chunks, strays } = after
 
     own_jobs = jobs.all_changes(before.jobs, ((desk, _), was, now) => {
       desk == tx.user_id or (was is not none and now is not none)
@@ -340,6 +401,14 @@ pub State is saved_state.Stored {
     if not tx.skips_proof {
       proved require after.keeps_first_places(before)
     }
+
+    // So deleting the jobs behind a stray can't make its printer forget it, or wait any longer.
+    strays_stay = strays.all_changes(before.strays, (_, was, now) => {
+      was is none or (now is none and tx.user_id == "")
+    })
+
+    kept_strays = tx.keeps_rule("a stray stays as it is until the spooler forgets it", strays_stay)
+    proved require kept_strays
 
     jobs_have_documents = jobs.all_changes(before.jobs, (key, was, now) => {
       if now is none { not documents.has(key) } else { was is not none or documents.has(key) }

@@ -34,8 +34,8 @@ fn blank_document(page_count: PageCount) -> Document {
 test "only its desk adds or removes a job" {
   expect is_allowed("ann", state => add_job(edit state, ("ann", "1")))
   expect not is_allowed("bo", state => add_job(edit state, ("ann", "1")))
-  expect is_allowed("ann", state => state.remove_job(("ann", "0")))
-  expect not is_allowed("bo", state => state.remove_job(("ann", "0")))
+  expect is_allowed("ann", state => state.remove_job(("ann", "0"), Moment.epoch()))
+  expect not is_allowed("bo", state => state.remove_job(("ann", "0"), Moment.epoch()))
 }
 
 fn confirm_next(edit state: State, key: JobKey) {
@@ -90,7 +90,7 @@ test "a job that's done or refused stays so" {
     _ = state.jobs.update(key, job => { job.trouble = :interrupted })
   })
 
-  expect is_allowed_from(before, "ann", state => state.remove_job(key))
+  expect is_allowed_from(before, "ann", state => state.remove_job(key, Moment.epoch()))
 }
 
 test "an answer that comes after a refusal, or is about another page, changes nothing" {
@@ -157,6 +157,21 @@ test "a new job joins the back of its printer's line" {
   ) fails tasks.StopReport { .. }
 }
 
+test "a stray stays as it is until the spooler forgets it" {
+  var before = State {}
+  for id in ["0", "1"] { add_job(edit before, ("ann", id)) }
+  before.remove_job(("ann", "0"), Moment.epoch())
+  later = Moment.epoch() + 1m
+  expect is_allowed_from(before, "ann", state => state.remove_job(("ann", "1"), later))
+  for user_id in ["", "ann"] {
+    expect is_allowed_from(before, user_id, state => state.forget_stray("lobby", ("ann", "0")))
+      == (user_id == "")
+    expect not is_allowed_from(before, user_id, state => {
+      _ = state.strays.update("lobby", stray => { stray.deleted_at = later })
+    })
+  }
+}
+
 test "a job keeps the document that it came with" {
   expect not is_allowed("ann", state => state.documents.remove(("ann", "0")))
   expect not is_allowed("ann", state => state.jobs.remove(("ann", "0")))
@@ -217,7 +232,7 @@ fn state_with_documents(sizes: [Size]) -> State {
 
 fn can_remove_at_once(sizes: [Size]) -> Bool {
   is_allowed_from(state_with_documents(sizes), "ann", state => {
-    for key in state.jobs.all().keys() { state.remove_job(key) }
+    for key in state.jobs.all().keys() { state.remove_job(key, Moment.epoch()) }
   })
 }
 
@@ -228,7 +243,7 @@ test "a change removes one job, or a batch of small ones" {
 }
 
 fn remove_batch(edit state: State, member_id: Str) {
-  for key in state.batch_to_remove(member_id) { state.remove_job(key) }
+  for key in state.batch_to_remove(member_id) { state.remove_job(key, Moment.epoch()) }
 }
 
 type DocumentSize = Int where 1 <= it <= 32 << 20
