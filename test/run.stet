@@ -1,6 +1,7 @@
-// Checks the built server on real sockets and files: a large desk that leaves, kills in the middle
-// of a job, and the largest job that it takes. It runs in an empty folder, with the program's path
-// in PROGRAM, a free port in PORT, and its address in URL. The fake printer is on the next port.
+// Checks the built server on real sockets and files: a large desk that leaves, deleting when
+// memory is full, kills in the middle of a job, and the largest job that it takes. It runs in an
+// empty folder, with the program's path in PROGRAM, a free port in PORT, and its address in URL.
+// The fake printer, lobby, is on the next port, and annex is off.
 import exec
 import io
 import json { Json }
@@ -9,7 +10,11 @@ import net
 import settings
 import tasks
 import web
+import server/saved_state
+import server/saved_state_disk
+import server/store
 import ../demo/fake_printer
+import ../src/state { database }
 
 data Login is Json { name: Text, password: Text }
 data Joined is Json { token: Text }
@@ -85,6 +90,65 @@ fn check_leaving() {
   if exec.stop(server, :term, 10s) is not :exited(0) { panic("the server didn't stop cleanly") }
 }
 
+// Sends documents of tiny pages, as many as a desk's quota allows, until an upload gets 507.
+fn fill_memory(desks: [web.Client]) {
+  form = multipart.encode([
+    :field("printer", "annex"),
+    :file("document", "tiny.txt", "text/plain", "a\u{c}".repeat(100_000)),
+  ])
+
+  upload = web.Request { method: "POST", body: :bytes(form.content_type, form.body) }
+  for desk in desks {
+    for _ in 0..10 {
+      status = desk.send("/jobs", upload).status()
+      if status == 507 { return }
+      if status != 201 { panic("an upload failed") }
+    }
+  }
+
+  panic("memory isn't full")
+}
+
+// Ann deletes her job, and Bob his account, which has the largest document and the most pages.
+fn check_deleting_when_full() {
+  variables = [
+    exec.EnvVar { name: "STET_MEMORY", value: "512M" },
+    exec.EnvVar { name: "DATA", value: "full" },
+  ]
+  var server = start(variables)
+  (ann, bob, cy) = (sign_up("ann"), sign_up("bob"), sign_up("cy"))
+  others = List.filled_by(17, i => sign_up("desk{i}"))
+  job = submit(ann, List.filled(1000, "a".repeat(31_000)).join("\u{c}"), "", copies: 100)
+  memo = submit(cy, "memo", "", copies: 1)
+  _ = submit(bob, List.filled(100_000, "b".repeat(320)).join("\u{c}"), "", copies: 1)
+  for _ in 0..9 { _ = submit(bob, "b\u{c}".repeat(100_000), "", copies: 1) }
+  last = submit(cy, "last", "", copies: 1)
+  fill_memory(others)
+
+  _ = bob.request("/me", web.Request { method: "DELETE" })
+  _ = ann.request("/jobs/{job.id}", web.Request { method: "DELETE" })
+  before = Arrivals.take_all()
+  _ = exec.stop(server, :kill, 10s)
+  server = start(variables)
+  if ann.send("/jobs/{job.id}", web.Request {}).status() != 404 { panic("the job is still there") }
+  for waiting in [memo, last] { await_confirmed(cy, waiting, 1) }
+  after = Arrivals.take_all()
+  if after.count(text => text is not "memo" | "last") > 1 { panic("printing went on") }
+  if (before + after).last_items(2) != ["memo", "last"] { panic("the next jobs are wrong") }
+
+  _ = tasks.sleep(3s)
+  if exec.stop(server, :term, 10s) is not :exited(0) { panic("the server didn't stop cleanly") }
+  if has_text_without_job("full") { panic("a deleted job's text is still stored") }
+}
+
+fn has_text_without_job(folder: Path) -> Bool {
+  with saved_state.Store = saved_state_disk.open_in(database, folder) {
+    store.read_state(database.state(), state => {
+      state.chunks.all().keys().any(((desk, id, _)) => not state.jobs.has((desk, id)))
+    })
+  }
+}
+
 fn check_resuming(api: web.Client, edit server: exec.Child) {
   document = List.filled_by(50, i => "page {i + 1}").join("\u{c}")
   job = submit(api, document, "31-50,1-20,5", copies: 3)
@@ -120,6 +184,7 @@ fn check_largest_jobs(api: web.Client) {
 
 fn run_checks() {
   check_leaving()
+  check_deleting_when_full()
 
   var server = start()
   api = sign_up("ann")
@@ -131,7 +196,9 @@ fn run_checks() {
 fn main() {
   number = Int(settings.port("PORT") else panic("PORT isn't set")) + 1
   printer_port = net.Port.of(number) else panic("there's no port after PORT")
-  addresses = json.object().put("lobby", "http://127.0.0.1:{number}")
+  addresses = json.object()
+    .put("lobby", "http://127.0.0.1:{number}")
+    .put("annex", "http://127.0.0.1:{number + 1}")
   io.save("printers.json", json.object().object("printers", addresses).finish())
 
   with Arrivals = ArrivalList {} {
