@@ -2,7 +2,7 @@
 import multipart
 import tasks
 import server/scenarios {
-  anonymous, becomes_true, count_files_containing, day, power_loss, start, wait,
+  anonymous, becomes_true, count_files_containing, day, kill, power_loss, start, wait,
 }
 import ./print_room { document, post_form, sign_up, submit, with_server }
 
@@ -184,6 +184,25 @@ test "a document is erased within a day of its job, or of its desk's account" wi
     expect ann.call("DELETE", "/me", `{"password":"ann password"}`).status() == 204
     wait(day)
     expect count_files_containing("second secret") == 0
+  })
+}
+
+type Kilobytes = Int where 1 <= it <= 1000
+
+test "a job of any size is deleted within the rules, and erased even after a kill" (
+  size: Kilobytes,
+  with_account: Bool,
+) with scenarios {
+  set_time_limit(5m)
+  with_server(() => {
+    ann = sign_up("ann")
+    id = submit(ann, "my secret\u{c}".repeat(size * 100)).text_at("id")
+    expect submit(sign_up("bo"), "his minutes").status() == 201
+    expect ann.delete(if with_account { "/me" } else { "/jobs/{id}" }).status() == 204
+    kill()
+    start([])
+    wait(day)
+    expect count_files_containing("my secret") == 0 and count_files_containing("his minutes") == 1
   })
 }
 

@@ -450,6 +450,10 @@ pub State is saved_state.Stored {
         or (removed_jobs <= max_jobs_removed and removed_bytes <= max_bytes_removed),
     )
 
+    // However large a job is, removing it has to fit in what's left when memory is full.
+    erases_little = before.chunks.size() - chunks.size() <= texts.max_chunks_erased
+    tx.guard_rule("a change erases only a little text", erases_little)
+
     // An honest request can break this rule, so it has a message, and gets 409 and not 500.
     within_quota = jobs.count_under(tx.user_id) <= max_jobs_per_desk
       and documents.sum_by(it => it.desk_pages, tx.user_id) <= max_pages_per_desk

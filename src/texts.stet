@@ -4,6 +4,9 @@ import ./pagination { Span }
 
 const chunk_bytes = 65_536
 
+// The store holds all that a change removes in memory, even from a table on disk.
+pub const max_chunks_erased = 4
+
 // A chunk's key is its job's key, and then its number.
 pub type Chunks = store.Table<(Text, Text, Int), List<u8>, store.OnDisk>
 
