@@ -34,6 +34,10 @@
 8. The count and the resume point that I'm shown are the saved ones.
 9. A job that's done or refused stays so.
 10. No page gets more than three doubtful sends, unless I release its job.
+11. Holding, releasing and deleting never skip a page, resend a confirmed one, or let another job
+    start in the middle of mine.
+12. I can delete my own job or account, however full the server's memory is, and its text is erased
+    in the end.
 
 ## Other rules
 - A selection may have spaces, overlaps and any order. Page 0, a backward range such as 5-3 and an
@@ -44,11 +48,11 @@
   first 255 bytes of its file's name.
 - A job stays, even when it's done, until its desk deletes it. A desk may keep 10,000 jobs, with a
   million selected pages and 1 GiB of documents between them.
-- When the server's memory is full, printing goes on and uploads get 507. So may deleting a large
-  job, until there's room for its document.
+- When the server's memory is full, uploads get 507. Printing, releasing and deleting go on.
 - A deleted account's printing stops at once. Its jobs are removed moments later, in batches, and
   the wait for a page of theirs counts from then.
-- A deleted job's document may stay in the store's files for up to a day.
+- A deleted job's text is erased in the background, and doesn't count toward a quota meanwhile. It
+  may then stay in the store's files for up to a day.
 - An idempotency key lasts as long as its job. A repeat gets that job as it is now, and one with
   another document, printer, selection or copy count gets 409.
 - The server doesn't start if two printers have one address. It can't tell if two different

@@ -19,7 +19,7 @@ pub fn add_routes(edit router: http.Router<Text>) {
   // The library makes each of these changes as the removed member.
   database.background(edit router, operator => {
     members.clean_up_removed(operator, database, (state, tx, _) => {
-      for key in state.batch_to_remove(tx.user_id) { spooler.delete_job(edit state, edit tx, key) }
+      spooler.delete_jobs(edit state, edit tx, state.batch_to_remove(tx.user_id))
       state.jobs.count_under(tx.user_id) > 0
     })
   })

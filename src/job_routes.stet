@@ -4,6 +4,7 @@ import json { Json }
 import multipart
 import sha256
 import server/http { Created, Request, Response, SignedIn }
+import server/jobs
 import server/saved_state { Tx }
 import server/verbs { Verbs }
 import ./access
@@ -26,6 +27,10 @@ pub fn add_routes(edit router: http.Router<Text>) {
   router.with(http.Options { max_body: max_form_bytes, time_limit: 10m, cpu: 5s }, group => {
     group.write("POST /jobs", submit)
   })
+
+  router.background(
+    () => jobs.when_due(database, state => state.erasures.times(it => it.due), erase)
+  )
 }
 
 data PrinterList is Json { printers: List<Text> }
@@ -79,7 +84,7 @@ fn submit(
   document = Document {
     size: upload.content.size,
     sha256: request.compute(() => sha256.sha256(upload.content)),
-    pages: wanted.pages,
+    pages: Frozen.of(wanted.pages),
     upload_key: headers.idempotency_key,
   }
 
@@ -184,7 +189,12 @@ fn release(caller: SignedIn<Text>, request: Request, id: Str) -> Response {
 fn delete(caller: SignedIn<Text>, request: Request, id: Str) -> Response {
   database.write(request, caller, (state, tx) => {
     key = access.writer_for(tx).find(state, id)
-    spooler.delete_job(edit state, edit tx, key)
+    spooler.delete_jobs(edit state, edit tx, [key])
     http.empty(204)
   })
+}
+
+fn erase(edit state: State, edit tx: Tx, key: JobKey) {
+  tx.allow_when_full()
+  state.erase_some(key)
 }

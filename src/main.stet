@@ -32,7 +32,7 @@ claim never uses jobs.Queue.add except [spooler.wake]
 claim never uses spooler.take_turn except [spooler.start]
 
 // There's one way to delete a job.
-claim never uses state.State.remove_job except [spooler.delete_job]
+claim never uses state.State.remove_job except [spooler.delete_jobs]
 
 // Only the change that ends a turn counts a page.
 claim never uses progress.Progress.confirm except [state.State.record]

@@ -49,11 +49,13 @@ pub inline fn wake(edit tx: Tx, printer_name: Str) {
   if Turns {}.count_for(tx, printer_name) == 0 { Turns {}.add(edit tx, printer_name, printer_name) }
 }
 
-// Deletes a job. If it was held, its printer has no turn, and now needs one.
-pub inline fn delete_job(edit state: State, edit tx: Tx, key: JobKey) {
-  job = state.jobs.get(key) else panic("the caller has found the job")
-  state.remove_job(key, tx.now)
-  if state.has_work(job.printer) { wake(edit tx, job.printer) }
+pub inline fn delete_jobs(edit state: State, edit tx: Tx, keys: [JobKey]) {
+  tx.allow_when_full()
+  now: Moment = tx.now
+  for key in keys { state.remove_job(key, now) }
+
+  // A printer whose first job was held has no turn, and now needs one for that job's stray.
+  for printer_name in state.strays.all().keys() { wake(edit tx, printer_name) }
 }
 
 fn next_sheet(state: State, printer_name: Str) -> Sheet? {

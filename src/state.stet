@@ -93,8 +93,14 @@ pub JobIndexes is store.Indexes<JobKey, Job> {
 }
 
 // An uploaded document, and the pages of it that were selected. Its text is in `State.chunks`.
-// `upload_key` is the idempotency key that it was sent with, if any.
-pub data Document { size: Size, sha256: [u8; 32], pages: List<Page>, upload_key: UploadKey? = none }
+// `upload_key` is the idempotency key that it was sent with, if any. The rules copy each row that's
+// removed, and there may be no memory for a long list, so `pages` is shared.
+pub data Document {
+  size: Size,
+  sha256: [u8; 32],
+  pages: Frozen<List<Page>>,
+  upload_key: UploadKey? = none,
+}
 
 pub type UploadKey = Text where 1 <= it.size <= 255
 
@@ -116,6 +122,15 @@ pub DocumentIndexes is store.Indexes<JobKey, Document> {
 // it had gone out, so it may still be printed, and the printer's other jobs wait.
 pub data Stray { sheet: Sheet, deleted_at: Moment }
 
+// A deleted job whose text is still in `State.chunks`, and when to erase more of it.
+pub data Erasure { due: Moment }
+
+pub data ErasureIndexes { due: store.Due }
+
+pub ErasureIndexes is store.Indexes<JobKey, Erasure> {
+  fn add_keys(edit self, _key: JobKey, erasure: Erasure) { @due.add(erasure.due) }
+}
+
 // Only this module edits the tables, so the methods below are all that a change can do to them.
 pub type State {
   pub readonly jobs: store.Table<JobKey, Job, store.InMemory, JobIndexes> = store.Table(),
@@ -123,6 +138,8 @@ pub type State {
     store.Table(),
   pub readonly chunks: texts.Chunks = store.Table(),
   pub readonly strays: store.Table<Text, Stray> = store.Table(),  // by the printer's name
+  pub readonly erasures: store.Table<JobKey, Erasure, store.InMemory, ErasureIndexes> =
+    store.Table(),
 }
 
 pub State is store.Tables
@@ -134,10 +151,8 @@ const max_jobs_per_desk = 10_000
 const max_pages_per_desk = 1_000_000
 const max_bytes_per_desk = 1 << 30
 
-// The store holds all that a change removes in memory, even from a table on disk, and other changes
-// wait meanwhile. So this is the most that one may remove, unless it's a single job.
+// A change needs memory for all that it removes, and other changes wait meanwhile.
 const max_jobs_removed = 500
-const max_bytes_removed = 4 << 20
 
 pub fn State.add_job(edit self, key: JobKey, take job: Job, take document: Document, text: [u8]) {
   // Later ids sort after earlier ones, but a proof doesn't know that, so it's tested at each call.
@@ -151,10 +166,7 @@ pub fn State.add_job(edit self, key: JobKey, take job: Job, take document: Docum
   texts.add(edit @chunks, key, text)
 }
 
-fn State.document_size(self, key: JobKey) -> Size {
-  @documents.read(key, document => document.size) else panic("a job has a document")
-}
-
+// Removes a job at once, and leaves its text for `erase_some`.
 pub fn State.remove_job(edit self, key: JobKey, now: Moment) {
   // A job that was ahead of all the others leaves its resume point as its printer's stray.
   claim if (old @jobs).row(key) is some(job)
@@ -166,15 +178,30 @@ pub fn State.remove_job(edit self, key: JobKey, now: Moment) {
       and stray.deleted_at == now
   }
 
+  // A stray that's there already is left alone.
+  claim every name: Text {
+    (old @strays).row(name) is none or identical(@strays.row(name), (old @strays).row(name))
+  }
+
   // If the printer has a stray already, this job hasn't started.
   job = @jobs.get(key) else panic("the caller has found the job")
   if @first_in_line(job.printer) == key and not @strays.has(job.printer) {
     @strays.insert(job.printer, Stray { sheet: @next_sheet_of(key), deleted_at: now })
   }
 
-  texts.remove(edit @chunks, key, @document_size(key))
   @jobs.remove(key)
   @documents.remove(key)
+  @erasures.put(key, Erasure { due: now })
+}
+
+// Erases a little more of a deleted job's text.
+pub fn State.erase_some(edit self, key: JobKey) {
+  if @jobs.has(key) { panic("a deleted job's id isn't used again") }
+  if texts.erase_some(edit @chunks, key) {
+    @erasures.remove(key)
+  } else {
+    _ = @erasures.update(key, erasure => { erasure.due += 1ms })
+  }
 }
 
 // Lets the printer's line go on, if it's waiting for this deleted job's page.
@@ -322,15 +349,8 @@ pub fn State.batch_to_remove(self, member_id: Str) -> List<JobKey> {
   claim every key in result { key.0 == member_id }
 
   // A new table won't compile until it's listed.
-  State { jobs: _, documents: _, chunks: _, strays: _ } = self
-  keys = @jobs.all().under(member_id).limit(max_jobs_removed).keys()
-  var bytes = 0
-  for number, key in keys {
-    bytes += @document_size(key)
-    if number > 0 and bytes > max_bytes_removed { return keys[..number] }
-  }
-
-  keys
+  State { jobs: _, documents: _, chunks: _, strays: _, erasures: _ } = self
+  @jobs.all().under(member_id).limit(max_jobs_removed).keys()
 }
 
 pub State is saved_state.Stored {
@@ -340,7 +360,7 @@ pub State is saved_state.Stored {
   // This runs after every change. If a rule is broken, nothing is saved.
   fn rules(before: State, after: State, edit tx: Tx) {
     // A new table won't compile until it's listed here.
-    State { jobs, documents, chunks, strays } = after
+    State { jobs, documents, chunks, strays, erasures } = after
 
     own_jobs = jobs.all_changes(before.jobs, ((desk, _), was, now) => {
       desk == tx.user_id or (was is not none and now is not none)
@@ -436,19 +456,26 @@ pub State is saved_state.Stored {
     proved require kept_counts
 
     texts_stay = chunks.all_changes(before.chunks, ((desk, id, _), _, now) => {
-      jobs.has((desk, id)) == (now is not none) and before.jobs.has((desk, id)) == (now is none)
+      jobs.has((desk, id)) == (now is not none) and not before.jobs.has((desk, id))
     })
 
     kept_texts = tx.keeps_rule("a job keeps the text that it came with", texts_stay)
     proved require kept_texts
 
-    removed_jobs = before.jobs.size() - jobs.size()
-    removed_bytes = -documents.total_change(before.documents, document => document.size)
-    tx.guard_rule(
-      "a change removes one job, or a batch of small ones",
-      removed_jobs <= 1
-        or (removed_jobs <= max_jobs_removed and removed_bytes <= max_bytes_removed),
+    erasures_begin =
+      jobs.all_changes(before.jobs, (key, _, now) => now is not none or erasures.has(key))
+    erasures_finish = erasures.all_changes(before.erasures, (key, _, now) => {
+      now is not none or chunks.count_under(key) == 0
+    })
+
+    kept_erasures = tx.keeps_rule(
+      "a deleted job's text is due to be erased until it's gone",
+      erasures_begin and erasures_finish,
     )
+    proved require kept_erasures
+
+    removed_jobs = before.jobs.size() - jobs.size()
+    tx.guard_rule("a change removes at most a batch of jobs", removed_jobs <= max_jobs_removed)
 
     // However large a job is, removing it has to fit in what's left when memory is full.
     erases_little = before.chunks.size() - chunks.size() <= texts.max_chunks_erased

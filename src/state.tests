@@ -28,7 +28,7 @@ fn add_job(edit state: State, key: JobKey, page_count: PageCount = 2, printer: S
 
 fn blank_document(page_count: PageCount) -> Document {
   pages = List.filled_by(page_count, i => Page { number: i + 1, span: Span { start: i, end: i } })
-  Document { size: page_count, sha256: [0; 32], pages }
+  Document { size: page_count, sha256: [0; 32], pages: Frozen.of(pages) }
 }
 
 test "only its desk adds or removes a job" {
@@ -219,42 +219,54 @@ test "a desk's documents have at most 1 GiB" {
   expect is_allowed("ann", state => state.add_job(("ann", "1"), job, document, "")) == (extra == 0)
 }
 
-// Gives Ann a job for each of these sizes of document. Their texts are left out, to save time.
-fn state_with_documents(sizes: [Size]) -> State {
+fn state_with_jobs(count: Int) -> State {
   var state = State {}
-  job = Job { title: "report.txt", printer: "lobby", progress: Progress(1, 1) }
-  for i, size in sizes {
-    state.add_job(("ann", i.zero_pad(5)), job, Document { ..blank_document(1), size }, "")
-  }
-
+  for i in 0..count { add_job(edit state, ("ann", i.zero_pad(5))) }
   state
 }
 
-fn can_remove_at_once(sizes: [Size]) -> Bool {
-  is_allowed_from(state_with_documents(sizes), "ann", state => {
+test "a change removes at most a batch of jobs" {
+  count = each(500, 501)
+  allowed = is_allowed_from(state_with_jobs(count), "ann", state => {
     for key in state.jobs.all().keys() { state.remove_job(key, Moment.epoch()) }
   })
+
+  expect allowed == (count == 500)
 }
 
-test "a change removes one job, or a batch of small ones" {
-  expect can_remove_at_once([32 << 20])
-  expect can_remove_at_once([2 << 20, 2 << 20]) and not can_remove_at_once([4 << 20, 1])
-  expect can_remove_at_once(List.filled(500, 1)) and not can_remove_at_once(List.filled(501, 1))
+// Returns a State in which this job has been deleted, and none of its 8 chunks has been erased.
+fn state_with_erasure(key: JobKey) -> State {
+  var state = State {}
+  job = Job { title: "report.txt", printer: "lobby", progress: Progress(1, 1) }
+  state.add_job(key, job, blank_document(1), "a".repeat(8 << 16))
+  state.remove_job(key, Moment.epoch())
+  state
+}
+
+test "a change erases only a little text" {
+  key: JobKey = ("ann", "0")
+  before = state_with_erasure(key)
+  expect is_allowed_from(before, "", state => state.erase_some(key))
+  expect not is_allowed_from(before, "", state => for _ in 0..2 { state.erase_some(key) })
+}
+
+test "a deleted job's text is due to be erased until it's gone" {
+  key: JobKey = ("ann", "0")
+  expect not is_allowed_from(state_with_erasure(key), "", state => state.erasures.remove(key))
+  expect not is_allowed("ann", state => {
+    state.remove_job(key, Moment.epoch())
+    state.erasures.remove(key)
+  })
 }
 
 fn remove_batch(edit state: State, member_id: Str) {
   for key in state.batch_to_remove(member_id) { state.remove_job(key, Moment.epoch()) }
 }
 
-type DocumentSize = Int where 1 <= it <= 32 << 20
-type LargeSizes = List<DocumentSize> where it.size <= 20
-type SmallJobCount = Int where 0 <= it <= 1200
+type JobCount = Int where 0 <= it <= 1200
 
-test "whatever jobs a member has, the rules let them all be removed" (
-  large: LargeSizes,
-  small: SmallJobCount,
-) {
-  var state = state_with_documents(List.filled(small, Size(1)) + large.map(size => Size(size)))
+test "whatever jobs a member has, the rules let them all be removed" (job_count: JobCount) {
+  var state = state_with_jobs(job_count)
   while state.jobs.size() > 0 {
     expect is_allowed_from(state, "ann", after => remove_batch(edit after, "ann"))
     count = state.jobs.size()
@@ -268,7 +280,8 @@ test "a removed member's jobs are deleted, and nobody else's are" {
   add_job(edit state, ("ann", "0"))
   add_job(edit state, ("bo", "0"), printer: "annex")
   remove_batch(edit state, "ann")
-  expect state.jobs.all().keys() == [("bo", "0")]
+  state.erase_some(("ann", "0"))
+  expect state.jobs.all().keys() == [("bo", "0")] and state.erasures.size() == 0
   expect state.chunks.all().keys() == [("bo", "0", 0)]
   expect state.documents.all().keys() == [("bo", "0")]
 }

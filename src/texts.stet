@@ -41,9 +41,13 @@ pub fn add(edit chunks: Chunks, job: (Text, Text), text: [u8]) {
   }
 }
 
-// `size` is that of the text that was added.
-pub fn remove(edit chunks: Chunks, job: (Text, Text), size: Size) {
-  for number in 0..size.ceil_div(chunk_bytes) { chunks.remove((job.0, job.1, number)) }
+// Removes as much of a job's text as one change may, and returns whether it's all gone.
+pub fn erase_some(edit chunks: Chunks, job: (Text, Text)) -> Bool {
+  claim if result {
+    every number: Int { chunks.row((job.0, job.1, number)) is none }
+  }
+
+  chunks.remove_range(:under(job), limit: max_chunks_erased).size < max_chunks_erased
 }
 
 pub fn read(chunks: Chunks, job: (Text, Text), span: Span) -> List<u8> {

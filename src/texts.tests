@@ -12,11 +12,11 @@ test "any part of a text is read back, even at the edge of a chunk" {
   }
 }
 
-test "removing a text removes all of it, and no other" {
-  size = each(1, chunk_bytes, chunk_bytes + 1)
+test "erasing a text removes all of it, and no other" {
+  size = chunk_bytes * each(1, max_chunks_erased, 9) + each(-1, 0, 1)
   var chunks: Chunks = store.Table()
   add(edit chunks, ("ann", "1"), List.filled(size, u8(0)))
   add(edit chunks, ("ann", "2"), "other")
-  remove(edit chunks, ("ann", "1"), size)
+  while not erase_some(edit chunks, ("ann", "1")) {}
   expect chunks.all().keys() == [("ann", "2", 0)]
 }

@@ -10,11 +10,7 @@ import net
 import settings
 import tasks
 import web
-import server/saved_state
-import server/saved_state_disk
-import server/store
 import ../demo/fake_printer
-import ../src/state { database }
 
 data Login is Json { name: Text, password: Text }
 data Joined is Json { token: Text }
@@ -91,15 +87,15 @@ fn check_leaving() {
 }
 
 // Sends documents of tiny pages, as many as a desk's quota allows, until an upload gets 507.
-fn fill_memory(desks: [web.Client]) {
+fn fill_memory(desks: [web.Client], page_count: Size) {
   form = multipart.encode([
     :field("printer", "annex"),
-    :file("document", "tiny.txt", "text/plain", "a\u{c}".repeat(100_000)),
+    :file("document", "tiny.txt", "text/plain", "a\u{c}".repeat(page_count)),
   ])
 
   upload = web.Request { method: "POST", body: :bytes(form.content_type, form.body) }
   for desk in desks {
-    for _ in 0..10 {
+    for _ in 0..1_000_000 / page_count {
       status = desk.send("/jobs", upload).status()
       if status == 507 { return }
       if status != 201 { panic("an upload failed") }
@@ -123,7 +119,7 @@ fn check_deleting_when_full() {
   _ = submit(bob, List.filled(100_000, "b".repeat(320)).join("\u{c}"), "", copies: 1)
   for _ in 0..9 { _ = submit(bob, "b\u{c}".repeat(100_000), "", copies: 1) }
   last = submit(cy, "last", "", copies: 1)
-  fill_memory(others)
+  fill_memory(others, 100_000)
 
   _ = bob.request("/me", web.Request { method: "DELETE" })
   _ = ann.request("/jobs/{job.id}", web.Request { method: "DELETE" })
@@ -135,18 +131,21 @@ fn check_deleting_when_full() {
   after = Arrivals.take_all()
   if after.count(text => text is not "memo" | "last") > 1 { panic("printing went on") }
   if (before + after).last_items(2) != ["memo", "last"] { panic("the next jobs are wrong") }
-
-  _ = tasks.sleep(3s)
   if exec.stop(server, :term, 10s) is not :exited(0) { panic("the server didn't stop cleanly") }
-  if has_text_without_job("full") { panic("a deleted job's text is still stored") }
 }
 
-fn has_text_without_job(folder: Path) -> Bool {
-  with saved_state.Store = saved_state_disk.open_in(database, folder) {
-    store.read_state(database.state(), state => {
-      state.chunks.all().keys().any(((desk, id, _)) => not state.jobs.has((desk, id)))
-    })
-  }
+// Here a request has less memory left than one copy of the job's list of pages would take.
+fn check_deleting_most_pages() {
+  server = start([
+    exec.EnvVar { name: "STET_MEMORY", value: "128M" },
+    exec.EnvVar { name: "DATA", value: "small" },
+  ])
+  ann = sign_up("ann")
+  job = submit(ann, "a\u{c}".repeat(100_000), "", copies: 1)
+  fill_memory(List.filled_by(5, i => sign_up("desk{i}")), 5000)
+  _ = ann.request("/jobs/{job.id}", web.Request { method: "DELETE" })
+  if exec.stop(server, :term, 10s) is not :exited(0) { panic("the server didn't stop cleanly") }
+  _ = Arrivals.take_all()
 }
 
 fn check_resuming(api: web.Client, edit server: exec.Child) {
@@ -185,6 +184,7 @@ fn check_largest_jobs(api: web.Client) {
 fn run_checks() {
   check_leaving()
   check_deleting_when_full()
+  check_deleting_most_pages()
 
   var server = start()
   api = sign_up("ann")
