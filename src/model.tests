@@ -1,7 +1,7 @@
 // Runs generated days in the print room, and compares the paper and the desks' reports with a plain
 // model. This covers what joins the proved parts: the form, the queue, the store and the JSON.
 import server/scenarios { Peers, TestClient, kill, power_loss, send_sigterm, set_peer, start, wait }
-import ./print_room { FakePrinters, document, sign_up, submit, texts, with_server }
+import ./print_room { FakePrinters, document, release, sign_up, submit, texts, with_server }
 
 with scenarios, Peers = FakePrinters {}
 
@@ -16,7 +16,15 @@ type PageNumber = Int where 1 <= it <= page_count
 type Few = Int where 1 <= it <= 3
 data Upload { desk: Desk, printer: Tray, ends: [(PageNumber, PageNumber); 2], copies: Few }
 
-type Mishap = kill | power_loss | sigterm | outage(Tray) | lost_answers | delete(Few)
+type Mishap =
+  | kill
+  | power_loss
+  | sigterm
+  | outage(Tray)
+  | lost_answers
+  | bare_answers
+  | releases
+  | delete(Few)
 
 // Each step submits a job, lets it print for a while, and may then have something go wrong.
 data Step { upload: Upload, pause: Few, mishap: Mishap? }
@@ -72,6 +80,11 @@ fn ModelJob.check_report(edit self, desk: TestClient, since: Size) {
     none => "null"
   }
 
+  if report.text_at("status") == "held" {
+    id = "{@id}-{@sheets[confirmed].copy_number}-{@sheets[confirmed].page}"
+    expect not Peers.remembers and Peers.sent.count(page => page.id == id) >= 3
+  }
+
   @confirmed = confirmed
 }
 
@@ -88,6 +101,16 @@ fn ModelJob.check_ending(self, desk: TestClient) {
   }
 }
 
+// Returns whether any job was held.
+fn release_held(desks: [TestClient], jobs: [ModelJob]) -> Bool {
+  statuses = jobs.map(job => release(desks[Int(job.upload.desk)], job.id).status())
+  for i, job in jobs {
+    expect if job.is_deleted { statuses[i] == 404 } else { statuses[i] is 200 | 409 }
+  }
+
+  statuses.has(200)
+}
+
 fn suffer(mishap: Mishap, desks: [TestClient], edit jobs: List<ModelJob>) {
   match mishap {
     :kill => kill()
@@ -99,6 +122,12 @@ fn suffer(mishap: Mishap, desks: [TestClient], edit jobs: List<ModelJob>) {
       set_peer(printer.name, :ok)
     }
     :lost_answers => for job in jobs { Peers.drops.extend(job.sheets.map(sheet => sheet.text)) }
+    :bare_answers => for job in jobs {
+      for sheet in job.sheets {
+        Peers.scripts[sheet.text] = List.filled(3, :prints_and_answers(204))
+      }
+    }
+    :releases => _ = release_held(desks, jobs)
     :delete(number) => {
       edit job = jobs[(number - 1) % jobs.size]
       status = desks[Int(job.upload.desk)].delete("/jobs/{job.id}").status()
@@ -134,8 +163,13 @@ test "each printer prints its jobs whole and in turn, whatever happens" (
       since = Peers.sent.size
     }
 
-    wait(10m)
-    check_reports(desks, edit jobs, since)
+    loop {
+      wait(10m)
+      check_reports(desks, edit jobs, since)
+      since = Peers.sent.size
+      if not release_held(desks, jobs) { break }
+    }
+
     for job in jobs { job.check_ending(desks[Int(job.upload.desk)]) }
 
     // A page's text begins with its job's title, and titles sort as their jobs were submitted.
