@@ -1,24 +1,28 @@
 # Notes
 
 ## Open questions about the spec
-- **What is a page?** The spec names no document format. Here a document is UTF-8 text with a form
-  feed between pages, as line printers take it. PDF and PostScript are refused, since cutting them
-  at form feeds would print rubbish, and so is a file with a print driver's PJL header. Any other
-  format that's valid text, such as RTF or HTML, is printed as its source.
-- **How does a printer talk?** The spec names no protocol, so README.md defines a small one on HTTP.
-- **What if a page is printed and its acknowledgment is lost?** The spooler can't tell that from a
-  page that never arrived. So it asks the printer before it sends a page, and a page has the same id
-  at every try. A printer that remembers no ids gets that one page again, which is better than a gap.
-- **How long may a shutdown take?** About 8 s, so a printer that remembers no ids prints a slower
-  page twice. The alternative is to wait up to two minutes for it.
-- **In what order are copies printed?** They're collated: 1, 2, 3, 1, 2, 3. So the "expanded list"
-  that a job resumes in is the selection, once for each copy.
-- **Who may print?** The spec doesn't say, so anyone who can reach the server may sign up as a desk
-  and use every printer. Keep it on the print room's own network. One desk can hold a printer with a
-  billion pages, which only it can delete, and a few dozen can fill 1 GiB of memory. The alternative
-  is an operator, who admits desks and can delete any job.
-- **May a desk know that a printer is busy?** From `queued`, it can tell that some job is ahead of
-  its own, but not whose or what it is. The alternative is one status for `queued` and `printing`.
+- **Should uploads stop before memory is quite full?** They stop where the store stops them, which
+  leaves it little room for its own work, and less after a restart. Then signing in can get 507,
+  erasing can wait until more is deleted, and a deletion that meets the store's compaction can get
+  500 and have to be sent again, despite rule 12. The alternative is a limit on all desks' pages
+  together, well under the server's memory.
+- **Should a printer that misreports be held too?** One that prints a page and answers 500, or says
+  404 of a page that it has printed, makes no doubtful send, so it gets that page without limit. The
+  alternative is to count those sends too, but then a busy printer would hold jobs.
+
+Decided by the owner:
+- **A document is UTF-8 text with a form feed between pages.** PDF and PostScript are refused, and
+  so is a file with a print driver's PJL header. Any other format that's valid text, such as RTF or
+  HTML, is printed as its source.
+- **Printers talk the protocol in README.md.** The spooler asks before it sends a page, and a
+  printer that keeps no record gets a page that's in doubt again, which is better than a gap.
+- **Copies are collated:** 1, 2, 3, 1, 2, 3. So the "expanded list" that a job resumes in is the
+  selection, once for each copy.
+- **A shutdown takes about 8 s,** so a printer that keeps no record prints a slower page twice.
+- **Anyone who can reach the server may sign up** and use every printer, so keep it on the print
+  room's own network. There's no operator, so only its own desk can release or delete a job that
+  holds up a printer.
+- **`queued` tells a desk that some job is ahead of its own,** but not whose or what it is.
 
 ## Rules that must always hold
 1. I get the pages that I selected, in ascending order, once in each copy. If I select a page that

@@ -41,7 +41,7 @@ it answers to). List each printer once, and allow 512 MiB of memory for the larg
 | `GET /jobs/ID` | Shows a job |
 | `GET /jobs/ID/events` | Sends a server-sent event, `changed`, at once and whenever the job changes. Read the job again at each. The stream ends if the job is deleted |
 | `POST /jobs/ID/release` | Lets a held job go on at the same page, which gets three more sends, and returns the job. One that isn't held gets 409 `not_held` |
-| `DELETE /jobs/ID` | Stops a job, and deletes it and its document |
+| `DELETE /jobs/ID` | Stops a job and deletes it, even when the server's memory is full. Its text is erased afterward |
 
 A job looks like this. `page_count` is how many pages were selected, and `next` is the resume point,
 or null once it's done.
@@ -49,8 +49,9 @@ or null once it's done.
     {"id":"…","title":"report.txt","printer":"lobby","status":"printing",
      "page_count":7,"copies":2,"total":14,"confirmed":3,"next":{"page":7,"copy":1}}
 
-Its status is `queued` (behind another job), `printing`, `interrupted` (it's being retried), `held`
-(see below), `done`, or `refused` (the printer won't take its next page).
+Its status is `queued` (behind another job, or a deleted one's page), `printing`, `interrupted`
+(it's being retried), `held` (see below), `done`, or `refused` (the printer won't take its next
+page).
 
 ## What a printer has to do
 
@@ -111,10 +112,22 @@ About printing and resuming:
 - A printer is given a turn in the queue only if it has none. It's left with one after each new job,
   and after each saved try that leaves it work. The queue is told to run one at a time for it.
 
+About holding and deleting:
+- A try reports a send as doubtful exactly when it is. Saving that report adds one to the page's
+  tally, which only goes down when the page is confirmed, or when the job's own desk releases it.
+- No try picks a page whose saved tally is three, or any page behind it. That job stays as it is
+  until its desk releases or deletes it.
+- Deleting the job that's first in line saves its resume point as a page to wait for, unless the
+  printer has one already. While that's saved, no try picks a page for that printer, and no desk
+  can end the wait or extend it. When the wait ends is only tested.
+- A deleted job's text is listed for erasing in the same change, and stays listed until none of it
+  is left in the table.
+
 About what a desk can do and see:
-- Only its own desk adds or removes a job, and no desk edits one.
-- A job's report has its saved count and resume point, and says `done` or `refused` exactly when
-  that's so. Showing, listing and watching jobs only make reports on the caller's own.
+- Only its own desk adds or removes a job, and no desk edits one, except to release its own held
+  job. That changes no count or page.
+- A job's report has its saved count and resume point, and says `held`, `done` or `refused` exactly
+  when that's so. Showing, listing and watching jobs only make reports on the caller's own.
 - Other desks' jobs make no difference to `GET /jobs/ID`, or to what its events watch, except
   between `queued` and `printing`. That includes a 404. The proof says nothing of timing, and trusts
   those two handlers to add nothing to what `report.for_desk` gives them.
@@ -123,22 +136,25 @@ Checked at every change:
 - A new job's id sorts after all that are waiting for its printer. Given that check, it's proved
   that a job stays first in line until it's done, refused or deleted.
 - A desk stays in its quota.
-- A change removes one job, or at most 500 jobs and 4 MiB of documents.
+- A change removes at most 500 jobs, and erases at most 256 KiB of text.
 
 Only tested:
 - That the queue runs a printer's turns one at a time, under that printer's name, and saves each
-  try's own report before it starts the next. "A confirmed page is never sent again" and "nobody
-  else's pages land in my job" rest on that as well as on the proofs.
+  try's own report before it starts the next. "A confirmed page is never sent again", "nobody else's
+  pages land in my job" and "at most three doubtful sends" rest on that as well as on the proofs.
 - That jobs survive and resume after kills, power losses, disk faults and dropped connections. A
   printer that keeps a record prints each page once. One that doesn't may print the page that was in
   doubt again.
 - That no page is started after SIGTERM, that a job is shown as `interrupted` when it is, and that
   two names for one address are refused. The proofs know a printer only by its name.
-- That deleting a job or an account stops its printing and erases its documents.
+- That a printer goes on after a release or a deletion, and how long it waits for a deleted page.
+- That deleting a job or an account stops its printing and erases its documents, even after a kill.
+  test/run.stet deletes them with memory full, and NOTES.md says what can still go wrong then.
 - That a valid upload is accepted and is printed in the end, and that a PDF or a form that's too
   large is rejected.
 - Taking a form apart, finding a printer's address by its name, signing a desk in, and the JSON of a
   report. src/model.tests compares the whole server with a plain model.
 - That a list has all of the desk's jobs, when events are sent, and that no list, upload,
   idempotency key or event gives away another desk's job. The access test notes that it can't judge
-  the last two, so src/privacy.tests has scenes for them.
+  the last two, so src/privacy.tests has scenes for them. The request search notes that it never
+  releases a job, which src/model.tests does.
