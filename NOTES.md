@@ -1,14 +1,7 @@
 # Notes
 
 ## Open questions about the spec
-- **Should uploads stop before memory is quite full?** They stop where the store stops them, which
-  leaves it little room for its own work, and less after a restart. Then signing in can get 507,
-  erasing can wait until more is deleted, and a deletion that meets the store's compaction can get
-  500 and have to be sent again, despite rule 12. The alternative is a limit on all desks' pages
-  together, well under the server's memory.
-- **Should a printer that misreports be held too?** One that prints a page and answers 500, or says
-  404 of a page that it has printed, makes no doubtful send, so it gets that page without limit. The
-  alternative is to count those sends too, but then a busy printer would hold jobs.
+None.
 
 Decided by the owner:
 - **A document is UTF-8 text with a form feed between pages.** PDF and PostScript are refused, and
@@ -20,28 +13,40 @@ Decided by the owner:
   selection, once for each copy.
 - **A shutdown takes about 8 s,** so a printer that keeps no record prints a slower page twice.
 - **Anyone who can reach the server may sign up** and use every printer, so keep it on the print
-  room's own network. There's no operator, so only its own desk can release or delete a job that
-  holds up a printer.
-- **`queued` tells a desk that some job is ahead of its own,** but not whose or what it is.
+  room's own network. There's no operator, so only its own desk can release, move or delete a job
+  that holds up a printer.
+- **Other desks see a line's totals,** and `queued` tells a desk that some job is ahead of its own,
+  but not whose or what it is.
+- **There's no limit on all desks' pages together.** Uploads stop where the store stops them.
+  README.md says what can fail at memory's very edge, despite rule 12, and how to cure it.
+- **A printer that misreports isn't held.** One that prints a page and answers 500, or says 404 of a
+  page that it has printed, makes no doubtful send, so it gets that page without limit.
 
 ## Rules that must always hold
 1. I get the pages that I selected, in ascending order, once in each copy. If I select a page that
    the document doesn't have, the job is rejected and nothing is printed.
-2. After any interruption, my job goes on at its first unacknowledged page, once I've released it if
-   it's held. No page is skipped.
-3. A page that was confirmed is never sent to a printer again.
+2. After any interruption, my job goes on at its first unacknowledged page, once I've released or
+   moved it if it's held. No page is skipped.
+3. A page that was confirmed is never sent to any printer again.
 4. A job's confirmed count never exceeds its page count times its copies, and never goes down.
-5. Nobody else's pages land in the middle of my job, unless a deleted job's page is printed after
-   the wait for it.
-6. A job that was accepted isn't lost, and no other desk can see it or remove it.
-7. A page counts as confirmed only if my job's own printer acknowledged that very page.
+5. Nobody else's pages land in the middle of a pile, unless a moved or deleted job's page is printed
+   after the wait for it. A pile is what one stay in a printer's line has printed of my job.
+6. A job that was accepted isn't lost, and no other desk can see it, move it or remove it. They see
+   only its line's totals.
+7. A page counts as confirmed only if the printer that my job is on at the time acknowledged that
+   very page.
 8. The count and the resume point that I'm shown are the saved ones.
-9. A job that's done or refused stays so.
-10. No page gets more than three doubtful sends, unless I release its job.
+9. A job that's done stays so, and so does one that's refused, unless I move it.
+10. No page gets more than three doubtful sends, unless I release its job or it changes lines.
 11. Holding, releasing and deleting never skip a page, resend a confirmed one, or let another job
     start in the middle of mine.
 12. I can delete my own job or account, however full the server's memory is, and its text is erased
     in the end.
+13. However often I move my job, its piles, in order, hold each confirmed page exactly once.
+14. A page that was sent to one printer goes to another only if the first refused it or answered 404
+    for it, or it's listed in `unsure`.
+15. Printers take jobs in the order that they joined the line, so a moved job never overtakes one
+    that's already in its new line.
 
 ## Other rules
 - A selection may have spaces, overlaps and any order. Page 0, a backward range such as 5-3 and an
@@ -52,24 +57,33 @@ Decided by the owner:
   first 255 bytes of its file's name.
 - A job stays, even when it's done, until its desk deletes it. A desk may keep 10,000 jobs, with a
   million selected pages and 1 GiB of documents between them.
-- When the server's memory is full, uploads get 507. Printing, releasing and deleting go on.
+- When the server's memory is full, uploads get 507. Printing, releasing, moving and deleting go on.
 - A deleted account's printing stops at once. Its jobs are removed moments later, in batches, and
   the wait for a page of theirs counts from then.
 - A deleted job's text is erased in the background, and doesn't count toward a quota meanwhile. It
   may then stay in the store's files for up to a day.
 - An idempotency key lasts as long as its job. A repeat gets that job as it is now, and one with
-  another document, printer, selection or copy count gets 409.
+  another document, selection or copy count gets 409. So does one with another printer than the
+  upload first named, wherever the job is now.
 - The server doesn't start if two printers have one address. It can't tell if two different
   addresses lead to one printer, and rule 5 doesn't hold between those.
-- Each printer takes its jobs in the order that they were submitted.
 - A desk may have 100 event streams open, and gets 429 for another.
 - An interrupted job is retried for as long as it takes, at most 10 s apart, and the jobs behind it
   wait. That includes one whose printer is no longer listed, or whose document can't be read.
 - A released job is `printing`. A release that repeats an idempotency key gets the first reply, and
-  gives no more sends.
+  gives no more sends. A move that repeats one gets the first reply too, and isn't made again.
 - A doubtful send isn't counted if the spooler stops before it has saved the result.
-- A refused job is over, and the printer goes on to the next. Its `next` shows where it stopped.
+- A refused job leaves the line, and the printer goes on to the next. Its `next` shows where it
+  stopped.
 - A page that's on its way when its job is deleted may still be printed.
 - The wait for a deleted job's page follows any job that was first in line, even if that page never
   went out. So if the printer is off or unlisted, the next job is `queued` for the two minutes.
+- A move's wait doesn't know whether the page went out either. So `unsure` may list a page that the
+  old printer never got, if that printer is off, is unlisted or keeps no record.
+- A move's two minutes run on while the spooler is stopped. If they're up when it starts, the page
+  is listed in `unsure` with no further question.
+- A moving job isn't held, so it can't be released. If it's deleted, the two minutes count from the
+  deletion.
+- A job that moves to an idle printer is `printing` at once. One whose new printer is unlisted
+  during the wait still joins that line.
 - At SIGTERM no new page is started, and one that's printing gets about 8 s to be acknowledged.
