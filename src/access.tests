@@ -28,7 +28,7 @@ fn set_up_customer(name: Str) -> Customer {
 
 test "each route keeps desks apart" {
   set_time_limit(5m)
-  access_test.run(with_server, set_up_customer, [:shared("/printers")])
+  access_test.run(with_server, set_up_customer, [:shared("/printers/*")])
 }
 
 test "no sequence of requests breaks a rule" (seed: request_search.Seed) {

@@ -11,7 +11,7 @@ import ./access
 import ./order
 import ./printers
 import ./progress { Progress }
-import ./report { Report }
+import ./report { LineReport, Report }
 import ./spooler
 import ./state { Document, Job, JobKey, State, UploadKey, database }
 
@@ -20,6 +20,7 @@ const max_title_bytes = 255
 
 pub fn add_routes(edit router: http.Router<Text>) {
   router.read("GET /printers", list_printers)
+  router.read("GET /printers/:name*", show_printer)
   router.read("GET /jobs", list)
   router.read("GET /jobs/:id", show)
   router.write("DELETE /jobs/:id", delete)
@@ -36,6 +37,11 @@ pub fn add_routes(edit router: http.Router<Text>) {
 data PrinterList is Json { printers: List<Text> }
 
 fn list_printers(_: SignedIn<Text>) -> PrinterList { PrinterList { printers: printers.names() } }
+
+fn show_printer(_: SignedIn<Text>, request: Request, name: http.WithSlashes) -> LineReport {
+  if printers.find(name.text) is none { fail error.not_found() }
+  database.read(request, state => report.of_line(state, name.text))
+}
 
 // `database.write` would compare a repeat's bytes, but a client picks a new boundary each time it
 // sends a form. So `submit` looks at the idempotency key itself.

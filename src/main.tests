@@ -65,7 +65,7 @@ test "a selection that's sent as a file is rejected, and not ignored" with scena
 test "a job goes to one of the listed printers" with scenarios {
   with_server(() => {
     ann = sign_up("ann")
-    expect ann.get("/printers").json_at("printers") == `["lobby","annex"]`
+    expect ann.get("/printers").json_at("printers") == `["lobby","hall","annex"]`
     expect submit(ann, "memo", printer: "annex").text_at("printer") == "annex"
     for printer in ["", "attic", "http://127.0.0.1:9"] {
       expect submit(ann, "memo", printer: printer).contains("unknown_printer")

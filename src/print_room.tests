@@ -7,10 +7,12 @@ import server/scenarios {
 }
 import ./main
 
-// Runs a scene in a room with two printers, "lobby" and "annex".
+// Runs a scene in a room with three printers, "lobby", "hall" and "annex".
 pub fn with_server(scene: fn()) {
-  addresses =
-    json.object().put("lobby", "{peer_address("lobby")}").put("annex", "{peer_address("annex")}")
+  addresses = json.object()
+    .put("lobby", "{peer_address("lobby")}")
+    .put("hall", "{peer_address("hall")}")
+    .put("annex", "{peer_address("annex")}")
   config = json.object().object("printers", addresses).finish()
   scenarios.run(main.main, files: [("printers.json", config.bytes)], scene)
 }
@@ -68,7 +70,7 @@ pub type Handling =
 
 pub type SuccessStatus = Int where 200 <= it <= 299
 
-// Both printers. `sent` is every page that arrived, and `printed` is those that used paper.
+// All the printers. `sent` is every page that arrived, and `printed` is those that used paper.
 // - `remembers`: they keep a record of ids, so they can be asked, and don't print a repeat.
 // - `forgetful`: one of them that keeps no record even so.
 // - `scripts`: for each of these texts, what they do with its next sends.
@@ -148,3 +150,9 @@ pub fn await_status(desk: TestClient, id: Str, status: Str) {
 }
 
 pub fn status_of(desk: TestClient, id: Str) -> Text { desk.get("/jobs/{id}").text_at("status") }
+
+// Returns a line's jobs, its pages and whether it's stalled.
+pub fn line_of(desk: TestClient, printer: Str) -> (Int, Int, Bool) {
+  line = desk.get("/printers/{printer}")
+  (line.int_at("jobs"), line.int_at("pages"), line.json_at("stalled") == "true")
+}

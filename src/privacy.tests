@@ -27,6 +27,7 @@ test "a desk can't tell that another has a job" {
   })
 }
 
+// Both jobs have 18 pages in all, since a desk sees the line's totals.
 test "a desk that waits behind another's job can't tell what it is" {
   set_time_limit(5m)
   two_worlds.run(with_server, worlds => {
@@ -35,7 +36,7 @@ test "a desk that waits behind another's job can't tell what it is" {
     _ = worlds.secretly_either(
       owner: ann,
       outsiders: [bo, anonymous()],
-      () => submit(ann.with_header("idempotency-key", "k"), "payslips"),
+      () => submit(ann.with_header("idempotency-key", "k"), "payslips", copies: "18"),
       () => submit(ann, document("notice", 9), "2-7", copies: "3"),
     )
 

@@ -1,4 +1,4 @@
-// What a desk is told about a job.
+// What a desk is told about a job, or about a printer's line.
 import json { Json }
 import ./access { Desk }
 import ./state { Job, JobKey, State }
@@ -83,4 +83,24 @@ fn status_of(job: Job, is_first: Bool) -> Status {
     some(:refused) => :refused
     none => if is_first { :printing } else { :queued }
   }
+}
+
+// All that a desk is told of a printer's line. `pages` counts its jobs' unconfirmed pages.
+pub data LineReport { name: Text, jobs: Int, pages: Int, stalled: Bool }
+pub LineReport is Json
+
+pub fn of_line(state: State, printer_name: Str) -> LineReport {
+  LineReport {
+    name: printer_name,
+    jobs: state.jobs.count_by(it => it.pages_left, printer_name),
+    pages: state.jobs.sum_by(it => it.pages_left, printer_name),
+    stalled: is_stalled(state, printer_name),
+  }
+}
+
+fn is_stalled(state: State, printer_name: Str) -> Bool {
+  if state.strays.has(printer_name) { return true }
+  key = state.first_in_line(printer_name) else return false
+  job = state.jobs.get(key) else panic("a job that's in line exists")
+  status_of(job, is_first: true) is :interrupted | :held
 }

@@ -83,12 +83,15 @@ fn Job.follows(self, earlier: Job) -> Bool {
     and 0 <= @progress.confirmed - earlier.progress.confirmed <= 1
 }
 
-// Each printer's unfinished jobs, in the order that they were submitted.
-pub data JobIndexes { line: store.Index<(Text, Text)> }
+// Each printer's unfinished jobs, in the order that they were submitted, and their totals.
+pub data JobIndexes { line: store.Index<(Text, Text)>, pages_left: store.Index<Text> }
 
 pub JobIndexes is store.Indexes<JobKey, Job> {
   fn add_keys(edit self, key: JobKey, job: Job) {
-    if job.is_in_line() { @line.add((job.printer, key.1)) }
+    if job.is_in_line() {
+      @line.add((job.printer, key.1))
+      @pages_left.add_amount(job.printer, job.progress.total() - job.progress.confirmed)
+    }
   }
 }
 
