@@ -3,12 +3,13 @@ import server/access_test { Customer }
 import server/request_search
 import server/scenarios { Peers, set_peer }
 import ./print_room {
-  FakePrinters, await_status, log_in, post_form, release, sign_up, submit, with_server,
+  FakePrinters, await_status, log_in, move, post_form, release, sign_up, submit, with_server,
 }
 
 with scenarios, Peers = FakePrinters { forgetful: "annex" }
 
-// The customer has one job that has been held and released, and one that's still waiting.
+// The customer has one job that has been held and released, and two that are still waiting.
+// One of those has been moved.
 fn set_up_customer(name: Str) -> Customer {
   (owner, spare) = (sign_up(name), log_in(name))
   Peers.scripts["memo"] = List.filled(3, :drops)
@@ -23,6 +24,8 @@ fn set_up_customer(name: Str) -> Customer {
     :field("printer", "lobby"),
     :file("document", "{name}.txt", "", "{name}'s report"),
   ]).status() == 201
+  set_peer("hall", :status(503), optional: true)
+  expect move(owner, submit(owner, "notice").text_at("id"), "hall").status() == 200
   Customer { people: [owner], leavers: [(spare, spare.new_request("POST", "/logout", ""))] }
 }
 

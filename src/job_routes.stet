@@ -13,7 +13,7 @@ import ./printers
 import ./progress { Progress }
 import ./report { LineReport, Report }
 import ./spooler
-import ./state { Document, Job, JobKey, State, UploadKey, database }
+import ./state { Document, Job, JobKey, MoveRefusal, State, UploadKey, database }
 
 const max_form_bytes = 32 << 20
 const max_title_bytes = 255
@@ -25,6 +25,7 @@ pub fn add_routes(edit router: http.Router<Text>) {
   router.read("GET /jobs/:id", show)
   router.write("DELETE /jobs/:id", delete)
   router.write("POST /jobs/:id/release", release)
+  router.write("POST /jobs/:id/move", move)
   router.with(http.Options { max_body: max_form_bytes, time_limit: 10m, cpu: 5s }, group => {
     group.write("POST /jobs", submit)
   })
@@ -114,7 +115,7 @@ inline fn accept(
   claim if succeeds {
     result.0 == old tx.user_id
       and state.jobs.row(result) is some(saved_job)
-      and saved_job.printer == job.printer
+      and saved_job.first_printer() == job.first_printer()
       and saved_job.progress.copies == job.progress.copies
       and state.documents.row(result) is some(saved)
       and saved.pages == document.pages
@@ -130,14 +131,18 @@ inline fn accept(
   if find_repeat(state, desk, job, document) is some(earlier) { return earlier }
 
   // This comes second, since a repeat's printer may have left the list after its job was saved.
-  if not printer_names.has(job.printer) {
-    fail error.bad_request("Choose one of the printers.", code: "unknown_printer")
-  }
+  require_listed(job.printer, printer_names)
 
   key = desk.key(tx.new_id())
   state.add_job(key, job, document, text)
   spooler.wake(edit tx, job.printer)
   key
+}
+
+fn require_listed(printer_name: Str, printer_names: [Text]) {
+  if not printer_names.has(printer_name) {
+    fail error.bad_request("Choose one of the printers.", code: "unknown_printer")
+  }
 }
 
 // Returns the job that the desk has already submitted under this document's idempotency key. Fails
@@ -147,7 +152,7 @@ fn find_repeat(state: State, desk: access.Desk, job: Job, document: Document) ->
   earlier_job = state.jobs.get(key) else panic("a document has a job")
   is_same = earlier.sha256 == document.sha256
     and earlier.pages == document.pages
-    and earlier_job.printer == job.printer
+    and earlier_job.first_printer() == job.first_printer()
     and earlier_job.progress.copies == job.progress.copies
   if not is_same {
     fail error.conflict("That key was used for another job.", code: "key_reused")
@@ -190,6 +195,36 @@ fn release(caller: SignedIn<Text>, request: Request, id: Str) -> Response {
     spooler.wake(edit tx, printer)
     http.json_of(200, report.of(state, key))
   })
+}
+
+data Destination is Json { printer: Text }
+
+fn move(
+  caller: SignedIn<Text>,
+  request: Request,
+  id: Str,
+  body: http.Later<Destination>,
+) -> Response {
+  printer_names = printers.names()
+  database.write(request, caller, (state, tx) => {
+    tx.allow_when_full()  // As with a release, other jobs may be waiting behind it.
+    key = access.writer_for(tx).find(state, id)
+    destination = body.read().printer
+    require_listed(destination, printer_names)
+    state.move_job(key, destination, tx.new_id()) catch refusal { fail conflict_for(refusal) }
+
+    moved = report.of(state, key)
+    spooler.wake(edit tx, moved.printer)
+    http.json_of(200, moved)
+  })
+}
+
+fn conflict_for(refusal: MoveRefusal) -> error.Error {
+  match refusal {
+    :done => error.conflict("That job is done.", code: "done")
+    :same_printer => error.conflict("That job is on that printer already.", code: "same_printer")
+    :too_many_moves => error.conflict("That job has moved too often.", code: "too_many_moves")
+  }
 }
 
 fn delete(caller: SignedIn<Text>, request: Request, id: Str) -> Response {

@@ -48,6 +48,10 @@ pub fn submit(
 
 pub fn release(desk: TestClient, id: Str) -> Reply { desk.post("/jobs/{id}/release", "") }
 
+pub fn move(desk: TestClient, id: Str, printer: Str) -> Reply {
+  desk.post("/jobs/{id}/move", json.object().put("printer", printer).finish())
+}
+
 // Returns a document whose pages read "TITLE 1", "TITLE 2" and so on.
 pub fn document(title: Str, page_count: Size) -> Text {
   List.filled_by(page_count, i => "{title} {i + 1}").join("\u{c}")

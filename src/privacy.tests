@@ -3,7 +3,7 @@ import tasks
 import server/scenarios { Peers, anonymous, set_peer }
 import server/two_worlds
 import ./print_room {
-  FakePrinters, await_status, document, release, sign_up, submit, texts, with_server,
+  FakePrinters, await_status, document, move, release, sign_up, submit, texts, with_server,
 }
 
 with scenarios, Peers = FakePrinters {}
@@ -22,7 +22,7 @@ test "a desk can't tell that another has a job" {
     })
 
     expect submit(bo.with_header("idempotency-key", "k"), "minutes").status() == 201
-    expect release(bo, own).status() == 409
+    expect release(bo, own).status() == 409 and move(bo, own, "hall").status() == 409
     worlds.also_get(["/jobs?limit=1"])
   })
 }
@@ -43,6 +43,7 @@ test "a desk that waits behind another's job can't tell what it is" {
     behind = submit(bo.with_header("idempotency-key", "k"), "payslips")
     expect behind.text_at("status") == "queued"
     expect release(bo, behind.text_at("id")).status() == 409
+    expect move(bo, behind.text_at("id"), "hall").status() == 200
   })
 }
 
@@ -58,16 +59,22 @@ test "another desk's events are refused just as those of a job that doesn't exis
   })
 }
 
-test "another desk's held job is refused a release just as one that doesn't exist" {
+test "another desk's held job is refused a release or a move just as one that doesn't exist" {
   with_server(() => {
     Peers.remembers = false
     Peers.scripts["a"] = List.filled(3, :drops)
     (ann, bo) = (sign_up("ann"), sign_up("bo"))
     id = submit(ann, "a").text_at("id")
     await_status(ann, id, "held")
-    (real, made_up) = (release(bo, id), release(bo, "0".repeat(32)))
-    expect real.status() == 404 and made_up.status() == 404 and real.body == made_up.body
+    for (real, made_up) in [
+      (release(bo, id), release(bo, "0".repeat(32))),
+      (move(bo, id, "hall"), move(bo, "0".repeat(32), "hall")),
+    ] {
+      expect real.status() == 404 and made_up.status() == 404 and real.body == made_up.body
+    }
+
     expect release(anonymous(), id).status() == 401
+      and move(anonymous(), id, "hall").status() == 401
   })
 }
 

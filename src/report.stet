@@ -46,7 +46,7 @@ pub fn of(state: State, key: JobKey) -> Report {
       and document.pages.get(index)?.number == next.page
   }
 
-  // Its status says if it's held or has ended, and how. Only a printer's oldest job is `printing`.
+  // Its status says if it's held or has ended, and how. Only a printer's first job is `printing`.
   claim (result.status is :done) == (result.confirmed == result.total)
   claim (result.status is :refused) == (state.is_refused(key) and result.confirmed < result.total)
   claim (result.status is :held)

@@ -5,30 +5,42 @@ import ./order { Page }
 import ./printer { Answer }
 import ./progress { Place, Progress }
 import ./sheets { Sheet }
+import ./stays { Stay }
 import ./texts
 
 // The desk that submitted a job, and the job's id. Later ids sort after earlier ones.
 pub type JobKey = (Text, Text)
 
 // This row is written again for each page, so its document is in a row of its own.
-// `doubtful_sends` counts those of its next page.
+// - `doubtful_sends` counts those of its next page.
+// - `past_stays` has one for each time that it has changed lines, oldest first.
+// - `new_ticket` is an id that was made when it last did.
 pub data Job {
   title: Text,
   printer: Text,
   progress: Progress,
   trouble: Trouble? = none,
   doubtful_sends: Size = 0,
+  past_stays: List<Stay> = [],
+  new_ticket: Text? = none,
 }
 
 const max_doubtful_sends = 3
+const max_moves = 20
 
 // - `interrupted`: the last try at its next page got no final answer, and there will be another.
-// - `refused`: the printer won't take its next page, which ends the job.
+// - `refused`: the printer won't take its next page, which ends the job unless its desk moves it.
 pub type Trouble = interrupted | refused
 
 pub fn Job.is_in_line(self) -> Bool {
   @progress.confirmed < @progress.total() and @trouble is not some(:refused)
 }
+
+// A line is in the order of its jobs' tickets. A job's first ticket is its own id.
+fn Job.ticket(self, id: Str) -> Text { @new_ticket else id }
+
+// The printer that its upload named.
+pub fn Job.first_printer(self) -> Text { @past_stays.first()?.printer else @printer }
 
 // A held job keeps its place in line, but nothing is sent until its desk releases it.
 pub fn Job.is_held(self) -> Bool { @is_in_line() and @doubtful_sends >= max_doubtful_sends }
@@ -75,21 +87,52 @@ fn Job.interrupt(edit self) {
   if @is_in_line() and not @is_held() { @trouble = :interrupted }
 }
 
+pub type MoveRefusal = done | same_printer | too_many_moves
+
+// Says why the job can't be moved to this printer, if it can't.
+fn Job.move_refusal(self, destination: Str) -> MoveRefusal? {
+  if @progress.next() is none { return :done }
+  if destination == @printer and @trouble is not some(:refused) { return :same_printer }
+  if @past_stays.size >= max_moves { return :too_many_moves }
+  none
+}
+
+// Ends the job's stay, and begins one in this printer's line, at the same page.
+fn Job.change_lines(edit self, destination: Str, ticket: Str) {
+  @past_stays.push(Stay { printer: @printer, end: @progress.confirmed })
+  @printer = destination
+  @new_ticket = ticket
+  @trouble = none
+  @doubtful_sends = 0
+}
+
+// Whether it has ended the stay that `earlier` was in, and saved where and how far that got.
+fn Job.has_changed_lines(self, earlier: Job) -> Bool {
+  count = earlier.past_stays.size
+  @past_stays.size == count + 1
+    and @past_stays[..count] == earlier.past_stays
+    and @past_stays[count].printer == earlier.printer
+    and @past_stays[count].end == @progress.confirmed
+}
+
 // Whether one change may turn `earlier` into this job.
 fn Job.follows(self, earlier: Job) -> Bool {
-  @printer == earlier.printer
+  stays_put = @printer == earlier.printer
+    and @past_stays == earlier.past_stays
+    and @new_ticket == earlier.new_ticket
+  (stays_put or @has_changed_lines(earlier))
     and @progress.page_count == earlier.progress.page_count
     and @progress.copies == earlier.progress.copies
     and 0 <= @progress.confirmed - earlier.progress.confirmed <= 1
 }
 
-// Each printer's unfinished jobs, in the order that they were submitted, and their totals.
+// Each printer's unfinished jobs, in the order that they joined its line, and their totals.
 pub data JobIndexes { line: store.Index<(Text, Text)>, pages_left: store.Index<Text> }
 
 pub JobIndexes is store.Indexes<JobKey, Job> {
   fn add_keys(edit self, key: JobKey, job: Job) {
     if job.is_in_line() {
-      @line.add((job.printer, key.1))
+      @line.add((job.printer, job.ticket(key.1)))
       @pages_left.add_amount(job.printer, job.progress.total() - job.progress.confirmed)
     }
   }
@@ -159,7 +202,7 @@ const max_jobs_removed = 500
 
 pub fn State.add_job(edit self, key: JobKey, take job: Job, take document: Document, text: [u8]) {
   // Later ids sort after earlier ones, but a proof doesn't know that, so it's tested at each call.
-  require @is_behind_all(key.1, job.printer)
+  require @is_behind_all(job.ticket(key.1), job.printer)
   claim @keeps_first_places(old self)
   claim @jobs.row(key) == old job and @documents.row(key) == old document
   claim texts.holds(@chunks, key, text)
@@ -246,6 +289,22 @@ pub fn State.release(edit self, key: JobKey) -> Text? {
   job.printer
 }
 
+// Moves a job to the back of this printer's line. `ticket` is a new id.
+pub fn State.move_job(edit self, key: JobKey, destination: Str, ticket: Str) {
+  require @is_behind_all(ticket, destination)
+
+  var job = @jobs.get(key) else panic("the caller has found the job")
+  if job.move_refusal(destination) is some(refusal) { fail refusal }
+
+  // A job that has started may have a page on its way, so it can't be moved yet.
+  if @first_in_line(job.printer) == key and not @strays.has(job.printer) {
+    fail MoveRefusal.same_printer
+  }
+
+  job.change_lines(destination, ticket)
+  @jobs.put(key, job)
+}
+
 // Whether this job is for this printer, and is neither done nor refused.
 pub spec fn State.waits_for(self, key: JobKey, printer_name: Str) -> Bool {
   @jobs.row(key) is some(job)
@@ -254,14 +313,16 @@ pub spec fn State.waits_for(self, key: JobKey, printer_name: Str) -> Bool {
     and job.trouble is not some(:refused)
 }
 
-// Whether this is the oldest of the jobs that are waiting for this printer.
+spec fn State.ticket(self, key: JobKey) -> Text { @jobs.row(key)?.new_ticket else key.1 }
+
+// Whether this is the earliest to have joined, of the jobs that are waiting for this printer.
 pub spec fn State.is_first(self, key: JobKey, printer_name: Str) -> Bool {
   @waits_for(key, printer_name) and every other: JobKey {
-    if @waits_for(other, printer_name) { key.1 <= other.1 }
+    if @waits_for(other, printer_name) { @ticket(key) <= @ticket(other) }
   }
 }
 
-// Whether it's first, and no other desk's job has the same id.
+// Whether it's first, and no other job has the same ticket.
 spec fn State.is_only_first(self, key: JobKey, printer_name: Str) -> Bool {
   @is_first(key, printer_name) and every other: JobKey {
     if @is_first(other, printer_name) { other == key }
@@ -287,7 +348,7 @@ pub fn State.first_in_line(self, printer_name: Str) -> JobKey? {
   @jobs.all_by(it => it.line).under(printer_name).limit(1).keys().first()
 }
 
-// Whether this printer has no job waiting, or the oldest is held.
+// Whether this printer has no job waiting, or the first is held.
 pub spec fn State.is_at_rest(self, printer_name: Str) -> Bool {
   (every key: JobKey { not @waits_for(key, printer_name) })
     or any key: JobKey { @is_first(key, printer_name) and @doubtful_sends(key) >= 3 }
@@ -315,16 +376,16 @@ pub fn State.has_work(self, printer_name: Str) -> Bool {
   @strays.has(printer_name) or @job_to_print(printer_name) is not none
 }
 
-// Whether a job with this id would come after all that are waiting for this printer.
-fn State.is_behind_all(self, id: Str, printer_name: Str) -> Bool {
+// Whether a job with this ticket would come after all that are waiting for this printer.
+fn State.is_behind_all(self, ticket: Str, printer_name: Str) -> Bool {
   claim if result {
     every other: JobKey {
-      if @waits_for(other, printer_name) { other.1 < id }
+      if @waits_for(other, printer_name) { @ticket(other) < ticket }
     }
   }
 
   line = @jobs.all_by(it => it.line).under(printer_name)
-  line.from((printer_name, id)).limit(1).keys().is_empty()
+  line.from((printer_name, ticket)).limit(1).keys().is_empty()
 }
 
 // Returns the page at one of a job's places, without copying its list of pages.
@@ -375,21 +436,27 @@ pub State is saved_state.Stored {
     // Together with `Progress.next`, this is what keeps a page from being skipped or sent again.
     in_step = jobs.all_changes(before.jobs, (_, was, now) => match (was, now) {
       (some(earlier), some(later)) => later.follows(earlier)
-      (none, some(added)) =>
-        added.progress.confirmed == 0 and added.trouble is none and added.doubtful_sends == 0
+      (none, some(added)) => added.progress.confirmed == 0
+        and added.trouble is none
+        and added.doubtful_sends == 0
+        and added.past_stays.is_empty()
+        and added.new_ticket is none
       (_, none) => true
     })
 
     kept_in_step = tx.keeps_rule("a job moves on from its first page, a page at a time", in_step)
     proved require kept_in_step
 
-    ends_are_final = jobs.all_changes(before.jobs, (_, was, now) => match (was, now) {
+    ends_are_final = jobs.all_changes(before.jobs, ((desk, _), was, now) => match (was, now) {
       (some(earlier), some(later)) => later == earlier
-        or (earlier.trouble is not some(:refused) and earlier.progress.next() is not none)
+        or (earlier.progress.next() is not none
+          and (earlier.trouble is not some(:refused)
+            or (desk == tx.user_id and later.has_changed_lines(earlier))))
       else => true
     })
 
-    kept_ends_final = tx.keeps_rule("a job that's done or refused stays so", ends_are_final)
+    kept_ends_final =
+      tx.keeps_rule("a job stays done, or refused until its desk moves it", ends_are_final)
     proved require kept_ends_final
 
     // Together with `job_to_print`, this is what limits a page's doubtful sends.
@@ -397,19 +464,22 @@ pub State is saved_state.Stored {
       (some(earlier), some(later)) => if earlier.is_held() {
         later == earlier or desk == tx.user_id
       } else {
-        later.doubtful_sends >= earlier.doubtful_sends or later.progress != earlier.progress
+        later.doubtful_sends >= earlier.doubtful_sends
+          or later.progress != earlier.progress
+          or later.has_changed_lines(earlier)
       }
       else => true
     })
 
-    kept_tallies = tx.keeps_rule("a page keeps its tally until its desk releases it", tallies_stay)
+    kept_tallies =
+      tx.keeps_rule("a page keeps its tally until it's released or moved", tallies_stay)
     proved require kept_tallies
 
     // The spooler's changes are made for no user.
     unedited = jobs.all_changes(before.jobs, ((desk, _), was, now) => match (was, now) {
       (some(earlier), some(later)) => tx.user_id == ""
         or (desk == tx.user_id
-          and earlier.is_held()
+          and (earlier.is_held() or later.has_changed_lines(earlier))
           and later.title == earlier.title
           and later.progress == earlier.progress
           and later.trouble is none
@@ -417,7 +487,8 @@ pub State is saved_state.Stored {
       else => true
     })
 
-    kept_unedited = tx.keeps_rule("no desk edits a job, except to release its own", unedited)
+    kept_unedited =
+      tx.keeps_rule("no desk edits a job, except to release or move its own", unedited)
     proved require kept_unedited
 
     // No job is overtaken once it's first in line, so nobody else's pages land in the middle of it.

@@ -14,9 +14,13 @@ fn is_allowed(user_id: Str, make_edit: fn(edit State)) -> Bool {
   is_allowed_from(before, user_id, make_edit)
 }
 
-fn is_allowed_from(before: State, user_id: Str, make_edit: fn(edit State)) -> Bool {
+fn is_allowed_from(
+  before: State,
+  user_id: Str,
+  make_edit: fn(edit State) fails MoveRefusal,
+) -> Bool {
   var after = copy before, tx = saved_state.fake_tx(user_id, Moment.epoch())
-  make_edit(edit after)
+  make_edit(edit after) catch refusal { panic("the move was refused: {refusal}") }
   saved_state.run_rules(before, after, edit tx)
   tx.broken_rule is none
 }
@@ -61,7 +65,7 @@ test "a new job isn't refused or interrupted" {
   expect not is_allowed("ann", state => state.add_job(("ann", "1"), job, blank_document(2), ""))
 }
 
-test "a job never goes back, and keeps its printer, pages and copies" {
+test "a job never goes back, keeps its pages and copies, and only changes printers by a move" {
   key: JobKey = ("ann", "0")
   expect not is_allowed("", state => _ = state.jobs.update(key, job => { job.printer = "annex" }))
   progress = each(Progress(2, 2), moved_on(Progress(1, 2)), moved_on(Progress(2, 3)))
@@ -73,11 +77,16 @@ fn moved_on(take progress: Progress) -> Progress {
   progress
 }
 
-test "a job that's done or refused stays so" {
+fn change_lines(edit state: State, key: JobKey) {
+  expect state.jobs.update(key, job => job.change_lines("hall", "9"))
+}
+
+test "a job stays done, or refused until its desk moves it" {
   key: JobKey = ("ann", "0")
   var before = State {}
   add_job(edit before, key)
-  if each(true, false) {
+  is_done = each(true, false)
+  if is_done {
     for _ in 0..4 { confirm_next(edit before, key) }
   } else {
     expect before.jobs.update(key, job => job.record(Place { copy_number: 1, index: 0 }, :refused))
@@ -89,6 +98,11 @@ test "a job that's done or refused stays so" {
   expect not is_allowed_from(before, "", state => {
     _ = state.jobs.update(key, job => { job.trouble = :interrupted })
   })
+
+  for user_id in ["ann", "bo", ""] {
+    expect is_allowed_from(before, user_id, state => change_lines(edit state, key))
+      == (user_id == "ann" and not is_done)
+  }
 
   expect is_allowed_from(before, "ann", state => state.remove_job(key, Moment.epoch()))
 }
@@ -115,7 +129,7 @@ fn state_in_doubt(doubtful_sends: Size) -> State {
   state
 }
 
-test "a page keeps its tally until its desk releases it" {
+test "a page keeps its tally until it's released or moved" {
   key: JobKey = ("ann", "0")
   expect is_allowed_from(state_in_doubt(2), "", state => confirm_next(edit state, key))
   expect not is_allowed_from(state_in_doubt(each(1, 2, 3)), "", state => {
@@ -127,7 +141,7 @@ test "a page keeps its tally until its desk releases it" {
   })
 }
 
-test "no desk edits a job, except to release its own" {
+test "no desk edits a job, except to release or move its own" {
   key: JobKey = ("ann", "0")
   expect not is_allowed(each("ann", "bo"), state => confirm_next(edit state, key))
   for user_id in ["ann", "bo", ""] {
@@ -155,6 +169,41 @@ test "a new job joins the back of its printer's line" {
   expect tasks.isolated(
     () => is_allowed_from(before, "bo", state => add_job(edit state, early))
   ) fails tasks.StopReport { .. }
+}
+
+// Returns a State in which Ann's job "1" is queued on lobby, and Bo's job "2" is on hall.
+fn state_with_lines() -> State {
+  var state = State {}
+  for id in ["0", "1"] { add_job(edit state, ("ann", id)) }
+  add_job(edit state, ("bo", "2"), printer: "hall")
+  state
+}
+
+test "only its desk moves a job, which joins the back of its new line" {
+  key: JobKey = ("ann", "1")
+  for user_id in ["ann", "bo"] {
+    expect is_allowed_from(state_with_lines(), user_id, state => state.move_job(key, "hall", "3"))
+      == (user_id == "ann")
+  }
+
+  early = each("1", "2")
+  sim.allow_panics(1)
+  expect tasks.isolated(() => {
+    is_allowed_from(state_with_lines(), "ann", state => state.move_job(key, "hall", early))
+  }) fails tasks.StopReport { .. }
+}
+
+test "a job keeps its ticket while it's in one line, and its past stays for good" {
+  key: JobKey = ("ann", "1")
+  var before = state_with_lines()
+  before.move_job(key, "hall", "3")
+  expect not is_allowed_from(before, "", state => _ = state.jobs.update(key, job => {
+    match each(0..3) {
+      0 => job.new_ticket = none
+      1 => job.past_stays.clear()
+      else => job.past_stays[0].printer = "annex"
+    }
+  }))
 }
 
 test "a stray stays as it is until the spooler forgets it" {
