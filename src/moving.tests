@@ -2,8 +2,8 @@
 import tasks
 import server/scenarios { Peers, Reply, becomes_true, kill, start, wait }
 import ./print_room {
-  FakePrinters, await_status, document, line_of, move, sign_up, status_of, submit, texts,
-  with_server,
+  FakePrinters, await_status, document, json_list, line_of, move, pile, sign_up, status_of, submit,
+  texts, with_server,
 }
 
 with scenarios, Peers = FakePrinters {}
@@ -21,6 +21,7 @@ test "a queued job joins the back of its new line, however old it is" {
     job = move(ann, id, "hall")
     expect job.status() == 200 and job.text_at("id") == id
     expect job.text_at("status") == "queued" and job.text_at("printer") == "hall"
+    expect job.json_at("piles") == "[]"
     if each(false, true) {
       kill()
       start([])
@@ -47,6 +48,18 @@ test "a job that's queued behind a deleted job's page moves at once, and wakes a
   })
 }
 
+test "a job that has never moved has one pile, which grows as it prints" {
+  with_server(() => {
+    ann = sign_up("ann")
+    id = submit(ann, document("a", 7), "3,7", copies: "2").text_at("id")
+    wait(500ms)
+    for count in 1..=4 {
+      wait(1s)
+      expect ann.get("/jobs/{id}").json_at("piles") == json_list([pile("lobby", count, page: 3)])
+    }
+  })
+}
+
 test "a refused job may try its own printer again, from the back of the line" {
   with_server(() => {
     Peers.refused = "a 2"
@@ -59,6 +72,8 @@ test "a refused job may try its own printer again, from the back of the line" {
     expect move(ann, id, "lobby").text_at("status") == "queued"
     await_status(ann, id, "done")
     expect texts(Peers.printed) == ["a 1", "b 1", "b 2", "b 3", "b 4", "a 2", "a 3"]
+    expect ann.get("/jobs/{id}").json_at("piles")
+      == json_list([pile("lobby", count: 1), pile("lobby", count: 2, page: 2)])
   })
 }
 
@@ -86,6 +101,7 @@ test "a move's errors come in order, and don't count toward a job's twenty moves
 
     await_status(ann, id, "done")
     expect texts(Peers.printed)[29..] == ["long 30", "a 1", "a 2"]
+    expect ann.get("/jobs/{id}").json_at("piles") == json_list([pile("lobby", count: 2)])
     expect error_of(move(ann, id, "attic")) == "400 unknown_printer"
     for printer in ["hall", "lobby"] { expect error_of(move(ann, id, printer)) == "409 done" }
   })

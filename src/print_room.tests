@@ -160,3 +160,11 @@ pub fn line_of(desk: TestClient, printer: Str) -> (Int, Int, Bool) {
   line = desk.get("/printers/{printer}")
   (line.int_at("jobs"), line.int_at("pages"), line.json_at("stalled") == "true")
 }
+
+// Returns the JSON of one of a report's piles.
+pub fn pile(printer: Str, count: Int, page: Int = 1, copy_number: Int = 1) -> Text {
+  first = json.object().put("page", page).put("copy", copy_number)
+  json.object().put("printer", printer).object("first", first).put("count", count).finish()
+}
+
+pub fn json_list(items: [Text]) -> Text { "[{items.join(",")}]" }

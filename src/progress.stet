@@ -42,7 +42,15 @@ pub fn Progress.next(self) -> Place? {
   claim if result is some(place) { @includes(place) and @position(place) == @confirmed }
 
   if @confirmed == @total() { return none }
-  Place { copy_number: @confirmed / @page_count + 1, index: @confirmed % @page_count }
+  @place_at(@confirmed)
+}
+
+// Returns the place that has this many pages of the expanded list before it.
+pub fn Progress.place_at(self, position: Int) -> Place {
+  require 0 <= position < @total()
+  claim @includes(result) and @position(result) == position
+
+  Place { copy_number: position / @page_count + 1, index: position % @page_count }
 }
 
 // Counts a printer's acknowledgment. One for any place but the resume point changes nothing, so a

@@ -1,14 +1,19 @@
 // What a desk is told about a job, or about a printer's line.
 import json { Json }
 import ./access { Desk }
+import ./progress { Place }
 import ./state { Job, JobKey, State }
+import ./stays
 
 pub type Status = queued | printing | interrupted | held | done | refused
 
-// The resume point. `page` is the page's number in the document.
-pub data NextPage { page: Int, copy_number: Int }
-pub NextPage is Json { copy_number as "copy" }
+// `page` is the page's number in the document.
+pub data PageOfCopy { page: Int, copy_number: Int }
+pub PageOfCopy is Json { copy_number as "copy" }
 
+pub data Pile { printer: Text, first: PageOfCopy, count: Int }
+
+// `next` is the resume point.
 pub data Report {
   id: Text,
   title: Text,
@@ -18,7 +23,8 @@ pub data Report {
   copies: Int,
   total: Int,
   confirmed: Int,
-  next: NextPage?,
+  next: PageOfCopy?,
+  piles: List<Pile>,
 }
 
 pub Report is Json { writes_null = true }
@@ -66,11 +72,17 @@ pub fn of(state: State, key: JobKey) -> Report {
     copies: progress.copies,
     total: progress.total(),
     confirmed: progress.confirmed,
-    next: progress.next().map(place => NextPage {
-      page: state.page_at(key, place).number,
-      copy_number: place.copy_number,
+    next: progress.next().map(place => page_of_copy(state, key, place)),
+    piles: stays.piles(job.past_stays, job.printer, progress.confirmed).map(pile => Pile {
+      printer: pile.printer,
+      first: page_of_copy(state, key, progress.place_at(pile.start)),
+      count: pile.count,
     }),
   }
+}
+
+fn page_of_copy(state: State, key: JobKey, place: Place) -> PageOfCopy {
+  PageOfCopy { page: state.page_at(key, place).number, copy_number: place.copy_number }
 }
 
 fn status_of(job: Job, is_first: Bool) -> Status {

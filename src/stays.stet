@@ -2,3 +2,23 @@
 
 // A stay that has ended. `end` is the job's confirmed count as it left that printer's line.
 pub data Stay { printer: Text, end: Int }
+
+// The pages that were confirmed in one stay. `start` is how many were confirmed before them.
+pub data Pile { printer: Text, start: Int, count: Int }
+
+// Returns a pile for each stay that has a page, including the one that's going on at `printer`.
+pub fn piles(past: [Stay], printer: Str, confirmed: Int) -> List<Pile> {
+  var found = List<Pile>(), start = 0
+  for stay in past {
+    if stay.end > start {
+      found.push(Pile { printer: stay.printer, start, count: stay.end - start })
+      start = stay.end
+    }
+  }
+
+  if confirmed > start {
+    found.push(Pile { printer, start, count: confirmed - start })
+  }
+
+  found
+}
