@@ -211,8 +211,11 @@ fn move(
     key = access.writer_for(tx).find(state, id)
     destination = body.read().printer
     require_listed(destination, printer_names)
-    state.move_job(key, destination, tx.new_id()) catch refusal { fail conflict_for(refusal) }
+    state.move_job(key, destination, tx.new_id(), tx.now) catch refusal {
+      fail conflict_for(refusal)
+    }
 
+    // If it's moving, this is its old printer, which has no turn if the job was held.
     moved = report.of(state, key)
     spooler.wake(edit tx, moved.printer)
     http.json_of(200, moved)
@@ -222,6 +225,7 @@ fn move(
 fn conflict_for(refusal: MoveRefusal) -> error.Error {
   match refusal {
     :done => error.conflict("That job is done.", code: "done")
+    :moving => error.conflict("That job is moving already.", code: "moving")
     :same_printer => error.conflict("That job is on that printer already.", code: "same_printer")
     :too_many_moves => error.conflict("That job has moved too often.", code: "too_many_moves")
   }

@@ -24,8 +24,8 @@ import ./state { database }
 
 // Only a printer's turn sends it anything.
 claim never uses printer.Printer.deliver except [spooler.take_turn]
-claim never uses printer.Printer.is_done_with except [spooler.take_turn]
-claim never uses Http.send except [printer.Printer.deliver, printer.Printer.is_done_with]
+claim never uses printer.Printer.fate_of except [spooler.take_turn]
+claim never uses Http.send except [printer.Printer.deliver, printer.Printer.fate_of]
 
 // There's one place that adds a turn, and one that runs them.
 claim never uses jobs.Queue.add except [spooler.wake]

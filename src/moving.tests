@@ -1,14 +1,12 @@
 // Scenes about moving a job that's queued or refused, which changes lines at once.
 import tasks
-import server/scenarios { Peers, Reply, becomes_true, kill, start, wait }
+import server/scenarios { Peers, becomes_true, kill, start, wait }
 import ./print_room {
-  FakePrinters, await_status, document, json_list, line_of, move, pile, sign_up, status_of, submit,
-  texts, with_server,
+  FakePrinters, await_status, document, error_of, json_list, line_of, move, pile, sign_up,
+  status_of, submit, texts, with_server,
 }
 
 with scenarios, Peers = FakePrinters {}
-
-fn error_of(reply: Reply) -> Text { "{reply.status()} {reply.text_at("error")}" }
 
 test "a queued job joins the back of its new line, however old it is" {
   with_server(() => {
@@ -21,7 +19,7 @@ test "a queued job joins the back of its new line, however old it is" {
     job = move(ann, id, "hall")
     expect job.status() == 200 and job.text_at("id") == id
     expect job.text_at("status") == "queued" and job.text_at("printer") == "hall"
-    expect job.json_at("piles") == "[]"
+    expect job.json_at("moving_to") == "null" and job.json_at("piles") == "[]"
     if each(false, true) {
       kill()
       start([])

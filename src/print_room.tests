@@ -60,6 +60,8 @@ pub fn document(title: Str, page_count: Size) -> Text {
 // A page that reached a printer.
 pub data Arrival { printer: Text, id: Text, text: Text }
 
+fn Arrival.is_at(self, printer: Str, id: Str) -> Bool { @printer == printer and @id == id }
+
 // What a printer does with one send of a page.
 // - `prints_and_answers`: it gives this status, with no acknowledgment.
 // - `prints_and_stalls`: it gives no answer in the time that the spooler allows.
@@ -75,7 +77,7 @@ pub type Handling =
 pub type SuccessStatus = Int where 200 <= it <= 299
 
 // All the printers. `sent` is every page that arrived, and `printed` is those that used paper.
-// - `remembers`: they keep a record of ids, so they can be asked, and don't print a repeat.
+// - `remembers`: each keeps its own record of ids, so it can be asked, and doesn't print a repeat.
 // - `forgetful`: one of them that keeps no record even so.
 // - `scripts`: for each of these texts, what they do with its next sends.
 // - `drops`: for each of these texts, one connection drops after that page has been printed.
@@ -100,10 +102,10 @@ pub FakePrinters is Peers {
     @print_delayed(request.at)
     acknowledgment = FakeResponse { body: json.object().put("printed", id).finish() }
     keeps_record = @remembers and @forgetful != request.peer
-    is_known = keeps_record and @printed.any(page => page.id == id)
+    is_known = keeps_record and @printed.any(page => page.is_at(request.peer, id))
     if method == "GET" {
       if is_known { return acknowledgment }
-      if keeps_record and @delayed.any(((page, _)) => page.id == id) {
+      if keeps_record and @delayed.any(((page, _)) => page.is_at(request.peer, id)) {
         return FakeResponse { status: 202 }
       }
 
@@ -152,6 +154,8 @@ pub fn texts(pages: [Arrival], printer: Str = "lobby") -> List<Text> {
 pub fn await_status(desk: TestClient, id: Str, status: Str) {
   expect becomes_true(5m, () => desk.get("/jobs/{id}").text_at("status") == status)
 }
+
+pub fn error_of(reply: Reply) -> Text { "{reply.status()} {reply.text_at("error")}" }
 
 pub fn status_of(desk: TestClient, id: Str) -> Text { desk.get("/jobs/{id}").text_at("status") }
 

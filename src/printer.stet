@@ -26,7 +26,8 @@ fn usual_spelling(address: Str) -> Text {
 }
 
 // A send is `doubtful` if the page may have been printed, and the printer keeps no record to ask.
-pub type Answer = printed | refused | doubtful
+// The last two only end a wait for a page: the printer says that it hasn't got it, or never says.
+pub type Answer = printed | refused | doubtful | not_sent | unknown
 
 // What a printer says when it's asked about a page.
 type Record = printed | not_sent | not_kept
@@ -107,9 +108,9 @@ pub fn Printer.deliver(self, id: Str, text: [u8], is_wanted: fn() -> Bool) -> An
   @send(id, text, keeps_record: record is not :not_kept)
 }
 
-// Whether asking again could tell no more: the page is printed, or there's no record of it.
-pub fn Printer.is_done_with(self, id: Str) -> Bool {
-  claim result == any web.Client.send(_, _, _) returned reply {
+// Asks what has become of a page. Returns none if asking again could tell more.
+pub fn Printer.fate_of(self, id: Str) -> Answer? {
+  claim (result is not none) == any web.Client.send(_, _, _) returned reply {
     acknowledges(reply, id) or reply.status() is some(404 | 405 | 501)
   }
 
@@ -118,8 +119,12 @@ pub fn Printer.is_done_with(self, id: Str) -> Bool {
     identical(api, @api) and path == page_path(id) and call.method == "GET"
   }
 
-  _ = @ask(id) catch _ { return false }
-  true
+  record = @ask(id) catch _ { return none }
+  match record {
+    :printed => :printed
+    :not_sent => :not_sent
+    :not_kept => :unknown
+  }
 }
 
 fn page_path(id: Str) -> Url { "/pages/{id}" }

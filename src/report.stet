@@ -5,7 +5,7 @@ import ./progress { Place }
 import ./state { Job, JobKey, State }
 import ./stays
 
-pub type Status = queued | printing | interrupted | held | done | refused
+pub type Status = queued | printing | interrupted | held | moving | done | refused
 
 // `page` is the page's number in the document.
 pub data PageOfCopy { page: Int, copy_number: Int }
@@ -18,6 +18,7 @@ pub data Report {
   id: Text,
   title: Text,
   printer: Text,
+  moving_to: Text?,
   status: Status,
   page_count: Int,
   copies: Int,
@@ -67,6 +68,7 @@ pub fn of(state: State, key: JobKey) -> Report {
     id: key.1,
     title: job.title,
     printer: job.printer,
+    moving_to: job.move?.destination,
     status: status_of(job, is_first: state.job_to_print(job.printer)?.0 == key),
     page_count: progress.page_count,
     copies: progress.copies,
@@ -89,6 +91,7 @@ fn status_of(job: Job, is_first: Bool) -> Status {
   claim (result is :done) == (job.progress.confirmed == job.progress.total())
 
   if job.progress.next() is none { return :done }
+  if job.move is not none { return :moving }
   if job.is_held() { return :held }
   match job.trouble {
     some(:interrupted) => :interrupted
@@ -114,5 +117,5 @@ fn is_stalled(state: State, printer_name: Str) -> Bool {
   if state.strays.has(printer_name) { return true }
   key = state.first_in_line(printer_name) else return false
   job = state.jobs.get(key) else panic("a job that's in line exists")
-  status_of(job, is_first: true) is :interrupted | :held
+  status_of(job, is_first: true) is :interrupted | :held | :moving
 }

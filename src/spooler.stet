@@ -4,7 +4,8 @@
 // first job in that printer's line, and the change that saves the answer adds the next turn. So
 // only one page is on its way to a printer at a time, and nothing but the saved count says which
 // comes next. Resuming after a restart is then no different from going on. A printer whose first
-// job is held has no work, and one with a stray spends its turn waiting for that.
+// job is held has no work, and one with a stray or a moving job spends its turn waiting for that
+// page. So a job that has started only leaves its line between turns, with nothing on its way.
 import error
 import serving
 import tasks
@@ -62,14 +63,21 @@ fn next_sheet(state: State, printer_name: Str) -> Sheet? {
   claim if result is some(sheet) { state.is_first(sheet.job, printer_name) }
   claim if result is some(sheet) { state.doubtful_sends(sheet.job) < 3 }
   claim if result is some(sheet) { state.resumes_at(sheet) }
+  claim if result is some(sheet) { not state.is_moving(sheet.job) }
   claim if state.strays.row(printer_name) is none {
-    result is not none or state.is_at_rest(printer_name)
+    result is not none or state.is_at_rest(printer_name) or state.awaits_move(printer_name)
   } else {
     result is none
   }
 
   (key, _) = try state.job_to_print(printer_name)
   state.next_sheet_of(key)
+}
+
+// Returns the page that this printer's moving job is waiting for, and when the wait began.
+fn awaited_sheet(state: State, printer_name: Str) -> (Sheet, Moment)? {
+  (key, move) = try state.moving_job(printer_name)
+  (state.next_sheet_of(key), move.asked_at)
 }
 
 data Outcome { job: JobKey, place: Place, answer: Answer }
@@ -98,10 +106,15 @@ fn take_turn(turn: jobs.Job<Text>) -> Outcome? {
     return none
   }
 
+  if awaited_sheet(database.state(), turn.value) is some((awaited, since)) {
+    fate = await_page(turn.value, awaited, since)
+    return Outcome { job: awaited.job, place: awaited.place, answer: fate }
+  }
+
   if turn.earlier_tries == 0 { pause_if_in_doubt(turn.value) }
   sheet = try next_sheet(database.state(), turn.value)
   answer = forward(turn.value, sheet) catch e {
-    if not database.state().jobs.has(sheet.job) { return none }
+    if is_withdrawn(sheet.job) { return none }
     note_interruption(sheet.job)
     fail e  // The queue tries the turn again, after a wait.
   }
@@ -109,23 +122,28 @@ fn take_turn(turn: jobs.Job<Text>) -> Outcome? {
   Outcome { job: sheet.job, place: sheet.place, answer }
 }
 
-const max_stray_wait = 2m
+const max_page_wait = 2m
 
-// Asks about the page until the printer is done with it or the time is up, and then forgets it.
-fn await_stray(printer_name: Str, stray: Stray) {
-  // The date may have been set back since the deletion.
-  time_left = min(stray.deleted_at + max_stray_wait - Clock.now(), max_stray_wait)
+// Asks about the page until the printer is done with it or the time is up.
+fn await_page(printer_name: Str, sheet: Sheet, since: Moment) -> Answer {
+  // The date may have been set back since the wait began.
+  time_left = min(since + max_page_wait - Clock.now(), max_page_wait)
   tasks.limit_waits(time_left, () => {
     while not tasks.is_canceled() {
-      if printers.find(printer_name) is some(target) and target.is_done_with(stray.sheet.id()) {
-        break
+      if printers.find(printer_name) is some(target) and target.fate_of(sheet.id()) is some(fate) {
+        return fate
       }
 
       if serving.is_shutting_down() { fail error.other("the wait goes on after the next start") }
       _ = tasks.sleep(1s)
     }
-  })
 
+    Answer.unknown
+  })
+}
+
+fn await_stray(printer_name: Str, stray: Stray) {
+  _ = await_page(printer_name, stray.sheet, stray.deleted_at)
   database.change(rules.no_caller(), (state, tx) => {
     tx.allow_when_full()
     state.forget_stray(printer_name, stray.sheet.job)
@@ -176,9 +194,15 @@ fn forward(printer_name: Str, sheet: Sheet) -> Answer {
   target.deliver(sheet.id(), read_text(sheet), () => is_wanted(sheet.job))
 }
 
+// Whether the job has been deleted or is moving, so that none of its pages may be started.
+fn is_withdrawn(key: JobKey) -> Bool {
+  job = database.state().jobs.get(key) else return true
+  job.move is not none
+}
+
 // A deleted account's jobs are only removed afterward, so this looks for the desk too.
 fn is_wanted(key: JobKey) -> Bool {
-  database.state().jobs.has(key) and database.members().get(key.0) is not none
+  not is_withdrawn(key) and database.members().get(key.0) is not none
 }
 
 // This fails if the job has just been deleted.
@@ -243,8 +267,11 @@ fn save(edit state: State, edit tx: Tx, printer_name: Text, outcome: Outcome?) {
   tx.allow_when_full()  // The paper has been used already.
 
   if outcome is some(Outcome { job: key, place, answer }) {
-    state.record(key, place, answer)
-    if answer is not :doubtful { state.forget_stray(printer_name, key) }
+    if state.record(printer_name, key, place, answer, tx.new_id()) is some(new_printer) {
+      wake(edit tx, new_printer)
+    }
+
+    if answer is :printed | :refused { state.forget_stray(printer_name, key) }
   }
 
   // The queue has already removed the turn that's ending.

@@ -23,7 +23,12 @@ pub data Job {
   doubtful_sends: Size = 0,
   past_stays: List<Stay> = [],
   new_ticket: Text? = none,
+  move: Move? = none,
 }
+
+// A move that's waiting for the job's resume point, which may be on its way to the old printer. The
+// job stays first in that line meanwhile.
+pub data Move { destination: Text, asked_at: Moment }
 
 const max_doubtful_sends = 3
 const max_moves = 20
@@ -42,19 +47,24 @@ fn Job.ticket(self, id: Str) -> Text { @new_ticket else id }
 // The printer that its upload named.
 pub fn Job.first_printer(self) -> Text { @past_stays.first()?.printer else @printer }
 
-// A held job keeps its place in line, but nothing is sent until its desk releases it.
-pub fn Job.is_held(self) -> Bool { @is_in_line() and @doubtful_sends >= max_doubtful_sends }
+// A held job keeps its place in line, but nothing is sent until its desk releases or moves it.
+pub fn Job.is_held(self) -> Bool {
+  @is_in_line() and @doubtful_sends >= max_doubtful_sends and @move is none
+}
 
 // Whether the job is waiting for an answer about the page at `place`.
 pub spec fn Job.awaits(self, place: Place) -> Bool {
-  @progress.next() == place and @trouble is not some(:refused) and @doubtful_sends < 3
+  @progress.next() == place
+    and @trouble is not some(:refused)
+    and (@doubtful_sends < 3 or @move is not none)
 }
 
 // Records the printer's answer about the page at `place`. One about any other page than the resume
 // point changes nothing, and neither does one that comes when the job is held or has ended.
-fn Job.record(edit self, place: Place, answer: Answer) {
+// `ticket` is a new id, in case the answer ends a move's wait.
+fn Job.record(edit self, place: Place, answer: Answer, ticket: Str) {
   claim if not (old self).awaits(place) { self == old self }
-  claim if (old self).awaits(place) {
+  claim if (old self).awaits(place) and old @move is none {
     match answer {
       :printed => @progress.confirmed == old @progress.confirmed + 1
         and @trouble is none
@@ -63,11 +73,13 @@ fn Job.record(edit self, place: Place, answer: Answer) {
       :doubtful => @progress == old @progress
         and @trouble is some(:interrupted)
         and @doubtful_sends == old @doubtful_sends + 1
+      :not_sent | :unknown => self == old self
     }
   }
 
   if not @is_in_line() or @is_held() or @progress.next() != place { return }
 
+  move = if answer is :doubtful { none } else { @move.take() }
   match answer {
     :printed => {
       @progress.confirm(place)
@@ -79,6 +91,12 @@ fn Job.record(edit self, place: Place, answer: Answer) {
       @trouble = :interrupted
       @doubtful_sends += 1
     }
+    :not_sent | :unknown => {}
+  }
+
+  // A job whose last page has been printed is done where it is.
+  if move is some(Move { destination, .. }) and @progress.next() is not none {
+    @change_lines(destination, ticket)
   }
 }
 
@@ -87,11 +105,12 @@ fn Job.interrupt(edit self) {
   if @is_in_line() and not @is_held() { @trouble = :interrupted }
 }
 
-pub type MoveRefusal = done | same_printer | too_many_moves
+pub type MoveRefusal = done | moving | same_printer | too_many_moves
 
 // Says why the job can't be moved to this printer, if it can't.
 fn Job.move_refusal(self, destination: Str) -> MoveRefusal? {
   if @progress.next() is none { return :done }
+  if @move is not none { return :moving }
   if destination == @printer and @trouble is not some(:refused) { return :same_printer }
   if @past_stays.size >= max_moves { return :too_many_moves }
   none
@@ -229,9 +248,8 @@ pub fn State.remove_job(edit self, key: JobKey, now: Moment) {
     (old @strays).row(name) is none or identical(@strays.row(name), (old @strays).row(name))
   }
 
-  // If the printer has a stray already, this job hasn't started.
   job = @jobs.get(key) else panic("the caller has found the job")
-  if @first_in_line(job.printer) == key and not @strays.has(job.printer) {
+  if @has_started(key, job.printer) {
     @strays.insert(job.printer, Stray { sheet: @next_sheet_of(key), deleted_at: now })
   }
 
@@ -263,9 +281,29 @@ pub spec fn State.is_refused(self, key: JobKey) -> Bool {
 
 pub spec fn State.doubtful_sends(self, key: JobKey) -> Int { @jobs.row(key)?.doubtful_sends else 0 }
 
-// The job may have been deleted while its page was printing, and then there's nothing to update.
-pub fn State.record(edit self, key: JobKey, place: Place, answer: Answer) {
-  _ = @jobs.update(key, job => job.record(place, answer))
+pub spec fn State.is_moving(self, key: JobKey) -> Bool { @jobs.row(key)?.move is not none }
+
+// Records an answer from this printer, and returns the job's new one if it has changed lines. The
+// job may have been deleted while its page was printing, and then there's nothing to update.
+pub fn State.record(
+  edit self,
+  printer_name: Str,
+  key: JobKey,
+  place: Place,
+  answer: Answer,
+  ticket: Str,
+) -> Text? {
+  var job = try @jobs.get(key)
+  if job.printer != printer_name { return none }
+
+  job.record(place, answer, ticket)
+  new_printer = if job.printer == printer_name { none } else { some(job.printer) }
+  if new_printer is some(name) and not @is_behind_all(ticket, name) {
+    panic("later ids sort after earlier ones")
+  }
+
+  @jobs.put(key, job)
+  new_printer
 }
 
 pub fn State.interrupt(edit self, key: JobKey) {
@@ -289,20 +327,26 @@ pub fn State.release(edit self, key: JobKey) -> Text? {
   job.printer
 }
 
-// Moves a job to the back of this printer's line. `ticket` is a new id.
-pub fn State.move_job(edit self, key: JobKey, destination: Str, ticket: Str) {
+// Moves a job to the back of this printer's line. One that has started may have a page on its way,
+// so it only begins to wait, and `record` does the rest. `ticket` is a new id.
+pub fn State.move_job(edit self, key: JobKey, destination: Str, ticket: Str, now: Moment) {
   require @is_behind_all(ticket, destination)
 
   var job = @jobs.get(key) else panic("the caller has found the job")
   if job.move_refusal(destination) is some(refusal) { fail refusal }
 
-  // A job that has started may have a page on its way, so it can't be moved yet.
-  if @first_in_line(job.printer) == key and not @strays.has(job.printer) {
-    fail MoveRefusal.same_printer
+  if @has_started(key, job.printer) {
+    job.move = Move { destination, asked_at: now }
+  } else {
+    job.change_lines(destination, ticket)
   }
 
-  job.change_lines(destination, ticket)
   @jobs.put(key, job)
+}
+
+// Whether this printer may have been sent the job's resume point. A job behind a stray is queued.
+fn State.has_started(self, key: JobKey, printer_name: Str) -> Bool {
+  @first_in_line(printer_name) == key and not @strays.has(printer_name)
 }
 
 // Whether this job is for this printer, and is neither done nor refused.
@@ -350,30 +394,47 @@ pub fn State.first_in_line(self, printer_name: Str) -> JobKey? {
 
 // Whether this printer has no job waiting, or the first is held.
 pub spec fn State.is_at_rest(self, printer_name: Str) -> Bool {
-  (every key: JobKey { not @waits_for(key, printer_name) })
-    or any key: JobKey { @is_first(key, printer_name) and @doubtful_sends(key) >= 3 }
+  (every key: JobKey { not @waits_for(key, printer_name) }) or any key: JobKey {
+    @is_first(key, printer_name) and @doubtful_sends(key) >= 3 and not @is_moving(key)
+  }
 }
 
-// Returns the job that's first in this printer's line, unless it's held or behind a stray.
+// Whether the job that's first in this printer's line is moving.
+pub spec fn State.awaits_move(self, printer_name: Str) -> Bool {
+  any key: JobKey { @is_first(key, printer_name) and @is_moving(key) }
+}
+
+// Returns the job that's first in this printer's line, unless it's held, moving or behind a stray.
 pub fn State.job_to_print(self, printer_name: Str) -> (JobKey, Job)? {
   claim if @strays.row(printer_name) is none {
-    result is not none or @is_at_rest(printer_name)
+    result is not none or @is_at_rest(printer_name) or @awaits_move(printer_name)
   } else {
     result is none
   }
 
   claim if result is some((key, job)) {
-    @is_first(key, printer_name) and @jobs.row(key) == job and job.doubtful_sends < 3
+    @is_first(key, printer_name)
+      and @jobs.row(key) == job
+      and job.doubtful_sends < 3
+      and job.move is none
   }
 
   if @strays.has(printer_name) { return none }
   key = try @first_in_line(printer_name)
   job = @jobs.get(key) else panic("a job that's in line exists")
-  if job.is_held() { none } else { (key, job) }
+  if job.is_held() or job.move is not none { none } else { (key, job) }
+}
+
+// Returns the job that's first in this printer's line, if it's moving.
+pub fn State.moving_job(self, printer_name: Str) -> (JobKey, Move)? {
+  key = try @first_in_line(printer_name)
+  (key, try @jobs.get(key)?.move)
 }
 
 pub fn State.has_work(self, printer_name: Str) -> Bool {
-  @strays.has(printer_name) or @job_to_print(printer_name) is not none
+  @strays.has(printer_name)
+    or @job_to_print(printer_name) is not none
+    or @moving_job(printer_name) is not none
 }
 
 // Whether a job with this ticket would come after all that are waiting for this printer.
@@ -441,6 +502,7 @@ pub State is saved_state.Stored {
         and added.doubtful_sends == 0
         and added.past_stays.is_empty()
         and added.new_ticket is none
+        and added.move is none
       (_, none) => true
     })
 
@@ -479,11 +541,16 @@ pub State is saved_state.Stored {
     unedited = jobs.all_changes(before.jobs, ((desk, _), was, now) => match (was, now) {
       (some(earlier), some(later)) => tx.user_id == ""
         or (desk == tx.user_id
-          and (earlier.is_held() or later.has_changed_lines(earlier))
           and later.title == earlier.title
           and later.progress == earlier.progress
-          and later.trouble is none
-          and later.doubtful_sends == 0)
+          and earlier.move is none
+          and if later.move is none {
+            (earlier.is_held() or later.has_changed_lines(earlier))
+              and later.trouble is none
+              and later.doubtful_sends == 0
+          } else {
+            later == Job { ..earlier, move: later.move }
+          })
       else => true
     })
 

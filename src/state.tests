@@ -45,7 +45,7 @@ test "only its desk adds or removes a job" {
 fn confirm_next(edit state: State, key: JobKey) {
   expect state.jobs.update(
     key,
-    job => job.record(job.progress.next() else panic("it's done"), :printed),
+    job => job.record(job.progress.next() else panic("it's done"), :printed, "9"),
   )
 }
 
@@ -89,7 +89,10 @@ test "a job stays done, or refused until its desk moves it" {
   if is_done {
     for _ in 0..4 { confirm_next(edit before, key) }
   } else {
-    expect before.jobs.update(key, job => job.record(Place { copy_number: 1, index: 0 }, :refused))
+    expect before.jobs.update(
+      key,
+      job => job.record(Place { copy_number: 1, index: 0 }, :refused, "9"),
+    )
     expect not is_allowed_from(before, "", state => {
       _ = state.jobs.update(key, job => { job.trouble = none })
     })
@@ -109,11 +112,11 @@ test "a job stays done, or refused until its desk moves it" {
 
 test "an answer that comes after a refusal, or is about another page, changes nothing" {
   var job = Job { title: "report.txt", printer: "lobby", progress: Progress(2, 1) }
-  job.record(Place { copy_number: 1, index: 1 }, each(:printed, :refused))
+  job.record(Place { copy_number: 1, index: 1 }, each(:printed, :refused), "9")
   expect job.is_in_line() and job.progress.confirmed == 0
 
-  job.record(Place { copy_number: 1, index: 0 }, :refused)
-  job.record(Place { copy_number: 1, index: 0 }, :printed)
+  job.record(Place { copy_number: 1, index: 0 }, :refused, "9")
+  job.record(Place { copy_number: 1, index: 0 }, :printed, "9")
   job.interrupt()
   expect job.trouble == :refused and job.progress.confirmed == 0
 }
@@ -123,7 +126,7 @@ fn state_in_doubt(doubtful_sends: Size) -> State {
   var state = State {}
   add_job(edit state, ("ann", "0"))
   for _ in 0..doubtful_sends {
-    state.record(("ann", "0"), Place { copy_number: 1, index: 0 }, :doubtful)
+    _ = state.record("lobby", ("ann", "0"), Place { copy_number: 1, index: 0 }, :doubtful, "9")
   }
 
   state
@@ -182,21 +185,28 @@ fn state_with_lines() -> State {
 test "only its desk moves a job, which joins the back of its new line" {
   key: JobKey = ("ann", "1")
   for user_id in ["ann", "bo"] {
-    expect is_allowed_from(state_with_lines(), user_id, state => state.move_job(key, "hall", "3"))
-      == (user_id == "ann")
+    expect is_allowed_from(
+      state_with_lines(),
+      user_id,
+      state => state.move_job(key, "hall", "3", Moment.epoch()),
+    ) == (user_id == "ann")
   }
 
   early = each("1", "2")
   sim.allow_panics(1)
   expect tasks.isolated(() => {
-    is_allowed_from(state_with_lines(), "ann", state => state.move_job(key, "hall", early))
+    is_allowed_from(
+      state_with_lines(),
+      "ann",
+      state => state.move_job(key, "hall", early, Moment.epoch()),
+    )
   }) fails tasks.StopReport { .. }
 }
 
 test "a job keeps its ticket while it's in one line, and its past stays for good" {
   key: JobKey = ("ann", "1")
   var before = state_with_lines()
-  before.move_job(key, "hall", "3")
+  before.move_job(key, "hall", "3", Moment.epoch())
   expect not is_allowed_from(before, "", state => _ = state.jobs.update(key, job => {
     match each(0..3) {
       0 => job.new_ticket = none
