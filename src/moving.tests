@@ -72,6 +72,7 @@ test "a refused job may try its own printer again, from the back of the line" {
     expect texts(Peers.printed) == ["a 1", "b 1", "b 2", "b 3", "b 4", "a 2", "a 3"]
     expect ann.get("/jobs/{id}").json_at("piles")
       == json_list([pile("lobby", count: 1), pile("lobby", count: 2, page: 2)])
+    expect ann.get("/jobs/{id}").json_at("unsure") == "[]"
   })
 }
 

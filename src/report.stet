@@ -13,6 +13,10 @@ pub PageOfCopy is Json { copy_number as "copy" }
 
 pub data Pile { printer: Text, first: PageOfCopy, count: Int }
 
+// A page that a move has left in doubt, so this printer may have a spare sheet of it.
+pub data UnsurePage { printer: Text, page: Int, copy_number: Int }
+pub UnsurePage is Json { copy_number as "copy" }
+
 // `next` is the resume point.
 pub data Report {
   id: Text,
@@ -26,6 +30,7 @@ pub data Report {
   confirmed: Int,
   next: PageOfCopy?,
   piles: List<Pile>,
+  unsure: List<UnsurePage>,
 }
 
 pub Report is Json { writes_null = true }
@@ -79,6 +84,10 @@ pub fn of(state: State, key: JobKey) -> Report {
       printer: pile.printer,
       first: page_of_copy(state, key, progress.place_at(pile.start)),
       count: pile.count,
+    }),
+    unsure: job.past_stays.filter(stay => stay.is_unsure).map(stay => {
+      left = page_of_copy(state, key, progress.place_at(stay.end))
+      UnsurePage { printer: stay.printer, page: left.page, copy_number: left.copy_number }
     }),
   }
 }

@@ -96,7 +96,7 @@ fn Job.record(edit self, place: Place, answer: Answer, ticket: Str) {
 
   // A job whose last page has been printed is done where it is.
   if move is some(Move { destination, .. }) and @progress.next() is not none {
-    @change_lines(destination, ticket)
+    @change_lines(destination, ticket, is_unsure: answer is :unknown)
   }
 }
 
@@ -117,8 +117,8 @@ fn Job.move_refusal(self, destination: Str) -> MoveRefusal? {
 }
 
 // Ends the job's stay, and begins one in this printer's line, at the same page.
-fn Job.change_lines(edit self, destination: Str, ticket: Str) {
-  @past_stays.push(Stay { printer: @printer, end: @progress.confirmed })
+fn Job.change_lines(edit self, destination: Str, ticket: Str, is_unsure: Bool) {
+  @past_stays.push(Stay { printer: @printer, end: @progress.confirmed, is_unsure })
   @printer = destination
   @new_ticket = ticket
   @trouble = none
@@ -338,7 +338,7 @@ pub fn State.move_job(edit self, key: JobKey, destination: Str, ticket: Str, now
   if @has_started(key, job.printer) {
     job.move = Move { destination, asked_at: now }
   } else {
-    job.change_lines(destination, ticket)
+    job.change_lines(destination, ticket, is_unsure: false)
   }
 
   @jobs.put(key, job)

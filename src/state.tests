@@ -78,7 +78,7 @@ fn moved_on(take progress: Progress) -> Progress {
 }
 
 fn change_lines(edit state: State, key: JobKey) {
-  expect state.jobs.update(key, job => job.change_lines("hall", "9"))
+  expect state.jobs.update(key, job => job.change_lines("hall", "9", is_unsure: false))
 }
 
 test "a job stays done, or refused until its desk moves it" {
@@ -208,9 +208,10 @@ test "a job keeps its ticket while it's in one line, and its past stays for good
   var before = state_with_lines()
   before.move_job(key, "hall", "3", Moment.epoch())
   expect not is_allowed_from(before, "", state => _ = state.jobs.update(key, job => {
-    match each(0..3) {
+    match each(0..4) {
       0 => job.new_ticket = none
       1 => job.past_stays.clear()
+      2 => job.past_stays[0].is_unsure = true
       else => job.past_stays[0].printer = "annex"
     }
   }))

@@ -1,7 +1,8 @@
 // Where a job has been. Each time that it's in a printer's line is a *stay*.
 
-// A stay that has ended. `end` is the job's confirmed count as it left that printer's line.
-pub data Stay { printer: Text, end: Int }
+// A stay that has ended. `end` is the job's confirmed count as it left that printer's line, and
+// `is_unsure` says that the printer may have printed the next page too.
+pub data Stay { printer: Text, end: Int, is_unsure: Bool }
 
 // The pages that were confirmed in one stay. `start` is how many were confirmed before them.
 pub data Pile { printer: Text, start: Int, count: Int }

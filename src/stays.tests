@@ -3,7 +3,7 @@ expect piles([], "lobby", 4) == [Pile { printer: "lobby", start: 0, count: 4 }]
 
 test "a stay in which no page was confirmed leaves no pile" {
   past = [("hall", 0), ("lobby", 2), ("hall", 2), ("lobby", 5)].map(((printer, end)) => {
-    Stay { printer, end }
+    Stay { printer, end, is_unsure: false }
   })
 
   expect piles(past, "annex", 5) == [

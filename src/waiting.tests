@@ -1,6 +1,10 @@
 // Scenes about moving a job that has started, which first waits for its page. Annex keeps no
 // record.
-import server/scenarios { Peers, TestClient, becomes_true, kill, set_peer, start, wait }
+import json
+import server/scenarios {
+  Peers, TestClient, becomes_true, kill, move_clock, power_loss, send_sigterm, set_peer, start,
+  wait,
+}
 import ./print_room {
   FakePrinters, await_status, document, error_of, json_list, line_of, move, pile, release, sign_up,
   status_of, submit, texts, with_server,
@@ -27,7 +31,7 @@ test "a job whose printer is stuck goes on elsewhere, at its first unacknowledge
 
     job = ann.get("/jobs/{id}")
     expect job.text_at("printer") == "hall" and job.json_at("moving_to") == "null"
-    expect job.int_at("confirmed") == 12
+    expect job.int_at("confirmed") == 12 and job.json_at("unsure") == "[]"
     expect job.json_at("piles")
       == json_list([pile("lobby", count: 6), pile("hall", count: 6, page: 3, copy_number: 2)])
 
@@ -75,6 +79,7 @@ test "a moving job and those behind it wait for its page, and the new printer do
     expect texts(Peers.printed, "hall") == ["c 1", "a 3"] and Peers.sent.size == 5
     expect ann.get("/jobs/{id}").json_at("piles")
       == json_list([pile("lobby", count: 2), pile("hall", count: 1, page: 3)])
+    expect ann.get("/jobs/{id}").json_at("unsure") == "[]"
   })
 }
 
@@ -139,6 +144,7 @@ test "the printer's own answer to the page ends the wait, and a refusal doesn't 
     expect texts(Peers.sent) == ["a 1"]
     expect texts(Peers.sent, "hall") == if is_refused { ["a 1", "a 2"] } else { ["a 2"] }
     expect since.outgoing_calls("GET").size == texts(Peers.sent, "hall").size
+    expect ann.get("/jobs/{id}").json_at("unsure") == "[]"
   })
 }
 
@@ -184,5 +190,106 @@ test "changing lines gives a page three more doubtful sends" {
     wait(1m)
     expect status_of(ann, id) == "held"
     expect texts(Peers.sent).size == sends and texts(Peers.sent, "hall").size == 3
+  })
+}
+
+type Meanwhile = nothing | kill | power_loss | sigterm | questions_stall | date_set_back
+
+test "a job whose printer is off moves after two minutes, and its page is listed as unsure" {
+  with_server(() => {
+    ann = sign_up("ann")
+    Peers.scripts["a 2"] = [:is_busy]
+    id = submit(ann, document("a", 3)).text_at("id")
+    await_status(ann, id, "interrupted")
+    set_peer("lobby", :down)
+    wait(1m)
+    expect move(ann, id, "hall").text_at("status") == "moving"
+    deadline = scenarios.now() + 120_000
+
+    wait(1m)
+    meanwhile = each(Meanwhile.all)
+    match meanwhile {
+      :nothing => {}
+      :kill => kill()
+      :power_loss => power_loss()
+      :sigterm => _ = send_sigterm()
+      :questions_stall => set_peer("lobby", :stall)
+      :date_set_back => move_clock(-1h)
+    }
+
+    if meanwhile is :kill | :power_loss | :sigterm { start([]) }
+    wait(Duration.from_ms(deadline - scenarios.now()) - 100ms)
+    expect texts(Peers.sent, "hall").is_empty() and status_of(ann, id) == "moving"
+    wait(1s)
+    expect texts(Peers.sent, "hall") == ["a 2"]
+
+    await_status(ann, id, "done")
+    job = ann.get("/jobs/{id}")
+    expect texts(Peers.printed, "hall") == ["a 2", "a 3"] and job.int_at("confirmed") == 3
+    expect job.json_at("piles")
+      == json_list([pile("lobby", count: 1), pile("hall", count: 2, page: 2)])
+    expect job.json_at("unsure") == `[{"printer":"lobby","page":2,"copy":1}]`
+  })
+}
+
+test "a held job leaves a printer that keeps no record at once, with its page listed as unsure" {
+  with_server(() => {
+    Peers.scripts["a 2"] = List.filled(3, :prints_and_answers(204))
+    (ann, bob) = (sign_up("ann"), sign_up("bob"))
+    id = submit(ann, document("a", 3), printer: "annex").text_at("id")
+    expect submit(bob, "b 1", printer: "annex").status() == 201
+    await_status(ann, id, "held")
+    wait(1m)
+
+    expect move(ann, id, "lobby").text_at("status") == "moving"
+    wait(3s)
+    expect texts(Peers.sent) == ["a 2", "a 3"]
+    expect texts(Peers.sent, "annex") == ["a 1", "a 2", "a 2", "a 2", "b 1"]
+    expect ann.get("/jobs/{id}").json_at("unsure") == `[{"printer":"annex","page":2,"copy":1}]`
+  })
+}
+
+test "unsure pages stay listed, oldest first, even once their printer has acknowledged them" {
+  with_server(() => {
+    ann = sign_up("ann")
+    id = submit(ann, document("a", 5), "2,5", copies: "2").text_at("id")
+    wait(2500ms)
+    Peers.delays["a 5"] = 3m
+    await_status(ann, id, "interrupted")
+    set_peer("hall", :status(501))
+    expect move(ann, id, "hall").status() == 200
+    wait(4m)
+    expect move(ann, id, "lobby").text_at("status") == "moving"
+    await_status(ann, id, "done")
+
+    job = ann.get("/jobs/{id}")
+    expect texts(Peers.sent) == ["a 2", "a 5", "a 2", "a 5"]
+    expect job.json_at("piles") == json_list([
+      pile("lobby", count: 3, page: 2),
+      pile("lobby", count: 1, page: 5, copy_number: 2),
+    ])
+    expect job.json_at("unsure")
+      == `[{"printer":"lobby","page":5,"copy":2},{"printer":"hall","page":5,"copy":2}]`
+  })
+}
+
+test "a job leaves a printer that's no longer listed, even if its wait ran out during a stop" {
+  with_server(() => {
+    ann = sign_up("ann")
+    id = submit(ann, document("a", 2)).text_at("id")
+    wait(500ms)
+    kill()
+    addresses = json.object().put("hall", "{scenarios.peer_address("hall")}")
+    scenarios.write_file("fewer.json", json.object().object("printers", addresses).finish())
+    start(["PRINTERS=fewer.json"])
+    await_status(ann, id, "interrupted")
+    expect ann.get("/printers/lobby").status() == 404
+    expect move(ann, id, "hall").text_at("status") == "moving"
+
+    kill()
+    wait(1h)
+    start(["PRINTERS=fewer.json"])
+    expect becomes_true(15s, () => status_of(ann, id) == "done")
+    expect ann.get("/jobs/{id}").json_at("unsure") == `[{"printer":"lobby","page":1,"copy":1}]`
   })
 }
