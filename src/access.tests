@@ -1,31 +1,35 @@
 // These call every route as every kind of caller, starting from two desks that have jobs.
 import server/access_test { Customer }
 import server/request_search
-import server/scenarios { Peers, set_peer }
+import server/scenarios { Peers, Reply, TestClient, set_peer }
 import ./print_room {
-  FakePrinters, await_status, log_in, move, post_form, release, sign_up, submit, with_server,
+  FakePrinters, await_status, log_in, move, post_form, release, sign_up, with_server,
 }
 
 with scenarios, Peers = FakePrinters { forgetful: "annex" }
+
+// A leak is recognized by the customer's name, so that's in each job's title.
+fn upload(desk: TestClient, name: Str, text: Str, printer: Str = "lobby") -> Reply {
+  post_form(desk, [:field("printer", printer), :file("document", "{name}.txt", "", text)])
+}
 
 // The customer has one job that has been held and released, and two that are still waiting.
 // One of those has been moved.
 fn set_up_customer(name: Str) -> Customer {
   (owner, spare) = (sign_up(name), log_in(name))
   Peers.scripts["memo"] = List.filled(3, :drops)
-  expect submit(owner, "memo", printer: "annex").status() == 201
+  expect upload(owner, name, "memo", printer: "annex").status() == 201
   id = owner.get("/jobs").text_at("jobs.0.id")
   await_status(owner, id, "held")
   expect release(owner, id).status() == 200
   await_status(owner, id, "done")
 
   set_peer("lobby", :status(503), optional: true)
-  expect post_form(owner.with_header("idempotency-key", "first"), [
-    :field("printer", "lobby"),
-    :file("document", "{name}.txt", "", "{name}'s report"),
-  ]).status() == 201
+  expect upload(owner.with_header("idempotency-key", "first"), name, "{name}'s report").status()
+    == 201
   set_peer("hall", :status(503), optional: true)
-  expect move(owner, submit(owner, "notice").text_at("id"), "hall").status() == 200
+  expect upload(owner, name, "notice").status() == 201
+  expect move(owner, owner.get("/jobs").text_at("jobs.0.id"), "hall").status() == 200
   Customer { people: [owner], leavers: [(spare, spare.new_request("POST", "/logout", ""))] }
 }
 

@@ -1,8 +1,10 @@
 // Each of these runs many times, with a different fault inside `simulate`: a crash, a power loss,
 // a full disk or a failed sync at each write, and a lost, late or failed call to the printer.
 import server/scenarios { Peers, TestClient, wait }
+import ./paper
 import ./print_room {
-  FakePrinters, await_status, document, release, sign_up, status_of, submit, texts, with_server,
+  FakePrinters, await_status, document, move, release, sign_up, status_of, submit, texts,
+  with_server,
 }
 
 with scenarios, Peers = FakePrinters { page_time: 100ms }
@@ -126,5 +128,32 @@ test "whatever fails as a job is deleted, its late page doesn't land in the next
     expect ann.delete("/jobs/{first}").status() is 204 | 404
     await_status(bo, second, "done")
     expect texts(Peers.printed) == ["a 1", "b 1", "b 2"] and Peers.sent == Peers.printed
+  })
+}
+
+test "whatever fails as a job is moved, each page is printed once, and its piles say where" {
+  set_time_limit(5m)
+  with_server(() => {
+    Peers.delays["a 2"] = 2s
+    (ann, bo) = (sign_up("ann"), sign_up("bo"))
+    id = submit(ann, document("a", 3)).text_at("id")
+    behind = submit(bo, "b").text_at("id")
+    await_status(ann, id, "interrupted")
+    reply = simulate(() => {
+      moved = move(ann, id, "hall")
+      wait(4s)
+      moved
+    })
+
+    await_status(ann, id, "done")
+    await_status(bo, behind, "done")
+    wait(40s)
+    report = ann.get("/jobs/{id}")
+    paper.check(report, [(1, 1), (1, 2), (1, 3)])
+    if reply.end is :status(200) or report.text_at("printer") == "hall" {
+      expect texts(Peers.printed) == ["a 1", "a 2", "b"] and texts(Peers.printed, "hall") == ["a 3"]
+    } else {
+      expect texts(Peers.printed) == ["a 1", "a 2", "a 3", "b"] and Peers.printed.size == 4
+    }
   })
 }

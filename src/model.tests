@@ -1,7 +1,12 @@
 // Runs generated days in the print room, and compares the paper and the desks' reports with a plain
 // model. This covers what joins the proved parts: the form, the queue, the store and the JSON.
-import server/scenarios { Peers, TestClient, kill, power_loss, send_sigterm, set_peer, start, wait }
-import ./print_room { FakePrinters, document, release, sign_up, submit, texts, with_server }
+import server/scenarios {
+  Peers, TestClient, becomes_true, kill, power_loss, send_sigterm, set_peer, start, wait,
+}
+import ./print_room {
+  FakePrinters, document, error_of, move, release, sign_up, status_of, submit, texts, with_server,
+}
+import ./paper
 
 with scenarios, Peers = FakePrinters {}
 
@@ -25,6 +30,7 @@ type Mishap =
   | bare_answers
   | releases
   | delete(Few)
+  | move(Few, Tray)
 
 // Each step submits a job, lets it print for a while, and may then have something go wrong.
 data Step { upload: Upload, pause: Few, mishap: Mishap? }
@@ -33,10 +39,12 @@ type Steps = List<Step> where it.size <= 6
 data Sheet { page: Int, copy_number: Int, text: Text }
 
 // `sheets` is the job's expanded list, and `confirmed` is the count that its desk last saw.
+// `printer` is the one that it's on now.
 data ModelJob {
   id: Text,
   upload: Upload,
   title: Text,
+  printer: Tray,
   sheets: List<Sheet>,
   confirmed: Int = 0,
   is_deleted: Bool = false,
@@ -55,14 +63,15 @@ fn submit_job(desk: TestClient, upload: Upload, title: Str) -> ModelJob {
 
   pages = ranges.map(((first, last)) => "{first}-{last}").join(",")
   reply = submit(desk, document(title, page_count), pages, "{upload.copies}", upload.printer.name)
-  ModelJob { id: reply.text_at("id"), upload, title, sheets }
+  ModelJob { id: reply.text_at("id"), upload, title, printer: upload.printer, sheets }
 }
 
-// The job's sheets that have come out of its printer. One that's printed twice running counts once.
+// The job's sheets that have come out of a printer. If the printers keep no record, one that's
+// printed twice running counts once.
 fn ModelJob.printed(self) -> List<Text> {
   var pages = Peers.printed.filter(page => page.text.starts_with(@title))
-  if not Peers.remembers { pages.dedup() }
-  texts(pages, @upload.printer.name)
+  if not Peers.remembers { pages.dedup_by(page => page.id) }
+  pages.map(page => page.text)
 }
 
 // `since` is how many pages had been sent when the desk last looked.
@@ -85,7 +94,41 @@ fn ModelJob.check_report(edit self, desk: TestClient, since: Size) {
     expect not Peers.remembers and Peers.sent.count(page => page.id == id) >= 3
   }
 
+  expect report.text_at("printer") == @printer.name
+  paper.check(report, @sheets.map(sheet => (sheet.copy_number, sheet.page)))
   @confirmed = confirmed
+}
+
+// Asks for a move, and returns whether the job has joined that line. A started one waits first.
+fn ModelJob.move_to(edit self, desk: TestClient, printer: Tray) -> Bool {
+  if @is_deleted {
+    expect move(desk, @id, printer.name).status() == 404
+    return false
+  }
+
+  before = status_of(desk, @id)
+  reply = move(desk, @id, printer.name)
+  if reply.status() != 200 {
+    expect if error_of(reply) == "409 done" {
+      status_of(desk, @id) == "done"
+    } else {
+      error_of(reply) == "409 same_printer"
+        and printer == @printer
+        and before is not "done" | "refused"
+    }
+
+    return false
+  }
+
+  expect before != "done" and (printer != @printer or Peers.sent.any(page => page.text == bad_page))
+  expect becomes_true(15s, () => status_of(desk, @id) != "moving")
+  report = desk.get("/jobs/{@id}")
+  if report.text_at("status") == "done" and report.text_at("printer") != printer.name {
+    return false
+  }
+
+  @printer = printer
+  true
 }
 
 // Checks a job that has had all the time that it needs.
@@ -111,7 +154,15 @@ fn release_held(desks: [TestClient], jobs: [ModelJob]) -> Bool {
   statuses.has(200)
 }
 
-fn suffer(mishap: Mishap, desks: [TestClient], edit jobs: List<ModelJob>) {
+// A printer, and the title of a job that has joined its line.
+type Joining = (Tray, Text)
+
+fn suffer(
+  mishap: Mishap,
+  desks: [TestClient],
+  edit jobs: List<ModelJob>,
+  edit joinings: List<Joining>,
+) {
   match mishap {
     :kill => kill()
     :power_loss => power_loss()
@@ -134,6 +185,10 @@ fn suffer(mishap: Mishap, desks: [TestClient], edit jobs: List<ModelJob>) {
       expect status == if job.is_deleted { 404 } else { 204 }
       job.is_deleted = true
     }
+    :move(number, printer) => {
+      edit job = jobs[(number - 1) % jobs.size]
+      if job.move_to(desks[Int(job.upload.desk)], printer) { joinings.push((printer, job.title)) }
+    }
   }
 
   if mishap is :kill | :power_loss | :sigterm { start([]) }
@@ -154,11 +209,12 @@ test "each printer prints its jobs whole and in turn, whatever happens" (
     Peers.remembers = remembers
     Peers.refused = bad_page
     desks = [sign_up("ann"), sign_up("bo")]
-    var jobs = List<ModelJob>(), since: Size = 0
+    var jobs = List<ModelJob>(), joinings = List<Joining>(), since: Size = 0
     for number, step in steps {
       jobs.push(submit_job(desks[Int(step.upload.desk)], step.upload, "job{number}"))
+      joinings.push((step.upload.printer, "job{number}"))
       wait(700ms * step.pause)
-      if step.mishap is some(mishap) { suffer(mishap, desks, edit jobs) }
+      if step.mishap is some(mishap) { suffer(mishap, desks, edit jobs, edit joinings) }
       check_reports(desks, edit jobs, since)
       since = Peers.sent.size
     }
@@ -172,13 +228,14 @@ test "each printer prints its jobs whole and in turn, whatever happens" (
 
     for job in jobs { job.check_ending(desks[Int(job.upload.desk)]) }
 
-    // A page's text begins with its job's title, and titles sort as their jobs were submitted.
+    // A printer gets only the jobs that joined its line, in that order. A page's text begins with
+    // its job's title.
     for printer in Tray.all {
-      titles = texts(Peers.sent, printer.name).map(text => copy text.cut(' ').0)
-      expect titles.is_sorted()
-      expect titles.all(
-        title => jobs.any(job => job.title == title and job.upload.printer == printer)
-      )
+      var turn: Size = 0
+      for text in texts(Peers.sent, printer.name) {
+        joining: Joining = (printer, text.cut(' ').0)
+        turn += joinings[turn..].find(joining) else panic("{text} is out of turn")
+      }
     }
   })
 }

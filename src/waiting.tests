@@ -5,9 +5,10 @@ import server/scenarios {
   Peers, TestClient, becomes_true, kill, move_clock, power_loss, send_sigterm, set_peer, start,
   wait,
 }
+import ./paper
 import ./print_room {
-  FakePrinters, await_status, document, error_of, json_list, line_of, move, pile, release, sign_up,
-  status_of, submit, texts, with_server,
+  FakePrinters, Handling, await_status, document, error_of, json_list, line_of, move, pile, release,
+  sign_up, status_of, submit, texts, with_server,
 }
 
 with scenarios, Peers = FakePrinters { forgetful: "annex" }
@@ -291,5 +292,73 @@ test "a job leaves a printer that's no longer listed, even if its wait ran out d
     start(["PRINTERS=fewer.json"])
     expect becomes_true(15s, () => status_of(ann, id) == "done")
     expect ann.get("/jobs/{id}").json_at("unsure") == `[{"printer":"lobby","page":1,"copy":1}]`
+  })
+}
+
+type Seconds = Int where 1 <= it <= 200
+type Fate = printed_late(Seconds) | first_send(Handling)
+type Pause = Int where 0 <= it <= 20
+type Tray = lobby | hall
+data Step { pause: Pause, is_bobs: Bool, printer: Tray, restarts: Bool }
+
+// The printers are slow enough to be caught in a call, and a late page may outlast a move's wait.
+test "however jobs are moved, their reports match the paper, and no confirmed page is sent again" (
+  fates: [Fate; 4],
+  steps: [Step; 6],
+) {
+  set_time_limit(5m)
+  with_server(() => {
+    pages: List<Text> = ["a 1", "a 3", "b 2", "b 3"]
+    for i, fate in fates {
+      match fate {
+        :printed_late(seconds) => Peers.delays[pages[i]] = 1s * seconds
+        :first_send(handling) => Peers.scripts[pages[i]] = [handling]
+      }
+    }
+
+    for printer in Tray.all { set_peer(printer.name, :slow(2s), optional: true) }
+    (desks, titles) = ([sign_up("ann"), sign_up("bob")], ["a", "b"])
+    ids = List.filled_by(2, i => submit(desks[i], document(titles[i], 4)).text_at("id"))
+
+    // Each page that was confirmed, and how many sends there had been by then.
+    var confirmed = List<(Text, Size)>()
+    for step in steps {
+      wait(1s * step.pause + 300ms)
+      who = if step.is_bobs { 1 } else { 0 }
+      reply = move(desks[who], ids[who], step.printer.name)
+      expect reply.status() == 200
+        or error_of(reply) is "409 done" | "409 moving" | "409 same_printer"
+      for page in 1..=desks[who].get("/jobs/{ids[who]}").int_at("confirmed") {
+        confirmed.push(("{ids[who]}-1-{page}", Peers.sent.size))
+      }
+
+      if step.restarts {
+        power_loss()
+        start([])
+      }
+    }
+
+    wait(30m)
+    reports = List.filled_by(2, i => desks[i].get("/jobs/{ids[i]}"))
+    for report in reports {
+      expect report.text_at("status") == "done"
+      paper.check(report, List.filled_by(4, i => (1, i + 1)))
+    }
+
+    for (id, since) in confirmed { expect not Peers.sent[since..].any(page => page.id == id) }
+
+    // Unless a wait ran out, no sheet is spare, and nothing lands in the middle of a pile.
+    if reports.all(report => report.json_at("unsure") == "[]") {
+      expect Peers.printed.size == 8
+      for who, report in reports {
+        for i in 0..report.int_at("piles.size") {
+          tray = texts(Peers.printed, report.text_at("piles.{i}.printer"))
+          first = report.int_at("piles.{i}.first.page")
+          sheets =
+            List.filled_by(report.int_at("piles.{i}.count"), n => "{titles[who]} {first + n}")
+          expect tray.join(",").contains(sheets.join(","))
+        }
+      }
+    }
   })
 }
