@@ -75,6 +75,8 @@ pub fn Printer.deliver(self, id: Str, text: [u8], is_wanted: fn() -> Bool) -> An
         call.method == "PUT" and leaves_doubt(reply, id)
       })
 
+  claim if succeeds { result is not :not_sent | :unknown }
+
   // Every call is to this printer, and about this id.
   claim before web.Client.send(api, path, _) { identical(api, @api) and path == page_path(id) }
 
@@ -113,6 +115,12 @@ pub fn Printer.fate_of(self, id: Str) -> Answer? {
   claim (result is not none) == any web.Client.send(_, _, _) returned reply {
     acknowledges(reply, id) or reply.status() is some(404 | 405 | 501)
   }
+
+  claim (result is some(:printed))
+    == any web.Client.send(_, _, _) returned reply { acknowledges(reply, id) }
+  claim (result is some(:not_sent))
+    == any web.Client.send(_, _, _) returned reply { reply.status() is some(404) }
+  claim result is not some(:refused | :doubtful)
 
   // It only asks, and only this printer about this id.
   claim before web.Client.send(api, path, call) {

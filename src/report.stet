@@ -38,12 +38,21 @@ pub Report is Json { writes_null = true }
 // Reports on one of the desk's own jobs, or fails with 404. privacy.stet proves what this hides.
 pub fn for_desk(state: State, desk: Desk, id: Str) -> Report { of(state, desk.find(state, id)) }
 
+// Whether this page of this copy has `position` pages before it in the job's expanded list.
+spec fn is_page_at(state: State, key: JobKey, position: Int, page: Int, copy_number: Int) -> Bool {
+  state.jobs.row(key) is some(job)
+    and state.documents.row(key) is some(document)
+    and 0 <= position - (copy_number - 1) * job.progress.page_count < job.progress.page_count
+    and document.pages.get(position - (copy_number - 1) * job.progress.page_count)?.number == page
+}
+
 pub fn of(state: State, key: JobKey) -> Report {
   // Its numbers are the saved ones.
   claim state.jobs.row(key) is some(job)
     and result.id == key.1
     and result.title == job.title
     and result.printer == job.printer
+    and result.moving_to == job.move?.destination
     and result.page_count == job.progress.page_count
     and result.copies == job.progress.copies
     and result.total == result.page_count * result.copies
@@ -52,17 +61,35 @@ pub fn of(state: State, key: JobKey) -> Report {
   // `next` is the page of the saved list that has just the confirmed ones before it.
   claim (result.next is none) == (result.confirmed == result.total)
   claim if result.next is some(next) {
-    spec index = result.confirmed - (next.copy_number - 1) * result.page_count
-    0 <= index < result.page_count
-      and state.documents.row(key) is some(document)
-      and document.pages.get(index)?.number == next.page
+    is_page_at(state, key, result.confirmed, next.page, next.copy_number)
   }
 
-  // Its status says if it's held or has ended, and how. Only a printer's first job is `printing`.
+  // Its piles, in order, hold each confirmed page exactly once.
+  claim result.piles.sum(pile => pile.count) == result.confirmed
+  claim every i, pile in result.piles {
+    spec position = result.piles[..i].sum(earlier => earlier.count)
+    pile.count > 0 and is_page_at(state, key, position, pile.first.page, pile.first.copy_number)
+  }
+
+  // Each stay that ended in doubt has its printer and its next page listed.
+  claim state.jobs.row(key) is some(job) and every stay in job.past_stays {
+    if stay.is_unsure {
+      any entry in result.unsure {
+        entry.printer == stay.printer
+          and is_page_at(state, key, stay.end, entry.page, entry.copy_number)
+      }
+    }
+  }
+
+  // Its status says if it's held, is moving or has ended, and how. Only a printer's first job is
+  // `printing`.
   claim (result.status is :done) == (result.confirmed == result.total)
   claim (result.status is :refused) == (state.is_refused(key) and result.confirmed < result.total)
   claim (result.status is :held)
-    == (state.waits_for(key, result.printer) and state.doubtful_sends(key) >= 3)
+    == (state.waits_for(key, result.printer)
+      and state.doubtful_sends(key) >= 3
+      and not state.is_moving(key))
+  claim (result.status is :moving) == state.is_moving(key)
   claim if result.status is :printing {
     state.is_first(key, result.printer) and state.strays.row(result.printer) is none
   }

@@ -76,11 +76,21 @@ fn next_sheet(state: State, printer_name: Str) -> Sheet? {
 
 // Returns the page that this printer's moving job is waiting for, and when the wait began.
 fn awaited_sheet(state: State, printer_name: Str) -> (Sheet, Moment)? {
+  claim if result is some((sheet, _)) {
+    state.is_first(sheet.job, printer_name)
+      and state.is_moving(sheet.job)
+      and state.resumes_at(sheet)
+  }
+
   (key, move) = try state.moving_job(printer_name)
   (state.next_sheet_of(key), move.asked_at)
 }
 
 data Outcome { job: JobKey, place: Place, answer: Answer }
+
+spec fn Outcome.reports(self, sheet: Sheet, answer: Answer) -> Bool {
+  @job == sheet.job and @place == sheet.place and @answer == answer
+}
 
 // Returns none if there's no answer to save, as when the printer's first job is held or deleted.
 fn take_turn(turn: jobs.Job<Text>) -> Outcome? {
@@ -96,9 +106,10 @@ fn take_turn(turn: jobs.Job<Text>) -> Outcome? {
   // No answer is dropped, since its page would then be tried again.
   claim if forward returned _ { succeeds and result is not none }
   claim if succeeds and result is some(outcome) {
-    any forward(_, sent) returned answer {
-      outcome.job == sent.job and outcome.place == sent.place and outcome.answer == answer
-    }
+    (any forward(_, sent) returned answer { outcome.reports(sent, answer) })
+      or (any await_page(target, awaited, _) returned answer {
+        target == turn.value and outcome.reports(awaited, answer)
+      })
   }
 
   if database.state().strays.get(turn.value) is some(stray) {
@@ -126,6 +137,18 @@ const max_page_wait = 2m
 
 // Asks about the page until the printer is done with it or the time is up.
 fn await_page(printer_name: Str, sheet: Sheet, since: Moment) -> Answer {
+  // It asks the printer of this name about this sheet, and passes on the answer if there is one.
+  claim before printer.Printer.fate_of(target, id) {
+    id == sheet.id()
+      and last printers.find(name) returned some(found)
+      and name == printer_name
+      and identical(found, target)
+  }
+
+  claim if succeeds and result is not :unknown {
+    last printer.Printer.fate_of returned some(fate) and fate == result
+  }
+
   // The date may have been set back since the wait began.
   time_left = min(since + max_page_wait - Clock.now(), max_page_wait)
   tasks.limit_waits(time_left, () => {
@@ -219,37 +242,62 @@ fn read_text(sheet: Sheet) -> List<u8> {
   })
 }
 
-// Whether the outcome is this answer about the page that the saved job is waiting on.
-spec fn settles(state: State, key: JobKey, outcome: Outcome?, answer: Answer) -> Bool {
-  outcome is some(reported)
-    and reported.job == key
-    and reported.answer == answer
-    and state.jobs.row(key) is some(job)
-    and job.awaits(reported.place)
+// The outcome's answer, if it's from the job's own printer, and about the page that it's waiting
+// on.
+spec fn answer_for(state: State, key: JobKey, printer_name: Str, outcome: Outcome?) -> Answer? {
+  if outcome is some(reported)
+      and reported.job == key
+      and state.jobs.row(key) is some(job)
+      and job.printer == printer_name
+      and job.awaits(reported.place) {
+    reported.answer
+  } else {
+    none
+  }
 }
 
 fn save(edit state: State, edit tx: Tx, printer_name: Text, outcome: Outcome?) {
   // A job's count rises by one if its resume point was acknowledged, and otherwise stays as it is.
   claim every key: JobKey {
     state.confirmed(key)
-      == (old state).confirmed(key) + if settles(old state, key, outcome, :printed) { 1 } else { 0 }
+      == (old state).confirmed(key)
+        + if answer_for(old state, key, printer_name, outcome) is some(:printed) { 1 } else { 0 }
   }
 
-  // A job ends as refused exactly when its printer refuses that page.
+  // A job ends as refused exactly when its printer refuses that page, and it isn't moving.
   claim every key: JobKey {
     state.is_refused(key)
-      == ((old state).is_refused(key) or settles(old state, key, outcome, :refused))
+      == ((old state).is_refused(key)
+        or (answer_for(old state, key, printer_name, outcome) is some(:refused)
+          and not (old state).is_moving(key)))
   }
 
-  // Each doubtful send is counted, and the next page starts afresh.
+  // Each doubtful send is counted, and the next page or the next line starts afresh.
   claim every key: JobKey {
-    state.doubtful_sends(key)
-      == if settles(old state, key, outcome, :printed) {
-        0
-      } else {
-        (old state).doubtful_sends(key)
-          + if settles(old state, key, outcome, :doubtful) { 1 } else { 0 }
-      }
+    spec tally = (old state).doubtful_sends(key)
+    state.doubtful_sends(key) == match answer_for(old state, key, printer_name, outcome) {
+      none => tally
+      some(:printed) => 0
+      some(:doubtful) => tally + 1
+      some(_) => if (old state).is_moving(key) { 0 } else { tally }
+    }
+  }
+
+  // A job only leaves a printer that has acknowledged, refused or disowned its page, or else with
+  // that page listed as unsure. It's then last in its new line, and that printer is woken.
+  claim every key: JobKey {
+    if (old state).jobs.row(key) is some(earlier)
+        and state.jobs.row(key) is some(later)
+        and later.printer != earlier.printer {
+      state.is_last(key, later.printer)
+        and wake(_, later.printer) called
+        and later.past_stays.last() is some(stay)
+        and stay.printer == earlier.printer
+        and stay.end == later.progress.confirmed
+        and stay.is_unsure
+          != (answer_for(old state, key, printer_name, outcome)
+            is some(:printed | :refused | :not_sent))
+    }
   }
 
   // A stray is forgotten exactly when this is the printer's final answer to its job's page.

@@ -25,6 +25,12 @@ pub data Job {
   new_ticket: Text? = none,
   move: Move? = none,
 }
+  // No stay holds a page that isn't confirmed, and a moving job is in line for another printer.
+  where past_stays.all(stay => 0 <= stay.end <= progress.confirmed),
+    move is none
+      or (move?.destination != printer
+        and trouble is not some(:refused)
+        and progress.confirmed < progress.total())
 
 // A move that's waiting for the job's resume point, which may be on its way to the old printer. The
 // job stays first in that line meanwhile.
@@ -77,9 +83,27 @@ fn Job.record(edit self, place: Place, answer: Answer, ticket: Str) {
     }
   }
 
+  // Any answer but a doubtful one ends a move's wait, and only an acknowledgment counts the page.
+  claim if (old self).awaits(place) and old @move is some(move) {
+    @progress.confirmed == old @progress.confirmed + (if answer is :printed { 1 } else { 0 })
+      and @trouble is not some(:refused)
+      and if answer is :doubtful {
+        @move == move and @stays_put(old self) and @doubtful_sends == old @doubtful_sends + 1
+      } else if @progress.next() is none {
+        @move is none and @stays_put(old self)
+      } else {
+        @has_changed_lines(old self)
+          and @printer == move.destination
+          and @new_ticket == ticket
+          and @past_stays.last()?.is_unsure == (answer is :unknown)
+          and @move is none
+          and @doubtful_sends == 0
+      }
+  }
+
   if not @is_in_line() or @is_held() or @progress.next() != place { return }
 
-  move = if answer is :doubtful { none } else { @move.take() }
+  ended_move = if answer is :doubtful { none } else { @move.take() }
   match answer {
     :printed => {
       @progress.confirm(place)
@@ -95,7 +119,7 @@ fn Job.record(edit self, place: Place, answer: Answer, ticket: Str) {
   }
 
   // A job whose last page has been printed is done where it is.
-  if move is some(Move { destination, .. }) and @progress.next() is not none {
+  if ended_move is some(Move { destination, .. }) and @progress.next() is not none {
     @change_lines(destination, ticket, is_unsure: answer is :unknown)
   }
 }
@@ -134,12 +158,15 @@ fn Job.has_changed_lines(self, earlier: Job) -> Bool {
     and @past_stays[count].end == @progress.confirmed
 }
 
-// Whether one change may turn `earlier` into this job.
-fn Job.follows(self, earlier: Job) -> Bool {
-  stays_put = @printer == earlier.printer
+fn Job.stays_put(self, earlier: Job) -> Bool {
+  @printer == earlier.printer
     and @past_stays == earlier.past_stays
     and @new_ticket == earlier.new_ticket
-  (stays_put or @has_changed_lines(earlier))
+}
+
+// Whether one change may turn `earlier` into this job.
+fn Job.follows(self, earlier: Job) -> Bool {
+  (@stays_put(earlier) or @has_changed_lines(earlier))
     and @progress.page_count == earlier.progress.page_count
     and @progress.copies == earlier.progress.copies
     and 0 <= @progress.confirmed - earlier.progress.confirmed <= 1
@@ -293,6 +320,13 @@ pub fn State.record(
   answer: Answer,
   ticket: Str,
 ) -> Text? {
+  claim @keeps_first_places(old self)
+  claim if result is some(new_printer) {
+    @is_last(key, new_printer)
+  } else {
+    @jobs.row(key)?.printer == (old @jobs).row(key)?.printer
+  }
+
   var job = try @jobs.get(key)
   if job.printer != printer_name { return none }
 
@@ -331,6 +365,31 @@ pub fn State.release(edit self, key: JobKey) -> Text? {
 // so it only begins to wait, and `record` does the rest. `ticket` is a new id.
 pub fn State.move_job(edit self, key: JobKey, destination: Str, ticket: Str, now: Moment) {
   require @is_behind_all(ticket, destination)
+  claim @keeps_first_places(old self)
+  claim @jobs.differs_only_at(old @jobs, key)
+
+  // It's refused just if the job is done, is moving, is in that line or has moved 20 times.
+  claim (old @jobs).row(key) is some(job)
+    and fails
+      == (job.progress.confirmed == job.progress.total()
+        or job.move is not none
+        or (old self).waits_for(key, destination)
+        or job.past_stays.size >= 20)
+
+  // The job is then last in that line, or else it's waiting to join it. It keeps its count.
+  claim if succeeds {
+    @confirmed(key) == (old self).confirmed(key)
+      and (@is_last(key, destination) or @jobs.row(key)?.move?.destination == destination)
+  }
+
+  // It waits if its printer is working on it, and moves at once if it's queued or refused.
+  claim if succeeds and (old @jobs).row(key) is some(job) {
+    if not (old self).is_first(key, job.printer) or (old @strays).row(job.printer) is not none {
+      not @is_moving(key)
+    } else {
+      @is_moving(key) or not (old self).is_only_first(key, job.printer)
+    }
+  }
 
   var job = @jobs.get(key) else panic("the caller has found the job")
   if job.move_refusal(destination) is some(refusal) { fail refusal }
@@ -363,6 +422,13 @@ spec fn State.ticket(self, key: JobKey) -> Text { @jobs.row(key)?.new_ticket els
 pub spec fn State.is_first(self, key: JobKey, printer_name: Str) -> Bool {
   @waits_for(key, printer_name) and every other: JobKey {
     if @waits_for(other, printer_name) { @ticket(key) <= @ticket(other) }
+  }
+}
+
+// Whether every other job that's waiting for this printer is ahead of this one.
+pub spec fn State.is_last(self, key: JobKey, printer_name: Str) -> Bool {
+  @waits_for(key, printer_name) and every other: JobKey {
+    if other != key and @waits_for(other, printer_name) { @ticket(other) < @ticket(key) }
   }
 }
 
@@ -427,6 +493,10 @@ pub fn State.job_to_print(self, printer_name: Str) -> (JobKey, Job)? {
 
 // Returns the job that's first in this printer's line, if it's moving.
 pub fn State.moving_job(self, printer_name: Str) -> (JobKey, Move)? {
+  claim if result is some((key, move)) {
+    @is_first(key, printer_name) and @jobs.row(key)?.move == move
+  }
+
   key = try @first_in_line(printer_name)
   (key, try @jobs.get(key)?.move)
 }
@@ -557,6 +627,25 @@ pub State is saved_state.Stored {
     kept_unedited =
       tx.keeps_rule("no desk edits a job, except to release or move its own", unedited)
     proved require kept_unedited
+
+    // So a page that may be on its way to one printer doesn't go to another before its wait is
+    // over.
+    moves_wait = jobs.all_changes(before.jobs, (key, was, now) => match (was, now) {
+      (some(earlier), some(later)) => match earlier.move {
+        some(move) => if later.stays_put(earlier) {
+          later.move == move or later.progress.next() is none
+        } else {
+          later.printer == move.destination and later.move is none
+        }
+        none => (later.stays_put(earlier) and later.move is none)
+          or (key.0 == tx.user_id
+            and later.stays_put(earlier) == before.has_started(key, earlier.printer))
+      }
+      else => true
+    })
+
+    kept_moves = tx.keeps_rule("a job goes where its desk moves it, after any wait", moves_wait)
+    proved require kept_moves
 
     // No job is overtaken once it's first in line, so nobody else's pages land in the middle of it.
     if not tx.skips_proof {

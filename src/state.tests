@@ -203,6 +203,50 @@ test "only its desk moves a job, which joins the back of its new line" {
   }) fails tasks.StopReport { .. }
 }
 
+test "a job goes where its desk moves it, after any wait" {
+  started: JobKey = ("ann", "0")
+  queued: JobKey = ("ann", "1")
+  move = Move { destination: "hall", asked_at: Moment.epoch() }
+  place = Place { copy_number: 1, index: 0 }
+  var before = state_with_lines()
+  for user_id in ["ann", ""] {
+    expect is_allowed_from(
+      before,
+      user_id,
+      state => state.move_job(started, "hall", "3", Moment.epoch()),
+    ) == (user_id == "ann")
+    expect not is_allowed_from(before, user_id, state => change_lines(edit state, started))
+    expect not is_allowed_from(before, user_id, state => {
+      _ = state.jobs.update(queued, job => { job.move = move })
+    })
+  }
+
+  expect not is_allowed_from(before, "", state => change_lines(edit state, queued))
+
+  before.move_job(started, "hall", "3", Moment.epoch())
+  for user_id in ["ann", ""] {
+    expect is_allowed_from(before, user_id, state => {
+      _ = state.record("lobby", started, place, :not_sent, "4")
+    }) == (user_id == "")
+  }
+
+  expect not is_allowed_from(before, "", state => _ = state.jobs.update(started, job => {
+    job.move = none
+    match each(0..3) {
+      0 => {}
+      1 => job.move = Move { ..move, asked_at: move.asked_at + 1m }
+      else => job.change_lines("annex", "4", is_unsure: false)
+    }
+  }))
+}
+
+test "an answer from another printer than the job's changes nothing" {
+  var state = state_with_lines()
+  before = state.jobs.get(("ann", "0"))
+  _ = state.record("hall", ("ann", "0"), Place { copy_number: 1, index: 0 }, :printed, "3")
+  expect state.jobs.get(("ann", "0")) == before
+}
+
 test "a job keeps its ticket while it's in one line, and its past stays for good" {
   key: JobKey = ("ann", "1")
   var before = state_with_lines()
