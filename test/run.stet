@@ -1,6 +1,6 @@
-// Checks the built server on real sockets and files: a large desk that leaves, deleting when
-// memory is full, kills in the middle of a job, and the largest job that it takes. It runs in an
-// empty folder, with the program's path in PROGRAM, a free port in PORT, and its address in URL.
+// Checks the built server on real sockets and files: a large desk that leaves, moving and deleting
+// when memory is full, kills in the middle of a job, and the largest job that it takes. It runs in
+// an empty folder, with the program's path in PROGRAM, a free port in PORT, and its address in URL.
 // The fake printer, lobby, is on the next port, and annex is off.
 import exec
 import io
@@ -14,7 +14,18 @@ import ../demo/fake_printer
 
 data Login is Json { name: Text, password: Text }
 data Joined is Json { token: Text }
-data Job is Json { id: Text, status: Text, total: Int, confirmed: Int }
+data Pile { printer: Text, count: Int }
+
+data Job is Json {
+  id: Text,
+  printer: Text,
+  status: Text,
+  total: Int,
+  confirmed: Int,
+  piles: List<Pile>,
+}
+
+data Line is Json { jobs: Int, pages: Int }
 
 // The text of every page that has reached the printer.
 port Arrivals {
@@ -64,12 +75,22 @@ fn submit(api: web.Client, document: Str, pages: Str, copies: Int) -> Job {
   api.post("/jobs", :bytes(form.content_type, form.body)).parse_json<Job>()
 }
 
-fn await_confirmed(api: web.Client, job: Job, count: Int) {
+fn move(api: web.Client, job: Job, printer: Str) -> Job {
+  api.post_json<Job>("/jobs/{job.id}/move", json.object().put("printer", printer).finish())
+}
+
+fn await_job(api: web.Client, job: Job, is_ready: fn(Job) -> Bool) -> Job {
   deadline = Clock.monotonic() + 2m
-  while api.get_json<Job>("/jobs/{job.id}").confirmed < count {
+  loop {
+    latest = api.get_json<Job>("/jobs/{job.id}")
+    if is_ready(latest) { return latest }
     if Clock.monotonic() > deadline { panic("the job is stuck") }
     _ = tasks.sleep(5ms)
   }
+}
+
+fn await_confirmed(api: web.Client, job: Job, count: Int) {
+  _ = await_job(api, job, latest => latest.confirmed >= count)
 }
 
 // The desk's documents are within its quota, but don't fit in the server's memory all at once.
@@ -105,7 +126,8 @@ fn fill_memory(desks: [web.Client], page_count: Size) {
   panic("memory isn't full")
 }
 
-// Ann deletes her job, and Bob his account, which has the largest document and the most pages.
+// Cy moves a job as often as he may. Then Ann deletes her job, and Bob his account, which has the
+// largest document and the most pages.
 fn check_deleting_when_full() {
   variables = [
     exec.EnvVar { name: "STET_MEMORY", value: "512M" },
@@ -120,6 +142,10 @@ fn check_deleting_when_full() {
   for _ in 0..9 { _ = submit(bob, "b\u{c}".repeat(100_000), "", copies: 1) }
   last = submit(cy, "last", "", copies: 1)
   fill_memory(others, 100_000)
+
+  for _ in 0..10 {
+    for printer in ["annex", "lobby"] { _ = move(cy, last, printer) }
+  }
 
   _ = bob.request("/me", web.Request { method: "DELETE" })
   _ = ann.request("/jobs/{job.id}", web.Request { method: "DELETE" })
@@ -179,6 +205,17 @@ fn check_largest_jobs(api: web.Client) {
   if biggest.total != 1_000_000_000 { panic("the biggest job has the wrong total") }
   await_confirmed(api, biggest, 50)
   if Arrivals.take_all()[..50] != pages[..50] { panic("the first pages are wrong") }
+
+  _ = move(api, biggest, "annex")
+  moved = await_job(api, biggest, latest => latest.printer == "annex")
+  if moved.piles != [Pile { printer: "lobby", count: moved.confirmed }] {
+    panic("its pile is wrong")
+  }
+
+  if api.get_json<Line>("/printers/annex")
+      != Line { jobs: 1, pages: moved.total - moved.confirmed } {
+    panic("its new line has the wrong totals")
+  }
 }
 
 fn run_checks() {
