@@ -92,7 +92,7 @@ spec fn Outcome.reports(self, sheet: Sheet, answer: Answer) -> Bool {
   @job == sheet.job and @place == sheet.place and @answer == answer
 }
 
-// Returns none if there's no answer to save, as when the printer's first job is held or deleted.
+// Returns none if there's no answer to save, as when the printer's first job is held or withdrawn.
 fn take_turn(turn: jobs.Job<Text>) -> Outcome? {
   // A turn sends nothing but the resume point, and reports on the page that it sent.
   claim before forward(target, sent) {
@@ -100,11 +100,13 @@ fn take_turn(turn: jobs.Job<Text>) -> Outcome? {
   }
 
   claim before next_sheet(_, line) { line == turn.value }
+  claim before awaited_sheet(_, line) { line == turn.value }
 
   claim forward.calls.size <= 1
 
   // No answer is dropped, since its page would then be tried again.
   claim if forward returned _ { succeeds and result is not none }
+  claim if succeeds and awaited_sheet returned some(_) { result is not none }
   claim if succeeds and result is some(outcome) {
     (any forward(_, sent) returned answer { outcome.reports(sent, answer) })
       or (any await_page(target, awaited, _) returned answer {
@@ -147,6 +149,10 @@ fn await_page(printer_name: Str, sheet: Sheet, since: Moment) -> Answer {
 
   claim if succeeds and result is not :unknown {
     last printer.Printer.fate_of returned some(fate) and fate == result
+  }
+
+  claim every printer.Printer.fate_of returned fate {
+    fate is none or (succeeds and fate == result)
   }
 
   // The date may have been set back since the wait began.
