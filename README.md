@@ -2,7 +2,7 @@
 
 An HTTP service that takes print jobs from desks and forwards them to printers a page at a time.
 After a termination or a dropped connection, a job goes on at its first unacknowledged page. A
-document is UTF-8 text with a form feed between pages. NOTES.md has the open questions.
+document is UTF-8 text with a form feed between pages. NOTES.md has the owner's decisions.
 
 ## Running it
 
@@ -29,6 +29,16 @@ The settings are `PRINTERS` (a file like demo/printers.json, by default printers
 folder for its data, by default data), `HOST` (127.0.0.1), `PORT` (8080) and `HOSTS` (the names that
 it answers to). List each printer once, and allow 512 MiB of memory for the largest uploads.
 
+`STET_MEMORY` sets its memory limit, as in `STET_MEMORY=1G`. Nothing limits all desks' pages
+together, so uploads go on until memory is full, and then get 507. At memory's very edge, mostly
+after a restart, more can fail:
+- Signing in can get 507 or 503.
+- A deletion can get 500, and has to be sent again.
+- Erasing a deleted job's text can stall.
+- The server may not start again under the same limit.
+
+**A restart with more memory cures all of these.** Nothing that was saved is lost.
+
 ## Routes
 
 | Route | What it does |
@@ -36,22 +46,49 @@ it answers to). List each printer once, and allow 512 MiB of memory for the larg
 | `POST /join`, `POST /login` | Take `name` and `password`, and return a `token` for the routes below |
 | `POST /logout`, `DELETE /me` | End the session, or delete the account and its jobs |
 | `GET /printers` | Lists the printers' names |
+| `GET /printers/NAME` | Shows the totals of a printer's line (see below) |
 | `POST /jobs` | Takes a multipart form with the file `document`, `printer`, `pages` (all, if blank) and `copies` (1, if blank). Send an `idempotency-key` header to make a retry safe |
 | `GET /jobs` | Lists the desk's jobs, newest first. Takes `limit`, and `from`, which is the last reply's `next` |
 | `GET /jobs/ID` | Shows a job |
 | `GET /jobs/ID/events` | Sends a server-sent event, `changed`, at once and whenever the job changes. Read the job again at each. The stream ends if the job is deleted |
 | `POST /jobs/ID/release` | Lets a held job go on at the same page, which gets three more sends, and returns the job. One that isn't held gets 409 `not_held` |
+| `POST /jobs/ID/move` | Takes `printer`, moves the job to the back of its line, and returns the job without waiting (see below) |
 | `DELETE /jobs/ID` | Stops a job and deletes it, even when the server's memory is full. Its text is erased afterward |
 
 A job looks like this. `page_count` is how many pages were selected, and `next` is the resume point,
 or null once it's done.
 
-    {"id":"…","title":"report.txt","printer":"lobby","status":"printing",
-     "page_count":7,"copies":2,"total":14,"confirmed":3,"next":{"page":7,"copy":1}}
+    {"id":"…","title":"report.txt","printer":"lobby","moving_to":null,"status":"printing",
+     "page_count":7,"copies":2,"total":14,"confirmed":3,"next":{"page":7,"copy":1},
+     "piles":[{"printer":"lobby","first":{"page":1,"copy":1},"count":3}],"unsure":[]}
 
 Its status is `queued` (behind another job, or a deleted one's page), `printing`, `interrupted`
-(it's being retried), `held` (see below), `done`, or `refused` (the printer won't take its next
-page).
+(it's being retried), `held` or `moving` (see below), `done`, or `refused` (the printer won't take
+its next page).
+
+## Moving a job
+
+To choose a printer, look at its line. `pages` is its jobs' unconfirmed pages, counting copies. It's
+`stalled` while its first job is `interrupted`, `held` or `moving`, or while it waits for a deleted
+job's page.
+
+    {"name":"lobby","jobs":2,"pages":10,"stalled":true}
+
+A moved job keeps its id and count, and goes on at its first unacknowledged page.
+- A `queued` or `refused` job moves at once. A refused one may name its own printer, to try again.
+- A `printing`, `interrupted` or `held` job is first `moving`, and `moving_to` names its new
+  printer. None of its pages is started, and the jobs behind it wait. That ends as the wait for a
+  deleted job's page does, at most two minutes after the move, and then it joins the new line. If
+  the old printer acknowledges the page meanwhile, it's confirmed there, and the job may be `done`
+  there.
+
+The errors, in order, are 404 for another desk's job, 400 `unknown_printer`, and 409 `done`,
+`moving`, `same_printer` and, after 20 moves, `too_many_moves`.
+
+To collect the paper, go through `piles`, which has one for each stay in a line in which a page was
+confirmed. `unsure` gains an entry such as `{"printer":"lobby","page":3,"copy":2}` when a move's
+wait ends by 405, 501 or the time limit. The new printer gets that page, so there may be a spare
+sheet, and it may land in the old printer's next job. Both lists are oldest first.
 
 ## What a printer has to do
 
@@ -64,13 +101,13 @@ with the body `{"printed":"ID"}`.
   printed, or refuses it for good with 400, 413, 415 or 422. It shouldn't print one id twice.
 
 After any other answer, such as a 202 for a page that's still printing, the spooler waits and asks
-again. A printer that keeps no record is then sent the page again, so it has to hold its answer until
-the page is printed. A page is *confirmed* once the spooler has saved its acknowledgment.
+again. A printer that keeps no record is then sent the page again, so it has to hold its answer
+until the page is printed. A page is *confirmed* once the spooler has saved its acknowledgment.
 
 A send is *doubtful* if the printer has just said that it keeps no record, the page went out, and it
 got no answer, or a 2xx that isn't its acknowledgment. After the third doubtful send of one page of
 one copy, its job is `held`. Nothing more is sent, and the jobs behind it wait, until its desk
-releases or deletes it. Every other failure is retried without limit.
+releases, moves or deletes it. Every other failure is retried without limit.
 
 When a job is deleted, alone or with its account, its page is never sent again. If that page has had
 no final answer, the next job waits as `queued`. It starts once the printer acknowledges or refuses
@@ -90,66 +127,87 @@ Proved, about which pages a job has:
   document. An item written as `7` or `10-12` is read as those pages. Other spellings are only
   tested.
 - A new job is saved with the printer, pages and copies of its form, and the text that those pages
-  were found in. Its page count is the length of its list of pages, and none of these changes later.
+  were found in. Its page count is the length of its list of pages. None of these changes later,
+  except its printer by a move.
 - An upload is accepted only if its form has no other field or file, and a new job's printer is a
   listed one.
-- A repeated upload is only ever answered with a job of that desk's, which has the same printer,
-  pages, copies and document hash. That a repeat is recognized is only tested.
+- A repeated upload is only ever answered with a job of that desk's, which has the same pages,
+  copies and document hash, and was first on that printer. That a repeat is recognized is only
+  tested.
 
 About printing and resuming:
 - The resume point is the first unacknowledged page of the expanded list, and a page that was
   confirmed is never the resume point again.
-- Each try forwards at most one page, which is the saved resume point of the oldest job that's
-  waiting for that printer. It sends that page's own text and id, and only after the printer has
+- Each try forwards at most one page, which is the saved resume point of the job that's first in
+  that printer's line. It sends that page's own text and id, and only after the printer has
   answered that it has no record of the id. Another job id, copy or page number gives another id.
 - A try reports a page as printed exactly when the printer has acknowledged its id. Saving that
-  report adds one to the job's count if the job is waiting on that page, and nothing else adds to
-  it.
+  report adds one to the job's count if the job is on that printer and is waiting on that page, and
+  nothing else adds to it.
 - A job's confirmed count never exceeds its page count times its copies, never goes down, and rises
   by at most one in any change.
-- A job is refused only if its printer turned down the page, and one that's done or refused stays
-  so.
+- A job is refused only if its printer turned down the page, and one that's done stays so. So
+  does one that's refused, unless its own desk moves it.
 - A printer is given a turn in the queue only if it has none. It's left with one after each new job,
   and after each saved try that leaves it work. The queue is told to run one at a time for it.
 
 About holding and deleting:
 - A try reports a send as doubtful exactly when it is. Saving that report adds one to the page's
-  tally, which only goes down when the page is confirmed, or when the job's own desk releases it.
+  tally, which only goes down when the page is confirmed, the job's own desk releases it, or the job
+  changes lines.
 - No try picks a page whose saved tally is three, or any page behind it. That job stays as it is
-  until its desk releases or deletes it.
+  until its desk releases, moves or deletes it.
 - Deleting the job that's first in line saves its resume point as a page to wait for, unless the
   printer has one already. While that's saved, no try picks a page for that printer, and no desk
   can end the wait or extend it. When the wait ends is only tested.
 - A deleted job's text is listed for erasing in the same change, and stays listed until none of it
   is left in the table.
 
+About moving:
+- A job only goes to the printer that its own desk moves it to. Once that printer is found to be
+  listed, a move is refused exactly when the job is done, is moving, is in that line already or has
+  moved 20 times. Which error it gets is only tested.
+- A job that its printer is working on is first `moving`, and any other changes lines at once. No
+  try picks a page of a moving job, or of one behind it, and no desk can end its wait or extend it,
+  except by deleting the job.
+- A moving job only leaves its printer once that has acknowledged or refused its page or answered
+  404 for it, or else with that page listed in `unsure`. When the wait runs out is only tested, and
+  so is that `unsure` has nothing else.
+- A report's piles, in order, hold each confirmed page exactly once. Which printer each one names is
+  only tested.
+
 About what a desk can do and see:
 - Only its own desk adds or removes a job, and no desk edits one, except to release its own held
-  job. That changes no count or page.
-- A job's report has its saved count and resume point, and says `held`, `done` or `refused` exactly
-  when that's so. Showing, listing and watching jobs only make reports on the caller's own.
+  job or to move its own. Neither changes a count or a page.
+- A job's report has its saved count and resume point, and says `held`, `moving`, `done` or
+  `refused` exactly when that's so. Showing, listing and watching jobs only make reports on the
+  caller's own.
 - Other desks' jobs make no difference to `GET /jobs/ID`, or to what its events watch, except
   between `queued` and `printing`. That includes a 404. The proof says nothing of timing, and trusts
   those two handlers to add nothing to what `report.for_desk` gives them.
 
 Checked at every change:
-- A new job's id sorts after all that are waiting for its printer. Given that check, it's proved
-  that a job stays first in line until it's done, refused or deleted.
+- A job that joins a line, new or moved, gets a ticket that sorts after all in that line. Given that
+  check, it's proved that a moved job is last in its new line, and that a job stays first in line
+  until it's done, refused, moved or deleted.
 - A desk stays in its quota.
 - A change removes at most 500 jobs, and erases at most 256 KiB of text.
 
 Only tested:
 - That the queue runs a printer's turns one at a time, under that printer's name, and saves each
   try's own report before it starts the next. "A confirmed page is never sent again", "nobody else's
-  pages land in my job" and "at most three doubtful sends" rest on that as well as on the proofs.
+  pages land in my pile", "at most three doubtful sends" and "a page only goes to another printer
+  after its wait" rest on that as well as on the proofs.
 - That jobs survive and resume after kills, power losses, disk faults and dropped connections. A
   printer that keeps a record prints each page once. One that doesn't may print the page that was in
   doubt again.
 - That no page is started after SIGTERM, that a job is shown as `interrupted` when it is, and that
   two names for one address are refused. The proofs know a printer only by its name.
-- That a printer goes on after a release or a deletion, and how long it waits for a deleted page.
+- That a printer goes on after a release, a move or a deletion, and how long it waits for a page.
+- That a page isn't sent if its job is moved or deleted while the printer is asked about it.
+- A line's totals, whether it's stalled, and that they give away nothing more.
 - That deleting a job or an account stops its printing and erases its documents, even after a kill.
-  test/run.stet deletes them with memory full, and NOTES.md says what can still go wrong then.
+  test/run.stet deletes them with memory full, and "Running it" says what can still go wrong then.
 - That a valid upload is accepted and is printed in the end, and that a PDF or a form that's too
   large is rejected.
 - Taking a form apart, finding a printer's address by its name, signing a desk in, and the JSON of a
