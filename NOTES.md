@@ -86,4 +86,5 @@ Decided by the owner:
   deletion.
 - A job that moves to an idle printer is `printing` at once. One whose new printer is unlisted
   during the wait still joins that line.
+- A move whose body can't be read, or has no `printer`, gets a plain 400, after the check for 404.
 - At SIGTERM no new page is started, and one that's printing gets about 8 s to be acknowledged.
