@@ -1,7 +1,11 @@
 # Notes
 
 ## Open questions about the spec
-None.
+- **May a copy count be lowered to just the copies that are confirmed?** That would end the job at
+  once. Today only a `queued` job may, and any other gets 409, so its desk has to take one more copy
+  or delete it. If it's `printing`, `interrupted`, `held` or `moving`, the next copy's first page may
+  be on its way, and could land in the next job (rule 5). If it's `refused`, it would turn `done`
+  without a move (rule 9). Allowing either takes an exception to that rule.
 
 Decided by the owner:
 - **A document is UTF-8 text with a form feed between pages.** PDF and PostScript are refused, and
@@ -47,6 +51,8 @@ Decided by the owner:
     for it, or it's listed in `unsure`.
 15. Printers take jobs in the order that they joined the line, so a moved job never overtakes one
     that's already in its new line.
+16. Only my own desk can change my job's copy count, and nothing else that I ordered changes with it.
+17. Changing the count never skips a page, or changes the order of a line.
 
 ## Other rules
 - A selection may have spaces, overlaps and any order. Page 0, a backward range such as 5-3 and an
@@ -57,21 +63,23 @@ Decided by the owner:
   first 255 bytes of its file's name.
 - A job stays, even when it's done, until its desk deletes it. A desk may keep 10,000 jobs, with a
   million selected pages and 1 GiB of documents between them.
-- When the server's memory is full, uploads get 507. Printing, releasing, moving and deleting go on.
+- When the server's memory is full, uploads get 507. Printing, releasing, moving, deleting and
+  changing a copy count go on.
 - A deleted account's printing stops at once. Its jobs are removed moments later, in batches, and
   the wait for a page of theirs counts from then.
 - A deleted job's text is erased in the background, and doesn't count toward a quota meanwhile. It
   may then stay in the store's files for up to a day.
 - An idempotency key lasts as long as its job. A repeat gets that job as it is now, and one with
-  another document, selection or copy count gets 409. So does one with another printer than the
-  upload first named, wherever the job is now.
+  another document or selection gets 409. So does one with another printer or copy count than the
+  upload first gave, whatever the job has now.
 - The server doesn't start if two printers have one address. It can't tell if two different
   addresses lead to one printer, and rule 5 doesn't hold between those.
 - A desk may have 100 event streams open, and gets 429 for another.
 - An interrupted job is retried for as long as it takes, at most 10 s apart, and the jobs behind it
   wait. That includes one whose printer is no longer listed, or whose document can't be read.
 - A released job is `printing`. A release that repeats an idempotency key gets the first reply, and
-  gives no more sends. A move that repeats one gets the first reply too, and isn't made again.
+  gives no more sends. A move or a change of count that repeats one gets the first reply too, and
+  isn't made again.
 - A doubtful send isn't counted if the spooler stops before it has saved the result.
 - A refused job leaves the line, and the printer goes on to the next. Its `next` shows where it
   stopped.
@@ -87,4 +95,9 @@ Decided by the owner:
 - A job that moves to an idle printer is `printing` at once. One whose new printer is unlisted
   during the wait still joins that line.
 - A move whose body can't be read, or has no `printer`, gets a plain 400, after the check for 404.
+  So does a change of count whose body has a bad `copies`, or any other field.
+- A count that would leave out a confirmed page is refused, and isn't rounded up to one that fits.
+- A queued job that's lowered to just its confirmed copies is `done` at once, on the printer that it
+  was queued for. Its `unsure` keeps its entries, even one for a copy that's been dropped.
+- A refused job isn't finished, so asking it for the count that it has gets 200.
 - At SIGTERM no new page is started, and one that's printing gets about 8 s to be acknowledged.
