@@ -3,7 +3,7 @@ import server/access_test { Customer }
 import server/request_search
 import server/scenarios { Peers, Reply, TestClient, set_peer }
 import ./print_room {
-  FakePrinters, await_status, log_in, move, post_form, release, sign_up, with_server,
+  FakePrinters, await_status, log_in, move, post_form, release, set_copies, sign_up, with_server,
 }
 
 with scenarios, Peers = FakePrinters { forgetful: "annex" }
@@ -13,23 +13,24 @@ fn upload(desk: TestClient, name: Str, text: Str, printer: Str = "lobby") -> Rep
   post_form(desk, [:field("printer", printer), :file("document", "{name}.txt", "", text)])
 }
 
-// The customer has one job that has been held and released, and two that are still waiting.
-// One of those has been moved.
+// The customer has two jobs that are still waiting, of which one has been moved and recounted, and
+// one that has been held and released. The tests copy the first upload, so that's one that waits.
 fn set_up_customer(name: Str) -> Customer {
   (owner, spare) = (sign_up(name), log_in(name))
-  Peers.scripts["memo"] = List.filled(3, :drops)
-  expect upload(owner, name, "memo", printer: "annex").status() == 201
-  id = owner.get("/jobs").text_at("jobs.0.id")
-  await_status(owner, id, "held")
-  expect release(owner, id).status() == 200
-  await_status(owner, id, "done")
-
   set_peer("lobby", :status(503), optional: true)
   expect upload(owner.with_header("idempotency-key", "first"), name, "{name}'s report").status()
     == 201
   set_peer("hall", :status(503), optional: true)
   expect upload(owner, name, "notice").status() == 201
   expect move(owner, owner.get("/jobs").text_at("jobs.0.id"), "hall").status() == 200
+  expect set_copies(owner, owner.get("/jobs").text_at("jobs.0.id"), 2).status() == 200
+
+  Peers.scripts["memo"] = List.filled(3, :drops)
+  expect upload(owner, name, "memo", printer: "annex").status() == 201
+  id = owner.get("/jobs").text_at("jobs.0.id")
+  await_status(owner, id, "held")
+  expect release(owner, id).status() == 200
+  await_status(owner, id, "done")
   Customer { people: [owner], leavers: [(spare, spare.new_request("POST", "/logout", ""))] }
 }
 

@@ -10,10 +10,10 @@ import server/verbs { Verbs }
 import ./access
 import ./order
 import ./printers
-import ./progress { Progress }
+import ./progress { Copies, Progress }
 import ./report { LineReport, Report }
 import ./spooler
-import ./state { Document, Job, JobKey, MoveRefusal, State, UploadKey, database }
+import ./state { CopiesRefusal, Document, Job, JobKey, MoveRefusal, State, UploadKey, database }
 
 const max_form_bytes = 32 << 20
 const max_title_bytes = 255
@@ -26,6 +26,7 @@ pub fn add_routes(edit router: http.Router<Text>) {
   router.write("DELETE /jobs/:id", delete)
   router.write("POST /jobs/:id/release", release)
   router.write("POST /jobs/:id/move", move)
+  router.write("POST /jobs/:id/copies", set_copies)
   router.with(http.Options { max_body: max_form_bytes, time_limit: 10m, cpu: 5s }, group => {
     group.write("POST /jobs", submit)
   })
@@ -228,6 +229,33 @@ fn conflict_for(refusal: MoveRefusal) -> error.Error {
     :moving => error.conflict("That job is moving already.", code: "moving")
     :same_printer => error.conflict("That job is on that printer already.", code: "same_printer")
     :too_many_moves => error.conflict("That job has moved too often.", code: "too_many_moves")
+  }
+}
+
+data NewCount is Json { copies: Copies }
+
+fn set_copies(
+  caller: SignedIn<Text>,
+  request: Request,
+  id: Str,
+  body: http.Later<NewCount>,
+) -> Response {
+  database.write(request, caller, (state, tx) => {
+    tx.allow_when_full()  // The printing goes on, so its desk has to be able to cut it short.
+    key = access.writer_for(tx).find(state, id)
+    copies = body.read().copies
+    state.set_copies(key, copies) catch refusal { fail copies_conflict_for(refusal) }
+    http.json_of(200, report.of(state, key))
+  })
+}
+
+fn copies_conflict_for(refusal: CopiesRefusal) -> error.Error {
+  match refusal {
+    :done => error.conflict("That job is done.", code: "done")
+    :already_printed =>
+      error.conflict("A page of a later copy has been printed already.", code: "already_printed")
+    :copy_started =>
+      error.conflict("A page of the next copy may have been sent already.", code: "copy_started")
   }
 }
 

@@ -52,6 +52,10 @@ pub fn move(desk: TestClient, id: Str, printer: Str) -> Reply {
   desk.post("/jobs/{id}/move", json.object().put("printer", printer).finish())
 }
 
+pub fn set_copies(desk: TestClient, id: Str, copies: Int) -> Reply {
+  desk.post("/jobs/{id}/copies", json.object().put("copies", copies).finish())
+}
+
 // Returns a document whose pages read "TITLE 1", "TITLE 2" and so on.
 pub fn document(title: Str, page_count: Size) -> Text {
   List.filled_by(page_count, i => "{title} {i + 1}").join("\u{c}")

@@ -3,7 +3,8 @@ import tasks
 import server/scenarios { Peers, anonymous, set_peer }
 import server/two_worlds
 import ./print_room {
-  FakePrinters, await_status, document, move, release, sign_up, submit, texts, with_server,
+  FakePrinters, await_status, document, move, release, set_copies, sign_up, submit, texts,
+  with_server,
 }
 
 with scenarios, Peers = FakePrinters {}
@@ -23,6 +24,7 @@ test "a desk can't tell that another has a job" {
 
     expect submit(bo.with_header("idempotency-key", "k"), "minutes").status() == 201
     expect release(bo, own).status() == 409 and move(bo, own, "hall").status() == 409
+    expect set_copies(bo, own, 2).status() == 409
     worlds.also_get(["/jobs?limit=1"])
   })
 }
@@ -43,6 +45,7 @@ test "a desk that waits behind another's job can't tell what it is" {
     behind = submit(bo.with_header("idempotency-key", "k"), "payslips")
     expect behind.text_at("status") == "queued"
     expect release(bo, behind.text_at("id")).status() == 409
+    expect set_copies(bo, behind.text_at("id"), 2).status() == 200
     expect move(bo, behind.text_at("id"), "hall").status() == 200
   })
 }
@@ -59,7 +62,7 @@ test "another desk's events are refused just as those of a job that doesn't exis
   })
 }
 
-test "another desk's held job is refused a release or a move just as one that doesn't exist" {
+test "another desk's held job is refused any change just as one that doesn't exist" {
   with_server(() => {
     Peers.remembers = false
     Peers.scripts["a"] = List.filled(3, :drops)
@@ -69,12 +72,14 @@ test "another desk's held job is refused a release or a move just as one that do
     for (real, made_up) in [
       (release(bo, id), release(bo, "0".repeat(32))),
       (move(bo, id, "hall"), move(bo, "0".repeat(32), "hall")),
+      (set_copies(bo, id, 2), set_copies(bo, "0".repeat(32), 2)),
     ] {
       expect real.status() == 404 and made_up.status() == 404 and real.body == made_up.body
     }
 
     expect release(anonymous(), id).status() == 401
       and move(anonymous(), id, "hall").status() == 401
+      and set_copies(anonymous(), id, 2).status() == 401
   })
 }
 

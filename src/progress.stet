@@ -65,6 +65,14 @@ pub fn Progress.confirm(edit self, place: Place) {
   if @next() == place { @confirmed += 1 }
 }
 
+// Lengthens or shortens the expanded list at its end, so each page that's left keeps its place.
+pub fn Progress.set_copies(edit self, copies: Copies) {
+  require @confirmed <= @page_count * copies
+  claim @page_count == old @page_count and @copies == copies and @confirmed == old @confirmed
+
+  @copies = copies
+}
+
 // Once a page has been confirmed, it's never the resume point again. The rules in state.stet keep
 // a saved count from going down.
 pub proof fn confirmed_page_never_returns(earlier: Progress, later: Progress) {

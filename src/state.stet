@@ -3,7 +3,7 @@ import server/saved_state { Tx }
 import server/store
 import ./order { Page }
 import ./printer { Answer }
-import ./progress { Place, Progress }
+import ./progress { Copies, Place, Progress }
 import ./sheets { Sheet }
 import ./stays { Stay }
 import ./texts
@@ -164,11 +164,17 @@ fn Job.stays_put(self, earlier: Job) -> Bool {
     and @new_ticket == earlier.new_ticket
 }
 
+// Whether it's `earlier` with nothing changed but its copy count.
+fn Job.differs_only_in_copies(self, earlier: Job) -> Bool {
+  self == Job { ..earlier, progress: @progress }
+    and @progress.page_count == earlier.progress.page_count
+    and @progress.confirmed == earlier.progress.confirmed
+}
+
 // Whether one change may turn `earlier` into this job.
 fn Job.follows(self, earlier: Job) -> Bool {
   (@stays_put(earlier) or @has_changed_lines(earlier))
     and @progress.page_count == earlier.progress.page_count
-    and @progress.copies == earlier.progress.copies
     and 0 <= @progress.confirmed - earlier.progress.confirmed <= 1
 }
 
@@ -403,6 +409,24 @@ pub fn State.move_job(edit self, key: JobKey, destination: Str, ticket: Str, now
   @jobs.put(key, job)
 }
 
+// - `already_printed`: the count would leave out a page that's confirmed.
+// - `copy_started`: it would leave out the resume point, which may be on its way to the printer.
+pub type CopiesRefusal = done | already_printed | copy_started
+
+// Gives a job a new count of copies in all.
+pub fn State.set_copies(edit self, key: JobKey, copies: Copies) {
+  var job = @jobs.get(key) else panic("the caller has found the job")
+  if job.progress.next() is none { fail CopiesRefusal.done }
+  if copies == job.progress.copies { return }
+
+  pages_left = job.progress.page_count * copies - job.progress.confirmed
+  if pages_left < 0 { fail CopiesRefusal.already_printed }
+  if pages_left == 0 { fail CopiesRefusal.copy_started }
+
+  job.progress.set_copies(copies)
+  @jobs.put(key, job)
+}
+
 // Whether this printer may have been sent the job's resume point. A job behind a stray is queued.
 fn State.has_started(self, key: JobKey, printer_name: Str) -> Bool {
   @first_in_line(printer_name) == key and not @strays.has(printer_name)
@@ -583,7 +607,8 @@ pub State is saved_state.Stored {
       (some(earlier), some(later)) => later == earlier
         or (earlier.progress.next() is not none
           and (earlier.trouble is not some(:refused)
-            or (desk == tx.user_id and later.has_changed_lines(earlier))))
+            or (desk == tx.user_id and later.has_changed_lines(earlier))
+            or (later.differs_only_in_copies(earlier) and later.progress.next() is not none)))
       else => true
     })
 
@@ -597,7 +622,7 @@ pub State is saved_state.Stored {
         later == earlier or desk == tx.user_id
       } else {
         later.doubtful_sends >= earlier.doubtful_sends
-          or later.progress != earlier.progress
+          or later.progress.confirmed != earlier.progress.confirmed
           or later.has_changed_lines(earlier)
       }
       else => true
@@ -610,6 +635,7 @@ pub State is saved_state.Stored {
     // The spooler's changes are made for no user.
     unedited = jobs.all_changes(before.jobs, ((desk, _), was, now) => match (was, now) {
       (some(earlier), some(later)) => tx.user_id == ""
+        or (desk == tx.user_id and later.differs_only_in_copies(earlier))
         or (desk == tx.user_id
           and later.title == earlier.title
           and later.progress == earlier.progress
@@ -625,8 +651,21 @@ pub State is saved_state.Stored {
     })
 
     kept_unedited =
-      tx.keeps_rule("no desk edits a job, except to release or move its own", unedited)
+      tx.keeps_rule("no desk edits a job, except to release, move or recount its own", unedited)
     proved require kept_unedited
+
+    // So the printer's answer about a page that's on its way still has a job that's waiting for it.
+    copies_stay = jobs.all_changes(before.jobs, (key, was, now) => match (was, now) {
+      (some(earlier), some(later)) => later.progress.copies == earlier.progress.copies
+        or (key.0 == tx.user_id
+          and later.differs_only_in_copies(earlier)
+          and later.progress.next() is not none)
+      else => true
+    })
+
+    kept_copies =
+      tx.keeps_rule("only its desk changes a job's copies, and drops no started page", copies_stay)
+    proved require kept_copies
 
     // So a page that may be on its way to one printer doesn't go to another before its wait is
     // over.

@@ -65,7 +65,7 @@ test "a new job isn't refused or interrupted" {
   expect not is_allowed("ann", state => state.add_job(("ann", "1"), job, blank_document(2), ""))
 }
 
-test "a job never goes back, keeps its pages and copies, and only changes printers by a move" {
+test "the spooler never sets a job back, or changes its pages, its copies or its printer at will" {
   key: JobKey = ("ann", "0")
   expect not is_allowed("", state => _ = state.jobs.update(key, job => { job.printer = "annex" }))
   progress = each(Progress(2, 2), moved_on(Progress(1, 2)), moved_on(Progress(2, 3)))
@@ -144,7 +144,7 @@ test "a page keeps its tally until it's released or moved" {
   })
 }
 
-test "no desk edits a job, except to release or move its own" {
+test "no desk edits a job, except to release, move or recount its own" {
   key: JobKey = ("ann", "0")
   expect not is_allowed(each("ann", "bo"), state => confirm_next(edit state, key))
   for user_id in ["ann", "bo", ""] {
@@ -160,6 +160,48 @@ test "no desk edits a job, except to release or move its own" {
     _ = state.release(key)
     confirm_next(edit state, key)
   })
+}
+
+// Changes the count with none of the checks that `State.set_copies` makes.
+fn force_copies(edit state: State, key: JobKey, copies: Copies) {
+  expect state.jobs.update(key, job => job.progress.set_copies(copies))
+}
+
+// Returns a State in which the first of the two copies of Ann's job "0" is confirmed.
+fn state_between_copies() -> State {
+  var state = State {}
+  add_job(edit state, ("ann", "0"))
+  for _ in 0..2 { confirm_next(edit state, ("ann", "0")) }
+  state
+}
+
+test "only its desk changes a job's copies, and drops no started page" {
+  key: JobKey = ("ann", "0")
+  for user_id in ["ann", "bo", ""] {
+    expect is_allowed(user_id, state => force_copies(edit state, key, 3)) == (user_id == "ann")
+  }
+
+  expect is_allowed("ann", state => force_copies(edit state, key, 1))
+  expect not is_allowed_from(state_between_copies(), "ann", state => {
+    force_copies(edit state, key, 1)
+  })
+}
+
+test "nothing else changes with a job's copies, and a job that's done keeps them" {
+  key: JobKey = ("ann", "0")
+  expect not is_allowed_from(state_in_doubt(each(1, 3)), "ann", state => {
+    force_copies(edit state, key, 3)
+    expect state.jobs.update(key, job => match each(0..4) {
+      0 => job.title = "another.txt"
+      1 => job.doubtful_sends = 0
+      2 => job.trouble = none
+      else => job.progress = moved_on(job.progress)
+    })
+  })
+
+  var done = state_between_copies()
+  for _ in 0..2 { confirm_next(edit done, key) }
+  expect not is_allowed_from(done, "ann", state => force_copies(edit state, key, 3))
 }
 
 test "a new job joins the back of its printer's line" {
