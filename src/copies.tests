@@ -52,15 +52,27 @@ test "a job that's raised keeps the printer, even if its last page was on its wa
   })
 }
 
-test "a queued job keeps its place in line" {
+test "a queued job keeps its place in line, and a repeated upload is compared with its first count" {
   with_server(() => {
     (ann, bob, cy) = (sign_up("ann"), sign_up("bob"), sign_up("cy"))
     expect submit(bob, "b 1").status() == 201
-    id = submit(ann, document("a", 2), copies: "4").text_at("id")
+    keyed = ann.with_header("idempotency-key", "k")
+    id = submit(keyed, document("a", 2), copies: "4").text_at("id")
     last = submit(cy, "c 1").text_at("id")
     for (copies, total) in [(10_000, 20_000), (1, 2), (2, 4), (2, 4)] {
       expect summary(set_copies(ann, id, copies)) == "queued 0/{total}"
       expect line_of(cy, "lobby") == (3, total + 2, false)
+    }
+
+    if each(false, true) {
+      kill()
+      start([])
+    }
+
+    repeat = submit(keyed, document("a", 2), copies: "4")
+    expect repeat.text_at("id") == id and repeat.int_at("copies") == 2
+    for copies in ["2", "1", "10000"] {
+      expect error_of(submit(keyed, document("a", 2), copies: copies)) == "409 key_reused"
     }
 
     await_status(cy, last, "done")

@@ -112,12 +112,12 @@ inline fn accept(
   text: [u8],
   printer_names: [Text],
 ) -> JobKey {
-  // Even for a repeat, the desk is given a job of its own, which prints what it asked for.
+  // Even for a repeat, the desk is given a job of its own, which was ordered just like this one.
   claim if succeeds {
     result.0 == old tx.user_id
       and state.jobs.row(result) is some(saved_job)
       and saved_job.first_printer() == job.first_printer()
-      and saved_job.progress.copies == job.progress.copies
+      and saved_job.first_copies() == job.first_copies()
       and state.documents.row(result) is some(saved)
       and saved.pages == document.pages
       and saved.sha256 == document.sha256
@@ -147,14 +147,14 @@ fn require_listed(printer_name: Str, printer_names: [Text]) {
 }
 
 // Returns the job that the desk has already submitted under this document's idempotency key. Fails
-// if that job would print something else.
+// if that job's upload asked for something else.
 fn find_repeat(state: State, desk: access.Desk, job: Job, document: Document) -> JobKey? {
   (key, earlier) = try state.documents.find(it => it.upload_key, (desk.id, try document.upload_key))
   earlier_job = state.jobs.get(key) else panic("a document has a job")
   is_same = earlier.sha256 == document.sha256
     and earlier.pages == document.pages
     and earlier_job.first_printer() == job.first_printer()
-    and earlier_job.progress.copies == job.progress.copies
+    and earlier_job.first_copies() == job.first_copies()
   if not is_same {
     fail error.conflict("That key was used for another job.", code: "key_reused")
   }

@@ -15,6 +15,7 @@ pub type JobKey = (Text, Text)
 // - `doubtful_sends` counts those of its next page.
 // - `past_stays` has one for each time that it has changed lines, oldest first.
 // - `new_ticket` is an id that was made when it last did.
+// - `replaced_copies` is the count that its upload gave, once its desk has changed that.
 pub data Job {
   title: Text,
   printer: Text,
@@ -24,6 +25,7 @@ pub data Job {
   past_stays: List<Stay> = [],
   new_ticket: Text? = none,
   move: Move? = none,
+  replaced_copies: Copies? = none,
 }
   // No stay holds a page that isn't confirmed, and a moving job is in line for another printer.
   where past_stays.all(stay => 0 <= stay.end <= progress.confirmed),
@@ -52,6 +54,9 @@ fn Job.ticket(self, id: Str) -> Text { @new_ticket else id }
 
 // The printer that its upload named.
 pub fn Job.first_printer(self) -> Text { @past_stays.first()?.printer else @printer }
+
+// The copy count that its upload gave.
+pub fn Job.first_copies(self) -> Copies { @replaced_copies else @progress.copies }
 
 // A held job keeps its place in line, but nothing is sent until its desk releases or moves it.
 pub fn Job.is_held(self) -> Bool {
@@ -164,9 +169,14 @@ fn Job.stays_put(self, earlier: Job) -> Bool {
     and @new_ticket == earlier.new_ticket
 }
 
+fn Job.set_copies(edit self, copies: Copies) {
+  @replaced_copies = @first_copies()
+  @progress.set_copies(copies)
+}
+
 // Whether it's `earlier` with nothing changed but its copy count.
 fn Job.differs_only_in_copies(self, earlier: Job) -> Bool {
-  self == Job { ..earlier, progress: @progress }
+  self == Job { ..earlier, progress: @progress, replaced_copies: @replaced_copies }
     and @progress.page_count == earlier.progress.page_count
     and @progress.confirmed == earlier.progress.confirmed
 }
@@ -175,6 +185,7 @@ fn Job.differs_only_in_copies(self, earlier: Job) -> Bool {
 fn Job.follows(self, earlier: Job) -> Bool {
   (@stays_put(earlier) or @has_changed_lines(earlier))
     and @progress.page_count == earlier.progress.page_count
+    and @first_copies() == earlier.first_copies()
     and 0 <= @progress.confirmed - earlier.progress.confirmed <= 1
 }
 
@@ -423,7 +434,7 @@ pub fn State.set_copies(edit self, key: JobKey, copies: Copies) {
   if pages_left < 0 { fail CopiesRefusal.already_printed }
   if pages_left == 0 { fail CopiesRefusal.copy_started }
 
-  job.progress.set_copies(copies)
+  job.set_copies(copies)
   @jobs.put(key, job)
 }
 
@@ -597,6 +608,7 @@ pub State is saved_state.Stored {
         and added.past_stays.is_empty()
         and added.new_ticket is none
         and added.move is none
+        and added.replaced_copies is none
       (_, none) => true
     })
 

@@ -164,7 +164,7 @@ test "no desk edits a job, except to release, move or recount its own" {
 
 // Changes the count with none of the checks that `State.set_copies` makes.
 fn force_copies(edit state: State, key: JobKey, copies: Copies) {
-  expect state.jobs.update(key, job => job.progress.set_copies(copies))
+  expect state.jobs.update(key, job => job.set_copies(copies))
 }
 
 // Returns a State in which the first of the two copies of Ann's job "0" is confirmed.
@@ -191,10 +191,11 @@ test "nothing else changes with a job's copies, and a job that's done keeps them
   key: JobKey = ("ann", "0")
   expect not is_allowed_from(state_in_doubt(each(1, 3)), "ann", state => {
     force_copies(edit state, key, 3)
-    expect state.jobs.update(key, job => match each(0..4) {
+    expect state.jobs.update(key, job => match each(0..5) {
       0 => job.title = "another.txt"
       1 => job.doubtful_sends = 0
       2 => job.trouble = none
+      3 => job.replaced_copies = none
       else => job.progress = moved_on(job.progress)
     })
   })
