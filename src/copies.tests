@@ -216,6 +216,43 @@ test "a count can't leave out a page that may be on its way" {
   })
 }
 
+test "a refused job can't be ended by leaving out the page that was refused" {
+  with_server(() => {
+    ann = sign_up("ann")
+    id = submit(ann, document("a", 2), copies: "3").text_at("id")
+    wait(1500ms)
+    Peers.refused = "a 1"
+    await_status(ann, id, "refused")
+    expect error_of(set_copies(ann, id, 1)) == "409 refused"
+    expect summary(ann.get("/jobs/{id}")) == "refused 2/6"
+  })
+}
+
+// Only a job that has moved can be queued with a whole copy confirmed.
+test "a queued job that's lowered to its confirmed copies is done, and its line goes on" {
+  with_server(() => {
+    (ann, bob) = (sign_up("ann"), sign_up("bob"))
+    Peers.delays["b 1"] = 1m
+    ahead = submit(bob, "b 1", printer: "hall").text_at("id")
+    (printer, unsure) = each(("lobby", "[]"), ("annex", `[{"printer":"annex","page":2,"copy":2}]`))
+    id = submit(ann, document("a", 3), "2-3", copies: "3", printer: printer).text_at("id")
+    wait(1500ms)
+    Peers.scripts["a 2"] = List.filled(100, :is_busy)
+    await_status(ann, id, "interrupted")
+    expect move(ann, id, "hall").status() == 200
+    await_status(ann, id, "queued")
+    behind = submit(bob, "b 2", printer: "hall").text_at("id")
+    if each(false, true) { expect bob.delete("/jobs/{ahead}").status() == 204 }
+
+    job = set_copies(ann, id, 1)
+    expect summary(job) == "done 2/2" and job.json_at("next") == "null"
+    expect job.json_at("piles") == json_list([pile(printer, count: 2, page: 2)])
+    expect job.json_at("unsure") == unsure and error_of(set_copies(ann, id, 3)) == "409 done"
+    await_status(bob, behind, "done")
+    expect texts(Peers.sent, "hall") == ["b 1", "b 2"] and line_of(bob, "hall") == (0, 0, false)
+  })
+}
+
 test "a change that's repeated under one idempotency key isn't made again" {
   with_server(() => {
     ann = sign_up("ann")

@@ -256,6 +256,8 @@ fn copies_conflict_for(refusal: CopiesRefusal) -> error.Error {
       error.conflict("A page of a later copy has been printed already.", code: "already_printed")
     :copy_started =>
       error.conflict("A page of the next copy may have been sent already.", code: "copy_started")
+    :refused =>
+      error.conflict("A refused job has to keep the page that was refused.", code: "refused")
   }
 }
 

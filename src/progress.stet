@@ -45,10 +45,12 @@ pub fn Progress.next(self) -> Place? {
   @place_at(@confirmed)
 }
 
-// Returns the place that has this many pages of the expanded list before it.
+// Returns the place that has this many pages of the expanded list before it. Just past the list's
+// end, that's the first page of a copy that the job may have had before its count was lowered.
 pub fn Progress.place_at(self, position: Int) -> Place {
-  require 0 <= position < @total()
-  claim @includes(result) and @position(result) == position
+  require 0 <= position <= @total()
+  claim 0 <= result.index < @page_count and @position(result) == position
+  claim if position < @total() { @includes(result) }
 
   Place { copy_number: position / @page_count + 1, index: position % @page_count }
 }

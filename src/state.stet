@@ -422,9 +422,11 @@ pub fn State.move_job(edit self, key: JobKey, destination: Str, ticket: Str, now
 
 // - `already_printed`: the count would leave out a page that's confirmed.
 // - `copy_started`: it would leave out the resume point, which may be on its way to the printer.
-pub type CopiesRefusal = done | already_printed | copy_started
+// - `refused`: it would turn a refused job into one that's done.
+pub type CopiesRefusal = done | already_printed | copy_started | refused
 
-// Gives a job a new count of copies in all.
+// Gives a job a new count of copies in all. Only a queued job may be left with nothing to print,
+// and it's then done. No printer has to be woken, since it wasn't holding up its line.
 pub fn State.set_copies(edit self, key: JobKey, copies: Copies) {
   var job = @jobs.get(key) else panic("the caller has found the job")
   if job.progress.next() is none { fail CopiesRefusal.done }
@@ -432,7 +434,8 @@ pub fn State.set_copies(edit self, key: JobKey, copies: Copies) {
 
   pages_left = job.progress.page_count * copies - job.progress.confirmed
   if pages_left < 0 { fail CopiesRefusal.already_printed }
-  if pages_left == 0 { fail CopiesRefusal.copy_started }
+  if pages_left == 0 and @has_started(key, job.printer) { fail CopiesRefusal.copy_started }
+  if pages_left == 0 and job.trouble is some(:refused) { fail CopiesRefusal.refused }
 
   job.set_copies(copies)
   @jobs.put(key, job)
@@ -671,7 +674,7 @@ pub State is saved_state.Stored {
       (some(earlier), some(later)) => later.progress.copies == earlier.progress.copies
         or (key.0 == tx.user_id
           and later.differs_only_in_copies(earlier)
-          and later.progress.next() is not none)
+          and (later.progress.next() is not none or not before.has_started(key, earlier.printer)))
       else => true
     })
 

@@ -187,6 +187,17 @@ test "only its desk changes a job's copies, and drops no started page" {
   })
 }
 
+test "a change of copies may end a job that's queued, but not one that's refused" {
+  key: JobKey = ("ann", "0")
+  var before = state_between_copies()
+  add_job(edit before, ("bo", "1"), printer: "hall")
+  _ = before.record("lobby", key, Place { copy_number: 2, index: 0 }, :refused, "2")
+  is_moved = each(false, true)
+  if is_moved { change_lines(edit before, key) }
+  expect is_allowed_from(before, "ann", state => force_copies(edit state, key, 3))
+  expect is_allowed_from(before, "ann", state => force_copies(edit state, key, 1)) == is_moved
+}
+
 test "nothing else changes with a job's copies, and a job that's done keeps them" {
   key: JobKey = ("ann", "0")
   expect not is_allowed_from(state_in_doubt(each(1, 3)), "ann", state => {
