@@ -1,4 +1,5 @@
 // Scenes about changing a job's copy count. Annex keeps no record.
+import tasks
 import server/scenarios { Peers, Reply, kill, power_loss, start, wait }
 import ./print_room {
   FakePrinters, await_status, document, error_of, json_list, line_of, move, pile, release,
@@ -261,5 +262,31 @@ test "a change that's repeated under one idempotency key isn't made again" {
     first = set_copies(keyed, id, 5)
     expect set_copies(ann, id, 2).status() == 200 and set_copies(keyed, id, 5).body == first.body
     expect ann.get("/jobs/{id}").int_at("copies") == 2
+  })
+}
+
+// The changes come just as copy 1 is acknowledged, so each may land before or after that.
+test "changes that race each other and the printer leave just the copies that the job reports" {
+  with_server(() => {
+    (ann, bob) = (sign_up("ann"), sign_up("bob"))
+    id = submit(ann, "a", copies: "3").text_at("id")
+    behind = submit(bob, "b").text_at("id")
+    wait(990ms + 4ms * each(0..6))
+    wanted = [1, each(1, 2, 4)]
+    statuses = simulate(only: [], () => {
+      tasks.map_index(2, i => set_copies(ann, id, wanted[i]).status())
+    })
+
+    await_status(bob, behind, "done")
+    job = ann.get("/jobs/{id}")
+    copies = job.int_at("copies")
+    expect statuses.all(status => status is 200 | 409) and summary(job) == "done {copies}/{copies}"
+    expect if statuses.has(200) {
+      (statuses[0] == 200 and copies == wanted[0]) or (statuses[1] == 200 and copies == wanted[1])
+    } else {
+      copies == 3
+    }
+
+    expect texts(Peers.sent).join("") == "a".repeat(copies) + "b"
   })
 }

@@ -3,8 +3,8 @@
 import server/scenarios { Peers, TestClient, wait }
 import ./paper
 import ./print_room {
-  FakePrinters, await_status, document, move, release, sign_up, status_of, submit, texts,
-  with_server,
+  FakePrinters, await_status, document, move, release, set_copies, sign_up, status_of, submit,
+  texts, with_server,
 }
 
 with scenarios, Peers = FakePrinters { page_time: 100ms }
@@ -155,5 +155,25 @@ test "whatever fails as a job is moved, each page is printed once, and its piles
     } else {
       expect texts(Peers.printed) == ["a 1", "a 2", "a 3", "b"] and Peers.printed.size == 4
     }
+  })
+}
+
+test "whatever fails as a count is changed, the job prints the old count or the new one" {
+  set_time_limit(5m)
+  with_server(() => {
+    (ann, bo) = (sign_up("ann"), sign_up("bo"))
+    id = submit(ann, "a", copies: "3").text_at("id")
+    behind = submit(bo, "b").text_at("id")
+    reply = simulate(() => {
+      changed = set_copies(ann, id, 2)
+      wait(150ms)
+      changed
+    })
+
+    await_status(bo, behind, "done")
+    wait(40s)
+    copies = ann.get("/jobs/{id}").int_at("copies")
+    expect if reply.end is :status(200) { copies == 2 } else { copies is 2 | 3 }
+    expect texts(Peers.printed).join(" ") == if copies == 2 { "a a b" } else { "a a a b" }
   })
 }

@@ -4,7 +4,8 @@ import server/scenarios {
   Peers, TestClient, becomes_true, kill, power_loss, send_sigterm, set_peer, start, wait,
 }
 import ./print_room {
-  FakePrinters, document, error_of, move, release, sign_up, status_of, submit, texts, with_server,
+  FakePrinters, document, error_of, move, release, set_copies, sign_up, status_of, submit, texts,
+  with_server,
 }
 import ./paper
 
@@ -31,6 +32,7 @@ type Mishap =
   | releases
   | delete(Few)
   | move(Few, Tray)
+  | copies(Few, Few)
 
 // Each step submits a job, lets it print for a while, and may then have something go wrong.
 data Step { upload: Upload, pause: Few, mishap: Mishap? }
@@ -39,7 +41,8 @@ type Steps = List<Step> where it.size <= 6
 data Sheet { page: Int, copy_number: Int, text: Text }
 
 // `sheets` is the job's expanded list, and `confirmed` is the count that its desk last saw.
-// `printer` is the one that it's on now.
+// `printer` is the one that it's on now. `spare_id` is that of a page that a move left in doubt,
+// and that was then dropped with its copy.
 data ModelJob {
   id: Text,
   upload: Upload,
@@ -48,20 +51,27 @@ data ModelJob {
   sheets: List<Sheet>,
   confirmed: Int = 0,
   is_deleted: Bool = false,
+  spare_id: Text? = none,
 }
 
-fn submit_job(desk: TestClient, upload: Upload, title: Str) -> ModelJob {
-  ranges = upload.ends.map(((a, b)) => (min(a, b), max(a, b)))
+fn Upload.ranges(self) -> List<(Int, Int)> { @ends.map(((a, b)) => (min(a, b), max(a, b))) }
+
+fn Upload.sheets(self, title: Str, copies: Int) -> List<Sheet> {
   var sheets = List<Sheet>()
-  for copy_number in 1..=upload.copies {
+  for copy_number in 1..=copies {
     for page in 1..=page_count {
-      if ranges.any(((first, last)) => first <= page <= last) {
+      if @ranges().any(((first, last)) => first <= page <= last) {
         sheets.push(Sheet { page, copy_number, text: "{title} {page}" })
       }
     }
   }
 
-  pages = ranges.map(((first, last)) => "{first}-{last}").join(",")
+  sheets
+}
+
+fn submit_job(desk: TestClient, upload: Upload, title: Str) -> ModelJob {
+  sheets = upload.sheets(title, upload.copies)
+  pages = upload.ranges().map(((first, last)) => "{first}-{last}").join(",")
   reply = submit(desk, document(title, page_count), pages, "{upload.copies}", upload.printer.name)
   ModelJob { id: reply.text_at("id"), upload, title, printer: upload.printer, sheets }
 }
@@ -69,7 +79,7 @@ fn submit_job(desk: TestClient, upload: Upload, title: Str) -> ModelJob {
 // The job's sheets that have come out of a printer. If the printers keep no record, one that's
 // printed twice running counts once.
 fn ModelJob.printed(self) -> List<Text> {
-  var pages = Peers.printed.filter(page => page.text.starts_with(@title))
+  var pages = Peers.printed.filter(page => page.text.starts_with(@title) and page.id != @spare_id)
   if not Peers.remembers { pages.dedup_by(page => page.id) }
   pages.map(page => page.text)
 }
@@ -131,6 +141,42 @@ fn ModelJob.move_to(edit self, desk: TestClient, printer: Tray) -> Bool {
   true
 }
 
+// Asks for a new count. The job goes on printing meanwhile, so a refusal is judged by what's
+// confirmed just afterward.
+fn ModelJob.recount(edit self, desk: TestClient, copies: Int) {
+  if @is_deleted {
+    expect set_copies(desk, @id, copies).status() == 404
+    return
+  }
+
+  wanted = @upload.sheets(@title, copies)
+  before = status_of(desk, @id)
+  reply = set_copies(desk, @id, copies)
+  if reply.status() != 200 {
+    after = desk.get("/jobs/{@id}")
+    expect reply.status() == 409
+      and if reply.text_at("error") == "done" {
+        after.text_at("status") == "done"
+      } else {
+        after.int_at("confirmed") + (if after.text_at("status") == "queued" { 0 } else { 1 })
+          > wanted.size
+      }
+
+    return
+  }
+
+  expect before != "done" and reply.int_at("copies") == copies
+  if reply.text_at("status") == "done" {
+    expect before == "queued"
+    dropped = @sheets[wanted.size]
+    if reply.json_at("unsure").contains("\"page\":{dropped.page},\"copy\":{dropped.copy_number}}") {
+      @spare_id = "{@id}-{dropped.copy_number}-{dropped.page}"
+    }
+  }
+
+  @sheets = wanted
+}
+
 // Checks a job that has had all the time that it needs.
 fn ModelJob.check_ending(self, desk: TestClient) {
   all = @sheets.map(sheet => sheet.text)
@@ -188,6 +234,10 @@ fn suffer(
     :move(number, printer) => {
       edit job = jobs[(number - 1) % jobs.size]
       if job.move_to(desks[Int(job.upload.desk)], printer) { joinings.push((printer, job.title)) }
+    }
+    :copies(number, copies) => {
+      edit job = jobs[(number - 1) % jobs.size]
+      job.recount(desks[Int(job.upload.desk)], copies)
     }
   }
 
