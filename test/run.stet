@@ -1,7 +1,7 @@
-// Checks the built server on real sockets and files: a large desk that leaves, moving and deleting
-// when memory is full, kills in the middle of a job, and the largest job that it takes. It runs in
-// an empty folder, with the program's path in PROGRAM, a free port in PORT, and its address in URL.
-// The fake printer, lobby, is on the next port, and annex is off.
+// Checks the built server on real sockets and files: a large desk that leaves, moving, recounting
+// and deleting when memory is full, kills in the middle of a job, and the largest job that it
+// takes. It runs in an empty folder, with the program's path in PROGRAM, a free port in PORT, and
+// its address in URL. The fake printer, lobby, is on the next port, and annex is off.
 import exec
 import io
 import json { Json }
@@ -79,6 +79,10 @@ fn move(api: web.Client, job: Job, printer: Str) -> Job {
   api.post_json<Job>("/jobs/{job.id}/move", json.object().put("printer", printer).finish())
 }
 
+fn set_copies(api: web.Client, job: Job, copies: Int) -> Job {
+  api.post_json<Job>("/jobs/{job.id}/copies", json.object().put("copies", copies).finish())
+}
+
 fn await_job(api: web.Client, job: Job, is_ready: fn(Job) -> Bool) -> Job {
   deadline = Clock.monotonic() + 2m
   loop {
@@ -126,8 +130,8 @@ fn fill_memory(desks: [web.Client], page_count: Size) {
   panic("memory isn't full")
 }
 
-// Cy moves a job as often as he may. Then Ann deletes her job, and Bob his account, which has the
-// largest document and the most pages.
+// Cy moves a job as often as he may, and lowers its count. Then Ann deletes her job, and Bob his
+// account, which has the largest document and the most pages.
 fn check_deleting_when_full() {
   variables = [
     exec.EnvVar { name: "STET_MEMORY", value: "512M" },
@@ -140,13 +144,14 @@ fn check_deleting_when_full() {
   memo = submit(cy, "memo", "", copies: 1)
   _ = submit(bob, List.filled(100_000, "b".repeat(320)).join("\u{c}"), "", copies: 1)
   for _ in 0..9 { _ = submit(bob, "b\u{c}".repeat(100_000), "", copies: 1) }
-  last = submit(cy, "last", "", copies: 1)
+  last = submit(cy, "last", "", copies: 50)
   fill_memory(others, 100_000)
 
   for _ in 0..10 {
     for printer in ["annex", "lobby"] { _ = move(cy, last, printer) }
   }
 
+  for copies in [10_000, 1] { _ = set_copies(cy, last, copies) }
   _ = bob.request("/me", web.Request { method: "DELETE" })
   _ = ann.request("/jobs/{job.id}", web.Request { method: "DELETE" })
   before = Arrivals.take_all()
@@ -154,6 +159,7 @@ fn check_deleting_when_full() {
   server = start(variables)
   if ann.send("/jobs/{job.id}", web.Request {}).status() != 404 { panic("the job is still there") }
   for waiting in [memo, last] { await_confirmed(cy, waiting, 1) }
+  if cy.get_json<Job>("/jobs/{last.id}").status != "done" { panic("the new count was lost") }
   after = Arrivals.take_all()
   if after.count(text => text is not "memo" | "last") > 1 { panic("printing went on") }
   if (before + after).last_items(2) != ["memo", "last"] { panic("the next jobs are wrong") }
@@ -169,6 +175,7 @@ fn check_deleting_most_pages() {
   ann = sign_up("ann")
   job = submit(ann, "a\u{c}".repeat(100_000), "", copies: 1)
   fill_memory(List.filled_by(5, i => sign_up("desk{i}")), 5000)
+  if set_copies(ann, job, 10_000).total != 1_000_000_000 { panic("the count wasn't raised") }
   _ = ann.request("/jobs/{job.id}", web.Request { method: "DELETE" })
   if exec.stop(server, :term, 10s) is not :exited(0) { panic("the server didn't stop cleanly") }
   _ = Arrivals.take_all()
@@ -215,6 +222,14 @@ fn check_largest_jobs(api: web.Client) {
   if api.get_json<Line>("/printers/annex")
       != Line { jobs: 1, pages: moved.total - moved.confirmed } {
     panic("its new line has the wrong totals")
+  }
+
+  for copies in [1, 10_000] {
+    total = set_copies(api, biggest, copies).total
+    if total != copies * 100_000
+        or api.get_json<Line>("/printers/annex").pages != total - moved.confirmed {
+      panic("its new count gives the wrong totals")
+    }
   }
 }
 
