@@ -75,10 +75,10 @@ pub fn Progress.set_copies(edit self, copies: Copies) {
   @copies = copies
 }
 
-// Once a page has been confirmed, it's never the resume point again. The rules in state.stet keep
-// a saved count from going down.
+// Once a page has been confirmed, it's never the resume point again, whatever becomes of the copy
+// count. The rules in state.stet keep a saved count of confirmed pages from going down.
 pub proof fn confirmed_page_never_returns(earlier: Progress, later: Progress) {
-  require later.page_count == earlier.page_count and later.copies == earlier.copies
+  require later.page_count == earlier.page_count
   require later.confirmed > earlier.confirmed
-  claim later.next() != earlier.next()
+  claim if earlier.next() is some(place) { later.next() != place }
 }

@@ -428,6 +428,50 @@ pub type CopiesRefusal = done | already_printed | copy_started | refused
 // Gives a job a new count of copies in all. Only a queued job may be left with nothing to print,
 // and it's then done. No printer has to be woken, since it wasn't holding up its line.
 pub fn State.set_copies(edit self, key: JobKey, copies: Copies) {
+  claim @keeps_first_places(old self)
+  claim @jobs.differs_only_at(old @jobs, key)
+
+  // The job then has that count, and is otherwise as it was. A refusal changes nothing, and neither
+  // does asking for the count that it has.
+  claim (old @jobs).row(key) is some(earlier)
+    and @jobs.row(key) is some(later)
+    and if fails or copies == earlier.progress.copies {
+      later == earlier
+    } else {
+      later.progress.copies == copies and later.differs_only_in_copies(earlier)
+    }
+
+  // A count that leaves an unfinished job a page to print is never refused. One that leaves it just
+  // its confirmed pages is refused unless it's queued, and a lower one always is.
+  claim if (old @jobs).row(key) is some(job) {
+    spec pages_left = job.progress.page_count * copies - job.progress.confirmed
+    spec has_no_stray = (old @strays).row(job.printer) is none
+    if job.progress.next() is none or pages_left < 0 {
+      fails
+    } else if pages_left > 0 {
+      succeeds
+    } else if job.trouble is some(:refused) {
+      fails
+    } else if has_no_stray and (old self).is_first(key, job.printer) {
+      fails or not (old self).is_only_first(key, job.printer)
+    } else {
+      succeeds
+    }
+  }
+
+  // No page is skipped: the job goes on where it was, unless all that it now asks for is confirmed.
+  claim (old @jobs).row(key) is some(earlier)
+    and @jobs.row(key) is some(later)
+    and (later.progress.next() == earlier.progress.next()
+      or earlier.progress.confirmed == earlier.progress.page_count * copies)
+
+  // No job joins a line or changes its place in one, and only one that's now done leaves.
+  claim every other: JobKey { @ticket(other) == (old self).ticket(other) }
+  claim every other: JobKey, name: Text {
+    @waits_for(other, name)
+      == ((old self).waits_for(other, name) and @jobs.row(other)?.progress.next() is not none)
+  }
+
   var job = @jobs.get(key) else panic("the caller has found the job")
   if job.progress.next() is none { fail CopiesRefusal.done }
   if copies == job.progress.copies { return }
