@@ -53,6 +53,7 @@ after a restart, more can fail:
 | `GET /jobs/ID/events` | Sends a server-sent event, `changed`, at once and whenever the job changes. Read the job again at each. The stream ends if the job is deleted |
 | `POST /jobs/ID/release` | Lets a held job go on at the same page, which gets three more sends, and returns the job. One that isn't held gets 409 `not_held` |
 | `POST /jobs/ID/move` | Takes `printer`, moves the job to the back of its line, and returns the job without waiting (see below) |
+| `POST /jobs/ID/copies` | Takes `copies`, makes that the job's count of copies in all, and returns the job without waiting (see below) |
 | `DELETE /jobs/ID` | Stops a job and deletes it, even when the server's memory is full. Its text is erased afterward |
 
 A job looks like this. `page_count` is how many pages were selected, and `next` is the resume point,
@@ -87,8 +88,25 @@ The errors, in order, are 404 for another desk's job, 400 `unknown_printer`, and
 
 To collect the paper, go through `piles`, which has one for each stay in a line in which a page was
 confirmed. `unsure` gains an entry such as `{"printer":"lobby","page":3,"copy":2}` when a move's
-wait ends by 405, 501 or the time limit. The new printer gets that page, so there may be a spare
+wait ends by 405, 501 or the time limit. The job goes on at that page, so there may be a spare
 sheet, and it may land in the old printer's next job. Both lists are oldest first.
+
+## Changing a copy count
+
+Send `{"copies":20}` to raise or lower the count of any job that isn't done. The job keeps its
+printer, its selection, its place in line and its resume point, and ends when that many copies are
+printed. It isn't released or moved. A repeated upload is still compared with its first count.
+
+The errors, in order, are 404 for another desk's job, 400 for anything but a whole number from 1 to
+10,000, and then these, which are 409:
+- `done`: the job is done.
+- `already_printed`: a page of a later copy is confirmed.
+- `copy_started`: just that many copies are confirmed, and the next one's first page may be on its
+  way to the printer.
+- `refused`: just that many copies are confirmed, and the next one's first page was refused.
+
+So the lowest count that a job takes is the `copy` in its `next`. A `queued` job that's at the start
+of a copy may also drop that one, and is then `done`.
 
 ## What a printer has to do
 
@@ -128,11 +146,11 @@ Proved, about which pages a job has:
   tested.
 - A new job is saved with the printer, pages and copies of its form, and the text that those pages
   were found in. Its page count is the length of its list of pages. None of these changes later,
-  except its printer by a move.
+  except its printer by a move, and its copies by a change of count.
 - An upload is accepted only if its form has no other field or file, and a new job's printer is a
   listed one.
-- A repeated upload is only ever answered with a job of that desk's, which has the same pages,
-  copies and document hash, and was first on that printer. That a repeat is recognized is only
+- A repeated upload is only ever answered with a job of that desk's, which has the same pages and
+  document hash, and first had that printer and that copy count. That a repeat is recognized is only
   tested.
 
 About printing and resuming:
@@ -155,8 +173,8 @@ About holding and deleting:
 - A try reports a send as doubtful exactly when it is. Saving that report adds one to the page's
   tally, which only goes down when the page is confirmed, the job's own desk releases it, or the job
   changes lines.
-- No try picks a page whose saved tally is three, or any page behind it. That job stays as it is
-  until its desk releases, moves or deletes it.
+- No try picks a page whose saved tally is three, or any page behind it. That job stays held until
+  its desk releases, moves or deletes it.
 - Deleting the job that's first in line saves its resume point as a page to wait for, unless the
   printer has one already. While that's saved, no try picks a page for that printer, and no desk
   can end the wait or extend it. When the wait ends is only tested.
@@ -176,9 +194,19 @@ About moving:
 - A report's piles, in order, hold each confirmed page exactly once. Which printer each one names is
   only tested.
 
+About changing a copy count:
+- Only its own desk changes a job's count, and nothing else in the job or its document changes with
+  it. That includes its tally of doubtful sends, a refusal and a move that it's waiting on.
+- A change is refused exactly when the job is done, the count leaves out a confirmed page, or it
+  leaves no page to print of a job that's refused or that its printer is working on. Otherwise the
+  job gets that count. Reading the count from the request, and which error it gets, are only tested.
+- The resume point stays where it is, unless every page of the new count is confirmed. No job joins
+  a line or changes its place in one, and only a job that's now done leaves it.
+
 About what a desk can do and see:
 - Only its own desk adds or removes a job, and no desk edits one, except to release its own held
-  job or to move its own. Neither changes a count or a page.
+  job, to move its own or to change its copy count. None of those changes its confirmed count or its
+  selection.
 - A job's report has its saved count and resume point, and says `held`, `moving`, `done` or
   `refused` exactly when that's so. Showing, listing and watching jobs only make reports on the
   caller's own.
@@ -205,6 +233,7 @@ Only tested:
   two names for one address are refused. The proofs know a printer only by its name.
 - That a printer goes on after a release, a move or a deletion, and how long it waits for a page.
 - That a page isn't sent if its job is moved or deleted while the printer is asked about it.
+- That a new copy count outlasts a kill, works when memory is full, and is what the printer prints.
 - A line's totals, whether it's stalled, and that they give away nothing more.
 - That deleting a job or an account stops its printing and erases its documents, even after a kill.
   test/run.stet deletes them with memory full, and "Running it" says what can still go wrong then.
@@ -214,5 +243,5 @@ Only tested:
   report. src/model.tests compares the whole server with a plain model.
 - That a list has all of the desk's jobs, when events are sent, and that no list, upload,
   idempotency key or event gives away another desk's job. The access test notes that it can't judge
-  the last two, so src/privacy.tests has scenes for them. The request search notes that it never
-  releases a job, which src/model.tests does.
+  an idempotency key, so src/privacy.tests has scenes for that, and for events. The request search
+  notes that it never releases a job, which src/model.tests does.
