@@ -136,6 +136,13 @@ deletion. **A page that's printed after that wait can still land in the next job
 
 The proofs take the library's word for its store, its job queue and its HTTP client. Those about
 saved data cover every route and all background work, but not rows that are edited from outside.
+They're about what the spooler saves and sends, and not about the paper in a tray. That a move, a
+release, a deletion or a change of count acts on the job, printer and count that its request names
+is only tested, and so is which error it gets.
+
+A *try* is one attempt at a page: the question to the printer, and then the send if one is needed. A
+*turn* is a printer's entry in the job queue, which makes its next try. A job has *started* once it's
+first in line, unless its printer is still waiting for a deleted job's page.
 
 Proved, about which pages a job has:
 - A document is cut at its form feeds and nowhere else. No text is left out but line breaks at its
@@ -147,8 +154,8 @@ Proved, about which pages a job has:
 - A new job is saved with the printer, pages and copies of its form, and the text that those pages
   were found in. Its page count is the length of its list of pages. None of these changes later,
   except its printer by a move, and its copies by a change of count.
-- An upload is accepted only if its form has no other field or file, and a new job's printer is a
-  listed one.
+- An upload is accepted only if its form has nothing but `document`, `printer`, `pages` and
+  `copies`. A new job's printer is a listed one.
 - A repeated upload is only ever answered with a job of that desk's, which has the same pages and
   document hash, and first had that printer and that copy count. That a repeat is recognized is only
   tested.
@@ -158,7 +165,8 @@ About printing and resuming:
   confirmed is never the resume point again.
 - Each try forwards at most one page, which is the saved resume point of the job that's first in
   that printer's line. It sends that page's own text and id, and only after the printer has
-  answered that it has no record of the id. Another job id, copy or page number gives another id.
+  answered that it hasn't had that id, or keeps no record. Another job id, copy or page number gives
+  another id.
 - A try reports a page as printed exactly when the printer has acknowledged its id. Saving that
   report adds one to the job's count if the job is on that printer and is waiting on that page, and
   nothing else adds to it.
@@ -172,7 +180,7 @@ About printing and resuming:
 About holding and deleting:
 - A try reports a send as doubtful exactly when it is. Saving that report adds one to the page's
   tally, which only goes down when the page is confirmed, the job's own desk releases it, or the job
-  changes lines.
+  changes lines. A send isn't counted if the spooler stops before that report is saved.
 - No try picks a page whose saved tally is three, or any page behind it. That job stays held until
   its desk releases, moves or deletes it.
 - Deleting the job that's first in line saves its resume point as a page to wait for, unless the
@@ -184,22 +192,22 @@ About holding and deleting:
 About moving:
 - A job only goes to the printer that its own desk moves it to. Once that printer is found to be
   listed, a move is refused exactly when the job is done, is moving, is in that line already or has
-  moved 20 times. Which error it gets is only tested.
-- A job that its printer is working on is first `moving`, and any other changes lines at once. No
-  try picks a page of a moving job, or of one behind it, and no desk can end its wait or extend it,
-  except by deleting the job.
+  moved 20 times.
+- A job that has started is first `moving`, and any other changes lines at once. No try picks a page
+  of a moving job, or of one behind it, and no desk can end its wait or extend it, except by
+  deleting the job.
 - A moving job only leaves its printer once that has acknowledged or refused its page or answered
   404 for it, or else with that page listed in `unsure`. When the wait runs out is only tested, and
   so is that `unsure` has nothing else.
-- A report's piles, in order, hold each confirmed page exactly once. Which printer each one names is
-  only tested.
+- A report's piles, in order, hold each confirmed page exactly once. Where one pile ends and the
+  next begins, and which printer each names, are only tested.
 
 About changing a copy count:
 - Only its own desk changes a job's count, and nothing else in the job or its document changes with
   it. That includes its tally of doubtful sends, a refusal and a move that it's waiting on.
-- A change is refused exactly when the job is done, the count leaves out a confirmed page, or it
-  leaves no page to print of a job that's refused or that its printer is working on. Otherwise the
-  job gets that count. Reading the count from the request, and which error it gets, are only tested.
+- A change is refused if the job is done, or if the count leaves out a confirmed page. A count that
+  leaves nothing more to print is refused too, if the job has started or is `refused`. In every
+  other case the job gets that count.
 - The resume point stays where it is, unless every page of the new count is confirmed. No job joins
   a line or changes its place in one, and only a job that's now done leaves it.
 
@@ -212,12 +220,11 @@ About what a desk can do and see:
   caller's own.
 - Other desks' jobs make no difference to `GET /jobs/ID`, or to what its events watch, except
   between `queued` and `printing`. That includes a 404. The proof says nothing of timing, and trusts
-  those two handlers to add nothing to what `report.for_desk` gives them.
+  those two routes to add nothing to the job's report.
 
 Checked at every change:
-- A job that joins a line, new or moved, gets a ticket that sorts after all in that line. Given that
-  check, it's proved that a moved job is last in its new line, and that a job stays first in line
-  until it's done, refused, moved or deleted.
+- A job that joins a line, new or moved, goes behind every job in it. Given that check, it's proved
+  that a job stays first in line until it's done, refused, moved or deleted.
 - A desk stays in its quota.
 - A change removes at most 500 jobs, and erases at most 256 KiB of text.
 
@@ -225,7 +232,8 @@ Only tested:
 - That the queue runs a printer's turns one at a time, under that printer's name, and saves each
   try's own report before it starts the next. "A confirmed page is never sent again", "nobody else's
   pages land in my pile", "at most three doubtful sends" and "a page only goes to another printer
-  after its wait" rest on that as well as on the proofs.
+  after its wait" rest on that as well as on the proofs. If a printer keeps no record and prints
+  pages out of order, one that was sent twice can still land in the next job (see REVIEWS.md).
 - That jobs survive and resume after kills, power losses, disk faults and dropped connections. A
   printer that keeps a record prints each page once. One that doesn't may print the page that was in
   doubt again.
@@ -241,7 +249,7 @@ Only tested:
   large is rejected.
 - Taking a form apart, finding a printer's address by its name, signing a desk in, and the JSON of a
   report. src/model.tests compares the whole server with a plain model.
-- That a list has all of the desk's jobs, when events are sent, and that no list, upload,
-  idempotency key or event gives away another desk's job. The access test notes that it can't judge
-  an idempotency key, so src/privacy.tests has scenes for that, and for events. The request search
-  notes that it never releases a job, which src/model.tests does.
+- That a list has all of the desk's jobs, and when events are sent.
+- That no other reply, idempotency key or event gives away another desk's job. src/access.tests
+  can't judge an idempotency key, and never releases a job. src/privacy.tests covers keys and
+  events, and src/model.tests covers releases.
