@@ -47,3 +47,73 @@ The owner has decided these already, and they still hold:
 - After uploads had filled 128 MB, the server didn't start again under that limit, in both of two
   runs. It did with 256 MB.
 - SIGTERM during a 12 s page printed it twice, on a printer that keeps no record.
+
+## 2027-01-07, a second review, of 9aa3082
+
+I looked where the review above didn't. Against the built server, on real sockets, I tried:
+- printers that speak HTTP in 14 different ways, a page that takes 110 s, and addresses with a path
+  or a query;
+- large pages when memory is full, and eight desks sending the largest upload while four printers print;
+- events after a long quiet, 101 streams, paging through jobs while deleting them, 30 repeats of one
+  upload at once, and a deleted account's name taken again;
+- a second server on the same data, each data file cut short, and data reached through a link.
+
+In scenes that I didn't commit, on the simulated clock and disk, I tried keys that are a day old, the
+clock set back or forward an hour, and a disk that's full or failing. I found three bugs. None of
+them skipped a page, resent a confirmed one or lost a job.
+
+### Bug: a printer that closes each connection may never get a page
+**Input.** Lobby answers as README.md asks, in HTTP/1.1 with a `Content-Length`. It closes the
+connection 5 ms after each answer, and sends no `Connection: close`. In Python's `http.server`, that's
+`protocol_version = "HTTP/1.1"`, and `time.sleep(0.005); self.close_connection = True` after each
+answer. Ann sends it 3 pages, and then Bob sends it 1.
+
+**Right answer.** The tray holds A1, A2, A3, B1. HTTP lets a server close a connection at any time,
+README.md doesn't ask a printer to keep one open, and SPEC.md has a job go on after a dropped one.
+
+**What it did.** Nothing was printed in three minutes, and Bob's job stayed `queued`.
+- If lobby keeps a record, it answered 21 questions with 404 and never got a `PUT`. Ann's job stayed
+  `interrupted`, with `confirmed` 0.
+- If it keeps none, her job was `held` for three doubtful sends, none of which it had read. After a
+  release it was held again, with nothing printed.
+
+Closing after 1 ms or 20 ms did the same, and closing at once let 3 of 10 pages through in two
+minutes. With `Connection: close`, or in HTTP/1.0, every page was printed.
+
+### Bug: a large page stops its printer's line when memory is full
+**Input.** `STET_MEMORY=512M`, as README.md advises. Lobby is busy, and answers 503. Ann sends it 10 MB
+of text with no form feed, such as a log, and Bob sends it a memo. Both get 201. Other desks then
+send documents of 100,000 tiny pages to a printer that's off, until the 138th gets 507. Lobby is
+then ready.
+
+**Right answer.** Both jobs are printed. NOTES.md says that printing goes on when memory is full, and
+README.md's list of what can fail at memory's edge doesn't have printing.
+
+**What it did.** Lobby got no page in three minutes. Ann's job stayed `interrupted`, as if the printer
+were at fault, and Bob's stayed `queued`. The log said "it ran out of memory" at each try. A restart
+under the same limit didn't help, and one with 1 GB printed both. Pages of 20, 30 and 32 MB did the
+same, and pages of up to 4 MB were printed.
+
+### Bug: after a day, a repeated release, move or change of count is made again
+**Input.** Ann's job is `held`, on a printer that never acknowledges its page. She releases it with
+the idempotency key `r`, asks for 50 copies with the key `c`, and then asks for 2 with no key. The
+job is held again. Her client repeats the two keyed requests 25 hours later. I saw this in a scene.
+
+**Right answer.** The job keeps 2 copies, and nothing more is sent. NOTES.md says that a key lasts as
+long as its job, and that such a repeat gets the first reply and isn't made again.
+
+**What it did.** The job had 50 copies, and its page was sent three more times. Likewise, a refused
+job that she'd moved to hall with a key, and then to annex, went back to hall. At 23 hours the release
+and the count were still taken as repeats, and so was an upload at 25.
+
+### For the owner to decide
+These are in addition to the five above.
+1. **A full disk stops all printing, and no desk is shown that.** In a scene, a job said `printing`
+   for five hours with nothing sent, and its line wasn't `stalled`. Deleting a job, moving one and
+   changing a count each got 507, so no desk could make room. Once there was room, every page was
+   printed once. Neither README.md nor NOTES.md says what a full disk does.
+2. **512 MiB has room for only two of the largest uploads at once.** On an empty server, a third and a
+   fourth got 507, which says to ask for less, though the same upload worked a moment later. With
+   eight desks retrying for two minutes while four printers printed, 3 of 749 got through.
+3. **Some PostScript and PJL files are still printed as their source.** One that begins `%! PS`, and
+   one with `ESC E` before its PJL header, each got 201 and were sent to the printer.
