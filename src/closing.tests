@@ -1,0 +1,63 @@
+// Scenes about a printer that closes its connections without saying that it will. A scene's peers
+// never do that, so this one has a socket of its own, and passes each call on to the fake printers.
+import net
+import tasks
+import server/scenarios { FakeResponse, PeerRequest, Peers, checkpoint, wait }
+import ./main
+import ./print_room { FakePrinters, document, sign_up, status_of, submit, texts }
+
+with scenarios, Peers = FakePrinters { page_time: 0s }
+
+// Answers one call. Returns false if the connection has ended.
+fn answer_call(connection: net.Conn) -> Bool {
+  bytes = scenarios.request_on(connection) else return false
+  call = bytes.utf8_lossy()
+  (head, body) = call.cut_text("\r\n\r\n")
+  [method, path, ..] = head.words().list() else panic("a call has a method and a path")
+  FakeResponse { status, body: answer, .. } = Peers.respond(PeerRequest {
+    peer: "lobby",
+    route: [method, "pages", path.trim_prefix("/pages/")],
+    query: Map(),
+    header_text: head,
+    body: body else "",
+    at: Clock.now(),
+  })
+
+  connection.add("HTTP/1.1 {status} X\r\ncontent-length: {answer.size}\r\n\r\n{answer}") catch _ {
+    return false
+  }
+
+  true
+}
+
+// Lobby answers one call on each connection, and closes it this much later.
+fn serve_lobby(linger: Duration) {
+  listener = net.listen("127.0.0.1", 631) catch e { panic("lobby can't listen: {e}") }
+  tasks.workers(
+    () => listener.next_client(),
+    connection => {
+      if answer_call(connection) { _ = tasks.sleep(linger) }
+    },
+  )
+}
+
+fn check_printing(serve: concurrent fn()) {
+  config = `{"printers":{"lobby":"http://127.0.0.1:631"}}`
+  scenarios.run(main.main, files: [("printers.json", config.bytes)], beside: serve, () => {
+    (ann, bob) = (sign_up("ann"), sign_up("bob"))
+    since = checkpoint()
+    first = submit(ann, document("a", 3)).text_at("id")
+    second = submit(bob, "b 1").text_at("id")
+
+    wait(900ms)  // A retry would have waited for a second.
+    expect texts(Peers.printed) == ["a 1", "a 2", "a 3", "b 1"] and Peers.sent == Peers.printed
+    expect status_of(ann, first) == "done" and status_of(bob, second) == "done"
+    expect not since.was_logged("didn't acknowledge")
+  })
+}
+
+test "a printer that closes the connection after each answer gets each page once, at once" {
+  Peers.remembers = each(true, false)
+  linger = each(5ms, 0ms, 1ms, 20ms)
+  check_printing(() => serve_lobby(linger))
+}
