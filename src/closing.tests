@@ -30,20 +30,30 @@ fn answer_call(connection: net.Conn) -> Bool {
   true
 }
 
-// Lobby answers one call on each connection, and closes it this much later.
-fn serve_lobby(linger: Duration) {
+type Millis = Int where 0 <= it <= 50
+
+// For each of lobby's answers in turn, how long after it the connection is closed, if it is.
+type Closings = [Millis?; 8]
+
+fn serve_lobby(closings: Closings) {
   listener = net.listen("127.0.0.1", 631) catch e { panic("lobby can't listen: {e}") }
   tasks.workers(
     () => listener.next_client(),
     connection => {
-      if answer_call(connection) { _ = tasks.sleep(linger) }
+      while answer_call(connection) {
+        if closings[(Peers.respond.calls.size - 1) % closings.size] is some(linger) {
+          _ = tasks.sleep(1ms * linger)
+          break
+        }
+      }
     },
   )
 }
 
-fn check_printing(serve: concurrent fn()) {
+fn check_printing(closings: Closings) {
   config = `{"printers":{"lobby":"http://127.0.0.1:631"}}`
-  scenarios.run(main.main, files: [("printers.json", config.bytes)], beside: serve, () => {
+  files: [(Str, [u8])] = [("printers.json", config.bytes)]
+  scenarios.run(main.main, files: files, beside: () => serve_lobby(closings), () => {
     (ann, bob) = (sign_up("ann"), sign_up("bob"))
     since = checkpoint()
     first = submit(ann, document("a", 3)).text_at("id")
@@ -58,6 +68,14 @@ fn check_printing(serve: concurrent fn()) {
 
 test "a printer that closes the connection after each answer gets each page once, at once" {
   Peers.remembers = each(true, false)
-  linger = each(5ms, 0ms, 1ms, 20ms)
-  check_printing(() => serve_lobby(linger))
+  linger: Millis = each(5, 0, 1, 20)
+  check_printing([linger; 8])
+}
+
+test "whichever answers a printer closes its connection after, no page is lost or held up" (
+  closings: Closings,
+  remembers: Bool,
+) {
+  Peers.remembers = remembers
+  check_printing(closings)
 }
