@@ -118,6 +118,8 @@ with the body `{"printed":"ID"}`.
 - `PUT /pages/ID` has the page's text. The printer acknowledges it within two minutes, once it's
   printed, or refuses it for good with 400, 413, 415 or 422. It shouldn't print one id twice.
 
+Each call has a connection of its own, so a printer may close it after any answer.
+
 After any other answer, such as a 202 for a page that's still printing, the spooler waits and asks
 again. A printer that keeps no record is then sent the page again, so it has to hold its answer
 until the page is printed. A page is *confirmed* once the spooler has saved its acknowledgment.

@@ -14,7 +14,9 @@ const max_answer_bytes = 65_536
 pub type Printer { api: web.Client, pub readonly address: Text }
 
 pub fn Printer.new(base: Url) -> Printer {
-  Printer { api: web.Client { site: web.site(base) }, address: usual_spelling(base) }
+  // A printer may close a connection after any answer, and a call that crossed with that is lost.
+  api = web.Client { site: web.site(base), network: web.Network { reuse: :never } }
+  Printer { api, address: usual_spelling(base) }
 }
 
 // Spells an address in one way, whatever its host's case, default port or final slash.
