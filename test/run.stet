@@ -1,7 +1,7 @@
-// Checks the built server on real sockets and files: a large desk that leaves, moving, recounting
-// and deleting when memory is full, kills in the middle of a job, and the largest job that it
-// takes. It runs in an empty folder, with the program's path in PROGRAM, a free port in PORT, and
-// its address in URL. The fake printer, lobby, is on the next port, and annex is off.
+// Checks the built server on real sockets and files: a large desk that leaves, printing, moving,
+// recounting and deleting when memory is full, kills in the middle of a job, and the largest job
+// that it takes. It runs in an empty folder, with the program's path in PROGRAM, a free port in
+// PORT, and its address in URL. The fake printer, lobby, is on the next port, and annex is off.
 import exec
 import io
 import json { Json }
@@ -64,9 +64,9 @@ fn sign_up(name: Str) -> web.Client {
   api
 }
 
-fn submit(api: web.Client, document: Str, pages: Str, copies: Int) -> Job {
+fn submit(api: web.Client, document: Str, pages: Str, copies: Int, printer: Str = "lobby") -> Job {
   form = multipart.encode([
-    :field("printer", "lobby"),
+    :field("printer", printer),
     :field("pages", pages),
     :field("copies", "{copies}"),
     :file("document", "report.txt", "text/plain", document),
@@ -128,6 +128,25 @@ fn fill_memory(desks: [web.Client], page_count: Size) {
   }
 
   panic("memory isn't full")
+}
+
+// The jobs are queued on annex until memory is full, and are then moved to lobby.
+fn check_printing_when_full() {
+  server = start([
+    exec.EnvVar { name: "STET_MEMORY", value: "512M" },
+    exec.EnvVar { name: "DATA", value: "logs" },
+  ])
+  ann = sign_up("ann")
+  others = List.filled_by(17, i => sign_up("desk{i}"))
+  pages: List<Text> = ["a log line ".repeat(3_000_000), "0123456789".repeat(1_000_000), "memo"]
+  _ = submit(ann, "ahead", "", copies: 1, printer: "annex")
+  jobs = pages.map(page => submit(ann, page, "", copies: 1, printer: "annex"))
+  fill_memory(others, 100_000)
+
+  for job in jobs { _ = move(ann, job, "lobby") }
+  for job in jobs { await_confirmed(ann, job, 1) }
+  if Arrivals.take_all() != pages { panic("a large page is wrong") }
+  if exec.stop(server, :term, 10s) is not :exited(0) { panic("the server didn't stop cleanly") }
 }
 
 // Cy moves a job as often as he may, and lowers its count. Then Ann deletes her job, and Bob his
@@ -235,6 +254,7 @@ fn check_largest_jobs(api: web.Client) {
 
 fn run_checks() {
   check_leaving()
+  check_printing_when_full()
   check_deleting_when_full()
   check_deleting_most_pages()
 
