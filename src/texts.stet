@@ -51,6 +51,9 @@ pub fn erase_some(edit chunks: Chunks, job: (Text, Text)) -> Bool {
 }
 
 pub fn read(chunks: Chunks, job: (Text, Text), span: Span) -> List<u8> {
+  // However long a page is, what's read of it has to fit in what's left when memory is full.
+  claim result.size <= 65_536
+
   claim every whole: List<u8> {
     if holds(chunks, job, whole) and span.end <= whole.size {
       result == whole[span.start..span.end]
