@@ -53,6 +53,8 @@ Decided by the owner:
     that's already in its new line.
 16. Only my own desk can change my job's copy count, and nothing else that I ordered changes with it.
 17. Changing the count never skips a page, or changes the order of a line.
+18. My accepted job is printed when its printer is ready, even if that closes connections or memory
+    is full.
 
 ## Other rules
 - A selection may have spaces, overlaps and any order. Page 0, a backward range such as 5-3 and an
@@ -63,12 +65,13 @@ Decided by the owner:
   first 255 bytes of its file's name.
 - A job stays, even when it's done, until its desk deletes it. A desk may keep 10,000 jobs, with a
   million selected pages and 1 GiB of documents between them.
-- When the server's memory is full, uploads get 507. Printing, releasing, moving, deleting and
-  changing a copy count go on.
+- When the server's memory is full, uploads get 507. Printing goes on, however large the page, and
+  so do releasing, moving, deleting and changing a copy count.
 - A deleted account's printing stops at once. Its jobs are removed moments later, in batches, and
   the wait for a page of theirs counts from then.
-- A deleted job's text is erased in the background, and doesn't count toward a quota meanwhile. It
-  may then stay in the store's files for up to a day.
+- A deleted job's text is erased in the background, and doesn't count toward a quota meanwhile.
+  If the job had started, that begins after two minutes, so that a page on its way arrives whole.
+  The text may then stay in the store's files for up to a day.
 - An idempotency key lasts as long as its job. A repeat gets that job as it is now, and one with
   another document or selection gets 409. So does one with another printer or copy count than the
   upload first gave, whatever the job has now.

@@ -115,8 +115,9 @@ with the body `{"printed":"ID"}`.
 
 - `GET /pages/ID` comes before every try. The printer acknowledges a page that it has printed, and
   answers 404 for one that it hasn't been sent. One that keeps no record answers 405 or 501.
-- `PUT /pages/ID` has the page's text. The printer acknowledges it within two minutes, once it's
-  printed, or refuses it for good with 400, 413, 415 or 422. It shouldn't print one id twice.
+- `PUT /pages/ID` has the page's text, with its `Content-Length`. The printer acknowledges it within
+  two minutes, once it's printed, or refuses it for good with 400, 413, 415 or 422. It shouldn't
+  print one id twice.
 
 Each call has a connection of its own, so a printer may close it after any answer.
 
@@ -166,9 +167,11 @@ About printing and resuming:
 - The resume point is the first unacknowledged page of the expanded list, and a page that was
   confirmed is never the resume point again.
 - Each try forwards at most one page, which is the saved resume point of the job that's first in
-  that printer's line. It sends that page's own text and id, and only after the printer has
+  that printer's line. It sends that page's own id and length, and only after the printer has
   answered that it hasn't had that id, or keeps no record. Another job id, copy or page number gives
   another id.
+- A try reads only that page's own text, at most 64 KiB at a time. That the pieces go out in order,
+  and make up the whole page, is only tested.
 - A try reports a page as printed exactly when the printer has acknowledged its id. Saving that
   report adds one to the job's count if the job is on that printer and is waiting on that page, and
   nothing else adds to it.
@@ -247,8 +250,8 @@ Only tested:
 - A line's totals, whether it's stalled, and that they give away nothing more.
 - That deleting a job or an account stops its printing and erases its documents, even after a kill.
   test/run.stet deletes them with memory full, and "Running it" says what can still go wrong then.
-- That a valid upload is accepted and is printed in the end, and that a PDF or a form that's too
-  large is rejected.
+- That a valid upload is accepted and is printed in the end, even if its printer closes connections
+  or memory is full, and that a PDF or a form that's too large is rejected.
 - Taking a form apart, finding a printer's address by its name, signing a desk in, and the JSON of a
   report. src/model.tests compares the whole server with a plain model.
 - That a list has all of the desk's jobs, and when events are sent.

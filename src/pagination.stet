@@ -7,6 +7,8 @@ const form_feed: u8 = 12
 // Where a page's text is in the document. It leaves out the form feeds around it.
 pub data Span { start: Size, end: Size } where start <= end
 
+pub fn Span.size(self) -> Size { @end - @start }
+
 pub type Unprintable = empty | not_text | too_many_pages
 
 // How PDF, PostScript and a print driver's PJL header begin. They can be all ASCII, but their form

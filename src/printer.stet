@@ -4,6 +4,7 @@ import json { Json }
 import serving
 import url
 import web
+import server/http
 
 // How long a printer may take to print a page and acknowledge it.
 pub const page_timeout = 2m
@@ -53,49 +54,53 @@ spec fn leaves_doubt(reply: web.SendResult, id: Str) -> Bool {
     and not acknowledges(reply, id)
 }
 
-// Has the page printed, unless it already has been. `id` has to be the same at every try. This
+// Has the page printed, unless it already has been. `id` has to be the same at every try. The page
+// has `size` bytes, and may not fit in memory, so `read_piece` gives a few from each offset. This
 // fails if the printer gives no final answer, unless the send is doubtful. It also fails if the
 // page is no longer wanted when it's about to go out.
-pub fn Printer.deliver(self, id: Str, text: [u8], is_wanted: fn() -> Bool) -> Answer {
+pub fn Printer.deliver(
+  self,
+  id: Str,
+  size: Size,
+  read_piece: fn(Size) -> List<u8> fails error.Error,
+  is_wanted: fn() -> Bool,
+) -> Answer {
   // It answers `printed` exactly when the printer has acknowledged this id.
   claim (succeeds and result is :printed)
-    == any web.Client.send(_, _, _) returned reply { acknowledges(reply, id) }
+    == ((any web.Client.send(_, _, call) returned reply {
+      call.method == "GET" and acknowledges(reply, id)
+    }) or any web.Client.upload returned reply { acknowledges(reply, id) })
 
   // It answers `refused` only if the printer turned down the page itself.
   claim if succeeds and result is :refused {
-    any web.Client.send(_, _, call) returned reply {
-      call.method == "PUT" and reply.status() is some(400 | 413 | 415 | 422)
-    }
+    any web.Client.upload returned reply { reply.status() is some(400 | 413 | 415 | 422) }
   }
 
   // It answers `doubtful` exactly when the printer keeps no record, and the send leaves a doubt.
   claim (succeeds and result is :doubtful)
     == ((any web.Client.send(_, _, call) returned reply {
       call.method == "GET" and reply.status() is some(405 | 501)
-    })
-      and any web.Client.send(_, _, call) returned reply {
-        call.method == "PUT" and leaves_doubt(reply, id)
-      })
+    }) and any web.Client.upload returned reply { leaves_doubt(reply, id) })
 
   claim if succeeds { result is not :not_sent | :unknown }
 
-  // Every call is to this printer, and about this id.
+  // Every call is to this printer, and about this id. An upload begins with a `send` too.
   claim before web.Client.send(api, path, _) { identical(api, @api) and path == page_path(id) }
 
-  // Any call but a question has this text, and follows an answer that the page isn't known.
+  // Any call but a question follows an answer that the page isn't known.
   claim before web.Client.send(_, _, call) {
     if call.method != "GET" {
       call.method == "PUT"
         and call.effect is :once
-        and call.body is :bytes(_, sent)
-        and sent == text
         and last web.Client.send(_, _, question) returned reply
         and question.method == "GET"
         and reply.status() is some(404 | 405 | 501)
     }
   }
 
-  claim before Printer.send(_, sent, _, _) {
+  claim before web.Client.upload(_, _, _, length, _, _) { length == size }
+
+  claim before Printer.send(_, sent, _, _, _) {
     last Printer.ask(_, sent) returned :not_sent | :not_kept
   }
 
@@ -109,7 +114,7 @@ pub fn Printer.deliver(self, id: Str, text: [u8], is_wanted: fn() -> Bool) -> An
   // A shutdown may have begun during the question, and may not leave time for an acknowledgment.
   if serving.is_shutting_down() { fail error.other("page {id} waits for the next start") }
   if not is_wanted() { fail error.other("page {id} is no longer wanted") }
-  @send(id, text, keeps_record: record is not :not_kept)
+  @send(id, size, read_piece, keeps_record: record is not :not_kept)
 }
 
 // Asks what has become of a page. Returns none if asking again could tell more.
@@ -148,13 +153,29 @@ fn Printer.ask(self, id: Str) -> Record {
   :printed
 }
 
-fn Printer.send(self, id: Str, text: [u8], keeps_record: Bool) -> Answer {
-  result = @api.send(page_path(id), web.Request {
+fn Printer.send(
+  self,
+  id: Str,
+  size: Size,
+  read_piece: fn(Size) -> List<u8> fails error.Error,
+  keeps_record: Bool,
+) -> Answer {
+  call = web.Request {
     method: "PUT",
-    body: :bytes("text/plain; charset=utf-8", text),
+    headers: [("content-type", "text/plain; charset=utf-8")],
     effect: :once,  // Otherwise the client may send it again without asking first.
     timeout: page_timeout,
     max_body: max_answer_bytes,
+  }
+
+  // Without this, a shutdown gives an upload less time than it gives other work.
+  result = http.finish_before_shutdown(() => {
+    @api.upload(page_path(id), call, size, time_limit: page_timeout, (edit offset) => {
+      if offset == size { return none }
+      piece = read_piece(offset)
+      offset += piece.size
+      piece
+    })
   })
 
   // These are about the page itself, so another try would only hold up the jobs behind it.

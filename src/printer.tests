@@ -11,6 +11,9 @@ fn http_reply(status: Int, body: Str = "") -> Text {
 }
 
 const acknowledgment = `{"printed":"j-1-7"}`
+const page = "page seven"
+
+fn read_piece(offset: Size) -> List<u8> { copy page.bytes[offset..].first_items(4) }
 
 // Delivers a page to a printer that gives these replies, one on each connection. Returns the
 // answer, or none for a failure, and the requests that the printer got.
@@ -19,9 +22,8 @@ fn deliver_with(replies: [Str]) -> (Answer?, List<Text>) {
     () => replies.map(reply => fakes.serve_once(631, reply)),
     () => {
       _ = tasks.sleep(10ms)  // so that the printer is listening
-      some(Printer("http://printer:631").deliver("j-1-7", "page seven", () => true)) catch _ {
-        none
-      }
+      printer = Printer("http://printer:631")
+      some(printer.deliver("j-1-7", page.size, read_piece, () => true)) catch _ { none }
     },
   )
 
@@ -35,6 +37,8 @@ test "a page that the printer doesn't know is sent" {
   expect requests[0].starts_with("GET /pages/j-1-7 ")
   expect requests[1].starts_with("PUT /pages/j-1-7 ")
     and requests[1].ends_with("\r\n\r\npage seven")
+  expect requests[1].contains("\r\ncontent-length: 10\r\n")
+    and requests[1].contains("\r\ncontent-type: text/plain; charset=utf-8\r\n")
 }
 
 test "a page that the printer has printed isn't sent" {

@@ -14,6 +14,7 @@ import server/jobs
 import server/rules
 import server/saved_state { Tx }
 import server/store
+import ./pagination { Span }
 import ./printer { Answer }
 import ./printers
 import ./progress { Place }
@@ -195,19 +196,18 @@ fn note_interruption(key: JobKey) {
 
 fn forward(printer_name: Str, sheet: Sheet) -> Answer {
   // It sends this sheet's id and text to the printer of this name.
-  claim before printer.Printer.deliver(_, id, _, _) { id == sheet.id() }
-  claim before printer.Printer.deliver(_, _, text, _) {
-    last read_text(wanted) returned found and identical(wanted, sheet) and found == text
-  }
+  claim before printer.Printer.deliver(_, id, _, _, _) { id == sheet.id() }
+  claim before printer.Printer.deliver(_, _, size, _, _) { size == sheet.page.span.size() }
+  claim before read_piece(wanted, _) { identical(wanted, sheet) }
 
-  claim before printer.Printer.deliver(target, _, _, _) {
+  claim before printer.Printer.deliver(target, _, _, _, _) {
     last printers.find(name) returned some(found)
       and name == printer_name
       and identical(found, target)
   }
 
   // The page only goes out if its job was still wanted.
-  claim before printer.Printer.send(_, _, _, _) {
+  claim before printer.Printer.send(_, _, _, _, _) {
     last is_wanted(key) returned true and key == sheet.job
   }
 
@@ -220,7 +220,8 @@ fn forward(printer_name: Str, sheet: Sheet) -> Answer {
   claim if printer.Printer.deliver returned _ { succeeds }
 
   target = printers.find(printer_name) else fail error.other("{printer_name} is no longer listed")
-  target.deliver(sheet.id(), read_text(sheet), () => is_wanted(sheet.job))
+  size = sheet.page.span.size()
+  target.deliver(sheet.id(), size, offset => read_piece(sheet, offset), () => is_wanted(sheet.job))
 }
 
 // Whether the job has been deleted or is moving, so that none of its pages may be started.
@@ -234,17 +235,20 @@ fn is_wanted(key: JobKey) -> Bool {
   not is_withdrawn(key) and database.members().get(key.0) is not none
 }
 
-// This fails if the job has just been deleted.
-fn read_text(sheet: Sheet) -> List<u8> {
+// Returns the piece of the page's text that begins this far into it.
+fn read_piece(sheet: Sheet, offset: Size) -> List<u8> {
   claim if succeeds {
-    any texts.read(_, job, span) returned text {
-      job == sheet.job and span == sheet.page.span and text == result
+    any texts.read(_, job, span) returned some(text) {
+      job == sheet.job
+        and span.start == sheet.page.span.start + offset
+        and span.end == sheet.page.span.end
+        and text == result
     }
   }
 
+  rest = Span { ..sheet.page.span, start: sheet.page.span.start + offset }
   store.read_state(database.state(), state => {
-    if not state.jobs.has(sheet.job) { fail error.other("the job was deleted") }
-    texts.read(state.chunks, sheet.job, sheet.page.span)
+    texts.read(state.chunks, sheet.job, rest) else fail error.other("the job's text is erased")
   })
 }
 

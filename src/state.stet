@@ -293,13 +293,15 @@ pub fn State.remove_job(edit self, key: JobKey, now: Moment) {
   }
 
   job = @jobs.get(key) else panic("the caller has found the job")
+  var due = now
   if @has_started(key, job.printer) {
     @strays.insert(job.printer, Stray { sheet: @next_sheet_of(key), deleted_at: now })
+    due += printer.page_timeout  // A page is read as it's sent, and mustn't be cut short.
   }
 
   @jobs.remove(key)
   @documents.remove(key)
-  @erasures.put(key, Erasure { due: now })
+  @erasures.put(key, Erasure { due })
 }
 
 // Erases a little more of a deleted job's text.

@@ -1,4 +1,4 @@
-// Keeps each job's text on disk, in chunks, so that a page can be read without the rest.
+// Keeps each job's text on disk, in chunks, so that a page can be read a piece at a time.
 import server/store
 import ./pagination { Span }
 
@@ -50,31 +50,20 @@ pub fn erase_some(edit chunks: Chunks, job: (Text, Text)) -> Bool {
   chunks.remove_range(:under(job), limit: max_chunks_erased).size < max_chunks_erased
 }
 
-pub fn read(chunks: Chunks, job: (Text, Text), span: Span) -> List<u8> {
-  // However long a page is, what's read of it has to fit in what's left when memory is full.
-  claim result.size <= 65_536
+// Returns the first piece of this span, which ends with the span or with its chunk. Returns none if
+// that has been erased.
+pub fn read(chunks: Chunks, job: (Text, Text), span: Span) -> List<u8>? {
+  require span.start < span.end
 
+  // However long a page is, what's read of it has to fit in what's left when memory is full.
+  claim if result is some(text) { 1 <= text.size <= min(65_536, span.size()) }
   claim every whole: List<u8> {
     if holds(chunks, job, whole) and span.end <= whole.size {
-      result == whole[span.start..span.end]
+      result is some(text) and text == whole[span.start..span.start + text.size]
     }
   }
 
-  var text = List<u8>(), at: Int = span.start
-  while at < span.end {
-    // `text` is the part of the span that comes before `at`.
-    invariant every whole: List<u8> {
-      if holds(chunks, job, whole) and span.start <= at <= span.end <= whole.size {
-        text == whole[span.start..at]
-      }
-    }
-
-    chunk = chunks.get((job.0, job.1, at / chunk_bytes)) else panic("a job has all of its text")
-    offset = at % chunk_bytes
-    length = min(chunk_bytes - offset, span.end - at)
-    text.extend(chunk[offset..offset + length])
-    at += length
-  }
-
-  text
+  chunk = try chunks.get((job.0, job.1, span.start / chunk_bytes))
+  offset = span.start % chunk_bytes
+  copy chunk[offset..min(chunk_bytes, offset + span.size())]
 }

@@ -6,7 +6,13 @@ test "any part of a text is read back, even at the edge of a chunk" {
   for start in edges {
     for end in edges {
       if start <= end {
-        expect read(chunks, ("ann", "1"), Span { start, end }) == text[start..end]
+        var found = List<u8>()
+        while start + found.size < end {
+          rest = Span { start: start + found.size, end }
+          found.extend(read(chunks, ("ann", "1"), rest) else panic("nothing has been erased"))
+        }
+
+        expect found == text[start..end]
       }
     }
   }

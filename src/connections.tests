@@ -1,5 +1,6 @@
-// Scenes about a printer that closes its connections without saying that it will. A scene's peers
-// never do that, so this one has a socket of its own, and passes each call on to the fake printers.
+// Scenes about a printer that closes its connections without saying that it will, or is slow to
+// read them. A scene's peers do neither, so this one has a socket of its own, and passes each call
+// on to the fake printers.
 import net
 import tasks
 import server/scenarios { FakeResponse, PeerRequest, Peers, checkpoint, wait }
@@ -35,11 +36,12 @@ type Millis = Int where 0 <= it <= 50
 // For each of lobby's answers in turn, how long after it the connection is closed, if it is.
 type Closings = [Millis?; 8]
 
-fn serve_lobby(closings: Closings) {
+fn serve_lobby(closings: Closings, delay: Duration) {
   listener = net.listen("127.0.0.1", 631) catch e { panic("lobby can't listen: {e}") }
   tasks.workers(
     () => listener.next_client(),
     connection => {
+      _ = tasks.sleep(delay)
       while answer_call(connection) {
         if closings[(Peers.respond.calls.size - 1) % closings.size] is some(linger) {
           _ = tasks.sleep(1ms * linger)
@@ -50,10 +52,15 @@ fn serve_lobby(closings: Closings) {
   )
 }
 
-fn check_printing(closings: Closings) {
+// Lobby waits for `delay` before it reads from a new connection.
+fn with_lobby(closings: Closings, delay: Duration, scene: fn()) {
   config = `{"printers":{"lobby":"http://127.0.0.1:631"}}`
   files: [(Str, [u8])] = [("printers.json", config.bytes)]
-  scenarios.run(main.main, files: files, beside: () => serve_lobby(closings), () => {
+  scenarios.run(main.main, files: files, beside: () => serve_lobby(closings, delay), scene)
+}
+
+fn check_printing(closings: Closings) {
+  with_lobby(closings, delay: 0s, () => {
     (ann, bob) = (sign_up("ann"), sign_up("bob"))
     since = checkpoint()
     first = submit(ann, document("a", 3)).text_at("id")
@@ -78,4 +85,16 @@ test "whichever answers a printer closes its connection after, no page is lost o
 ) {
   Peers.remembers = remembers
   check_printing(closings)
+}
+
+test "a long page arrives whole, even if its job is deleted while it's on its way" {
+  with_lobby([none; 8], delay: 5s, () => {
+    ann = sign_up("ann")
+    page = "0123456789".repeat(500_000)
+    id = submit(ann, page).text_at("id")
+    wait(6s)
+    expect ann.delete(each("/jobs/{id}", "/me")).status() == 204
+    wait(10s)
+    expect Peers.printed.size == 1 and Peers.printed[0].text == page
+  })
 }
