@@ -86,6 +86,7 @@ pub type SuccessStatus = Int where 200 <= it <= 299
 // - `scripts`: for each of these texts, what they do with its next sends.
 // - `drops`: for each of these texts, one connection drops after that page has been printed.
 // - `delays`: for each of these texts, they answer 202 until they print the page this much later.
+// - `lags`: for each of these texts, its next send takes this long, and later sends overtake it.
 // - `refused`: a text that they won't print.
 pub shared type FakePrinters {
   pub remembers: Bool = true,
@@ -94,6 +95,7 @@ pub shared type FakePrinters {
   pub scripts: Map<Text, List<Handling>> = Map(),
   pub drops: Set<Text> = Set(),
   pub delays: Map<Text, Duration> = Map(),
+  pub lags: Map<Text, Duration> = Map(),
   pub refused: Text? = none,
   pub sent: List<Arrival> = [],
   pub printed: List<Arrival> = [],
@@ -125,9 +127,13 @@ pub FakePrinters is Peers {
     }
 
     handling = @next_handling(page.text)
-    if not is_known and handling is not :drops | :is_busy { @printed.push(page) }
+    lag = @lags.swap_remove(page.text)
+    if not is_known and handling is not :drops | :is_busy {
+      if lag is some(time) { @delayed.push((page, request.at + time)) } else { @printed.push(page) }
+    }
+
     match handling {
-      :acknowledges => FakeResponse { ..acknowledgment, delay_ms: @page_time.ms() }
+      :acknowledges => FakeResponse { ..acknowledgment, delay_ms: (lag else @page_time).ms() }
       :prints_and_answers(status) => FakeResponse { status }
       :prints_and_stalls => FakeResponse { ..acknowledgment, delay_ms: 150_000 }
       :prints_and_drops | :drops => FakeResponse { status: 0 }

@@ -1,0 +1,93 @@
+// Scenes about the wait after a doubtful send, which keeps a late page out of the next job's pile.
+// Annex keeps no record.
+import server/scenarios {
+  Peers, TestClient, becomes_true, kill, move_clock, power_loss, send_sigterm, start, wait,
+}
+import ./print_room {
+  FakePrinters, await_status, document, line_of, move, sign_up, status_of, submit, texts,
+  with_server,
+}
+
+with scenarios, Peers = FakePrinters { forgetful: "annex" }
+
+const bobs_pages: List<Text> = ["b 1", "b 2", "b 3", "b 4"]
+
+// Returns Ann's job and Bob's, just after her page 2 has reached annex, which prints it 4.5 s
+// later.
+fn submit_late_page(ann: TestClient, bob: TestClient) -> (Text, Text) {
+  Peers.lags["a 2"] = 4500ms
+  id = submit(ann, document("a", 2), printer: "annex").text_at("id")
+  behind = submit(bob, document("b", 4), printer: "annex").text_at("id")
+  wait(1100ms)
+  expect texts(Peers.sent, "annex") == ["a 1", "a 2"]
+  (id, behind)
+}
+
+// Checks that Bob's job is queued until two minutes after this time, and then prints.
+fn check_wait(bob: TestClient, id: Str, since_ms: Int) {
+  wait(Duration.from_ms(since_ms - scenarios.now()) + 2m - 200ms)
+  expect not texts(Peers.sent, "annex").has("b 1")
+  expect status_of(bob, id) == "queued" and line_of(bob, "annex") == (1, 4, true)
+  wait(1s)
+  expect texts(Peers.sent, "annex").last() == "b 1" and line_of(bob, "annex") == (1, 4, false)
+  await_status(bob, id, "done")
+}
+
+type Stop = kill | power_loss | sigterm
+
+fn stop(how: Stop) {
+  match how {
+    :kill => kill()
+    :power_loss => power_loss()
+    :sigterm => _ = send_sigterm()
+  }
+}
+
+test "the next job waits for two minutes after a doubtful send, and the job itself goes on" {
+  with_server(() => {
+    Peers.drops.add("a 2")
+    (ann, bob) = (sign_up("ann"), sign_up("bob"))
+    (id, behind) = submit_late_page(ann, bob)
+    dropped_at = scenarios.now()
+    expect becomes_true(5s, () => status_of(ann, id) == "done")
+    expect ann.get("/jobs/{id}").int_at("confirmed") == 2
+
+    wait(30s)
+    match each(0..5) {
+      0 => {}
+      1 => move_clock(-1h)
+      n => {
+        stop(Stop.all[n - 2])
+        start([])
+      }
+    }
+
+    check_wait(bob, behind, dropped_at)
+    expect texts(Peers.printed, "annex") == ["a 1", "a 2", "a 2"] + bobs_pages
+  })
+}
+
+test "if the spooler stops during a send, the next job waits for two minutes from its start" {
+  with_server(() => {
+    (ann, bob) = (sign_up("ann"), sign_up("bob"))
+    (id, behind) = submit_late_page(ann, bob)
+    last_act = each("nothing", "delete", "leave", "move")
+    if last_act == "delete" { expect ann.delete("/jobs/{id}").status() == 204 }
+    if last_act == "leave" { expect ann.delete("/me").status() == 204 }
+    if last_act == "move" { expect move(ann, id, "hall").status() == 200 }
+    stop(each(:kill, :power_loss))
+    wait(each(0s, 1h))
+    start([])
+    started_at = scenarios.now()
+
+    wait(5s)
+    expect texts(Peers.printed, "hall") == if last_act == "move" { ["a 2"] } else { [] }
+    if last_act == "move" {
+      expect ann.get("/jobs/{id}").json_at("unsure") == `[{"printer":"annex","page":2,"copy":1}]`
+    }
+
+    check_wait(bob, behind, started_at)
+    anns_pages: List<Text> = ["a 1", "a 2"] + if last_act == "nothing" { ["a 2"] } else { [] }
+    expect texts(Peers.printed, "annex") == anns_pages + bobs_pages
+  })
+}
