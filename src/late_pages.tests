@@ -4,8 +4,8 @@ import server/scenarios {
   Peers, TestClient, becomes_true, kill, move_clock, power_loss, send_sigterm, start, wait,
 }
 import ./print_room {
-  FakePrinters, await_status, document, line_of, move, sign_up, status_of, submit, texts,
-  with_server,
+  FakePrinters, Handling, await_status, document, line_of, move, release, sign_up, status_of,
+  submit, texts, with_server,
 }
 
 with scenarios, Peers = FakePrinters { forgetful: "annex" }
@@ -89,5 +89,59 @@ test "if the spooler stops during a send, the next job waits for two minutes fro
     check_wait(bob, behind, started_at)
     anns_pages: List<Text> = ["a 1", "a 2"] + if last_act == "nothing" { ["a 2"] } else { [] }
     expect texts(Peers.printed, "annex") == anns_pages + bobs_pages
+  })
+}
+
+type Seconds = Int where 0 <= it <= 115
+data Fate { lag: Seconds, sends: [Handling; 3] }
+type Pause = Int where 0 <= it <= 10
+type Act = restart(Stop) | release | delete | move_away | move_back
+data Step { pause: Pause, act: Act, is_second_job: Bool }
+
+// Annex prints each send within two minutes, if at all. A page's text begins with its job's title.
+test "whatever becomes of a job and its sends, none of them is printed in a later job's pile" (
+  fates: [Fate; 3],
+  steps: [Step; 3],
+) {
+  set_time_limit(5m)
+  with_server(() => {
+    pages: List<Text> = ["a 1", "a 2", "b 1"]
+    for i, fate in fates {
+      Peers.lags[pages[i]] = 1s * fate.lag
+      Peers.scripts[pages[i]] = copy fate.sends[..]
+    }
+
+    desk = sign_up("ann")
+    ids = [document("a", 2), "b 1", document("c", 2)].map(text => {
+      submit(desk, text, printer: "annex").text_at("id")
+    })
+
+    var joinings: List<Text> = ["a", "b", "c"]
+    for step in steps {
+      wait(1s * step.pause + 300ms)
+      (id, title) = if step.is_second_job { (ids[1], "b") } else { (ids[0], "a") }
+      match step.act {
+        :restart(how) => {
+          stop(how)
+          start([])
+        }
+        :release => _ = release(desk, id)
+        :delete => _ = desk.delete("/jobs/{id}")
+        :move_away => _ = move(desk, id, "hall")
+        :move_back => if move(desk, id, "annex").status() == 200 { joinings.push(title) }
+      }
+    }
+
+    for _ in 0..4 {
+      wait(15m, jumps: 15)
+      for id in ids { _ = release(desk, id) }
+    }
+
+    expect line_of(desk, "annex") == (0, 0, false) and status_of(desk, ids[2]) == "done"
+    var turn: Size = 0
+    for text in texts(Peers.printed, "annex") {
+      title: Text = text.cut(' ').0
+      turn += joinings[turn..].find(title) else panic("{text} is in another job's pile")
+    }
   })
 }
