@@ -24,7 +24,8 @@ Decided by the owner:
 - **There's no limit on all desks' pages together.** Uploads stop where the store stops them.
   README.md says what can fail at memory's very edge, despite rule 12, and how to cure it.
 - **A printer that misreports isn't held.** One that prints a page and answers 500, or says 404 of a
-  page that it has printed, makes no doubtful send, so it gets that page without limit.
+  page that it has printed, makes no doubtful send, so it gets that page without limit, and the
+  next job doesn't wait for it.
 
 ## Rules that must always hold
 1. I get the pages that I selected, in ascending order, once in each copy. If I select a page that
@@ -33,8 +34,8 @@ Decided by the owner:
    moved it if it's held. No page is skipped.
 3. A page that was confirmed is never sent to any printer again.
 4. A job's confirmed count never exceeds its page count times its copies, and never goes down.
-5. Nobody else's pages land in the middle of a pile, unless a moved or deleted job's page is printed
-   after the wait for it. A pile is what one stay in a printer's line has printed of my job.
+5. Nobody else's page lands in my pile, unless it's printed after the wait for it. A pile is what
+   one stay in a printer's line has printed of my job.
 6. A job that was accepted isn't lost, and no other desk can see it, move it or remove it. They see
    only its line's totals.
 7. A page counts as confirmed only if the printer that my job is on at the time acknowledged that
@@ -84,6 +85,12 @@ Decided by the owner:
   gives no more sends. A move or a change of count that repeats one gets the first reply too, and
   isn't made again.
 - A doubtful send isn't counted if the spooler stops before it has saved the result.
+- The wait after a doubtful send stalls a line even if it's empty, but not while the job itself is
+  first in it. That job may also start there again, if it's moved back and no other is ahead of it.
+- The wait after a doubtful send runs on while the spooler is stopped. One that follows a stop is
+  made even if the page was just about to go out. A send by a release from before this wait has none.
+- Setting the date forward can end a wait early.
+- A printer that keeps no record isn't sent a page while the disk is full or failing.
 - A refused job leaves the line, and the printer goes on to the next. Its `next` shows where it
   stopped.
 - A page that's on its way when its job is deleted may still be printed.

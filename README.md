@@ -63,15 +63,15 @@ or null once it's done.
      "page_count":7,"copies":2,"total":14,"confirmed":3,"next":{"page":7,"copy":1},
      "piles":[{"printer":"lobby","first":{"page":1,"copy":1},"count":3}],"unsure":[]}
 
-Its status is `queued` (behind another job, or a deleted one's page), `printing`, `interrupted`
-(it's being retried), `held` or `moving` (see below), `done`, or `refused` (the printer won't take
-its next page).
+Its status is `queued` (behind another job, or a page of one that has left the line), `printing`,
+`interrupted` (it's being retried), `held` or `moving` (see below), `done`, or `refused` (the
+printer won't take its next page).
 
 ## Moving a job
 
 To choose a printer, look at its line. `pages` is its jobs' unconfirmed pages, counting copies. It's
-`stalled` while its first job is `interrupted`, `held` or `moving`, or while it waits for a deleted
-job's page.
+`stalled` while its first job is `interrupted`, `held` or `moving`, or while it waits for a page of
+a job that has left it.
 
     {"name":"lobby","jobs":2,"pages":10,"stalled":true}
 
@@ -89,7 +89,8 @@ The errors, in order, are 404 for another desk's job, 400 `unknown_printer`, and
 To collect the paper, go through `piles`, which has one for each stay in a line in which a page was
 confirmed. `unsure` gains an entry such as `{"printer":"lobby","page":3,"copy":2}` when a move's
 wait ends by 405, 501 or the time limit. The job goes on at that page, so there may be a spare
-sheet, and it may land in the old printer's next job. Both lists are oldest first.
+sheet, which can land in the old printer's next job if it's printed after every wait for it. Both
+lists are oldest first.
 
 ## Changing a copy count
 
@@ -130,10 +131,18 @@ got no answer, or a 2xx that isn't its acknowledgment. After the third doubtful 
 one copy, its job is `held`. Nothing more is sent, and the jobs behind it wait, until its desk
 releases, moves or deletes it. Every other failure is retried without limit.
 
+A doubtful send may be printed late, so no other job starts on that printer for two minutes after
+it ends, even across a restart. The job itself goes on, and the wait holds however it leaves the
+line. The next job is `queued` meanwhile. If the spooler stops while a page may be on its way to a
+printer that keeps no record, the two minutes count from its next start, and that send isn't one of
+the page's three. A printer that keeps a record never has this wait.
+
 When a job is deleted, alone or with its account, its page is never sent again. If that page has had
 no final answer, the next job waits as `queued`. It starts once the printer acknowledges or refuses
 the page, or answers a question about it with 404, 405 or 501, and at most two minutes after the
-deletion. **A page that's printed after that wait can still land in the next job.**
+deletion, unless it's still waiting for a doubtful send.
+
+**A page that's printed after these two-minute waits can still land in another job's pile.**
 
 ## What's proved, and what isn't
 
@@ -145,7 +154,8 @@ is only tested, and so is which error it gets.
 
 A *try* is one attempt at a page: the question to the printer, and then the send if one is needed. A
 *turn* is a printer's entry in the job queue, which makes its next try. A job has *started* once it's
-first in line, unless its printer is still waiting for a deleted job's page.
+first in line, unless its printer is still waiting for a deleted job's page, or for another job's
+doubtful send.
 
 Proved, about which pages a job has:
 - A document is cut at its form feeds and nowhere else. No text is left out but line breaks at its
@@ -188,9 +198,15 @@ About holding and deleting:
   changes lines. A send isn't counted if the spooler stops before that report is saved.
 - No try picks a page whose saved tally is three, or any page behind it. That job stays held until
   its desk releases, moves or deletes it.
-- Deleting the job that's first in line saves its resume point as a page to wait for, unless the
-  printer has one already. While that's saved, no try picks a page for that printer, and no desk
-  can end the wait or extend it. When the wait ends is only tested.
+- Deleting a job that has started saves its resume point as a page to wait for. While that's saved,
+  no try picks a page for that printer, and no desk can end the wait or extend it. When the wait
+  ends is only tested.
+- Saving a doubtful send begins its printer's wait afresh, whatever has become of the job, and no
+  other answer begins or ends that wait. While it's saved, no try picks another job's page for that
+  printer, and no desk can end it. When it ends is only tested.
+- A page only goes to a printer that keeps no record once the call that saves a note of the send has
+  returned, and no other printer's send is noted. That the note becomes a wait after a stop, and
+  only then, is only tested.
 - A deleted job's text is listed for erasing in the same change, and stays listed until none of it
   is left in the table.
 
@@ -237,14 +253,14 @@ Only tested:
 - That the queue runs a printer's turns one at a time, under that printer's name, and saves each
   try's own report before it starts the next. "A confirmed page is never sent again", "nobody else's
   pages land in my pile", "at most three doubtful sends" and "a page only goes to another printer
-  after its wait" rest on that as well as on the proofs. If a printer keeps no record and prints
-  pages out of order, one that was sent twice can still land in the next job (see REVIEWS.md).
+  after its wait" rest on that as well as on the proofs.
 - That jobs survive and resume after kills, power losses, disk faults and dropped connections. A
   printer that keeps a record prints each page once. One that doesn't may print the page that was in
   doubt again.
 - That no page is started after SIGTERM, that a job is shown as `interrupted` when it is, and that
   two names for one address are refused. The proofs know a printer only by its name.
-- That a printer goes on after a release, a move or a deletion, and how long it waits for a page.
+- That a printer goes on after a release, a move, a deletion or a doubtful send, and how long it
+  waits for a page.
 - That a page isn't sent if its job is moved or deleted while the printer is asked about it.
 - That a new copy count outlasts a kill, works when memory is full, and is what the printer prints.
 - A line's totals, whether it's stalled, and that they give away nothing more.

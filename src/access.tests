@@ -1,7 +1,7 @@
 // These call every route as every kind of caller, starting from two desks that have jobs.
 import server/access_test { Customer }
 import server/request_search
-import server/scenarios { Peers, Reply, TestClient, set_peer }
+import server/scenarios { Peers, Reply, TestClient, set_peer, wait }
 import ./print_room {
   FakePrinters, await_status, log_in, move, post_form, release, set_copies, sign_up, with_server,
 }
@@ -31,6 +31,7 @@ fn set_up_customer(name: Str) -> Customer {
   await_status(owner, id, "held")
   expect release(owner, id).status() == 200
   await_status(owner, id, "done")
+  wait(2m)  // Otherwise annex would keep the next customer's job waiting.
   Customer { people: [owner], leavers: [(spare, spare.new_request("POST", "/logout", ""))] }
 }
 

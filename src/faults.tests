@@ -131,6 +131,26 @@ test "whatever fails as a job is deleted, its late page doesn't land in the next
   })
 }
 
+test "whatever fails during a send to a printer that keeps no record, it isn't in the next job" {
+  set_time_limit(5m)
+  with_server(() => {
+    Peers.remembers = false
+    Peers.lags["a"] = 20s
+    (ann, bo) = (sign_up("ann"), sign_up("bo"))
+    expect submit(bo, "ahead").status() == 201
+    expect submit(ann, "a").status() == 201
+    behind = submit(bo, document("b", 2)).text_at("id")
+    since = scenarios.checkpoint()
+    simulate(() => wait(1s))
+    wait(150s)
+    await_status(bo, behind, "done")
+
+    // A printer that takes a page and answers 500 has made no doubtful send, as NOTES.md says.
+    if since.was_logged("answered 500") { return }
+    expect texts(Peers.printed).last_items(3) == ["a", "b 1", "b 2"] and Peers.delayed.is_empty()
+  })
+}
+
 test "whatever fails as a job is moved, each page is printed once, and its piles say where" {
   set_time_limit(5m)
   with_server(() => {

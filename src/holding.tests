@@ -1,6 +1,8 @@
 // Scenes about doubtful sends, and the jobs that they hold. Annex keeps no record, and lobby does.
 import tasks
-import server/scenarios { Peers, becomes_true, kill, power_loss, set_disk_fault, start, wait }
+import server/scenarios {
+  Peers, becomes_true, kill, power_loss, set_disk_fault, set_peer, start, wait,
+}
 import ./print_room {
   FakePrinters, Handling, await_status, document, release, sign_up, status_of, submit, texts,
   with_server,
@@ -137,11 +139,15 @@ test "while a doubtful send can't be counted, nothing more is sent" {
   with_server(() => {
     Peers.scripts["a"] = never_acknowledges
     ann = sign_up("ann")
+    set_peer("annex", :slow(2s))
     id = submit(ann, "a", printer: "annex").text_at("id")
-    wait(500ms)
+
+    // The disk fills just before the second send, or while it's on its way.
+    (time, sends) = each((6s, 1), (8s, 2))
+    wait(time)
     set_disk_fault(:full)
     wait(10m)
-    expect Peers.sent.size == 2
+    expect Peers.sent.size == sends
 
     set_disk_fault(:ok)
     await_status(ann, id, "held")
@@ -149,7 +155,7 @@ test "while a doubtful send can't be counted, nothing more is sent" {
   })
 }
 
-test "deleting a held job, or its account, starts the job behind it" {
+test "deleting a held job, or its account, starts the job behind it after the wait" {
   with_server(() => {
     Peers.scripts["a"] = never_acknowledges
     (ann, bob) = (sign_up("ann"), sign_up("bob"))
@@ -158,6 +164,8 @@ test "deleting a held job, or its account, starts the job behind it" {
     second = submit(bob, "b", printer: "annex").text_at("id")
     wait(1m)
     expect ann.delete(each("/jobs/{first}", "/me")).status() == 204
+    wait(58s)
+    expect status_of(bob, second) == "queued"
     expect becomes_true(5s, () => status_of(bob, second) == "done")
     expect texts(Peers.sent, "annex") == ["a", "a", "a", "b"]
   })

@@ -53,13 +53,9 @@ test "the next job waits for two minutes after a doubtful send, and the job itse
     expect ann.get("/jobs/{id}").int_at("confirmed") == 2
 
     wait(30s)
-    match each(0..5) {
-      0 => {}
-      1 => move_clock(-1h)
-      n => {
-        stop(Stop.all[n - 2])
-        start([])
-      }
+    if each(false, true) {
+      stop(each(Stop.all))
+      start([])
     }
 
     check_wait(bob, behind, dropped_at)
@@ -89,6 +85,113 @@ test "if the spooler stops during a send, the next job waits for two minutes fro
     check_wait(bob, behind, started_at)
     anns_pages: List<Text> = ["a 1", "a 2"] + if last_act == "nothing" { ["a 2"] } else { [] }
     expect texts(Peers.printed, "annex") == anns_pages + bobs_pages
+  })
+}
+
+test "a send that a stop cuts off isn't one of its page's three" {
+  with_server(() => {
+    Peers.scripts["a"] = List.filled(3, :prints_and_stalls) + List.filled(9, :drops)
+    ann = sign_up("ann")
+    id = submit(ann, "a", printer: "annex").text_at("id")
+    for how in Stop.all {
+      wait(1s)
+      stop(how)
+      start([])
+    }
+
+    await_status(ann, id, "held")
+    expect Peers.sent.size == 3 + 3
+  })
+}
+
+test "a page that outlasts a shutdown is waited for, from the next start" {
+  with_server(() => {
+    Peers.lags["a"] = 1m
+    (ann, bob) = (sign_up("ann"), sign_up("bob"))
+    expect submit(ann, "a", printer: "annex").status() == 201
+    behind = submit(bob, document("b", 4), printer: "annex").text_at("id")
+    wait(1s)
+    stop(:sigterm)
+    wait(1h)
+    start([])
+    check_wait(bob, behind, scenarios.now())
+  })
+}
+
+test "the wait counts from the last doubtful send, even if the job is refused or the date set back" {
+  with_server(() => {
+    Peers.scripts["a"] = [:drops, :prints_and_answers(204)]
+    (ann, bob) = (sign_up("ann"), sign_up("bob"))
+    id = submit(ann, "a", printer: "annex").text_at("id")
+    behind = submit(bob, document("b", 4), printer: "annex").text_at("id")
+    wait(1100ms)
+    doubted_at = scenarios.now()
+    expect Peers.sent.size == 2
+    Peers.refused = "a"
+    await_status(ann, id, "refused")
+    wait(10s)
+    if each(false, true) { move_clock(-1h) }
+    check_wait(bob, behind, doubted_at)
+  })
+}
+
+test "a job that's kept waiting is queued, and the job that's waited for may come back meanwhile" {
+  with_server(() => {
+    Peers.scripts["a"] = [:drops]
+    (ann, bob) = (sign_up("ann"), sign_up("bob"))
+    id = submit(ann, "a", printer: "annex").text_at("id")
+    wait(500ms)
+    Peers.refused = "a"
+    await_status(ann, id, "refused")
+    Peers.refused = none
+    expect line_of(bob, "annex") == (0, 0, true)
+
+    ahead = submit(bob, "b", printer: "annex").text_at("id")
+    expect move(ann, id, "annex").text_at("status") == "queued"
+    wait(10s)
+    expect status_of(bob, ahead) == "queued" and status_of(ann, id) == "queued"
+    if each(false, true) {
+      expect move(bob, ahead, "hall").text_at("status") == "printing"
+    } else {
+      expect bob.delete("/jobs/{ahead}").status() == 204
+    }
+
+    expect becomes_true(3s, () => status_of(ann, id) == "done")
+    expect texts(Peers.printed, "annex") == ["a"] and line_of(bob, "annex") == (0, 0, true)
+    wait(2m)
+    expect line_of(bob, "annex") == (0, 0, false)
+  })
+}
+
+test "the next job doesn't wait if no send is in doubt, or the last was two minutes ago" {
+  with_server(() => {
+    (printer, page_count, page, handling) = each(
+      ("lobby", 2, 2, Handling.prints_and_drops),
+      ("annex", 2, 2, Handling.is_busy),
+      ("annex", 150, 1, Handling.prints_and_drops),
+    )
+
+    Peers.scripts["a {page}"] = [handling]
+    (ann, bob) = (sign_up("ann"), sign_up("bob"))
+    id = submit(ann, document("a", page_count), printer: printer).text_at("id")
+    behind = submit(bob, "b", printer: printer).text_at("id")
+    wait(1s * (page_count - 2) + 500ms)
+    expect status_of(ann, id) == "printing" and not line_of(bob, printer).2
+    await_status(ann, id, "done")
+    expect becomes_true(2s, () => status_of(bob, behind) == "done")
+  })
+}
+
+test "a restart makes no wait if no page is on its way, or the printer keeps a record" {
+  with_server(() => {
+    (printer, time) = each(("annex", 2s), ("lobby", 500ms))
+    ann = sign_up("ann")
+    expect submit(ann, "a", printer: printer).status() == 201
+    wait(time)
+    stop(each(Stop.all))
+    start([])
+    id = submit(ann, "b", printer: printer).text_at("id")
+    expect becomes_true(2s, () => status_of(ann, id) == "done")
   })
 }
 

@@ -99,13 +99,14 @@ pub shared type FakePrinters {
   pub refused: Text? = none,
   pub sent: List<Arrival> = [],
   pub printed: List<Arrival> = [],
-  pub delayed: List<(Arrival, Moment)> = [],
+  pub delayed: List<(Arrival, MonotonicTime)> = [],
 }
 
 pub FakePrinters is Peers {
   fn respond(edit self, request: PeerRequest) -> FakeResponse {
     [method, "pages", id] = request.route else return FakeResponse { status: 404 }
-    @print_delayed(request.at)
+    now = Clock.monotonic()  // A printer takes no longer if the date is set back.
+    @print_delayed(now)
     acknowledgment = FakeResponse { body: json.object().put("printed", id).finish() }
     keeps_record = @remembers and @forgetful != request.peer
     is_known = keeps_record and @printed.any(page => page.is_at(request.peer, id))
@@ -122,14 +123,14 @@ pub FakePrinters is Peers {
     @sent.push(page)
     if @refused == page.text { return FakeResponse { status: 422 } }
     if @delays.get(page.text) is some(delay) {
-      @delayed.push((page, request.at + delay))
+      @delayed.push((page, now + delay))
       return FakeResponse { status: 202 }
     }
 
     handling = @next_handling(page.text)
     lag = @lags.swap_remove(page.text)
     if not is_known and handling is not :drops | :is_busy {
-      if lag is some(time) { @delayed.push((page, request.at + time)) } else { @printed.push(page) }
+      if lag is some(time) { @delayed.push((page, now + time)) } else { @printed.push(page) }
     }
 
     match handling {
@@ -143,7 +144,7 @@ pub FakePrinters is Peers {
 }
 
 // The printers only act when they're called, so each call first catches up with the time.
-fn FakePrinters.print_delayed(edit self, now: Moment) {
+fn FakePrinters.print_delayed(edit self, now: MonotonicTime) {
   for (page, due) in @delayed {
     if due <= now { @printed.push(page) }
   }

@@ -55,14 +55,17 @@ spec fn leaves_doubt(reply: web.SendResult, id: Str) -> Bool {
 }
 
 // Has the page printed, unless it already has been. `id` has to be the same at every try. The page
-// has `size` bytes, and may not fit in memory, so `read_piece` gives a few from each offset. This
-// fails if the printer gives no final answer, unless the send is doubtful. It also fails if the
-// page is no longer wanted when it's about to go out.
+// has `size` bytes, and may not fit in memory, so `read_piece` gives a few from each offset. If the
+// printer keeps no record, `note_send` is called before the page goes out.
+//
+// This fails if the printer gives no final answer, unless the send is doubtful. It also fails if
+// the page is no longer wanted when it's about to go out.
 pub fn Printer.deliver(
   self,
   id: Str,
   size: Size,
   read_piece: fn(Size) -> List<u8> fails error.Error,
+  note_send: fn() fails error.Error,
   is_wanted: fn() -> Bool,
 ) -> Answer {
   // It answers `printed` exactly when the printer has acknowledged this id.
@@ -110,6 +113,7 @@ pub fn Printer.deliver(
   // Neither leaves a trace here, so every try begins by asking.
   record = @ask(id)
   if record is :printed { return :printed }
+  if record is :not_kept { note_send() }
 
   // A shutdown may have begun during the question, and may not leave time for an acknowledgment.
   if serving.is_shutting_down() { fail error.other("page {id} waits for the next start") }

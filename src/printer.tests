@@ -23,7 +23,7 @@ fn deliver_with(replies: [Str]) -> (Answer?, List<Text>) {
     () => {
       _ = tasks.sleep(10ms)  // so that the printer is listening
       printer = Printer("http://printer:631")
-      some(printer.deliver("j-1-7", page.size, read_piece, () => true)) catch _ { none }
+      some(printer.deliver("j-1-7", page.size, read_piece, () => {}, () => true)) catch _ { none }
     },
   )
 

@@ -91,7 +91,7 @@ pub fn of(state: State, key: JobKey) -> Report {
       and not state.is_moving(key))
   claim (result.status is :moving) == state.is_moving(key)
   claim if result.status is :printing {
-    state.is_first(key, result.printer) and state.strays.row(result.printer) is none
+    state.is_first(key, result.printer) and not state.keeps_out(key, result.printer)
   }
 
   job = state.jobs.get(key) else panic("the caller has found the job")
@@ -150,7 +150,7 @@ pub fn of_line(state: State, printer_name: Str) -> LineReport {
 }
 
 fn is_stalled(state: State, printer_name: Str) -> Bool {
-  if state.strays.has(printer_name) { return true }
+  if state.awaits_page(printer_name) { return true }
   key = state.first_in_line(printer_name) else return false
   job = state.jobs.get(key) else panic("a job that's in line exists")
   status_of(job, is_first: true) is :interrupted | :held | :moving

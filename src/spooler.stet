@@ -4,8 +4,9 @@
 // first job in that printer's line, and the change that saves the answer adds the next turn. So
 // only one page is on its way to a printer at a time, and nothing but the saved count says which
 // comes next. Resuming after a restart is then no different from going on. A printer whose first
-// job is held has no work, and one with a stray or a moving job spends its turn waiting for that
-// page. So a job that has started only leaves its line between turns, with nothing on its way.
+// job is held has no work. One with a stray or a moving job spends its turn waiting for that page,
+// and so does one whose doubtful send was of a job that has left. So a job that has started only
+// leaves its line between turns, with nothing on its way.
 import error
 import serving
 import tasks
@@ -19,7 +20,7 @@ import ./printer { Answer }
 import ./printers
 import ./progress { Place }
 import ./sheets { Sheet }
-import ./state { JobKey, State, Stray, database }
+import ./state { Doubt, JobKey, State, Stray, database }
 import ./texts
 
 // A turn's owner and its value are both the printer's name.
@@ -65,11 +66,11 @@ fn next_sheet(state: State, printer_name: Str) -> Sheet? {
   claim if result is some(sheet) { state.doubtful_sends(sheet.job) < 3 }
   claim if result is some(sheet) { state.resumes_at(sheet) }
   claim if result is some(sheet) { not state.is_moving(sheet.job) }
-  claim if state.strays.row(printer_name) is none {
-    result is not none or state.is_at_rest(printer_name) or state.awaits_move(printer_name)
-  } else {
-    result is none
-  }
+  claim if result is some(sheet) { not state.keeps_out(sheet.job, printer_name) }
+  claim result is not none
+    or state.is_at_rest(printer_name)
+    or state.awaits_move(printer_name)
+    or state.keeps_first_out(printer_name)
 
   (key, _) = try state.job_to_print(printer_name)
   state.next_sheet_of(key)
@@ -115,6 +116,7 @@ fn take_turn(turn: jobs.Job<Text>) -> Outcome? {
       })
   }
 
+  doubt_open_send(turn.value)
   if database.state().strays.get(turn.value) is some(stray) {
     await_stray(turn.value, stray)
     return none
@@ -125,9 +127,16 @@ fn take_turn(turn: jobs.Job<Text>) -> Outcome? {
     return Outcome { job: awaited.job, place: awaited.place, answer: fate }
   }
 
+  if database.state().doubts.get(turn.value) is some(doubt)
+      and (database.state().awaits_page(turn.value) or time_left(doubt.since) <= 0s) {
+    await_doubt(turn.value, doubt)
+    return none
+  }
+
   if turn.earlier_tries == 0 { pause_if_in_doubt(turn.value) }
   sheet = try next_sheet(database.state(), turn.value)
   answer = forward(turn.value, sheet) catch e {
+    close_open_send(turn.value)
     if is_withdrawn(sheet.job) { return none }
     note_interruption(sheet.job)
     fail e  // The queue tries the turn again, after a wait.
@@ -137,6 +146,9 @@ fn take_turn(turn: jobs.Job<Text>) -> Outcome? {
 }
 
 const max_page_wait = 2m
+
+// The date may have been set back since the wait began.
+fn time_left(since: Moment) -> Duration { min(since + max_page_wait - Clock.now(), max_page_wait) }
 
 // Asks about the page until the printer is done with it or the time is up.
 fn await_page(printer_name: Str, sheet: Sheet, since: Moment) -> Answer {
@@ -156,9 +168,7 @@ fn await_page(printer_name: Str, sheet: Sheet, since: Moment) -> Answer {
     fate is none or (succeeds and fate == result)
   }
 
-  // The date may have been set back since the wait began.
-  time_left = min(since + max_page_wait - Clock.now(), max_page_wait)
-  tasks.limit_waits(time_left, () => {
+  tasks.limit_waits(time_left(since), () => {
     while not tasks.is_canceled() {
       if printers.find(printer_name) is some(target) and target.fate_of(sheet.id()) is some(fate) {
         return fate
@@ -180,6 +190,48 @@ fn await_stray(printer_name: Str, stray: Stray) {
   })
 }
 
+// The printer can't be asked, so this waits out the time, unless the job itself is first in line.
+fn await_doubt(printer_name: Str, doubt: Doubt) {
+  deadline = Clock.monotonic() + time_left(doubt.since)
+  while Clock.monotonic() < deadline {
+    if not database.state().awaits_page(printer_name) { return }
+    pause = min(deadline - Clock.monotonic(), 1s)
+    if serving.is_shutting_down() or tasks.sleep(pause) is :canceled {
+      fail error.other("the wait goes on at the next try")
+    }
+  }
+
+  database.change(rules.no_caller(), (state, tx) => {
+    tx.allow_when_full()
+    state.forget_doubt(printer_name)
+  })
+}
+
+fn open_send(printer_name: Str, key: JobKey) {
+  database.change(rules.no_caller(), (state, tx) => {
+    tx.allow_when_full()
+    state.open_send(printer_name, key)
+  })
+}
+
+// A try that fails has made no doubtful send.
+fn close_open_send(printer_name: Str) {
+  if not database.state().open_sends.has(printer_name) { return }
+  database.change(rules.no_caller(), (state, tx) => {
+    tx.allow_when_full()
+    state.close_send(printer_name)
+  })
+}
+
+// A send that's open as a turn begins was cut off, as by a kill, and its page may be on its way.
+fn doubt_open_send(printer_name: Str) {
+  key = database.state().open_sends.get(printer_name) else return
+  database.change(rules.no_caller(), (state, tx) => {
+    tx.allow_when_full()
+    state.doubt_send(printer_name, key, tx.now)
+  })
+}
+
 // A doubtful send ends its turn as an answer does, so that nothing more is sent until it has been
 // counted. But the queue only waits after a failure, so the next turn does that itself.
 fn pause_if_in_doubt(printer_name: Str) {
@@ -196,11 +248,11 @@ fn note_interruption(key: JobKey) {
 
 fn forward(printer_name: Str, sheet: Sheet) -> Answer {
   // It sends this sheet's id and text to the printer of this name.
-  claim before printer.Printer.deliver(_, id, _, _, _) { id == sheet.id() }
-  claim before printer.Printer.deliver(_, _, size, _, _) { size == sheet.page.span.size() }
+  claim before printer.Printer.deliver(_, id, _, _, _, _) { id == sheet.id() }
+  claim before printer.Printer.deliver(_, _, size, _, _, _) { size == sheet.page.span.size() }
   claim before read_piece(wanted, _) { identical(wanted, sheet) }
 
-  claim before printer.Printer.deliver(target, _, _, _, _) {
+  claim before printer.Printer.deliver(target, _, _, _, _, _) {
     last printers.find(name) returned some(found)
       and name == printer_name
       and identical(found, target)
@@ -209,6 +261,15 @@ fn forward(printer_name: Str, sheet: Sheet) -> Answer {
   // The page only goes out if its job was still wanted.
   claim before printer.Printer.send(_, _, _, _, _) {
     last is_wanted(key) returned true and key == sheet.job
+  }
+
+  // Its send is saved first if the printer keeps no record, and only then.
+  claim before open_send(name, key) {
+    name == printer_name and key == sheet.job and last printer.Printer.ask returned :not_kept
+  }
+
+  claim before printer.Printer.send(_, _, _, _, _) {
+    last printer.Printer.ask returned :not_sent or last open_send returned _
   }
 
   // It does so once, and passes on the printer's answer.
@@ -220,8 +281,13 @@ fn forward(printer_name: Str, sheet: Sheet) -> Answer {
   claim if printer.Printer.deliver returned _ { succeeds }
 
   target = printers.find(printer_name) else fail error.other("{printer_name} is no longer listed")
-  size = sheet.page.span.size()
-  target.deliver(sheet.id(), size, offset => read_piece(sheet, offset), () => is_wanted(sheet.job))
+  target.deliver(
+    sheet.id(),
+    sheet.page.span.size(),
+    read_piece: offset => read_piece(sheet, offset),
+    note_send: () => open_send(printer_name, sheet.job),
+    is_wanted: () => is_wanted(sheet.job),
+  )
 }
 
 // Whether the job has been deleted or is moving, so that none of its pages may be started.
@@ -318,9 +384,23 @@ fn save(edit state: State, edit tx: Tx, printer_name: Text, outcome: Outcome?) {
         and reported.answer is :printed | :refused)
   }
 
+  // Each doubtful send begins the printer's wait afresh, even if its job has been deleted, and no
+  // other answer begins or ends one.
+  claim if outcome is some(reported) and reported.answer is :doubtful {
+    state.doubts.row(printer_name) is some(doubt)
+      and doubt.job == reported.job
+      and doubt.since == old tx.now
+  } else {
+    state.doubts.row(printer_name) == (old state).doubts.row(printer_name)
+  }
+
   // A printer that still has work isn't left idle.
   claim wake(_, printer_name) called
-    or (state.is_at_rest(printer_name) and state.strays.row(printer_name) is none)
+    or (state.is_at_rest(printer_name)
+      and state.strays.row(printer_name) is none
+      and if state.doubts.row(printer_name) is some(doubt) {
+        state.is_first(doubt.job, printer_name)
+      })
 
   tx.allow_when_full()  // The paper has been used already.
 
@@ -330,6 +410,11 @@ fn save(edit state: State, edit tx: Tx, printer_name: Text, outcome: Outcome?) {
     }
 
     if answer is :printed | :refused { state.forget_stray(printer_name, key) }
+    if answer is :doubtful {
+      state.doubt_send(printer_name, key, tx.now)
+    } else {
+      state.close_send(printer_name)
+    }
   }
 
   // The queue has already removed the turn that's ending.

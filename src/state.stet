@@ -231,6 +231,10 @@ pub DocumentIndexes is store.Indexes<JobKey, Document> {
 // it had gone out, so it may still be printed, and the printer's other jobs wait.
 pub data Stray { sheet: Sheet, deleted_at: Moment }
 
+// A printer that keeps no record may yet print a doubtful send of this job, so no other job starts
+// there for a while. `since` is when the latest such send ended.
+pub data Doubt { job: JobKey, since: Moment }
+
 // A deleted job whose text is still in `State.chunks`, and when to erase more of it.
 pub data Erasure { due: Moment }
 
@@ -241,12 +245,16 @@ pub ErasureIndexes is store.Indexes<JobKey, Erasure> {
 }
 
 // Only this module edits the tables, so the methods below are all that a change can do to them.
+// `open_sends` has the job whose page is going out, for each printer that keeps no record. It's
+// saved first, so that the next start knows of a send whose result was never saved.
 pub type State {
   pub readonly jobs: store.Table<JobKey, Job, store.InMemory, JobIndexes> = store.Table(),
   pub readonly documents: store.Table<JobKey, Document, store.InMemory, DocumentIndexes> =
     store.Table(),
   pub readonly chunks: texts.Chunks = store.Table(),
-  pub readonly strays: store.Table<Text, Stray> = store.Table(),  // by the printer's name
+  pub readonly strays: store.Table<Text, Stray> = store.Table(),       // by the printer's name
+  pub readonly open_sends: store.Table<Text, JobKey> = store.Table(),  // by the printer's name
+  pub readonly doubts: store.Table<Text, Doubt> = store.Table(),       // by the printer's name
   pub readonly erasures: store.Table<JobKey, Erasure, store.InMemory, ErasureIndexes> =
     store.Table(),
 }
@@ -280,7 +288,7 @@ pub fn State.remove_job(edit self, key: JobKey, now: Moment) {
   // A job that was ahead of all the others leaves its resume point as its printer's stray.
   claim if (old @jobs).row(key) is some(job)
       and (old self).is_only_first(key, job.printer)
-      and (old @strays).row(job.printer) is none {
+      and not (old self).keeps_out(key, job.printer) {
     @strays.row(job.printer) is some(stray)
       and (old self).resumes_at(stray.sheet)
       and stray.sheet.job == key
@@ -318,6 +326,20 @@ pub fn State.erase_some(edit self, key: JobKey) {
 pub fn State.forget_stray(edit self, printer_name: Str, key: JobKey) {
   if @strays.get(printer_name)?.sheet.job == key { @strays.remove(printer_name) }
 }
+
+pub fn State.open_send(edit self, printer_name: Str, key: JobKey) {
+  @open_sends.put(printer_name, key)
+}
+
+pub fn State.close_send(edit self, printer_name: Str) { @open_sends.remove(printer_name) }
+
+// Closes a send that may yet be printed, and begins the printer's wait afresh.
+pub fn State.doubt_send(edit self, printer_name: Str, key: JobKey, now: Moment) {
+  @close_send(printer_name)
+  @doubts.put(printer_name, Doubt { job: key, since: now })
+}
+
+pub fn State.forget_doubt(edit self, printer_name: Str) { @doubts.remove(printer_name) }
 
 pub spec fn State.confirmed(self, key: JobKey) -> Int { @jobs.row(key)?.progress.confirmed else 0 }
 
@@ -403,7 +425,7 @@ pub fn State.move_job(edit self, key: JobKey, destination: Str, ticket: Str, now
 
   // It waits if its printer is working on it, and moves at once if it's queued or refused.
   claim if succeeds and (old @jobs).row(key) is some(job) {
-    if not (old self).is_first(key, job.printer) or (old @strays).row(job.printer) is not none {
+    if not (old self).is_first(key, job.printer) or (old self).keeps_out(key, job.printer) {
       not @is_moving(key)
     } else {
       @is_moving(key) or not (old self).is_only_first(key, job.printer)
@@ -447,14 +469,13 @@ pub fn State.set_copies(edit self, key: JobKey, copies: Copies) {
   // its confirmed pages is refused unless it's queued, and a lower one always is.
   claim if (old @jobs).row(key) is some(job) {
     spec pages_left = job.progress.page_count * copies - job.progress.confirmed
-    spec has_no_stray = (old @strays).row(job.printer) is none
     if job.progress.next() is none or pages_left < 0 {
       fails
     } else if pages_left > 0 {
       succeeds
     } else if job.trouble is some(:refused) {
       fails
-    } else if has_no_stray and (old self).is_first(key, job.printer) {
+    } else if (old self).is_first(key, job.printer) and not (old self).keeps_out(key, job.printer) {
       fails or not (old self).is_only_first(key, job.printer)
     } else {
       succeeds
@@ -487,9 +508,24 @@ pub fn State.set_copies(edit self, key: JobKey, copies: Copies) {
   @jobs.put(key, job)
 }
 
-// Whether this printer may have been sent the job's resume point. A job behind a stray is queued.
+// Whether this printer may have been sent the job's resume point. A job that it keeps out is
+// queued.
 fn State.has_started(self, key: JobKey, printer_name: Str) -> Bool {
-  @first_in_line(printer_name) == key and not @strays.has(printer_name)
+  claim if result { not @keeps_out(key, printer_name) }
+
+  @first_in_line(printer_name) == key and not @awaits_page(printer_name)
+}
+
+// Whether this printer is waiting for a deleted job's page, or for a doubtful send of another job.
+pub spec fn State.keeps_out(self, key: JobKey, printer_name: Str) -> Bool {
+  @strays.row(printer_name) is not none
+    or (@doubts.row(printer_name) is some(doubt) and doubt.job != key)
+}
+
+// Whether this printer's line is waiting for a page of a job that has left it.
+pub fn State.awaits_page(self, printer_name: Str) -> Bool {
+  @strays.has(printer_name)
+    or (@doubts.get(printer_name) is some(doubt) and @first_in_line(printer_name) != doubt.job)
 }
 
 // Whether this job is for this printer, and is neither done nor refused.
@@ -554,23 +590,30 @@ pub spec fn State.awaits_move(self, printer_name: Str) -> Bool {
   any key: JobKey { @is_first(key, printer_name) and @is_moving(key) }
 }
 
-// Returns the job that's first in this printer's line, unless it's held, moving or behind a stray.
-pub fn State.job_to_print(self, printer_name: Str) -> (JobKey, Job)? {
-  claim if @strays.row(printer_name) is none {
-    result is not none or @is_at_rest(printer_name) or @awaits_move(printer_name)
-  } else {
-    result is none
+// Whether this printer keeps out the job that's first in its line.
+pub spec fn State.keeps_first_out(self, printer_name: Str) -> Bool {
+  any key: JobKey {
+    @is_first(key, printer_name) and @keeps_out(key, printer_name)
   }
+}
+
+// Returns the job that's first in this printer's line, unless it's held, moving or kept out.
+pub fn State.job_to_print(self, printer_name: Str) -> (JobKey, Job)? {
+  claim result is not none
+    or @is_at_rest(printer_name)
+    or @awaits_move(printer_name)
+    or @keeps_first_out(printer_name)
 
   claim if result is some((key, job)) {
     @is_first(key, printer_name)
+      and not @keeps_out(key, printer_name)
       and @jobs.row(key) == job
       and job.doubtful_sends < 3
       and job.move is none
   }
 
-  if @strays.has(printer_name) { return none }
   key = try @first_in_line(printer_name)
+  if @awaits_page(printer_name) { return none }
   job = @jobs.get(key) else panic("a job that's in line exists")
   if job.is_held() or job.move is not none { none } else { (key, job) }
 }
@@ -586,7 +629,7 @@ pub fn State.moving_job(self, printer_name: Str) -> (JobKey, Move)? {
 }
 
 pub fn State.has_work(self, printer_name: Str) -> Bool {
-  @strays.has(printer_name)
+  @awaits_page(printer_name)
     or @job_to_print(printer_name) is not none
     or @moving_job(printer_name) is not none
 }
@@ -628,7 +671,8 @@ pub fn State.batch_to_remove(self, member_id: Str) -> List<JobKey> {
   claim every key in result { key.0 == member_id }
 
   // A new table won't compile until it's listed.
-  State { jobs: _, documents: _, chunks: _, strays: _, erasures: _ } = self
+  State { jobs: _, documents: _, chunks: _, strays: _, open_sends: _, doubts: _, erasures: _ } =
+    self
   @jobs.all().under(member_id).limit(max_jobs_removed).keys()
 }
 
@@ -639,7 +683,7 @@ pub State is saved_state.Stored {
   // This runs after every change. If a rule is broken, nothing is saved.
   fn rules(before: State, after: State, edit tx: Tx) {
     // A new table won't compile until it's listed here.
-    State { jobs, documents, chunks, strays, erasures } = after
+    State { jobs, documents, chunks, strays, open_sends, doubts, erasures } = after
 
     own_jobs = jobs.all_changes(before.jobs, ((desk, _), was, now) => {
       desk == tx.user_id or (was is not none and now is not none)
@@ -759,6 +803,13 @@ pub State is saved_state.Stored {
 
     kept_strays = tx.keeps_rule("a stray stays as it is until the spooler forgets it", strays_stay)
     proved require kept_strays
+
+    // So however a job leaves its line, the wait for its doubtful sends goes on.
+    doubts_stay = open_sends.all_changes(before.open_sends, (_, _, _) => tx.user_id == "")
+      and doubts.all_changes(before.doubts, (_, _, _) => tx.user_id == "")
+
+    kept_doubts = tx.keeps_rule("only the spooler begins or ends the wait for a send", doubts_stay)
+    proved require kept_doubts
 
     jobs_have_documents = jobs.all_changes(before.jobs, (key, was, now) => {
       if now is none { not documents.has(key) } else { was is not none or documents.has(key) }

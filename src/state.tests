@@ -330,6 +330,22 @@ test "a stray stays as it is until the spooler forgets it" {
   }
 }
 
+test "only the spooler begins or ends the wait for a send" {
+  key: JobKey = ("ann", "0")
+  var before = State {}
+  before.doubt_send("lobby", key, Moment.epoch())
+  before.open_send("lobby", key)
+  act = each(0..4)
+  for user_id in ["", "ann"] {
+    expect is_allowed_from(before, user_id, state => match act {
+      0 => state.open_send("hall", key)
+      1 => state.close_send("lobby")
+      2 => state.doubt_send("hall", key, Moment.epoch())
+      else => state.forget_doubt("lobby")
+    }) == (user_id == "")
+  }
+}
+
 test "a job keeps the document that it came with" {
   expect not is_allowed("ann", state => state.documents.remove(("ann", "0")))
   expect not is_allowed("ann", state => state.jobs.remove(("ann", "0")))

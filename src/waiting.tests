@@ -245,6 +245,9 @@ test "a held job leaves a printer that keeps no record at once, with its page li
     expect move(ann, id, "lobby").text_at("status") == "moving"
     wait(3s)
     expect texts(Peers.sent) == ["a 2", "a 3"]
+    wait(55s)  // The next job still waits for two minutes from the last doubtful send.
+    expect texts(Peers.sent, "annex") == ["a 1", "a 2", "a 2", "a 2"]
+    wait(3s)
     expect texts(Peers.sent, "annex") == ["a 1", "a 2", "a 2", "a 2", "b 1"]
     expect ann.get("/jobs/{id}").json_at("unsure") == `[{"printer":"annex","page":2,"copy":1}]`
   })
