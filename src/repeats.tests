@@ -1,6 +1,6 @@
 // Scenes about a release, a move or a change of count that's repeated under its idempotency key.
 // Annex keeps no record.
-import server/scenarios { Peers, TestClient, day, kill, start, wait }
+import server/scenarios { Peers, Reply, TestClient, day, kill, start, wait }
 import ./print_room {
   FakePrinters, await_status, error_of, move, release, set_copies, sign_up, submit, texts,
   with_server,
@@ -57,5 +57,62 @@ test "a move isn't made again a day later" {
     job = ann.get("/jobs/{id}")
     expect job.text_at("status") == "refused" and job.text_at("printer") == "annex"
     expect texts(Peers.sent, "hall") == ["a"]
+  })
+}
+
+type Few = Int where 1 <= it <= 3
+type Tray = lobby | annex
+type Ask = release | move(Tray) | copies(Few) | delete
+data Step { ask: Ask, key: Few?, is_next_day: Bool, restarts: Bool }
+
+fn send(desk: TestClient, id: Str, ask: Ask) -> Reply {
+  match ask {
+    :release => release(desk, id)
+    :move(printer) => move(desk, id, printer.name)
+    :copies(count) => set_copies(desk, id, count)
+    :delete => desk.delete("/jobs/{id}")
+  }
+}
+
+// No printer keeps a record or acknowledges the page, so the job is held again after each request.
+test "whatever a desk has asked of its job, and whenever, a key that has worked changes nothing" (
+  steps: [Step; 6],
+) {
+  set_time_limit(5m)
+  with_server(() => {
+    Peers.remembers = false
+    Peers.scripts["a"] = List.filled(100, :drops)
+    ann = sign_up("ann")
+    id = submit(ann, "a").text_at("id")
+    wait(10s)
+
+    // Each key that has worked, with its request and its reply.
+    var used = Map<Few, (Ask, Text)>()
+    for step in steps[..] + steps {
+      if step.is_next_day { wait(25h, jumps: 3) }
+      if step.restarts {
+        kill()
+        start([])
+      }
+
+      desk = if step.key is some(key) { keyed(ann, "key{key}") } else { ann }
+      (before, sends) = (ann.get("/jobs/{id}").body, Peers.sent.size)
+      if step.key is some(key) and used.get(key) is some((first_ask, first_reply)) {
+        reply = send(desk, id, step.ask)
+        expect if step.ask == first_ask {
+          reply.status() == 200 and (reply.body == first_reply or reply.body == before)
+        } else {
+          error_of(reply) == "409 key_reused"
+        }
+
+        wait(10s)
+        expect ann.get("/jobs/{id}").body == before and Peers.sent.size == sends
+      } else if step.ask is not :delete {
+        reply = send(desk, id, step.ask)
+        expect reply.status() == 200 or (step.ask is :move(_) and reply.contains("same_printer"))
+        if reply.status() == 200 and step.key is some(key) { used[key] = (step.ask, reply.body) }
+        wait(3m)
+      }
+    }
   })
 }
