@@ -56,6 +56,7 @@ Decided by the owner:
 17. Changing the count never skips a page, or changes the order of a line.
 18. My accepted job is printed when its printer is ready, even if that closes connections or memory
     is full.
+19. A repeat of a request that's remembered changes nothing.
 
 ## Other rules
 - A selection may have spaces, overlaps and any order. Page 0, a backward range such as 5-3 and an
@@ -73,7 +74,7 @@ Decided by the owner:
 - A deleted job's text is erased in the background, and doesn't count toward a quota meanwhile.
   If the job had started, that begins after two minutes, so that a page on its way arrives whole.
   The text may then stay in the store's files for up to a day.
-- An idempotency key lasts as long as its job. A repeat gets that job as it is now, and one with
+- An upload's idempotency key lasts as long as its job. A repeat gets that job as it is now, and one with
   another document or selection gets 409. So does one with another printer or copy count than the
   upload first gave, whatever the job has now.
 - The server doesn't start if two printers have one address. It can't tell if two different
@@ -81,9 +82,11 @@ Decided by the owner:
 - A desk may have 100 event streams open, and gets 429 for another.
 - An interrupted job is retried for as long as it takes, at most 10 s apart, and the jobs behind it
   wait. That includes one whose printer is no longer listed, or whose document can't be read.
-- A released job is `printing`. A release that repeats an idempotency key gets the first reply, and
-  gives no more sends. A move or a change of count that repeats one gets the first reply too, and
-  isn't made again.
+- A released job is `printing`.
+- A release, a move or a change of count is a repeat only if its key, path, query and body are the
+  same, byte for byte. An empty key is no key, and a request that failed doesn't use its key up.
+- Deleting a job under one of the keys that it keeps gets 409 `key_reused`, as any other request does.
+- After a day, such a key may be used again about another job.
 - A doubtful send isn't counted if the spooler stops before it has saved the result.
 - The wait after a doubtful send stalls a line even if it's empty, but not while the job itself is
   first in it. That job may also start there again, if it's moved back and no other is ahead of it.

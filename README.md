@@ -109,6 +109,15 @@ The errors, in order, are 404 for another desk's job, 400 for anything but a who
 So the lowest count that a job takes is the `copy` in its `next`. A `queued` job that's at the start
 of a copy may also drop that one, and is then `done`.
 
+## Repeating a request
+
+Send an `idempotency-key` header with a release, a move or a change of count, and a repeat of it
+isn't made again. For a day it gets the first reply, and after that 200 with the job as it is now.
+Another request about that job under the same key gets 409 `key_reused`.
+
+**A job keeps the keys of its latest 20 such requests that succeeded.** An older key only lasts for
+its day, and so does one that was sent before the upgrade that added this.
+
 ## What a printer has to do
 
 A page's id is `JOB-COPY-PAGE`, and is the same at every try. Its acknowledgment is a 200 or a 201
@@ -231,6 +240,10 @@ About changing a copy count:
   other case the job gets that count.
 - The resume point stays where it is, unless every page of the new count is confirmed. No job joins
   a line or changes its place in one, and only a job that's now done leaves it.
+
+About repeats:
+- Only its own desk changes a job's list of keys while the job exists, and the list is erased with
+  its text. That it has the latest 20, and that a repeat isn't made again, is only tested.
 
 About what a desk can do and see:
 - Only its own desk adds or removes a job, and no desk edits one, except to release its own held

@@ -5,12 +5,14 @@ import multipart
 import sha256
 import server/http { Created, Request, Response, SignedIn }
 import server/jobs
+import server/marks
 import server/saved_state { Tx }
 import server/verbs { Verbs }
 import ./access
 import ./order
 import ./printers
 import ./progress { Copies, Progress }
+import ./repeats
 import ./report { LineReport, Report }
 import ./spooler
 import ./state { CopiesRefusal, Document, Job, JobKey, MoveRefusal, State, UploadKey, database }
@@ -188,13 +190,42 @@ fn list(caller: SignedIn<Text>, request: Request, query: ListQuery) -> JobList {
   })
 }
 
-fn release(caller: SignedIn<Text>, request: Request, id: Str) -> Response {
+// Makes a change to one of the caller's jobs, unless the request is a repeat, and reports on the
+// job. For a day, the library answers a repeat itself, with the first reply.
+inline fn change_job(
+  caller: SignedIn<Text>,
+  request: Request,
+  id: Str,
+  sent: http.Body,
+  change: pure fn(edit State, edit Tx, JobKey) fails error.Error allowing marks.InTx,
+) -> Response {
+  keyed = repeats.identify(request, sent.bytes)
   database.write(request, caller, (state, tx) => {
-    tx.allow_when_full()  // The jobs behind it are waiting too.
+    tx.allow_when_full()  // The printing goes on, and other jobs may be waiting behind this one.
     key = access.writer_for(tx).find(state, id)
+    if state.is_repeat(key, keyed) {
+      tx.rollback()  // Otherwise the library would give this reply to the next day's repeats.
+    } else {
+      change(edit state, edit tx, key)
+      if keyed is some(new) { state.remember(key, new) }
+    }
+
+    http.json_of(200, report.of(state, key))
+  }) catch e {
+    // The library may have seen the key since, in a request about another job.
+    if e.code != "key_reused" { fail e }
+    database.read(request, state => {
+      key = access.viewer_for(caller).key(id)
+      if not state.jobs.has(key) or not state.is_repeat(key, keyed) { fail e }
+      http.json_of(200, report.of(state, key))
+    })
+  }
+}
+
+fn release(caller: SignedIn<Text>, request: Request, id: Str, sent: http.Body) -> Response {
+  change_job(caller, request, id, sent, (state, tx, key) => {
     printer = state.release(key) else fail error.conflict("That job isn't held.", code: "not_held")
     spooler.wake(edit tx, printer)
-    http.json_of(200, report.of(state, key))
   })
 }
 
@@ -204,12 +235,11 @@ fn move(
   caller: SignedIn<Text>,
   request: Request,
   id: Str,
+  sent: http.Body,
   body: http.Later<Destination>,
 ) -> Response {
   printer_names = printers.names()
-  database.write(request, caller, (state, tx) => {
-    tx.allow_when_full()  // As with a release, other jobs may be waiting behind it.
-    key = access.writer_for(tx).find(state, id)
+  change_job(caller, request, id, sent, (state, tx, key) => {
     destination = body.read().printer
     require_listed(destination, printer_names)
     state.move_job(key, destination, tx.new_id(), tx.now) catch refusal {
@@ -217,9 +247,8 @@ fn move(
     }
 
     // If it's moving, this is its old printer, which has no turn if the job was held.
-    moved = report.of(state, key)
+    moved = state.jobs.get(key) else panic("the job has just been moved")
     spooler.wake(edit tx, moved.printer)
-    http.json_of(200, moved)
   })
 }
 
@@ -238,14 +267,12 @@ fn set_copies(
   caller: SignedIn<Text>,
   request: Request,
   id: Str,
+  sent: http.Body,
   body: http.Later<NewCount>,
 ) -> Response {
-  database.write(request, caller, (state, tx) => {
-    tx.allow_when_full()  // The printing goes on, so its desk has to be able to cut it short.
-    key = access.writer_for(tx).find(state, id)
+  change_job(caller, request, id, sent, (state, _, key) => {
     copies = body.read().copies
     state.set_copies(key, copies) catch refusal { fail copies_conflict_for(refusal) }
-    http.json_of(200, report.of(state, key))
   })
 }
 
@@ -262,8 +289,10 @@ fn copies_conflict_for(refusal: CopiesRefusal) -> error.Error {
 }
 
 fn delete(caller: SignedIn<Text>, request: Request, id: Str) -> Response {
+  keyed = repeats.identify(request, "")
   database.write(request, caller, (state, tx) => {
     key = access.writer_for(tx).find(state, id)
+    _ = state.is_repeat(key, keyed)  // This fails if the job has had another request with that key.
     spooler.delete_jobs(edit state, edit tx, [key])
     http.empty(204)
   })

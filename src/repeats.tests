@@ -1,6 +1,6 @@
 // Scenes about a release, a move or a change of count that's repeated under its idempotency key.
 // Annex keeps no record.
-import server/scenarios { Peers, Reply, TestClient, day, kill, start, wait }
+import server/scenarios { Peers, Reply, TestClient, day, kill, set_peer, start, wait }
 import ./print_room {
   FakePrinters, await_status, error_of, move, release, set_copies, sign_up, submit, texts,
   with_server,
@@ -114,5 +114,50 @@ test "whatever a desk has asked of its job, and whenever, a key that has worked 
         wait(3m)
       }
     }
+  })
+}
+
+test "a job keeps the keys of its latest 20 requests that worked, and a late repeat shows it as it is" {
+  with_server(() => {
+    set_peer("lobby", :down)
+    ann = sign_up("ann")
+    id = submit(ann, "a").text_at("id")
+    long = "k".repeat(1000)
+    for copies in 1..=21 {
+      expect set_copies(keyed(ann, "{long}{copies}"), id, copies).status() == 200
+      expect error_of(release(keyed(ann, "failed"), id)) == "409 not_held"
+      expect set_copies(keyed(ann, ""), id, 100 + copies).int_at("copies") == 100 + copies
+    }
+
+    wait(25h)
+    for now in [200, 300] {
+      expect set_copies(ann, id, now).status() == 200
+      for copies in 2..=21 {
+        expect set_copies(keyed(ann, "{long}{copies}"), id, copies).int_at("copies") == now
+      }
+    }
+
+    expect error_of(keyed(ann, "{long}2").post("/jobs/{id}/copies", "")) == "409 key_reused"
+    expect set_copies(keyed(ann, "{long}1"), id, 1).int_at("copies") == 1
+  })
+}
+
+test "after a day, a key may be used for another job, and the first job still knows it" {
+  with_server(() => {
+    set_peer("lobby", :down)
+    (ann, bob) = (sign_up("ann"), sign_up("bob"))
+    (first, second) = (submit(ann, "a").text_at("id"), submit(ann, "b").text_at("id"))
+    desk = keyed(ann, "k")
+    expect set_copies(desk, first, 50).status() == 200 and set_copies(ann, first, 2).status() == 200
+    expect error_of(set_copies(desk, second, 50)) == "409 key_reused"
+
+    wait(25h)
+    expect set_copies(keyed(bob, "k"), first, each(50, 7)).status() == 404
+    expect set_copies(desk, second, 50).int_at("copies") == 50
+    expect set_copies(desk, first, 50).int_at("copies") == 2
+    expect error_of(set_copies(desk, first, 7)) == "409 key_reused"
+    expect ann.delete("/jobs/{first}").status() == 204
+    wait(25h)
+    expect set_copies(desk, first, 50).status() == 404
   })
 }

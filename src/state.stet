@@ -4,6 +4,7 @@ import server/store
 import ./order { Page }
 import ./printer { Answer }
 import ./progress { Copies, Place, Progress }
+import ./repeats { Keyed }
 import ./sheets { Sheet }
 import ./stays { Stay }
 import ./texts
@@ -247,11 +248,14 @@ pub ErasureIndexes is store.Indexes<JobKey, Erasure> {
 // Only this module edits the tables, so the methods below are all that a change can do to them.
 // `open_sends` has the job whose page is going out, for each printer that keeps no record. It's
 // saved first, so that the next start knows of a send whose result was never saved.
+// `keyed_requests` has the latest releases, moves and changes of count that each job has had with
+// an idempotency key. They're added even when memory is full, so they're on disk.
 pub type State {
   pub readonly jobs: store.Table<JobKey, Job, store.InMemory, JobIndexes> = store.Table(),
   pub readonly documents: store.Table<JobKey, Document, store.InMemory, DocumentIndexes> =
     store.Table(),
   pub readonly chunks: texts.Chunks = store.Table(),
+  pub readonly keyed_requests: store.Table<JobKey, List<Keyed>, store.OnDisk> = store.Table(),
   pub readonly strays: store.Table<Text, Stray> = store.Table(),       // by the printer's name
   pub readonly open_sends: store.Table<Text, JobKey> = store.Table(),  // by the printer's name
   pub readonly doubts: store.Table<Text, Doubt> = store.Table(),       // by the printer's name
@@ -312,14 +316,24 @@ pub fn State.remove_job(edit self, key: JobKey, now: Moment) {
   @erasures.put(key, Erasure { due })
 }
 
-// Erases a little more of a deleted job's text.
+// Erases a little more of a deleted job's text, and at last its keys.
 pub fn State.erase_some(edit self, key: JobKey) {
   if @jobs.has(key) { panic("a deleted job's id isn't used again") }
   if texts.erase_some(edit @chunks, key) {
+    @keyed_requests.remove(key)
     @erasures.remove(key)
   } else {
     _ = @erasures.update(key, erasure => { erasure.due += 1ms })
   }
+}
+
+// Whether the job has had this request already. Fails if it has had another under that key.
+pub fn State.is_repeat(self, key: JobKey, sent: Keyed?) -> Bool {
+  sent is some(keyed) and repeats.is_repeat(@keyed_requests.get(key) else [], keyed)
+}
+
+pub fn State.remember(edit self, key: JobKey, sent: Keyed) {
+  @keyed_requests.put(key, repeats.latest(@keyed_requests.get(key) else [], sent))
 }
 
 // Lets the printer's line go on, if it's waiting for this deleted job's page.
@@ -671,8 +685,17 @@ pub fn State.batch_to_remove(self, member_id: Str) -> List<JobKey> {
   claim every key in result { key.0 == member_id }
 
   // A new table won't compile until it's listed.
-  State { jobs: _, documents: _, chunks: _, strays: _, open_sends: _, doubts: _, erasures: _ } =
-    self
+  State {
+    jobs: _,
+    documents: _,
+    chunks: _,
+    keyed_requests: _,
+    strays: _,
+    open_sends: _,
+    doubts: _,
+    erasures: _,
+  } = self
+
   @jobs.all().under(member_id).limit(max_jobs_removed).keys()
 }
 
@@ -683,7 +706,7 @@ pub State is saved_state.Stored {
   // This runs after every change. If a rule is broken, nothing is saved.
   fn rules(before: State, after: State, edit tx: Tx) {
     // A new table won't compile until it's listed here.
-    State { jobs, documents, chunks, strays, open_sends, doubts, erasures } = after
+    State { jobs, documents, chunks, keyed_requests, strays, open_sends, doubts, erasures } = after
 
     own_jobs = jobs.all_changes(before.jobs, ((desk, _), was, now) => {
       desk == tx.user_id or (was is not none and now is not none)
@@ -843,10 +866,18 @@ pub State is saved_state.Stored {
     kept_texts = tx.keeps_rule("a job keeps the text that it came with", texts_stay)
     proved require kept_texts
 
+    keys_stay = keyed_requests.all_changes(before.keyed_requests, (key, _, now) => {
+      if now is none { not jobs.has(key) } else { key.0 == tx.user_id and jobs.has(key) }
+    })
+
+    kept_keys =
+      tx.keeps_rule("only its desk adds to a job's keys, which last as it does", keys_stay)
+    proved require kept_keys
+
     erasures_begin =
       jobs.all_changes(before.jobs, (key, _, now) => now is not none or erasures.has(key))
     erasures_finish = erasures.all_changes(before.erasures, (key, _, now) => {
-      now is not none or chunks.count_under(key) == 0
+      now is not none or (chunks.count_under(key) == 0 and not keyed_requests.has(key))
     })
 
     kept_erasures = tx.keeps_rule(

@@ -365,6 +365,28 @@ test "a job keeps the text that it came with" {
   expect not is_allowed("ann", state => state.chunks.put(("ann", each("0", "1"), 0), ['x']))
 }
 
+test "only its desk adds to a job's keys, which last as it does" {
+  key: JobKey = ("ann", "0")
+  sent = Keyed { key: [1; 32], request: [2; 32] }
+  for user_id in ["ann", "bo", ""] {
+    expect is_allowed(user_id, state => state.remember(key, sent)) == (user_id == "ann")
+  }
+
+  expect not is_allowed("ann", state => state.remember(("ann", "1"), sent))
+
+  var before = State {}
+  add_job(edit before, key)
+  before.remember(key, sent)
+  expect not is_allowed_from(before, "ann", state => state.keyed_requests.remove(key))
+
+  before.remove_job(key, Moment.epoch())
+  expect is_allowed_from(before, "", state => state.erase_some(key))
+  expect not is_allowed_from(before, "", state => {
+    _ = texts.erase_some(edit state.chunks, key)
+    state.erasures.remove(key)
+  })
+}
+
 test "a desk has at most 10,000 jobs" {
   expect is_allowed(
     "ann",

@@ -9,6 +9,7 @@ import multipart
 import net
 import settings
 import tasks
+import uuid
 import web
 import ../demo/fake_printer
 
@@ -75,12 +76,19 @@ fn submit(api: web.Client, document: Str, pages: Str, copies: Int, printer: Str 
   api.post("/jobs", :bytes(form.content_type, form.body)).parse_json<Job>()
 }
 
+// Each of these has a new idempotency key, which the job has to keep.
+fn change_job(api: web.Client, path: Url, body: Str) -> Job {
+  key = uuid.v4(Random.bytes(16))
+  call = web.Request { method: "POST", headers: [("idempotency-key", "{key}")], body: :json(body) }
+  api.request(path, call).parse_json<Job>()
+}
+
 fn move(api: web.Client, job: Job, printer: Str) -> Job {
-  api.post_json<Job>("/jobs/{job.id}/move", json.object().put("printer", printer).finish())
+  change_job(api, "/jobs/{job.id}/move", json.object().put("printer", printer).finish())
 }
 
 fn set_copies(api: web.Client, job: Job, copies: Int) -> Job {
-  api.post_json<Job>("/jobs/{job.id}/copies", json.object().put("copies", copies).finish())
+  change_job(api, "/jobs/{job.id}/copies", json.object().put("copies", copies).finish())
 }
 
 fn await_job(api: web.Client, job: Job, is_ready: fn(Job) -> Bool) -> Job {
