@@ -27,6 +27,12 @@ test "PostScript is refused as a print driver writes it" {
   expect split("%!\nshowpage\n") fails :not_text
 }
 
+test "PostScript is refused with a gap in its mark, and so is a job that begins with a reset" {
+  expect split(each("%! PS", "%!ps", "%!\tPs-Adobe-3.0") + "\nshowpage\n") fails :not_text
+  resets = "\u{1b}E".repeat(each(1, 2))
+  expect split(resets + each("\u{1b}%-12345X@PJL\r\n", "%!PS\n")) fails :not_text
+}
+
 // What editors, mailers and print drivers put before a file's own first line.
 table Lead        | text: Str {
   byte_order_mark | "\u{feff}"
