@@ -39,6 +39,7 @@ table Lead        | text: Str {
   blank_line      | "\r\n"
   indent          | " \t"
   end_of_job      | "\u{4}"
+  reset           | "\u{1b}E"
   job_header      | "\u{1b}%-12345X@PJL JOB\r\n"
 }
 
@@ -49,8 +50,39 @@ test "PDF and PostScript are refused, whatever leads up to their marks" (leads: 
   }
 }
 
+table Blank | text: Str {
+  space     | " "
+  tab       | "\t"
+}
+
+test "PostScript is refused however its mark is spaced or capitalized" (
+  leads: List<Lead>,
+  gap: List<Blank>,
+) {
+  start = leads.map(lead => lead.text).join("") + "%!" + gap.map(blank => blank.text).join("")
+  for name in ["PS", "Ps", "pS", "ps"] { expect split(start + name) fails :not_text }
+}
+
 test "text that only resembles them is printed" {
-  text = each("%!TEX root = a", "%! TeX program = b", "% PDF", "See\n%PDF-1.4", "\u{feff}\n a", " ")
+  text = each(
+    "%!TEX root = a",
+    "%! TeX program = b",
+    "% PDF",
+    "See\n%PDF-1.4",
+    "\u{feff}\n a",
+    " ",
+    "About %!PS files",
+    "%! P S",
+    "%! \nPS",
+    "%pdf-",
+    "\u{1b}[1mlog",
+    "\u{1b}Ehello",
+    "\u{1b}E",
+    "\u{1b}e%!PS",
+    "E%!PS",
+    "\u{1b} E%!PS",
+  )
+
   expect texts(text) == [text]
 }
 
