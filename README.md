@@ -67,6 +67,17 @@ Its status is `queued` (behind another job, or a page of one that has left the l
 `interrupted` (it's being retried), `held` or `moving` (see below), `done`, or `refused` (the
 printer won't take its next page).
 
+## What counts as text
+
+A document gets 415 `not_text` if it isn't UTF-8, has a zero byte, or begins with one of these marks:
+- `%PDF-`.
+- `%!` and then a line break.
+- `%!`, any spaces or tabs, and `PS` in either case.
+- `ESC %-12345X`, which begins a PJL header. `ESC` is the byte 27, with no space after it.
+
+Any white space, Ctrl-D, byte order mark or `ESC E` before a mark is passed over. Nothing else is
+guessed at, so any other text, such as `%! TeX` or `ESC E` and then `hello`, is printed byte for byte.
+
 ## Moving a job
 
 To choose a printer, look at its line. `pages` is its jobs' unconfirmed pages, counting copies. It's
@@ -280,7 +291,7 @@ Only tested:
 - That deleting a job or an account stops its printing and erases its documents, even after a kill.
   test/run.stet deletes them with memory full, and "Running it" says what can still go wrong then.
 - That a valid upload is accepted and is printed in the end, even if its printer closes connections
-  or memory is full, and that a PDF or a form that's too large is rejected.
+  or memory is full, and that a file that isn't text or a form that's too large is rejected.
 - Taking a form apart, finding a printer's address by its name, signing a desk in, and the JSON of a
   report. src/model.tests compares the whole server with a plain model.
 - That a list has all of the desk's jobs, and when events are sent.

@@ -4,7 +4,7 @@ import tasks
 import server/scenarios {
   anonymous, becomes_true, count_files_containing, day, kill, power_loss, start, wait,
 }
-import ./print_room { document, post_form, sign_up, submit, with_server }
+import ./print_room { document, error_of, post_form, sign_up, submit, with_server }
 
 test "an uploaded document outlasts a power loss" with scenarios {
   with_server(() => {
@@ -29,6 +29,11 @@ test "a job has its document's pages, and one that can't be printed is rejected"
     expect submit(ann, "").status() == 400
     expect submit(ann, "%PDF-1.7").status() == 415
     expect count_files_containing("%PDF") == 0
+    for text in ["%! PS", "\u{1b}E\u{1b}%-12345X@PJL"] {
+      expect error_of(submit(ann, text)) == "415 not_text"
+    }
+
+    expect ann.get("/jobs").int_at("jobs.size") == 1
   })
 }
 

@@ -13,21 +13,33 @@ pub type Unprintable = empty | not_text | too_many_pages
 
 // How PDF, PostScript and a print driver's PJL header begin. They can be all ASCII, but their form
 // feeds aren't page breaks. A line such as "%!TEX" is ordinary text.
-const format_marks: List<Text> = ["%PDF-", "%!PS", "%!\n", "%!\r", "\u{1b}%-12345X"]
+const format_marks: List<Text> = ["%PDF-", "%!\n", "%!\r", "\u{1b}%-12345X"]
 
-// White space, a driver's Ctrl-D or a byte order mark may come before a mark.
-fn is_padding(char: Char) -> Bool { char.is_space() or char is '\u{4}' | '\u{feff}' }
+const blanks = ascii_set(" \t")
+
+fn begins_with_mark(text: [u8]) -> Bool {
+  if format_marks.any(mark => text.starts_with(mark)) { return true }
+  rest = text.strip_prefix("%!") else return false
+  rest[rest.skip(0, blanks)..].first_items(2).equals_no_case_ascii("PS")
+}
+
+// What may come before a mark, besides white space: a driver's Ctrl-D or its reset, which is ESC E,
+// or a byte order mark.
+const paddings: List<Text> = ["\u{4}", "\u{1b}E", "\u{feff}"]
 
 fn is_plain_text(document: [u8]) -> Bool {
-  text = document.utf8() else return false
+  if document.utf8() is none or document.has(0) { return false }
 
   var start = 0
-  for char in text.chars {
-    if not is_padding(char) { break }
-    start += char.utf8_size()
+  while document.decode_char(start) is some((char, size)) {
+    start += if char.is_space() {
+      size
+    } else {
+      paddings.first_where(padding => document[start..].starts_with(padding))?.size else break
+    }
   }
 
-  not document.has(0) and not format_marks.any(mark => document[start..].starts_with(mark))
+  not begins_with_mark(document[start..])
 }
 
 // Where the page after these begins, which is just past the form feed that ends the last.

@@ -21,7 +21,7 @@ test "the selected pages are printed in order, in collated copies" {
 test "a page arrives as it was written, even if it's blank or long" {
   with_server(() => {
     ann = sign_up("ann")
-    pages: List<Text> = ["", "naïve\r\n", "", "long ".repeat(60_000), "end\n"]
+    pages: List<Text> = [each("", "\u{1b}Ehello"), "naïve\r\n", "", "long ".repeat(60_000), "end\n"]
     await_status(ann, submit(ann, pages.join("\u{c}")).text_at("id"), "done")
     expect texts(Peers.sent) == pages
   })
