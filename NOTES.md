@@ -1,11 +1,7 @@
 # Notes
 
 ## Open questions about the spec
-- **May a copy count be lowered to just the copies that are confirmed?** That would end the job at
-  once. Today only a `queued` job may, and any other gets 409, so its desk has to take one more copy
-  or delete it. If it's `printing`, `interrupted`, `held` or `moving`, the next copy's first page may
-  be on its way, and could land in the next job (rule 5). If it's `refused`, it would turn `done`
-  without a move (rule 9). Allowing either takes an exception to that rule.
+None.
 
 Decided by the owner:
 - **A document is UTF-8 text with a form feed between pages.** PDF and PostScript are refused, and
@@ -26,6 +22,9 @@ Decided by the owner:
 - **A printer that misreports isn't held.** One that prints a page and answers 500, or says 404 of a
   page that it has printed, makes no doubtful send, so it gets that page without limit, and the
   next job doesn't wait for it.
+- **Only a `queued` job may be lowered to just its confirmed copies.** Any other gets 409, so its
+  desk has to take one more copy or delete it. The next copy's first page may be on its way (rule 5),
+  or a refused job would turn `done` without a move (rule 9).
 
 ## Rules that must always hold
 1. I get the pages that I selected, in ascending order, once in each copy. If I select a page that
