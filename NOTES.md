@@ -23,8 +23,8 @@ Decided by the owner:
   page that it has printed, makes no doubtful send, so it gets that page without limit, and the
   next job doesn't wait for it.
 - **Only a `queued` job may be lowered to just its confirmed copies.** Any other gets 409, so its
-  desk has to take one more copy or delete it. The next copy's first page may be on its way (rule 5),
-  or a refused job would turn `done` without a move (rule 9).
+  desk has to take one more copy or delete it. The next copy's first page may be on its way (rule
+  5), or a refused job would turn `done` without a move (rule 9).
 
 ## Rules that must always hold
 1. I get the pages that I selected, in ascending order, once in each copy. If I select a page that
@@ -73,9 +73,9 @@ Decided by the owner:
 - A deleted job's text is erased in the background, and doesn't count toward a quota meanwhile.
   If the job had started, that begins after two minutes, so that a page on its way arrives whole.
   The text may then stay in the store's files for up to a day.
-- An upload's idempotency key lasts as long as its job. A repeat gets that job as it is now, and one with
-  another document or selection gets 409. So does one with another printer or copy count than the
-  upload first gave, whatever the job has now.
+- An upload's idempotency key lasts as long as its job. A repeat gets that job as it is now, and one
+  with another document or selection gets 409. So does one with another printer or copy count than
+  the upload first gave, whatever the job has now.
 - The server doesn't start if two printers have one address. It can't tell if two different
   addresses lead to one printer, and rule 5 doesn't hold between those.
 - A desk may have 100 event streams open, and gets 429 for another.
@@ -84,20 +84,20 @@ Decided by the owner:
 - A released job is `printing`.
 - A release, a move or a change of count is a repeat only if its key, path, query and body are the
   same, byte for byte. An empty key is no key, and a request that failed doesn't use its key up.
-- Deleting a job under one of the keys that it keeps gets 409 `key_reused`, as any other request does.
-- After a day, such a key may be used again about another job.
+- Deleting a job under one of the keys that it keeps gets 409 `key_reused`. After a day, such a key
+  may be used again about another job.
 - A doubtful send isn't counted if the spooler stops before it has saved the result.
 - The wait after a doubtful send stalls a line even if it's empty, but not while the job itself is
   first in it. That job may also start there again, if it's moved back and no other is ahead of it.
 - The wait after a doubtful send runs on while the spooler is stopped. One that follows a stop is
-  made even if the page was just about to go out. A send by a release from before this wait has none.
-- Setting the date forward can end a wait early.
+  made even if the page was just about to go out. Sends from before the upgrade have no wait.
+- Setting the date forward can end any of the two-minute waits early.
 - A printer that keeps no record isn't sent a page while the disk is full or failing.
 - A refused job leaves the line, and the printer goes on to the next. Its `next` shows where it
   stopped.
 - A page that's on its way when its job is deleted may still be printed.
-- The wait for a deleted job's page follows any job that was first in line, even if that page never
-  went out. So if the printer is off or unlisted, the next job is `queued` for the two minutes.
+- The wait for a deleted job's page follows any job that had started, even if that page never went
+  out. So if the printer is off or unlisted, the next job is `queued` for the two minutes.
 - A move's wait doesn't know whether the page went out either. So `unsure` may list a page that the
   old printer never got, if that printer is off, is unlisted or keeps no record.
 - A move's two minutes run on while the spooler is stopped. If they're up when it starts, the page

@@ -69,14 +69,14 @@ printer won't take its next page).
 
 ## What counts as text
 
-A document gets 415 `not_text` if it isn't UTF-8, has a zero byte, or begins with one of these marks:
+A document gets 415 `not_text` if it isn't UTF-8, has a zero byte, or begins with one of these:
 - `%PDF-`.
 - `%!` and then a line break.
 - `%!`, any spaces or tabs, and `PS` in either case.
 - `ESC %-12345X`, which begins a PJL header. `ESC` is the byte 27, with no space after it.
 
-Any white space, Ctrl-D, byte order mark or `ESC E` before a mark is passed over. Nothing else is
-guessed at, so any other text, such as `%! TeX` or `ESC E` and then `hello`, is printed byte for byte.
+Any white space, Ctrl-D, byte order mark or `ESC E` before such a mark is passed over. Nothing else
+is guessed at, so other text, such as `%! TeX`, or `ESC E` and `hello`, is printed byte for byte.
 
 ## Moving a job
 
@@ -173,9 +173,9 @@ release, a deletion or a change of count acts on the job, printer and count that
 is only tested, and so is which error it gets.
 
 A *try* is one attempt at a page: the question to the printer, and then the send if one is needed. A
-*turn* is a printer's entry in the job queue, which makes its next try. A job has *started* once it's
-first in line, unless its printer is still waiting for a deleted job's page, or for another job's
-doubtful send.
+*turn* is a printer's entry in the job queue, which makes its next try. A job has *started* once
+it's first in line, unless its printer is still waiting for a deleted job's page, or for another
+job's doubtful send.
 
 Proved, about which pages a job has:
 - A document is cut at its form feeds and nowhere else. No text is left out but line breaks at its
@@ -253,8 +253,9 @@ About changing a copy count:
   a line or changes its place in one, and only a job that's now done leaves it.
 
 About repeats:
-- Only its own desk changes a job's list of keys while the job exists, and the list is erased with
-  its text. That it has the latest 20, and that a repeat isn't made again, is only tested.
+- While a job exists, only its own desk changes its list of keys. A deleted job stays listed for
+  erasing until that's gone too. That the list has the latest 20, and that a repeat isn't made
+  again, is only tested.
 
 About what a desk can do and see:
 - Only its own desk adds or removes a job, and no desk edits one, except to release its own held
