@@ -1,8 +1,16 @@
 # Page-resumable print spooler
 
-An HTTP service that takes print jobs from desks and forwards them to printers a page at a time.
-After a termination or a dropped connection, a job goes on at its first unacknowledged page. A
-document is UTF-8 text with a form feed between pages. NOTES.md has the owner's decisions.
+This is an HTTP service for a print room, where many people share a few printers. Each person signs
+in as a *desk*, uploads a document, chooses its pages and a number of copies, and watches it print.
+A document is UTF-8 text with a form feed between pages. Copies are collated, so two copies of three
+pages come out as 1, 2, 3, 1, 2, 3.
+
+The spooler sends a printer one page at a time, and a page is *confirmed* once the spooler has saved
+the printer's acknowledgment of it. If the spooler is stopped or a connection drops, the job goes on
+at its first unacknowledged page, so no paper is wasted on confirmed ones. Each printer has a *line*
+of jobs, which it takes in order.
+
+NOTES.md has the rules that must always hold, and the finer points that this page leaves out.
 
 ## Running it
 
@@ -26,18 +34,12 @@ Sign up as a desk, submit a job and watch it. Stop and start either program mean
       done
 
 The settings are `PRINTERS` (a file like demo/printers.json, by default printers.json), `DATA` (the
-folder for its data, by default data), `HOST` (127.0.0.1), `PORT` (8080) and `HOSTS` (the names that
-it answers to). List each printer once, and allow 512 MiB of memory for the largest uploads.
+folder for its data, by default data), `HOST` (127.0.0.1), `PORT` (8080), `HOSTS` (the names that it
+answers to) and `STET_MEMORY` (its memory limit, such as `1G`). List each printer once.
 
-`STET_MEMORY` sets its memory limit, as in `STET_MEMORY=1G`. Nothing limits all desks' pages
-together, so uploads go on until memory is full, and then get 507. At memory's very edge, mostly
-after a restart, more can fail:
-- Signing in can get 507 or 503.
-- A deletion can get 500, and has to be sent again.
-- Erasing a deleted job's text can stall.
-- The server may not start again under the same limit.
-
-**A restart with more memory cures all of these.** Nothing that was saved is lost.
+Anyone who can reach the server may sign up and use every printer, so keep it on the print room's
+own network. There's no operator, so only its own desk can release, move or delete a job that holds
+up a printer.
 
 ## Routes
 
@@ -76,7 +78,8 @@ A document gets 415 `not_text` if it isn't UTF-8, has a zero byte, or begins wit
 - `ESC %-12345X`, which begins a PJL header. `ESC` is the byte 27, with no space after it.
 
 Any white space, Ctrl-D, byte order mark or `ESC E` before such a mark is passed over. Nothing else
-is guessed at, so other text, such as `%! TeX`, or `ESC E` and `hello`, is printed byte for byte.
+is guessed at, so other text, such as RTF, HTML, `%! TeX`, or `ESC E` and `hello`, is printed byte
+for byte.
 
 ## Moving a job
 
@@ -143,8 +146,8 @@ with the body `{"printed":"ID"}`.
 Each call has a connection of its own, so a printer may close it after any answer.
 
 After any other answer, such as a 202 for a page that's still printing, the spooler waits and asks
-again. A printer that keeps no record is then sent the page again, so it has to hold its answer
-until the page is printed. A page is *confirmed* once the spooler has saved its acknowledgment.
+again. A printer that keeps no record is then sent the page again, since a spare sheet is better
+than a gap. So it has to hold its answer until the page is printed.
 
 A send is *doubtful* if the printer has just said that it keeps no record, the page went out, and it
 got no answer, or a 2xx that isn't its acknowledgment. After the third doubtful send of one page of
@@ -153,16 +156,34 @@ releases, moves or deletes it. Every other failure is retried without limit.
 
 A doubtful send may be printed late, so no other job starts on that printer for two minutes after
 it ends, even across a restart. The job itself goes on, and the wait holds however it leaves the
-line. The next job is `queued` meanwhile. If the spooler stops while a page may be on its way to a
-printer that keeps no record, the two minutes count from its next start, and that send isn't one of
-the page's three. A printer that keeps a record never has this wait.
+line. The next job is `queued` meanwhile. If the spooler stops before it has saved the result of a
+send to a printer that keeps no record, the two minutes count from its next start, and that send
+isn't one of the page's three. A printer that keeps a record never has this wait.
 
-When a job is deleted, alone or with its account, its page is never sent again. If that page has had
-no final answer, the next job waits as `queued`. It starts once the printer acknowledges or refuses
-the page, or answers a question about it with 404, 405 or 501, and at most two minutes after the
-deletion, unless it's still waiting for a doubtful send.
+When a job is deleted, alone or with its account, its page is never sent again, but one that's on
+its way may still be printed. If that page has had no final answer, the next job waits as `queued`.
+It starts once the printer acknowledges or refuses the page, or answers a question about it with
+404, 405 or 501, and at most two minutes after the deletion, unless it's still waiting for a
+doubtful send.
 
 **A page that's printed after these two-minute waits can still land in another job's pile.**
+
+## Limits
+
+An upload's form may have 32 MiB, a document 100,000 pages, and a job 10,000 copies. A desk may keep
+10,000 jobs, with a million selected pages and 1 GiB of documents between them. It may have 100
+event streams open, and gets 429 for another.
+
+**Memory.** Allow 512 MiB for the largest uploads. Nothing limits all desks' pages together, so
+uploads go on until memory is full, and then get 507. Printing goes on, however large the page, and
+so do releasing, moving, deleting and changing a copy count. At memory's very edge, mostly after a
+restart, more can fail:
+- Signing in can get 507 or 503.
+- A deletion can get 500, and has to be sent again.
+- Erasing a deleted job's text can stall.
+- The server may not start again under the same limit.
+
+A restart with more memory cures all of these, and nothing that was saved is lost.
 
 ## What's proved, and what isn't
 
