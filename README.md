@@ -174,16 +174,23 @@ An upload's form may have 32 MiB, a document 100,000 pages, and a job 10,000 cop
 10,000 jobs, with a million selected pages and 1 GiB of documents between them. It may have 100
 event streams open, and gets 429 for another.
 
-**Memory.** Allow 512 MiB for the largest uploads. Nothing limits all desks' pages together, so
-uploads go on until memory is full, and then get 507. Printing goes on, however large the page, and
-so do releasing, moving, deleting and changing a copy count. At memory's very edge, mostly after a
-restart, more can fail:
+**Memory.** Allow 512 MiB. That has room for two of the largest uploads at once, so a third gets 507
+and can be sent again.
+
+Nothing limits all desks' pages together, so uploads go on until memory is full, and then get 507.
+Printing goes on, however large the page, and so do releasing, moving, deleting and changing a copy
+count. At memory's very edge, mostly after a restart, more can fail:
 - Signing in can get 507 or 503.
 - A deletion can get 500, and has to be sent again.
 - Erasing a deleted job's text can stall.
 - The server may not start again under the same limit.
 
 A restart with more memory cures all of these, and nothing that was saved is lost.
+
+**A full disk stops all printing,** since no acknowledgment can be saved. No desk is shown that: a
+job still says `printing`, and its line isn't `stalled`. An upload, a deletion, a move and a change
+of count each get 507, so no desk can make room. Once there is room, printing goes on by itself, and
+no page is sent twice because of it.
 
 ## What's proved, and what isn't
 
