@@ -254,6 +254,32 @@ test "a queued job that's lowered to its confirmed copies is done, and its line 
   })
 }
 
+test "a job that's kept waiting by a doubtful send may be lowered to done, and the wait goes on" {
+  with_server(() => {
+    (ann, bob, cy) = (sign_up("ann"), sign_up("bob"), sign_up("cy"))
+    id = submit(ann, document("a", 2), copies: "3").text_at("id")
+    wait(1500ms)
+    Peers.refused = "a 1"
+    await_status(ann, id, "refused")
+
+    Peers.scripts["b 1"] = [:drops]
+    dropped_at = scenarios.now()
+    await_status(bob, submit(bob, "b 1", printer: "annex").text_at("id"), "done")
+    expect move(ann, id, "annex").text_at("status") == "queued"
+    behind = submit(cy, "c 1", printer: "annex").text_at("id")
+
+    job = set_copies(ann, id, 1)
+    expect summary(job) == "done 2/2" and job.text_at("printer") == "annex"
+    expect job.json_at("piles") == json_list([pile("lobby", count: 2)])
+    expect line_of(cy, "annex") == (1, 1, true)
+
+    wait(Duration.from_ms(dropped_at - scenarios.now()) + 2m - 100ms)
+    expect texts(Peers.sent, "annex") == ["b 1", "b 1"]
+    expect scenarios.becomes_true(15s, () => status_of(cy, behind) == "done")
+    expect texts(Peers.printed, "annex") == ["b 1", "c 1"]
+  })
+}
+
 test "a change that's repeated under one idempotency key isn't made again" {
   with_server(() => {
     ann = sign_up("ann")

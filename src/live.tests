@@ -52,3 +52,17 @@ test "a desk that reconnects after a restart catches up" {
     for expected in ["printing 1", "done 2"] { expect next_progress(ann, id, events) == expected }
   })
 }
+
+test "a desk may have 100 streams open, and one more is refused for that desk alone" {
+  with_server(() => {
+    (ann, bob) = (sign_up("ann"), sign_up("bob"))
+    (anns, bobs) = (submit(ann, "a").text_at("id"), submit(bob, "b").text_at("id"))
+    for _ in 0..100 {
+      expect ann.stream("/jobs/{anns}/events").response.status() == 200
+    }
+
+    expect ann.stream("/jobs/{anns}/events").response.status() == 429
+    expect ann.get("/jobs/{anns}").status() == 200
+    expect bob.stream("/jobs/{bobs}/events").response.status() == 200
+  })
+}

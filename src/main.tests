@@ -175,6 +175,24 @@ test "a desk sees its own jobs, newest first" with scenarios {
   })
 }
 
+fn listed_ids(list: scenarios.Reply) -> List<Text> {
+  List.filled_by(list.int_at("jobs.size"), i => list.text_at("jobs.{i}.id"))
+}
+
+test "a list has 50 jobs, unless it's asked for 1 to 200" with scenarios {
+  with_server(() => {
+    ann = sign_up("ann")
+    newest_first = List.filled_by(51, _ => submit(ann, "memo").text_at("id")).reversed()
+    first = ann.get("/jobs")
+    expect listed_ids(first) == newest_first[..50]
+    rest = ann.get("/jobs?from={first.text_at("next")}")
+    expect listed_ids(rest) == newest_first[50..] and rest.json_at("next") == "null"
+
+    expect listed_ids(ann.get("/jobs?limit=200")) == newest_first
+    for limit in [0, 201] { expect ann.get("/jobs?limit={limit}").status() == 400 }
+  })
+}
+
 test "a document is erased within a day of its job, or of its desk's account" with scenarios {
   with_server(() => {
     ann = sign_up("ann")

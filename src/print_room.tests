@@ -17,6 +17,13 @@ pub fn with_server(scene: fn()) {
   scenarios.run(main.main, files: [("printers.json", config.bytes)], scene)
 }
 
+// Starts the server, with only this printer listed.
+pub fn start_with_only(printer: Str) {
+  addresses = json.object().put(printer, "{peer_address(printer)}")
+  scenarios.write_file("fewer.json", json.object().object("printers", addresses).finish())
+  scenarios.start(["PRINTERS=fewer.json"])
+}
+
 pub fn sign_up(name: Str) -> TestClient {
   as_user(name).with_login(anonymous().post("/join", "name={name}&password={name}+password", :form))
 }
@@ -26,9 +33,9 @@ pub fn log_in(name: Str) -> TestClient {
     .with_login(anonymous().post("/login", "name={name}&password={name}+password", :form))
 }
 
-pub fn post_form(desk: TestClient, parts: [multipart.Part]) -> Reply {
+pub fn post_form(desk: TestClient, parts: [multipart.Part], path: Str = "/jobs") -> Reply {
   form = multipart.encode(parts)
-  desk.with_header("content-type", form.content_type).call_with_bytes("POST", "/jobs", form.body)
+  desk.with_header("content-type", form.content_type).call_with_bytes("POST", path, form.body)
 }
 
 pub fn submit(

@@ -1,7 +1,9 @@
 // Scenes about what the printers get when nothing goes wrong with the server.
 import tasks
 import server/scenarios { Peers, becomes_true, wait }
-import ./print_room { FakePrinters, await_status, document, sign_up, submit, texts, with_server }
+import ./print_room {
+  FakePrinters, await_status, document, post_form, sign_up, submit, texts, with_server,
+}
 
 with scenarios, Peers = FakePrinters {}
 
@@ -24,6 +26,22 @@ test "a page arrives as it was written, even if it's blank or long" {
     pages: List<Text> = [each("", "\u{1b}Ehello"), "naïve\r\n", "", "long ".repeat(60_000), "end\n"]
     await_status(ann, submit(ann, pages.join("\u{c}")).text_at("id"), "done")
     expect texts(Peers.sent) == pages
+  })
+}
+
+test "an upload's query string is ignored" {
+  with_server(() => {
+    ann = sign_up("ann")
+    job = post_form(
+      ann,
+      [:field("printer", "lobby"), :file("document", "report.txt", "", document("a", 3))],
+      path: "/jobs?pages=2&copies=5&printer=hall",
+    )
+
+    expect job.status() == 201 and job.text_at("printer") == "lobby"
+    expect job.int_at("page_count") == 3 and job.int_at("copies") == 1
+    await_status(ann, job.text_at("id"), "done")
+    expect texts(Peers.printed) == ["a 1", "a 2", "a 3"] and texts(Peers.sent, "hall").is_empty()
   })
 }
 

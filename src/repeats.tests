@@ -60,6 +60,23 @@ test "a move isn't made again a day later" {
   })
 }
 
+test "a request with other spacing or another query isn't a repeat, on the day or after it" {
+  with_server(() => {
+    set_peer("lobby", :status(503))
+    ann = sign_up("ann")
+    id = submit(ann, "a").text_at("id")
+    (desk, path) = (keyed(ann, "c"), "/jobs/{id}/copies")
+    expect desk.post(path, `{"copies":5}`).status() == 200
+    expect set_copies(ann, id, 2).status() == 200
+    for time in [0s, 25h] {
+      wait(time)
+      expect error_of(desk.post(path, `{"copies": 5}`)) == "409 key_reused"
+      expect error_of(desk.post("{path}?a=1", `{"copies":5}`)) == "409 key_reused"
+      expect ann.get("/jobs/{id}").int_at("copies") == 2
+    }
+  })
+}
+
 type Few = Int where 1 <= it <= 3
 type Tray = lobby | annex
 type Ask = release | move(Tray) | copies(Few) | delete

@@ -2,7 +2,10 @@
 import server/scenarios {
   Peers, becomes_true, day, kill, power_loss, send_sigterm, set_disk_fault, set_peer, start, wait,
 }
-import ./print_room { FakePrinters, await_status, document, sign_up, submit, texts, with_server }
+import ./print_room {
+  FakePrinters, await_status, document, line_of, move, set_copies, sign_up, status_of, submit,
+  texts, with_server,
+}
 
 with scenarios, Peers = FakePrinters {}
 
@@ -156,6 +159,33 @@ test "while an acknowledgment can't be saved, nothing more is sent" {
     set_disk_fault(:ok)
     await_status(ann, id, "done")
     expect texts(Peers.sent) == ["p 1", "p 2", "p 3"]
+  })
+}
+
+test "a full disk stops all printing and every change, and shows no trouble, until there's room" {
+  with_server(() => {
+    Peers.forgetful = "annex"
+    ann = sign_up("ann")
+    printers: List<Text> = ["lobby", "annex"]
+    ids = printers.map(printer => submit(ann, document("a", 3), printer: printer).text_at("id"))
+    wait(1500ms)
+    set_disk_fault(:full)
+    wait(1h)
+    for i, printer in printers {
+      job = ann.get("/jobs/{ids[i]}")
+      expect job.text_at("status") == "printing" and job.int_at("confirmed") == 1
+      expect line_of(ann, printer) == (1, 2, false) and texts(Peers.sent, printer) == ["a 1", "a 2"]
+    }
+
+    expect submit(ann, "memo").status() == 507
+    for id in ids {
+      expect ann.delete("/jobs/{id}").status() == 507
+      expect move(ann, id, "hall").status() == 507 and set_copies(ann, id, 2).status() == 507
+    }
+
+    set_disk_fault(:ok)
+    expect becomes_true(15s, () => ids.all(id => status_of(ann, id) == "done"))
+    for printer in printers { expect texts(Peers.sent, printer) == ["a 1", "a 2", "a 3"] }
   })
 }
 

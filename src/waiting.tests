@@ -1,6 +1,5 @@
 // Scenes about moving a job that has started, which first waits for its page. Annex keeps no
 // record.
-import json
 import server/scenarios {
   Peers, TestClient, becomes_true, kill, move_clock, power_loss, send_sigterm, set_peer, start,
   wait,
@@ -8,7 +7,7 @@ import server/scenarios {
 import ./paper
 import ./print_room {
   FakePrinters, Handling, await_status, document, error_of, json_list, line_of, move, pile, release,
-  sign_up, status_of, submit, texts, with_server,
+  sign_up, start_with_only, status_of, submit, texts, with_server,
 }
 
 with scenarios, Peers = FakePrinters { forgetful: "annex" }
@@ -283,18 +282,39 @@ test "a job leaves a printer that's no longer listed, even if its wait ran out d
     id = submit(ann, document("a", 2)).text_at("id")
     wait(500ms)
     kill()
-    addresses = json.object().put("hall", "{scenarios.peer_address("hall")}")
-    scenarios.write_file("fewer.json", json.object().object("printers", addresses).finish())
-    start(["PRINTERS=fewer.json"])
+    start_with_only("hall")
     await_status(ann, id, "interrupted")
     expect ann.get("/printers/lobby").status() == 404
     expect move(ann, id, "hall").text_at("status") == "moving"
 
     kill()
     wait(1h)
-    start(["PRINTERS=fewer.json"])
+    start_with_only("hall")
     expect becomes_true(15s, () => status_of(ann, id) == "done")
     expect ann.get("/jobs/{id}").json_at("unsure") == `[{"printer":"lobby","page":1,"copy":1}]`
+  })
+}
+
+test "a moving job joins its new line even if that printer is unlisted meanwhile" {
+  with_server(() => {
+    (ann, bob) = (sign_up("ann"), sign_up("bob"))
+    (id, behind) = submit_slow_job(ann, bob, page_count: 3)
+    expect move(ann, id, "hall").text_at("status") == "moving"
+    kill()
+    start_with_only("lobby")
+    expect status_of(ann, id) == "moving"
+    await_status(bob, behind, "done")
+    expect texts(Peers.printed) == ["a 1", "a 2", "b 1"]
+
+    job = ann.get("/jobs/{id}")
+    expect job.text_at("status") == "interrupted" and job.text_at("printer") == "hall"
+    expect job.json_at("moving_to") == "null" and job.int_at("confirmed") == 2
+
+    kill()
+    start(["PRINTERS=printers.json"])
+    await_status(ann, id, "done")
+    expect texts(Peers.sent, "hall") == ["a 3"] and texts(Peers.printed, "hall") == ["a 3"]
+    expect ann.get("/jobs/{id}").json_at("unsure") == "[]"
   })
 }
 
