@@ -1,4 +1,6 @@
 // The stored data, and the rules that it follows.
+part state/job
+
 import server/saved_state { Tx }
 import server/store
 import ./order { Page }
@@ -11,184 +13,6 @@ import ./texts
 
 // The desk that submitted a job, and the job's id. Later ids sort after earlier ones.
 pub type JobKey = (Text, Text)
-
-// This row is written again for each page, so its document is in a row of its own.
-// - `doubtful_sends` counts those of its next page.
-// - `past_stays` has one for each time that it has changed lines, oldest first.
-// - `new_ticket` is an id that was made when it last did.
-// - `replaced_copies` is the count that its upload gave, once its desk has changed that.
-pub data Job {
-  title: Text,
-  printer: Text,
-  progress: Progress,
-  trouble: Trouble? = none,
-  doubtful_sends: Size = 0,
-  past_stays: List<Stay> = [],
-  new_ticket: Text? = none,
-  move: Move? = none,
-  replaced_copies: Copies? = none,
-}
-  // No stay holds a page that isn't confirmed, and a moving job is in line for another printer.
-  where past_stays.all(stay => 0 <= stay.end <= progress.confirmed),
-    move is none
-      or (move?.destination != printer
-        and trouble is not some(:refused)
-        and progress.confirmed < progress.total())
-
-// A move that's waiting for the job's resume point, which may be on its way to the old printer. The
-// job stays first in that line meanwhile.
-pub data Move { destination: Text, asked_at: Moment }
-
-const max_doubtful_sends = 3
-const max_moves = 20
-
-// - `interrupted`: the last try at its next page got no final answer, and there will be another.
-// - `refused`: the printer won't take its next page, which ends the job unless its desk moves it.
-pub type Trouble = interrupted | refused
-
-pub fn Job.is_in_line(self) -> Bool {
-  @progress.confirmed < @progress.total() and @trouble is not some(:refused)
-}
-
-// A line is in the order of its jobs' tickets. A job's first ticket is its own id.
-fn Job.ticket(self, id: Str) -> Text { @new_ticket else id }
-
-// The printer that its upload named.
-pub fn Job.first_printer(self) -> Text { @past_stays.first()?.printer else @printer }
-
-// The copy count that its upload gave.
-pub fn Job.first_copies(self) -> Copies { @replaced_copies else @progress.copies }
-
-// A held job keeps its place in line, but nothing is sent until its desk releases or moves it.
-pub fn Job.is_held(self) -> Bool {
-  @is_in_line() and @doubtful_sends >= max_doubtful_sends and @move is none
-}
-
-// Whether the job is waiting for an answer about the page at `place`.
-pub spec fn Job.awaits(self, place: Place) -> Bool {
-  @progress.next() == place
-    and @trouble is not some(:refused)
-    and (@doubtful_sends < 3 or @move is not none)
-}
-
-// Records the printer's answer about the page at `place`. One about any other page than the resume
-// point changes nothing, and neither does one that comes when the job is held or has ended.
-// `ticket` is a new id, in case the answer ends a move's wait.
-fn Job.record(edit self, place: Place, answer: Answer, ticket: Str) {
-  claim if not (old self).awaits(place) { self == old self }
-  claim if (old self).awaits(place) and old @move is none {
-    match answer {
-      :printed => @progress.confirmed == old @progress.confirmed + 1
-        and @trouble is none
-        and @doubtful_sends == 0
-      :refused => @progress == old @progress and @trouble is some(:refused)
-      :doubtful => @progress == old @progress
-        and @trouble is some(:interrupted)
-        and @doubtful_sends == old @doubtful_sends + 1
-      :not_sent | :unknown => self == old self
-    }
-  }
-
-  // Any answer but a doubtful one ends a move's wait, and only an acknowledgment counts the page.
-  claim if (old self).awaits(place) and old @move is some(move) {
-    @progress.confirmed == old @progress.confirmed + (if answer is :printed { 1 } else { 0 })
-      and @trouble is not some(:refused)
-      and if answer is :doubtful {
-        @move == move and @stays_put(old self) and @doubtful_sends == old @doubtful_sends + 1
-      } else if @progress.next() is none {
-        @move is none and @stays_put(old self)
-      } else {
-        @has_changed_lines(old self)
-          and @printer == move.destination
-          and @new_ticket == ticket
-          and @past_stays.last()?.is_unsure == (answer is :unknown)
-          and @move is none
-          and @doubtful_sends == 0
-      }
-  }
-
-  if not @is_in_line() or @is_held() or @progress.next() != place { return }
-
-  ended_move = if answer is :doubtful { none } else { @move.take() }
-  match answer {
-    :printed => {
-      @progress.confirm(place)
-      @trouble = none
-      @doubtful_sends = 0
-    }
-    :refused => @trouble = :refused
-    :doubtful => {
-      @trouble = :interrupted
-      @doubtful_sends += 1
-    }
-    :not_sent | :unknown => {}
-  }
-
-  // A job whose last page has been printed is done where it is.
-  if ended_move is some(Move { destination, .. }) and @progress.next() is not none {
-    @change_lines(destination, ticket, is_unsure: answer is :unknown)
-  }
-}
-
-// Notes that a try got no final answer. A job that's held or has ended is left alone.
-fn Job.interrupt(edit self) {
-  if @is_in_line() and not @is_held() { @trouble = :interrupted }
-}
-
-pub type MoveRefusal = done | moving | same_printer | too_many_moves
-
-// Says why the job can't be moved to this printer, if it can't.
-fn Job.move_refusal(self, destination: Str) -> MoveRefusal? {
-  if @progress.next() is none { return :done }
-  if @move is not none { return :moving }
-  if destination == @printer and @trouble is not some(:refused) { return :same_printer }
-  if @past_stays.size >= max_moves { return :too_many_moves }
-  none
-}
-
-// Ends the job's stay, and begins one in this printer's line, at the same page.
-fn Job.change_lines(edit self, destination: Str, ticket: Str, is_unsure: Bool) {
-  @past_stays.push(Stay { printer: @printer, end: @progress.confirmed, is_unsure })
-  @printer = destination
-  @new_ticket = ticket
-  @trouble = none
-  @doubtful_sends = 0
-}
-
-// Whether it has ended the stay that `earlier` was in, and saved where and how far that got.
-fn Job.has_changed_lines(self, earlier: Job) -> Bool {
-  count = earlier.past_stays.size
-  @past_stays.size == count + 1
-    and @past_stays[..count] == earlier.past_stays
-    and @past_stays[count].printer == earlier.printer
-    and @past_stays[count].end == @progress.confirmed
-}
-
-fn Job.stays_put(self, earlier: Job) -> Bool {
-  @printer == earlier.printer
-    and @past_stays == earlier.past_stays
-    and @new_ticket == earlier.new_ticket
-}
-
-fn Job.set_copies(edit self, copies: Copies) {
-  @replaced_copies = @first_copies()
-  @progress.set_copies(copies)
-}
-
-// Whether it's `earlier` with nothing changed but its copy count.
-fn Job.differs_only_in_copies(self, earlier: Job) -> Bool {
-  self == Job { ..earlier, progress: @progress, replaced_copies: @replaced_copies }
-    and @progress.page_count == earlier.progress.page_count
-    and @progress.confirmed == earlier.progress.confirmed
-}
-
-// Whether one change may turn `earlier` into this job.
-fn Job.follows(self, earlier: Job) -> Bool {
-  (@stays_put(earlier) or @has_changed_lines(earlier))
-    and @progress.page_count == earlier.progress.page_count
-    and @first_copies() == earlier.first_copies()
-    and 0 <= @progress.confirmed - earlier.progress.confirmed <= 1
-}
 
 // Each printer's unfinished jobs, in the order that they joined its line, and their totals.
 pub data JobIndexes { line: store.Index<(Text, Text)>, pages_left: store.Index<Text> }

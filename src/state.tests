@@ -110,17 +110,6 @@ test "a job stays done, or refused until its desk moves it" {
   expect is_allowed_from(before, "ann", state => state.remove_job(key, Moment.epoch()))
 }
 
-test "an answer that comes after a refusal, or is about another page, changes nothing" {
-  var job = Job { title: "report.txt", printer: "lobby", progress: Progress(2, 1) }
-  job.record(Place { copy_number: 1, index: 1 }, each(:printed, :refused), "9")
-  expect job.is_in_line() and job.progress.confirmed == 0
-
-  job.record(Place { copy_number: 1, index: 0 }, :refused, "9")
-  job.record(Place { copy_number: 1, index: 0 }, :printed, "9")
-  job.interrupt()
-  expect job.trouble == :refused and job.progress.confirmed == 0
-}
-
 // Returns a State in which the first page of Ann's job "0" has had this many doubtful sends.
 fn state_in_doubt(doubtful_sends: Size) -> State {
   var state = State {}
