@@ -76,7 +76,7 @@ pub fn Progress.set_copies(edit self, copies: Copies) {
 }
 
 // Once a page has been confirmed, it's never the resume point again, whatever becomes of the copy
-// count. The rules in state.stet keep a saved count of confirmed pages from going down.
+// count. The rules in state/rules.stet keep a saved count of confirmed pages from going down.
 pub proof fn confirmed_page_never_returns(earlier: Progress, later: Progress) {
   require later.page_count == earlier.page_count
   require later.confirmed > earlier.confirmed

@@ -2,8 +2,8 @@
 // would notice if a rule were weakened or removed.
 import sim
 import tasks
-import ./pagination { Span }
-import ./progress { PageCount }
+import ../pagination { Span }
+import ../progress { PageCount }
 
 // Returns whether the rules let `user_id` make this edit to a State in which Ann has job "0", of
 // which one page is confirmed.
