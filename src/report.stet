@@ -126,7 +126,7 @@ fn page_of_copy(state: State, key: JobKey, place: Place) -> PageOfCopy {
 fn status_of(job: Job, is_first: Bool) -> Status {
   claim (result is :done) == (job.progress.confirmed == job.progress.total())
 
-  if job.progress.next() is none { return :done }
+  if job.is_done() { return :done }
   if job.move is not none { return :moving }
   if job.is_held() { return :held }
   match job.trouble {

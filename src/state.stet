@@ -1,6 +1,6 @@
 // The stored data. This file has the tables, and how a job is added to them and removed. Each other
 // subject is a part in state/, so that the tables stay private to one module.
-part state/job, state/lines, state/waits, state/printing, state/requests, state/rules
+part state/job, state/lines, state/waits, state/printing, state/requests, state/edits, state/rules
 
 import server/saved_state { Tx }
 import server/store
@@ -71,11 +71,6 @@ pub type State {
 pub State is store.Tables
 
 pub const database = saved_state.Database<State>.new()
-
-// Jobs and their lists of pages are held in memory, and their texts on disk.
-const max_jobs_per_desk = 10_000
-const max_pages_per_desk = 1_000_000
-const max_bytes_per_desk = 1 << 30
 
 // A change needs memory for all that it removes, and other changes wait meanwhile.
 const max_jobs_removed = 500

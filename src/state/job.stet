@@ -35,6 +35,8 @@ const max_moves = 20
 // - `refused`: the printer won't take its next page, which ends the job unless its desk moves it.
 pub type Trouble = interrupted | refused
 
+pub fn Job.is_done(self) -> Bool { @progress.next() is none }
+
 pub fn Job.is_in_line(self) -> Bool {
   @progress.confirmed < @progress.total() and @trouble is not some(:refused)
 }
@@ -114,7 +116,7 @@ fn Job.record(edit self, place: Place, answer: Answer, ticket: Str) {
   }
 
   // A job whose last page has been printed is done where it is.
-  if ended_move is some(Move { destination, .. }) and @progress.next() is not none {
+  if ended_move is some(Move { destination, .. }) and not @is_done() {
     @change_lines(destination, ticket, is_unsure: answer is :unknown)
   }
 }
@@ -128,7 +130,7 @@ pub type MoveRefusal = done | moving | same_printer | too_many_moves
 
 // Says why the job can't be moved to this printer, if it can't.
 fn Job.move_refusal(self, destination: Str) -> MoveRefusal? {
-  if @progress.next() is none { return :done }
+  if @is_done() { return :done }
   if @move is not none { return :moving }
   if destination == @printer and @trouble is not some(:refused) { return :same_printer }
   if @past_stays.size >= max_moves { return :too_many_moves }
@@ -144,37 +146,7 @@ fn Job.change_lines(edit self, destination: Str, ticket: Str, is_unsure: Bool) {
   @doubtful_sends = 0
 }
 
-// Whether it has ended the stay that `earlier` was in, and saved where and how far that got.
-fn Job.has_changed_lines(self, earlier: Job) -> Bool {
-  count = earlier.past_stays.size
-  @past_stays.size == count + 1
-    and @past_stays[..count] == earlier.past_stays
-    and @past_stays[count].printer == earlier.printer
-    and @past_stays[count].end == @progress.confirmed
-}
-
-fn Job.stays_put(self, earlier: Job) -> Bool {
-  @printer == earlier.printer
-    and @past_stays == earlier.past_stays
-    and @new_ticket == earlier.new_ticket
-}
-
 fn Job.set_copies(edit self, copies: Copies) {
   @replaced_copies = @first_copies()
   @progress.set_copies(copies)
-}
-
-// Whether it's `earlier` with nothing changed but its copy count.
-fn Job.differs_only_in_copies(self, earlier: Job) -> Bool {
-  self == Job { ..earlier, progress: @progress, replaced_copies: @replaced_copies }
-    and @progress.page_count == earlier.progress.page_count
-    and @progress.confirmed == earlier.progress.confirmed
-}
-
-// Whether one change may turn `earlier` into this job.
-fn Job.follows(self, earlier: Job) -> Bool {
-  (@stays_put(earlier) or @has_changed_lines(earlier))
-    and @progress.page_count == earlier.progress.page_count
-    and @first_copies() == earlier.first_copies()
-    and 0 <= @progress.confirmed - earlier.progress.confirmed <= 1
 }

@@ -73,7 +73,7 @@ pub fn State.set_copies(edit self, key: JobKey, copies: Copies) {
     and if fails or copies == earlier.progress.copies {
       later == earlier
     } else {
-      later.progress.copies == copies and later.differs_only_in_copies(earlier)
+      later.progress.copies == copies and later.is_recount_of(earlier)
     }
 
   // A count that leaves an unfinished job a page to print is never refused. One that leaves it just
@@ -107,7 +107,7 @@ pub fn State.set_copies(edit self, key: JobKey, copies: Copies) {
   }
 
   var job = @jobs.get(key) else panic("the caller has found the job")
-  if job.progress.next() is none { fail CopiesRefusal.done }
+  if job.is_done() { fail CopiesRefusal.done }
   if copies == job.progress.copies { return }
 
   pages_left = job.progress.page_count * copies - job.progress.confirmed
