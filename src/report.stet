@@ -150,7 +150,7 @@ pub fn of_line(state: State, printer_name: Str) -> LineReport {
 }
 
 fn is_stalled(state: State, printer_name: Str) -> Bool {
-  if state.awaits_page(printer_name) { return true }
+  if state.is_blocked(printer_name) { return true }
   key = state.first_in_line(printer_name) else return false
   job = state.jobs.get(key) else panic("a job that's in line exists")
   status_of(job, is_first: true) is :interrupted | :held | :moving

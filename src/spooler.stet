@@ -4,9 +4,11 @@
 // first job in that printer's line, and the change that saves the answer adds the next turn. So
 // only one page is on its way to a printer at a time, and nothing but the saved count says which
 // comes next. Resuming after a restart is then no different from going on. A printer whose first
-// job is held has no work. One with a stray or a moving job spends its turn waiting for that page,
-// and so does one whose doubtful send was of a job that has left. So a job that has started only
-// leaves its line between turns, with nothing on its way.
+// job is held has no work. One that may yet print an earlier page spends its turn waiting for that
+// (spooler/waits.stet). So a job that has started only leaves its line between turns, with nothing
+// on its way.
+part spooler/waits
+
 import error
 import serving
 import tasks
@@ -36,7 +38,7 @@ pub fn start(edit router: http.Router<Text>) {
     waits: jobs.doubling(1s, 10s),
     give_up: :not_ever,
     max_concurrent_per_owner: 1,
-    try_timeout: printer.page_timeout + 1m,
+    try_timeout: max_page_wait + 1m,  // A turn has to outlast a send, or a wait for a page.
   }
 
   router.background(() => Turns {}.run(database, :exact, take_turn, save, options))
@@ -76,18 +78,6 @@ fn next_sheet(state: State, printer_name: Str) -> Sheet? {
   state.next_sheet_of(key)
 }
 
-// Returns the page that this printer's moving job is waiting for, and when the wait began.
-fn awaited_sheet(state: State, printer_name: Str) -> (Sheet, Moment)? {
-  claim if result is some((sheet, _)) {
-    state.is_first(sheet.job, printer_name)
-      and state.is_moving(sheet.job)
-      and state.resumes_at(sheet)
-  }
-
-  (key, move) = try state.moving_job(printer_name)
-  (state.next_sheet_of(key), move.asked_at)
-}
-
 data Outcome { job: JobKey, place: Place, answer: Answer }
 
 spec fn Outcome.reports(self, sheet: Sheet, answer: Answer) -> Bool {
@@ -102,145 +92,84 @@ fn take_turn(turn: jobs.Job<Text>) -> Outcome? {
   }
 
   claim before next_sheet(_, line) { line == turn.value }
-  claim before awaited_sheet(_, line) { line == turn.value }
+  claim before moving_sheet(_, line) { line == turn.value }
 
   claim forward.calls.size <= 1
 
   // No answer is dropped, since its page would then be tried again.
   claim if forward returned _ { succeeds and result is not none }
-  claim if succeeds and awaited_sheet returned some(_) { result is not none }
+  claim if succeeds and moving_sheet returned some(_) { result is not none }
   claim if succeeds and result is some(outcome) {
     (any forward(_, sent) returned answer { outcome.reports(sent, answer) })
-      or (any await_page(target, awaited, _) returned answer {
+      or (any await_fate(target, awaited, _) returned answer {
         target == turn.value and outcome.reports(awaited, answer)
       })
   }
 
+  // This comes first, so that the doubt's time runs during any other wait, and so that saving the
+  // end of a move's wait doesn't discard the send.
   doubt_open_send(turn.value)
+
+  // A turn makes at most one wait. Each counts from a saved time, so they overlap and don't add up.
+  // The two that ask the printer come first, since they can end early, and a doubt would only keep
+  // them from asking. Those two never meet, since no job starts while there's a stray.
   if database.state().strays.get(turn.value) is some(stray) {
     await_stray(turn.value, stray)
     return none
   }
 
-  if awaited_sheet(database.state(), turn.value) is some((awaited, since)) {
-    fate = await_page(turn.value, awaited, since)
+  if moving_sheet(database.state(), turn.value) is some((awaited, since)) {
+    fate = await_fate(turn.value, awaited, since)
     return Outcome { job: awaited.job, place: awaited.place, answer: fate }
   }
 
-  if database.state().doubts.get(turn.value) is some(doubt)
-      and (database.state().awaits_page(turn.value) or time_left(doubt.since) <= 0s) {
+  if doubt_to_await(turn.value) is some(doubt) {
     await_doubt(turn.value, doubt)
     return none
   }
 
-  if turn.earlier_tries == 0 { pause_if_in_doubt(turn.value) }
+  // The page is picked after the delay, since its job may be moved or deleted meanwhile.
+  if turn.earlier_tries == 0 { delay_resend(turn.value) }
   sheet = try next_sheet(database.state(), turn.value)
   answer = forward(turn.value, sheet) catch e {
     close_open_send(turn.value)
     if is_withdrawn(sheet.job) { return none }
-    note_interruption(sheet.job)
+    show_interruption(sheet.job)
     fail e  // The queue tries the turn again, after a wait.
   }
 
   Outcome { job: sheet.job, place: sheet.place, answer }
 }
 
-const max_page_wait = 2m
-
-// The date may have been set back since the wait began.
-fn time_left(since: Moment) -> Duration { min(since + max_page_wait - Clock.now(), max_page_wait) }
-
-// Asks about the page until the printer is done with it or the time is up.
-fn await_page(printer_name: Str, sheet: Sheet, since: Moment) -> Answer {
-  // It asks the printer of this name about this sheet, and passes on the answer if there is one.
-  claim before printer.Printer.fate_of(target, id) {
-    id == sheet.id()
-      and last printers.find(name) returned some(found)
-      and name == printer_name
-      and identical(found, target)
-  }
-
-  claim if succeeds and result is not :unknown {
-    last printer.Printer.fate_of returned some(fate) and fate == result
-  }
-
-  claim every printer.Printer.fate_of returned fate {
-    fate is none or (succeeds and fate == result)
-  }
-
-  tasks.limit_waits(time_left(since), () => {
-    while not tasks.is_canceled() {
-      if printers.find(printer_name) is some(target) and target.fate_of(sheet.id()) is some(fate) {
-        return fate
-      }
-
-      if serving.is_shutting_down() { fail error.other("the wait goes on after the next start") }
-      _ = tasks.sleep(1s)
-    }
-
-    Answer.unknown
-  })
-}
-
-fn await_stray(printer_name: Str, stray: Stray) {
-  _ = await_page(printer_name, stray.sheet, stray.deleted_at)
+// Makes one of the spooler's own small changes. A printer can't go on without it, so it's allowed
+// even when memory is full.
+inline fn change_even_if_full(change: pure fn(edit State, Moment)) {
   database.change(rules.no_caller(), (state, tx) => {
     tx.allow_when_full()
-    state.forget_stray(printer_name, stray.sheet.job)
-  })
-}
-
-// The printer can't be asked, so this waits out the time, unless the job itself is first in line.
-fn await_doubt(printer_name: Str, doubt: Doubt) {
-  deadline = Clock.monotonic() + time_left(doubt.since)
-  while Clock.monotonic() < deadline {
-    if not database.state().awaits_page(printer_name) { return }
-    pause = min(deadline - Clock.monotonic(), 1s)
-    if serving.is_shutting_down() or tasks.sleep(pause) is :canceled {
-      fail error.other("the wait goes on at the next try")
-    }
-  }
-
-  database.change(rules.no_caller(), (state, tx) => {
-    tx.allow_when_full()
-    state.forget_doubt(printer_name)
+    change(edit state, tx.now)
   })
 }
 
 fn open_send(printer_name: Str, key: JobKey) {
-  database.change(rules.no_caller(), (state, tx) => {
-    tx.allow_when_full()
-    state.open_send(printer_name, key)
-  })
+  change_even_if_full((state, _) => state.open_send(printer_name, key))
 }
 
 // A try that fails has made no doubtful send.
 fn close_open_send(printer_name: Str) {
   if not database.state().open_sends.has(printer_name) { return }
-  database.change(rules.no_caller(), (state, tx) => {
-    tx.allow_when_full()
-    state.close_send(printer_name)
-  })
+  change_even_if_full((state, _) => state.close_send(printer_name))
 }
 
 // A send that's open as a turn begins was cut off, as by a kill, and its page may be on its way.
 fn doubt_open_send(printer_name: Str) {
   key = database.state().open_sends.get(printer_name) else return
-  database.change(rules.no_caller(), (state, tx) => {
-    tx.allow_when_full()
-    state.doubt_send(printer_name, key, tx.now)
-  })
+  change_even_if_full((state, now) => state.doubt_send(printer_name, key, now))
 }
 
-// A doubtful send ends its turn as an answer does, so that nothing more is sent until it has been
-// counted. But the queue only waits after a failure, so the next turn does that itself.
-fn pause_if_in_doubt(printer_name: Str) {
-  doubtful_sends = database.state().job_to_print(printer_name)?.1.doubtful_sends else 0
-  if doubtful_sends > 0 { _ = tasks.sleep(1s * doubtful_sends) }
-}
-
-// Lets the desk see that its job is held up. Only the first failure in a row writes anything.
-fn note_interruption(key: JobKey) {
+// Lets the desk see that its job is held up. Only the first failure in a row writes anything. No
+// printing depends on it, so it doesn't use `change_even_if_full`: if it fails, the turn is tried
+// again just the same.
+fn show_interruption(key: JobKey) {
   if database.state().jobs.get(key) is some(saved) and saved.trouble is none {
     database.change(rules.no_caller(), (state, _) => { state.interrupt(key) })
   }

@@ -81,7 +81,7 @@ fn State.is_behind_all(self, ticket: Str, printer_name: Str) -> Bool {
 fn State.has_started(self, key: JobKey, printer_name: Str) -> Bool {
   claim if result { not @keeps_out(key, printer_name) }
 
-  @first_in_line(printer_name) == key and not @awaits_page(printer_name)
+  @first_in_line(printer_name) == key and not @is_blocked(printer_name)
 }
 
 // Whether this printer has no job waiting, or the first is held.
@@ -119,7 +119,7 @@ pub fn State.job_to_print(self, printer_name: Str) -> (JobKey, Job)? {
   }
 
   key = try @first_in_line(printer_name)
-  if @awaits_page(printer_name) { return none }
+  if @is_blocked(printer_name) { return none }
   job = @jobs.get(key) else panic("a job that's in line exists")
   if job.is_held() or job.move is not none { none } else { (key, job) }
 }
@@ -135,7 +135,7 @@ pub fn State.moving_job(self, printer_name: Str) -> (JobKey, Move)? {
 }
 
 pub fn State.has_work(self, printer_name: Str) -> Bool {
-  @awaits_page(printer_name)
+  @is_blocked(printer_name)
     or @job_to_print(printer_name) is not none
     or @moving_job(printer_name) is not none
 }

@@ -16,7 +16,7 @@ pub spec fn State.keeps_out(self, key: JobKey, printer_name: Str) -> Bool {
 }
 
 // Whether this printer's line is waiting for a page of a job that has left it.
-pub fn State.awaits_page(self, printer_name: Str) -> Bool {
+pub fn State.is_blocked(self, printer_name: Str) -> Bool {
   @strays.has(printer_name)
     or (@doubts.get(printer_name) is some(doubt) and @first_in_line(printer_name) != doubt.job)
 }
