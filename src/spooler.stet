@@ -7,7 +7,7 @@
 // job is held has no work. One that may yet print an earlier page spends its turn waiting for that
 // (spooler/waits.stet). So a job that has started only leaves its line between turns, with nothing
 // on its way.
-part spooler/waits
+part spooler/waits, spooler/send_notes
 
 import error
 import serving
@@ -107,8 +107,8 @@ fn take_turn(turn: jobs.Job<Text>) -> Outcome? {
   }
 
   // This comes first, so that the doubt's time runs during any other wait, and so that saving the
-  // end of a move's wait doesn't discard the send.
-  doubt_open_send(turn.value)
+  // end of a move's wait doesn't drop the note.
+  recover_send_note(turn.value)
 
   // A turn makes at most one wait. Each counts from a saved time, so they overlap and don't add up.
   // The two that ask the printer come first, since they can end early, and a doubt would only keep
@@ -132,7 +132,7 @@ fn take_turn(turn: jobs.Job<Text>) -> Outcome? {
   if turn.earlier_tries == 0 { delay_resend(turn.value) }
   sheet = try next_sheet(database.state(), turn.value)
   answer = forward(turn.value, sheet) catch e {
-    close_open_send(turn.value)
+    drop_send_note(turn.value)
     if is_withdrawn(sheet.job) { return none }
     show_interruption(sheet.job)
     fail e  // The queue tries the turn again, after a wait.
@@ -148,22 +148,6 @@ inline fn change_even_if_full(change: pure fn(edit State, Moment)) {
     tx.allow_when_full()
     change(edit state, tx.now)
   })
-}
-
-fn open_send(printer_name: Str, key: JobKey) {
-  change_even_if_full((state, _) => state.open_send(printer_name, key))
-}
-
-// A try that fails has made no doubtful send.
-fn close_open_send(printer_name: Str) {
-  if not database.state().open_sends.has(printer_name) { return }
-  change_even_if_full((state, _) => state.close_send(printer_name))
-}
-
-// A send that's open as a turn begins was cut off, as by a kill, and its page may be on its way.
-fn doubt_open_send(printer_name: Str) {
-  key = database.state().open_sends.get(printer_name) else return
-  change_even_if_full((state, now) => state.doubt_send(printer_name, key, now))
 }
 
 // Lets the desk see that its job is held up. Only the first failure in a row writes anything. No
@@ -192,13 +176,13 @@ fn forward(printer_name: Str, sheet: Sheet) -> Answer {
     last is_wanted(key) returned true and key == sheet.job
   }
 
-  // Its send is saved first if the printer keeps no record, and only then.
-  claim before open_send(name, key) {
+  // Its send is noted first if the printer keeps no record, and only then.
+  claim before add_send_note(name, key) {
     name == printer_name and key == sheet.job and last printer.Printer.ask returned :not_kept
   }
 
   claim before printer.Printer.send(_, _, _, _, _) {
-    last printer.Printer.ask returned :not_sent or last open_send returned _
+    last printer.Printer.ask returned :not_sent or last add_send_note returned _
   }
 
   // It does so once, and passes on the printer's answer.
@@ -214,7 +198,7 @@ fn forward(printer_name: Str, sheet: Sheet) -> Answer {
     sheet.id(),
     sheet.page.span.size(),
     read_piece: offset => read_piece(sheet, offset),
-    note_send: () => open_send(printer_name, sheet.job),
+    note_send: () => add_send_note(printer_name, sheet.job),
     is_wanted: () => is_wanted(sheet.job),
   )
 }
@@ -340,9 +324,9 @@ fn save(edit state: State, edit tx: Tx, printer_name: Text, outcome: Outcome?) {
 
     if answer is :printed | :refused { state.forget_stray(printer_name, key) }
     if answer is :doubtful {
-      state.doubt_send(printer_name, key, tx.now)
+      state.turn_note_into_doubt(printer_name, key, tx.now)
     } else {
-      state.close_send(printer_name)
+      state.drop_send_note(printer_name)
     }
   }
 

@@ -51,8 +51,8 @@ pub ErasureIndexes is store.Indexes<JobKey, Erasure> {
 }
 
 // Only this module edits the tables, so its methods are all that a change can do to them.
-// `open_sends` has the job whose page is going out, for each printer that keeps no record. It's
-// saved first, so that the next start knows of a send whose result was never saved.
+// `open_sends` has a note of the job whose page is going out, for each printer that keeps no record
+// (spooler/send_notes.stet).
 // `keyed_requests` has the latest releases, moves and changes of count that each job has had with
 // an idempotency key. They're added even when memory is full, so they're on disk.
 pub type State {

@@ -322,14 +322,14 @@ test "a stray stays as it is until the spooler forgets it" {
 test "only the spooler begins or ends the wait for a send" {
   key: JobKey = ("ann", "0")
   var before = State {}
-  before.doubt_send("lobby", key, Moment.epoch())
-  before.open_send("lobby", key)
+  before.turn_note_into_doubt("lobby", key, Moment.epoch())
+  before.add_send_note("lobby", key)
   act = each(0..4)
   for user_id in ["", "ann"] {
     expect is_allowed_from(before, user_id, state => match act {
-      0 => state.open_send("hall", key)
-      1 => state.close_send("lobby")
-      2 => state.doubt_send("hall", key, Moment.epoch())
+      0 => state.add_send_note("hall", key)
+      1 => state.drop_send_note("lobby")
+      2 => state.turn_note_into_doubt("hall", key, Moment.epoch())
       else => state.forget_doubt("lobby")
     }) == (user_id == "")
   }

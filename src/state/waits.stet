@@ -26,15 +26,16 @@ pub fn State.forget_stray(edit self, printer_name: Str, key: JobKey) {
   if @strays.get(printer_name)?.sheet.job == key { @strays.remove(printer_name) }
 }
 
-pub fn State.open_send(edit self, printer_name: Str, key: JobKey) {
+// spooler/send_notes.stet says when each of these three is called.
+pub fn State.add_send_note(edit self, printer_name: Str, key: JobKey) {
   @open_sends.put(printer_name, key)
 }
 
-pub fn State.close_send(edit self, printer_name: Str) { @open_sends.remove(printer_name) }
+pub fn State.drop_send_note(edit self, printer_name: Str) { @open_sends.remove(printer_name) }
 
-// Closes a send that may yet be printed, and begins the printer's wait afresh.
-pub fn State.doubt_send(edit self, printer_name: Str, key: JobKey, now: Moment) {
-  @close_send(printer_name)
+// The noted send may yet be printed, so this begins the printer's wait afresh.
+pub fn State.turn_note_into_doubt(edit self, printer_name: Str, key: JobKey, now: Moment) {
+  @drop_send_note(printer_name)
   @doubts.put(printer_name, Doubt { job: key, since: now })
 }
 
