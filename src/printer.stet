@@ -28,9 +28,12 @@ fn usual_spelling(address: Str) -> Text {
   "{host}:{port}{parts.path.trim_suffix("/")}?{parts.query else ""}"
 }
 
-// A send is `doubtful` if the page may have been printed, and the printer keeps no record to ask.
-// The last two only end a wait for a page: the printer says that it hasn't got it, or never says.
-pub type Answer = printed | refused | doubtful | not_sent | unknown
+// How a send ended. It's `doubtful` if the page may have been printed, and the printer keeps no
+// record to ask.
+pub type Answer = printed | refused | doubtful
+
+// How a wait for a page ended: the printer has printed it, says that it never got it, or can't say.
+pub type Fate = printed | not_sent | unknown
 
 // What a printer says when it's asked about a page.
 type Record = printed | not_sent | not_kept
@@ -85,8 +88,6 @@ pub fn Printer.deliver(
       call.method == "GET" and reply.status() is some(405 | 501)
     }) and any web.Client.upload returned reply { leaves_doubt(reply, id) })
 
-  claim if succeeds { result is not :not_sent | :unknown }
-
   // Every call is to this printer, and about this id. An upload begins with a `send` too.
   claim before web.Client.send(api, path, _) { identical(api, @api) and path == page_path(id) }
 
@@ -122,7 +123,7 @@ pub fn Printer.deliver(
 }
 
 // Asks what has become of a page. Returns none if asking again could tell more.
-pub fn Printer.fate_of(self, id: Str) -> Answer? {
+pub fn Printer.fate_of(self, id: Str) -> Fate? {
   claim (result is not none) == any web.Client.send(_, _, _) returned reply {
     acknowledges(reply, id) or reply.status() is some(404 | 405 | 501)
   }
@@ -131,7 +132,6 @@ pub fn Printer.fate_of(self, id: Str) -> Answer? {
     == any web.Client.send(_, _, _) returned reply { acknowledges(reply, id) }
   claim (result is some(:not_sent))
     == any web.Client.send(_, _, _) returned reply { reply.status() is some(404) }
-  claim result is not some(:refused | :doubtful)
 
   // It only asks, and only this printer about this id.
   claim before web.Client.send(api, path, call) {

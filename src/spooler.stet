@@ -18,11 +18,11 @@ import server/rules
 import server/saved_state { Tx }
 import server/store
 import ./pagination { Span }
-import ./printer { Answer }
+import ./printer { Answer, Fate }
 import ./printers
 import ./progress { Place }
 import ./sheets { Sheet }
-import ./state { Doubt, JobKey, State, Stray, database }
+import ./state { Doubt, Ending, JobKey, State, Stray, database }
 import ./texts
 
 // A turn's owner and its value are both the printer's name.
@@ -78,10 +78,10 @@ fn next_sheet(state: State, printer_name: Str) -> Sheet? {
   state.next_sheet_of(key)
 }
 
-data Outcome { job: JobKey, place: Place, answer: Answer }
+data Outcome { job: JobKey, place: Place, ending: Ending }
 
-spec fn Outcome.reports(self, sheet: Sheet, answer: Answer) -> Bool {
-  @job == sheet.job and @place == sheet.place and @answer == answer
+spec fn Outcome.reports(self, sheet: Sheet, ending: Ending) -> Bool {
+  @job == sheet.job and @place == sheet.place and @ending == ending
 }
 
 // Returns none if there's no answer to save, as when the printer's first job is held or withdrawn.
@@ -100,9 +100,9 @@ fn take_turn(turn: jobs.Job<Text>) -> Outcome? {
   claim if forward returned _ { succeeds and result is not none }
   claim if succeeds and moving_sheet returned some(_) { result is not none }
   claim if succeeds and result is some(outcome) {
-    (any forward(_, sent) returned answer { outcome.reports(sent, answer) })
-      or (any await_fate(target, awaited, _) returned answer {
-        target == turn.value and outcome.reports(awaited, answer)
+    (any forward(_, sent) returned answer { outcome.reports(sent, :sent(answer)) })
+      or (any await_fate(target, awaited, _) returned fate {
+        target == turn.value and outcome.reports(awaited, :waited(fate))
       })
   }
 
@@ -120,7 +120,7 @@ fn take_turn(turn: jobs.Job<Text>) -> Outcome? {
 
   if moving_sheet(database.state(), turn.value) is some((awaited, since)) {
     fate = await_fate(turn.value, awaited, since)
-    return Outcome { job: awaited.job, place: awaited.place, answer: fate }
+    return Outcome { job: awaited.job, place: awaited.place, ending: :waited(fate) }
   }
 
   if doubt_to_await(turn.value) is some(doubt) {
@@ -138,7 +138,7 @@ fn take_turn(turn: jobs.Job<Text>) -> Outcome? {
     fail e  // The queue tries the turn again, after a wait.
   }
 
-  Outcome { job: sheet.job, place: sheet.place, answer }
+  Outcome { job: sheet.job, place: sheet.place, ending: :sent(answer) }
 }
 
 // Makes one of the spooler's own small changes. A printer can't go on without it, so it's allowed
@@ -231,15 +231,15 @@ fn read_piece(sheet: Sheet, offset: Size) -> List<u8> {
   })
 }
 
-// The outcome's answer, if it's from the job's own printer, and about the page that it's waiting
+// The outcome's ending, if it's from the job's own printer, and about the page that it's waiting
 // on.
-spec fn answer_for(state: State, key: JobKey, printer_name: Str, outcome: Outcome?) -> Answer? {
+spec fn ending_for(state: State, key: JobKey, printer_name: Str, outcome: Outcome?) -> Ending? {
   if outcome is some(reported)
       and reported.job == key
       and state.jobs.row(key) is some(job)
       and job.printer == printer_name
       and job.awaits(reported.place) {
-    reported.answer
+    reported.ending
   } else {
     none
   }
@@ -250,24 +250,29 @@ fn save(edit state: State, edit tx: Tx, printer_name: Text, outcome: Outcome?) {
   claim every key: JobKey {
     state.confirmed(key)
       == (old state).confirmed(key)
-        + if answer_for(old state, key, printer_name, outcome) is some(:printed) { 1 } else { 0 }
+        + if ending_for(old state, key, printer_name, outcome)
+            is some(:sent(:printed) | :waited(:printed)) {
+              1
+            } else {
+              0
+            }
   }
 
   // A job ends as refused exactly when its printer refuses that page, and it isn't moving.
   claim every key: JobKey {
     state.is_refused(key)
       == ((old state).is_refused(key)
-        or (answer_for(old state, key, printer_name, outcome) is some(:refused)
+        or (ending_for(old state, key, printer_name, outcome) is some(:sent(:refused))
           and not (old state).is_moving(key)))
   }
 
   // Each doubtful send is counted, and the next page or the next line starts afresh.
   claim every key: JobKey {
     spec tally = (old state).doubtful_sends(key)
-    state.doubtful_sends(key) == match answer_for(old state, key, printer_name, outcome) {
+    state.doubtful_sends(key) == match ending_for(old state, key, printer_name, outcome) {
       none => tally
-      some(:printed) => 0
-      some(:doubtful) => tally + 1
+      some(:sent(:printed) | :waited(:printed)) => 0
+      some(:sent(:doubtful)) => tally + 1
       some(_) => if (old state).is_moving(key) { 0 } else { tally }
     }
   }
@@ -284,8 +289,8 @@ fn save(edit state: State, edit tx: Tx, printer_name: Text, outcome: Outcome?) {
         and stay.printer == earlier.printer
         and stay.end == later.progress.confirmed
         and stay.is_unsure
-          != (answer_for(old state, key, printer_name, outcome)
-            is some(:printed | :refused | :not_sent))
+          != (ending_for(old state, key, printer_name, outcome)
+            is some(:sent(:printed | :refused) | :waited(:printed | :not_sent)))
     }
   }
 
@@ -294,12 +299,12 @@ fn save(edit state: State, edit tx: Tx, printer_name: Text, outcome: Outcome?) {
     (state.strays.row(printer_name) is none)
       == (outcome is some(reported)
         and reported.job == stray.sheet.job
-        and reported.answer is :printed | :refused)
+        and reported.ending is :sent(:printed | :refused) | :waited(:printed))
   }
 
   // Each doubtful send begins the printer's wait afresh, even if its job has been deleted, and no
   // other answer begins or ends one.
-  claim if outcome is some(reported) and reported.answer is :doubtful {
+  claim if outcome is some(reported) and reported.ending is :sent(:doubtful) {
     state.doubts.row(printer_name) is some(doubt)
       and doubt.job == reported.job
       and doubt.since == old tx.now
@@ -317,13 +322,16 @@ fn save(edit state: State, edit tx: Tx, printer_name: Text, outcome: Outcome?) {
 
   tx.allow_when_full()  // The paper has been used already.
 
-  if outcome is some(Outcome { job: key, place, answer }) {
-    if state.record(printer_name, key, place, answer, tx.new_id()) is some(new_printer) {
+  if outcome is some(Outcome { job: key, place, ending }) {
+    if state.record(printer_name, key, place, ending, tx.new_id()) is some(new_printer) {
       wake(edit tx, new_printer)
     }
 
-    if answer is :printed | :refused { state.forget_stray(printer_name, key) }
-    if answer is :doubtful {
+    if ending is :sent(:printed | :refused) | :waited(:printed) {
+      state.forget_stray(printer_name, key)
+    }
+
+    if ending is :sent(:doubtful) {
       state.turn_note_into_doubt(printer_name, key, tx.now)
     } else {
       state.drop_send_note(printer_name)

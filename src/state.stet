@@ -5,7 +5,7 @@ part state/job, state/lines, state/waits, state/printing, state/requests, state/
 import server/saved_state { Tx }
 import server/store
 import ./order { Page }
-import ./printer { Answer }
+import ./printer { Answer, Fate }
 import ./progress { Copies, Place, Progress }
 import ./repeats { Keyed }
 import ./sheets { Sheet }

@@ -11,7 +11,7 @@ const max_page_wait = printer.page_timeout
 fn time_left(since: Moment) -> Duration { min(since + max_page_wait - Clock.now(), max_page_wait) }
 
 // Asks about the page until the printer is done with it or the time is up.
-fn await_fate(printer_name: Str, sheet: Sheet, since: Moment) -> Answer {
+fn await_fate(printer_name: Str, sheet: Sheet, since: Moment) -> Fate {
   // It asks the printer of this name about this sheet, and passes on the answer if there is one.
   claim before printer.Printer.fate_of(target, id) {
     id == sheet.id()
@@ -38,7 +38,7 @@ fn await_fate(printer_name: Str, sheet: Sheet, since: Moment) -> Answer {
       _ = tasks.sleep(1s)
     }
 
-    Answer.unknown
+    Fate.unknown
   })
 }
 

@@ -62,10 +62,29 @@ pub spec fn Job.awaits(self, place: Place) -> Bool {
     and (@doubtful_sends < 3 or @move is not none)
 }
 
-// Records the printer's answer about the page at `place`. One about any other page than the resume
-// point changes nothing, and neither does one that comes when the job is held or has ended.
-// `ticket` is a new id, in case the answer ends a move's wait.
-fn Job.record(edit self, place: Place, answer: Answer, ticket: Str) {
+// News of any other page than the resume point changes nothing, and neither does any that comes
+// when the job is held or has ended.
+fn Job.is_working_on(self, place: Place) -> Bool {
+  @is_in_line() and not @is_held() and @progress.next() == place
+}
+
+// Whether the job has stopped moving, and has joined its new line unless it's done.
+spec fn Job.has_ended_move(self, earlier: Job, ticket: Str, is_unsure: Bool) -> Bool {
+  @move is none
+    and @trouble is none
+    and @doubtful_sends == 0
+    and if @progress.next() is none {
+      @stays_put(earlier)
+    } else {
+      @has_changed_lines(earlier)
+        and @printer == earlier.move?.destination
+        and @new_ticket == ticket
+        and @past_stays.last()?.is_unsure == is_unsure
+    }
+}
+
+// Records how a send of the page at `place` ended. `ticket` is a new id, in case the job is moving.
+fn Job.record_answer(edit self, place: Place, answer: Answer, ticket: Str) {
   claim if not (old self).awaits(place) { self == old self }
   claim if (old self).awaits(place) and old @move is none {
     match answer {
@@ -76,49 +95,67 @@ fn Job.record(edit self, place: Place, answer: Answer, ticket: Str) {
       :doubtful => @progress == old @progress
         and @trouble is some(:interrupted)
         and @doubtful_sends == old @doubtful_sends + 1
-      :not_sent | :unknown => self == old self
     }
   }
 
-  // Any answer but a doubtful one ends a move's wait, and only an acknowledgment counts the page.
+  // Any answer but a doubtful one ends a move, and only an acknowledgment counts the page.
   claim if (old self).awaits(place) and old @move is some(move) {
     @progress.confirmed == old @progress.confirmed + (if answer is :printed { 1 } else { 0 })
       and @trouble is not some(:refused)
       and if answer is :doubtful {
         @move == move and @stays_put(old self) and @doubtful_sends == old @doubtful_sends + 1
-      } else if @progress.next() is none {
-        @move is none and @stays_put(old self)
       } else {
-        @has_changed_lines(old self)
-          and @printer == move.destination
-          and @new_ticket == ticket
-          and @past_stays.last()?.is_unsure == (answer is :unknown)
-          and @move is none
-          and @doubtful_sends == 0
+        @has_ended_move(old self, ticket, is_unsure: false)
       }
   }
 
-  if not @is_in_line() or @is_held() or @progress.next() != place { return }
-
-  ended_move = if answer is :doubtful { none } else { @move.take() }
+  if not @is_working_on(place) { return }
   match answer {
-    :printed => {
-      @progress.confirm(place)
-      @trouble = none
-      @doubtful_sends = 0
-    }
+    :printed => @confirm(place, ticket)
+    :refused if @move is not none => @end_move(ticket, is_unsure: false)
     :refused => @trouble = :refused
     :doubtful => {
       @trouble = :interrupted
       @doubtful_sends += 1
     }
-    :not_sent | :unknown => {}
+  }
+}
+
+// Records how a move's wait for the page at `place` ended. `ticket` is a new id.
+fn Job.record_fate(edit self, place: Place, fate: Fate, ticket: Str) {
+  claim if not (old self).awaits(place) { self == old self }
+  claim if old @move is none and fate is not :printed { self == old self }
+  claim if (old self).awaits(place) and fate is :printed {
+    @progress.confirmed == old @progress.confirmed + 1 and @trouble is none and @doubtful_sends == 0
   }
 
-  // A job whose last page has been printed is done where it is.
-  if ended_move is some(Move { destination, .. }) and not @is_done() {
-    @change_lines(destination, ticket, is_unsure: answer is :unknown)
+  // Any fate ends the move, and only an acknowledgment counts the page.
+  claim if (old self).awaits(place) and old @move is not none {
+    @progress.confirmed == old @progress.confirmed + (if fate is :printed { 1 } else { 0 })
+      and @has_ended_move(old self, ticket, is_unsure: fate is :unknown)
   }
+
+  if not @is_working_on(place) { return }
+  match fate {
+    :printed => @confirm(place, ticket)
+    :not_sent => @end_move(ticket, is_unsure: false)
+    :unknown => @end_move(ticket, is_unsure: true)
+  }
+}
+
+// Counts the resume point, which ends any move. If that was its last page, it's done where it is.
+fn Job.confirm(edit self, place: Place, ticket: Str) {
+  ended_move = @move.take()  // This comes first, since a job that's done can't be moving.
+  @progress.confirm(place)
+  @trouble = none
+  @doubtful_sends = 0
+  if ended_move is some(move) and not @is_done() {
+    @change_lines(move.destination, ticket, is_unsure: false)
+  }
+}
+
+fn Job.end_move(edit self, ticket: Str, is_unsure: Bool) {
+  if @move.take() is some(move) { @change_lines(move.destination, ticket, is_unsure) }
 }
 
 // Notes that a try got no final answer. A job that's held or has ended is left alone.

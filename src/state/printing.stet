@@ -31,14 +31,17 @@ pub spec fn State.doubtful_sends(self, key: JobKey) -> Int { @jobs.row(key)?.dou
 
 pub spec fn State.is_moving(self, key: JobKey) -> Bool { @jobs.row(key)?.move is not none }
 
-// Records an answer from this printer, and returns the job's new one if it has changed lines. The
+// How a printer's turn ended. It either sent a job's resume point, or waited for a moving job's.
+pub type Ending = sent(Answer) | waited(Fate)
+
+// Records how this printer's turn ended, and returns the job's new one if it has changed lines. The
 // job may have been deleted while its page was printing, and then there's nothing to update.
 pub fn State.record(
   edit self,
   printer_name: Str,
   key: JobKey,
   place: Place,
-  answer: Answer,
+  ending: Ending,
   ticket: Str,
 ) -> Text? {
   claim @keeps_first_places(old self)
@@ -51,7 +54,11 @@ pub fn State.record(
   var job = try @jobs.get(key)
   if job.printer != printer_name { return none }
 
-  job.record(place, answer, ticket)
+  match ending {
+    :sent(answer) => job.record_answer(place, answer, ticket)
+    :waited(fate) => job.record_fate(place, fate, ticket)
+  }
+
   new_printer = if job.printer == printer_name { none } else { some(job.printer) }
   if new_printer is some(name) and not @is_behind_all(ticket, name) {
     panic("later ids sort after earlier ones")

@@ -45,7 +45,7 @@ test "only its desk adds or removes a job" {
 fn confirm_next(edit state: State, key: JobKey) {
   expect state.jobs.update(
     key,
-    job => job.record(job.progress.next() else panic("it's done"), :printed, "9"),
+    job => job.record_answer(job.progress.next() else panic("it's done"), :printed, "9"),
   )
 }
 
@@ -91,7 +91,7 @@ test "a job stays done, or refused until its desk moves it" {
   } else {
     expect before.jobs.update(
       key,
-      job => job.record(Place { copy_number: 1, index: 0 }, :refused, "9"),
+      job => job.record_answer(Place { copy_number: 1, index: 0 }, :refused, "9"),
     )
     expect not is_allowed_from(before, "", state => {
       _ = state.jobs.update(key, job => { job.trouble = none })
@@ -115,7 +115,13 @@ fn state_in_doubt(doubtful_sends: Size) -> State {
   var state = State {}
   add_job(edit state, ("ann", "0"))
   for _ in 0..doubtful_sends {
-    _ = state.record("lobby", ("ann", "0"), Place { copy_number: 1, index: 0 }, :doubtful, "9")
+    _ = state.record(
+      "lobby",
+      ("ann", "0"),
+      Place { copy_number: 1, index: 0 },
+      :sent(:doubtful),
+      "9",
+    )
   }
 
   state
@@ -180,7 +186,7 @@ test "a change of copies may end a job that's queued, but not one that's refused
   key: JobKey = ("ann", "0")
   var before = state_between_copies()
   add_job(edit before, ("bo", "1"), printer: "hall")
-  _ = before.record("lobby", key, Place { copy_number: 2, index: 0 }, :refused, "2")
+  _ = before.record("lobby", key, Place { copy_number: 2, index: 0 }, :sent(:refused), "2")
   is_moved = each(false, true)
   if is_moved { change_lines(edit before, key) }
   expect is_allowed_from(before, "ann", state => force_copies(edit state, key, 3))
@@ -269,7 +275,7 @@ test "a job goes where its desk moves it, after any wait" {
   before.move_job(started, "hall", "3", Moment.epoch())
   for user_id in ["ann", ""] {
     expect is_allowed_from(before, user_id, state => {
-      _ = state.record("lobby", started, place, :not_sent, "4")
+      _ = state.record("lobby", started, place, :waited(:not_sent), "4")
     }) == (user_id == "")
   }
 
@@ -286,7 +292,7 @@ test "a job goes where its desk moves it, after any wait" {
 test "an answer from another printer than the job's changes nothing" {
   var state = state_with_lines()
   before = state.jobs.get(("ann", "0"))
-  _ = state.record("hall", ("ann", "0"), Place { copy_number: 1, index: 0 }, :printed, "3")
+  _ = state.record("hall", ("ann", "0"), Place { copy_number: 1, index: 0 }, :sent(:printed), "3")
   expect state.jobs.get(("ann", "0")) == before
 }
 
