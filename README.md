@@ -228,8 +228,8 @@ About printing and resuming:
   that printer's line. It sends that page's own id and length, and only after the printer has
   answered that it hasn't had that id, or keeps no record. Another job id, copy or page number gives
   another id.
-- A try reads only that page's own text, at most 64 KiB at a time. That the pieces go out in order,
-  and make up the whole page, is only tested.
+- What goes out is that page's own text, in pieces of at most 64 KiB, in order and with no gap or
+  overlap. The body ends only with the page, unless the printer has stopped taking it.
 - A try reports a page as printed exactly when the printer has acknowledged its id. Saving that
   report adds one to the job's count if the job is on that printer and is waiting on that page, and
   nothing else adds to it.

@@ -26,6 +26,7 @@ import ./state { database }
 claim never uses printer.Printer.deliver except [spooler.take_turn]
 claim never uses printer.Printer.fate_of except [spooler.take_turn]
 claim never uses Http.send except [printer.Printer.deliver, printer.Printer.fate_of]
+claim never uses Http.write except [printer.Printer.deliver]
 
 // There's one place that adds a turn, and one that runs them.
 claim never uses jobs.Queue.add except [spooler.wake]

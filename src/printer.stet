@@ -175,10 +175,7 @@ fn Printer.send(
   // Without this, a shutdown gives an upload less time than it gives other work.
   result = http.finish_before_shutdown(() => {
     @api.upload(page_path(id), call, size, time_limit: page_timeout, (edit offset) => {
-      if offset == size { return none }
-      piece = read_piece(offset)
-      offset += piece.size
-      piece
+      next_piece(edit offset, size, read_piece)
     })
   })
 
@@ -192,6 +189,21 @@ fn Printer.send(
   }
 
   :printed
+}
+
+// Returns the piece at `offset` and moves past it, or returns none at the page's end. It has a name
+// so that the claims of `spooler.forward` can ask about its calls.
+fn next_piece(
+  edit offset: Size,
+  size: Size,
+  read_piece: fn(Size) -> List<u8> fails error.Error,
+) -> List<u8>? {
+  claim (succeeds and result is none) == (old offset == size)
+
+  if offset == size { return none }
+  piece = read_piece(offset)
+  offset += piece.size
+  piece
 }
 
 fn require_acknowledgment(result: web.SendResult, id: Str) {

@@ -159,6 +159,9 @@ fn show_interruption(key: JobKey) {
   }
 }
 
+// How many bytes of the page have been written to the printer so far.
+spec fn bytes_sent() -> Int { Http.write.calls.sum(call => call.args.bytes.size) }
+
 fn forward(printer_name: Str, sheet: Sheet) -> Answer {
   // It sends this sheet's id and text to the printer of this name.
   claim before printer.Printer.deliver(_, id, _, _, _, _) { id == sheet.id() }
@@ -169,6 +172,23 @@ fn forward(printer_name: Str, sheet: Sheet) -> Answer {
     last printers.find(name) returned some(found)
       and name == printer_name
       and identical(found, target)
+  }
+
+  // The body is the page's pieces, in order, with no gap or overlap: each is read from just where
+  // the writing has got to, and is written once, as it was read. The prover only follows the
+  // client's loop if these are separate claims.
+  claim before read_piece(_, offset) { offset == bytes_sent() }
+  claim before Http.write(_, _) { read_piece.calls.size == Http.write.calls.size + 1 }
+  claim before Http.write(_, bytes) { last read_piece returned piece and piece == bytes }
+
+  // The body only ends once the whole page is written, unless the printer has stopped taking it.
+  claim before printer.next_piece(offset, size, _) {
+    offset == bytes_sent() and size == sheet.page.span.size()
+  }
+
+  claim before Http.finish(_, _) {
+    last printer.next_piece returned none
+      or any Http.write returned written { written is not :ok(true) }
   }
 
   // The page only goes out if its job was still wanted.
