@@ -1,11 +1,10 @@
-// The routes for a desk's print jobs.
+// The routes for a desk's print jobs. repeats.stet says how each treats an idempotency key.
 import error
 import json { Json }
 import multipart
 import sha256
 import server/http { Created, Request, Response, SignedIn }
 import server/jobs
-import server/marks
 import server/saved_state { Tx }
 import server/verbs { Verbs }
 import ./access
@@ -47,8 +46,6 @@ fn show_printer(_: SignedIn<Text>, request: Request, name: http.WithSlashes) -> 
   database.read(request, state => report.of_line(state, name.text))
 }
 
-// `database.write` would compare a repeat's bytes, but a client picks a new boundary each time it
-// sends a form. So `submit` looks at the idempotency key itself.
 data SubmitHeaders is http.Header { idempotency_key: UploadKey? }
 
 fn submit(
@@ -131,7 +128,7 @@ inline fn accept(
   }
 
   desk = access.writer_for(tx)
-  if find_repeat(state, desk, job, document) is some(earlier) { return earlier }
+  if repeats.find_upload(state, desk, job, document) is some(earlier) { return earlier }
 
   // This comes second, since a repeat's printer may have left the list after its job was saved.
   require_listed(job.printer, printer_names)
@@ -146,22 +143,6 @@ fn require_listed(printer_name: Str, printer_names: [Text]) {
   if not printer_names.has(printer_name) {
     fail error.bad_request("Choose one of the printers.", code: "unknown_printer")
   }
-}
-
-// Returns the job that the desk has already submitted under this document's idempotency key. Fails
-// if that job's upload asked for something else.
-fn find_repeat(state: State, desk: access.Desk, job: Job, document: Document) -> JobKey? {
-  (key, earlier) = try state.documents.find(it => it.upload_key, (desk.id, try document.upload_key))
-  earlier_job = state.jobs.get(key) else panic("a document has a job")
-  is_same = earlier.sha256 == document.sha256
-    and earlier.pages == document.pages
-    and earlier_job.first_printer() == job.first_printer()
-    and earlier_job.first_copies() == job.first_copies()
-  if not is_same {
-    fail error.conflict("That key was used for another job.", code: "key_reused")
-  }
-
-  key
 }
 
 fn show(caller: SignedIn<Text>, request: Request, id: Str) -> Report {
@@ -190,40 +171,8 @@ fn list(caller: SignedIn<Text>, request: Request, query: ListQuery) -> JobList {
   })
 }
 
-// Makes a change to one of the caller's jobs, unless the request is a repeat, and reports on the
-// job. For a day, the library answers a repeat itself, with the first reply.
-inline fn change_job(
-  caller: SignedIn<Text>,
-  request: Request,
-  id: Str,
-  sent: http.Body,
-  change: pure fn(edit State, edit Tx, JobKey) fails error.Error allowing marks.InTx,
-) -> Response {
-  keyed = repeats.identify(request, sent.bytes)
-  database.write(request, caller, (state, tx) => {
-    tx.allow_when_full()  // The printing goes on, and other jobs may be waiting behind this one.
-    key = access.writer_for(tx).find(state, id)
-    if state.is_repeat(key, keyed) {
-      tx.rollback()  // Otherwise the library would give this reply to the next day's repeats.
-    } else {
-      change(edit state, edit tx, key)
-      if keyed is some(new) { state.remember(key, new) }
-    }
-
-    http.json_of(200, report.of(state, key))
-  }) catch e {
-    // The library may have seen the key since, in a request about another job.
-    if e.code != "key_reused" { fail e }
-    database.read(request, state => {
-      key = access.viewer_for(caller).key(id)
-      if not state.jobs.has(key) or not state.is_repeat(key, keyed) { fail e }
-      http.json_of(200, report.of(state, key))
-    })
-  }
-}
-
 fn release(caller: SignedIn<Text>, request: Request, id: Str, sent: http.Body) -> Response {
-  change_job(caller, request, id, sent, (state, tx, key) => {
+  repeats.change_once(caller, request, id, sent, (state, tx, key) => {
     printer = state.release(key) else fail error.conflict("That job isn't held.", code: "not_held")
     spooler.wake(edit tx, printer)
   })
@@ -239,11 +188,11 @@ fn move(
   body: http.Later<Destination>,
 ) -> Response {
   printer_names = printers.names()
-  change_job(caller, request, id, sent, (state, tx, key) => {
+  repeats.change_once(caller, request, id, sent, (state, tx, key) => {
     destination = body.read().printer
     require_listed(destination, printer_names)
     state.move_job(key, destination, tx.new_id(), tx.now) catch refusal {
-      fail conflict_for(refusal)
+      fail move_conflict_for(refusal)
     }
 
     // If it's moving, this is its old printer, which has no turn if the job was held.
@@ -252,7 +201,7 @@ fn move(
   })
 }
 
-fn conflict_for(refusal: MoveRefusal) -> error.Error {
+fn move_conflict_for(refusal: MoveRefusal) -> error.Error {
   match refusal {
     :done => error.conflict("That job is done.", code: "done")
     :moving => error.conflict("That job is moving already.", code: "moving")
@@ -270,7 +219,7 @@ fn set_copies(
   sent: http.Body,
   body: http.Later<NewCount>,
 ) -> Response {
-  change_job(caller, request, id, sent, (state, _, key) => {
+  repeats.change_once(caller, request, id, sent, (state, _, key) => {
     copies = body.read().copies
     state.set_copies(key, copies) catch refusal { fail copies_conflict_for(refusal) }
   })
@@ -292,7 +241,7 @@ fn delete(caller: SignedIn<Text>, request: Request, id: Str) -> Response {
   keyed = repeats.identify(request, "")
   database.write(request, caller, (state, tx) => {
     key = access.writer_for(tx).find(state, id)
-    _ = state.is_repeat(key, keyed)  // This fails if the job has had another request with that key.
+    repeats.require_unused_key(state, key, keyed)
     spooler.delete_jobs(edit state, edit tx, [key])
     http.empty(204)
   })

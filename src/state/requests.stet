@@ -119,11 +119,9 @@ pub fn State.set_copies(edit self, key: JobKey, copies: Copies) {
   @jobs.put(key, job)
 }
 
-// Whether the job has had this request already. Fails if it has had another under that key.
-pub fn State.is_repeat(self, key: JobKey, sent: Keyed?) -> Bool {
-  sent is some(keyed) and repeats.is_repeat(@keyed_requests.get(key) else [], keyed)
-}
+// The keyed requests that the job remembers, oldest first.
+pub fn State.remembered(self, key: JobKey) -> List<Keyed> { @keyed_requests.get(key) else [] }
 
 pub fn State.remember(edit self, key: JobKey, sent: Keyed) {
-  @keyed_requests.put(key, repeats.latest(@keyed_requests.get(key) else [], sent))
+  @keyed_requests.put(key, repeats.latest(@remembered(key), sent))
 }
