@@ -101,16 +101,16 @@ pub fn of(state: State, key: JobKey) -> Report {
     title: job.title,
     printer: job.printer,
     moving_to: job.move?.destination,
-    status: status_of(job, is_first: state.job_to_print(job.printer)?.0 == key),
+    status: status_of(job, has_started: state.has_started(key, job.printer)),
     page_count: progress.page_count,
     copies: progress.copies,
     total: progress.total(),
     confirmed: progress.confirmed,
     next: progress.next().map(place => page_of_copy(state, key, place)),
-    piles: stays.piles(job.past_stays, job.printer, progress.confirmed).map(pile => Pile {
-      printer: pile.printer,
-      first: page_of_copy(state, key, progress.place_at(pile.start)),
-      count: pile.count,
+    piles: stays.pile_ranges(job.past_stays, job.printer, progress.confirmed).map(range => Pile {
+      printer: range.printer,
+      first: page_of_copy(state, key, progress.place_at(range.start)),
+      count: range.count,
     }),
     unsure: job.past_stays.filter(stay => stay.is_unsure).map(stay => {
       left = page_of_copy(state, key, progress.place_at(stay.end))
@@ -123,7 +123,7 @@ fn page_of_copy(state: State, key: JobKey, place: Place) -> PageOfCopy {
   PageOfCopy { page: state.page_at(key, place).number, copy_number: place.copy_number }
 }
 
-fn status_of(job: Job, is_first: Bool) -> Status {
+fn status_of(job: Job, has_started: Bool) -> Status {
   claim (result is :done) == (job.progress.confirmed == job.progress.total())
 
   if job.is_done() { return :done }
@@ -132,7 +132,7 @@ fn status_of(job: Job, is_first: Bool) -> Status {
   match job.trouble {
     some(:interrupted) => :interrupted
     some(:refused) => :refused
-    none => if is_first { :printing } else { :queued }
+    none => if has_started { :printing } else { :queued }
   }
 }
 
@@ -153,5 +153,5 @@ fn is_stalled(state: State, printer_name: Str) -> Bool {
   if state.is_blocked(printer_name) { return true }
   key = state.first_in_line(printer_name) else return false
   job = state.jobs.get(key) else panic("a job that's in line exists")
-  status_of(job, is_first: true) is :interrupted | :held | :moving
+  status_of(job, has_started: true) is :interrupted | :held | :moving
 }

@@ -78,7 +78,7 @@ fn State.is_behind_all(self, ticket: Str, printer_name: Str) -> Bool {
 
 // Whether this printer may have been sent the job's resume point. A job that it keeps out is
 // queued.
-fn State.has_started(self, key: JobKey, printer_name: Str) -> Bool {
+pub fn State.has_started(self, key: JobKey, printer_name: Str) -> Bool {
   claim if result { not @keeps_out(key, printer_name) }
 
   @first_in_line(printer_name) == key and not @is_blocked(printer_name)
