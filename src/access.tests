@@ -6,7 +6,7 @@ import ./print_room {
   FakePrinters, await_status, log_in, move, post_form, release, set_copies, sign_up, with_server,
 }
 
-with scenarios, Peers = FakePrinters { forgetful: "annex" }
+with scenarios, Peers = FakePrinters { forgetful: ["annex"] }
 
 // A leak is recognized by the customer's name, so that's in each job's title.
 fn upload(desk: TestClient, name: Str, text: Str, printer: Str = "lobby") -> Reply {

@@ -5,7 +5,7 @@ import net
 import tasks
 import server/scenarios { FakeResponse, PeerRequest, Peers, checkpoint, wait }
 import ./main
-import ./print_room { FakePrinters, document, sign_up, status_of, submit, texts }
+import ./print_room { FakePrinters, all_printers, document, sign_up, status_of, submit, texts }
 
 with scenarios, Peers = FakePrinters { page_time: 0s }
 
@@ -84,16 +84,16 @@ fn check_printing(closings: Closings) {
 }
 
 test "a printer that closes the connection after each answer gets each page once, at once" {
-  Peers.remembers = each(true, false)
+  if each(false, true) { Peers.forgetful = all_printers }
   linger: Millis = each(5, 0, 1, 20)
   check_printing([linger; 8])
 }
 
 test "whichever answers a printer closes its connection after, no page is lost or held up" (
   closings: Closings,
-  remembers: Bool,
+  keeps_record: Bool,
 ) {
-  Peers.remembers = remembers
+  if not keeps_record { Peers.forgetful = all_printers }
   check_printing(closings)
 }
 
@@ -132,7 +132,7 @@ fn answer_small_call(connection: net.Conn) {
 }
 
 test "a page that's refused before it has been read ends its job after one send, and not the next" {
-  Peers.remembers = each(true, false)
+  if each(false, true) { Peers.forgetful = all_printers }
   with_socket(answer_small_call, () => {
     (ann, bob) = (sign_up("ann"), sign_up("bob"))
     first = submit(ann, "a".repeat(20_000_000)).text_at("id")

@@ -6,7 +6,7 @@ import ./print_room {
   set_copies, sign_up, status_of, submit, texts, with_server,
 }
 
-with scenarios, Peers = FakePrinters { forgetful: "annex" }
+with scenarios, Peers = FakePrinters { forgetful: ["annex"] }
 
 // Returns a report's status, as in "printing 1/8" for one that has 1 of 8 pages confirmed.
 fn summary(job: Reply) -> Text {
@@ -131,7 +131,7 @@ test "a refused job stays out of the line until it's moved" {
 test "a moving job goes on waiting, and takes its new count along" {
   with_server(() => {
     page_count = each(3, 2)  // With 2, the page that it's waiting for was its last.
-    Peers.delays["a 2"] = 30s
+    Peers.answers_202_for["a 2"] = 30s
     ann = sign_up("ann")
     id = submit(ann, document("a", page_count)).text_at("id")
     await_status(ann, id, "interrupted")
@@ -139,7 +139,7 @@ test "a moving job goes on waiting, and takes its new count along" {
     job = set_copies(ann, id, 2)
     expect summary(job) == "moving 1/{page_count * 2}" and job.text_at("moving_to") == "hall"
 
-    Peers.delays.clear()
+    Peers.answers_202_for.clear()
     await_status(ann, id, "done")
     expect texts(Peers.printed) == ["a 1", "a 2"]
       and ann.get("/jobs/{id}").json_at("unsure") == "[]"
@@ -202,7 +202,7 @@ test "a count can't leave out a page that may be on its way" {
     behind = submit(bob, "b 1", printer: printer).text_at("id")
     wait(1500ms)
     if status == "held" { Peers.scripts["a 1"] = List.filled(3, :drops) }
-    if status is "interrupted" | "moving" { Peers.delays["a 1"] = 30s }
+    if status is "interrupted" | "moving" { Peers.answers_202_for["a 1"] = 30s }
     wait(if status == "printing" { 1s } else { 10s })
     if status == "moving" { expect move(ann, id, "hall").status() == 200 }
 
@@ -233,7 +233,7 @@ test "a refused job can't be ended by leaving out the page that was refused" {
 test "a queued job that's lowered to its confirmed copies is done, and its line goes on" {
   with_server(() => {
     (ann, bob) = (sign_up("ann"), sign_up("bob"))
-    Peers.delays["b 1"] = 1m
+    Peers.answers_202_for["b 1"] = 1m
     ahead = submit(bob, "b 1", printer: "hall").text_at("id")
     (printer, unsure) = each(("lobby", "[]"), ("annex", `[{"printer":"annex","page":2,"copy":2}]`))
     id = submit(ann, document("a", 3), "2-3", copies: "3", printer: printer).text_at("id")

@@ -12,7 +12,7 @@ with scenarios, Peers = FakePrinters {}
 test "the next job waits until a deleted job's page has been printed" {
   with_server(() => {
     Peers.page_time = 10s
-    Peers.delays["a 2"] = 30s
+    Peers.answers_202_for["a 2"] = 30s
     (ann, bob) = (sign_up("ann"), sign_up("bob"))
     first = submit(ann, document("a", 3)).text_at("id")
     second = submit(bob, document("b", 4)).text_at("id")
@@ -32,7 +32,7 @@ test "the next job waits until a deleted job's page has been printed" {
 
 // Leaves Ann's job with a page that lobby takes for ever over, and deletes it.
 fn leave_stray(ann: TestClient) {
-  Peers.delays["a 2"] = forever
+  Peers.answers_202_for["a 2"] = forever
   id = submit(ann, document("a", 3)).text_at("id")
   await_status(ann, id, "interrupted")
   wait(1m)
@@ -141,7 +141,7 @@ test "whenever jobs are deleted, none of their pages is sent afterward, or lands
     pages: List<Text> = ["a 1", "a 2", "b 1", "b 2"]
     for i, fate in fates {
       match fate {
-        :printed_late(seconds) => Peers.delays[pages[i]] = 1s * seconds
+        :printed_late(seconds) => Peers.answers_202_for[pages[i]] = 1s * seconds
         :first_send(handling) => Peers.scripts[pages[i]] = [handling]
       }
     }
@@ -167,7 +167,7 @@ test "whenever jobs are deleted, none of their pages is sent afterward, or lands
     }
 
     wait(10m)
-    expect status_of(bob, last) == "done" and Peers.delayed.is_empty()
+    expect status_of(bob, last) == "done" and Peers.pending.is_empty()
     expect texts(Peers.printed).is_sorted()
     for (id, since) in deleted { expect count_calls(since, "PUT", id) == 0 }
   })

@@ -3,8 +3,8 @@
 import server/scenarios { Peers, TestClient, wait }
 import ./paper
 import ./print_room {
-  FakePrinters, await_status, document, move, release, set_copies, sign_up, status_of, submit,
-  texts, with_server,
+  FakePrinters, all_printers, await_status, document, move, release, set_copies, sign_up, status_of,
+  submit, texts, with_server,
 }
 
 with scenarios, Peers = FakePrinters { page_time: 100ms }
@@ -72,7 +72,7 @@ test "a printer that keeps a record is never sent a page that it has printed" {
 test "a printer that keeps no record only ever gets the latest page again" {
   set_time_limit(5m)
   with_server(() => {
-    Peers.remembers = false
+    Peers.forgetful = all_printers
     ann = sign_up("ann")
     act_promptly()
     finish_job(ann, simulate(() => print_job(ann)))
@@ -88,7 +88,7 @@ test "a printer that keeps no record only ever gets the latest page again" {
 test "whatever fails, a page that's never acknowledged is held, and stays first in line" {
   set_time_limit(5m)
   with_server(() => {
-    Peers.remembers = false
+    Peers.forgetful = all_printers
     Peers.scripts["a"] = List.filled(100, :prints_and_answers(204))
     ann = sign_up("ann")
     id = submit(ann, "a").text_at("id")
@@ -115,7 +115,7 @@ test "whatever fails, a page that's never acknowledged is held, and stays first 
 test "whatever fails as a job is deleted, its late page doesn't land in the next" {
   set_time_limit(5m)
   with_server(() => {
-    Peers.delays["a 1"] = 20s
+    Peers.answers_202_for["a 1"] = 20s
     (ann, bo) = (sign_up("ann"), sign_up("bo"))
     first = submit(ann, document("a", 1)).text_at("id")
     second = submit(bo, document("b", 2)).text_at("id")
@@ -134,8 +134,8 @@ test "whatever fails as a job is deleted, its late page doesn't land in the next
 test "whatever fails during a send to a printer that keeps no record, it isn't in the next job" {
   set_time_limit(5m)
   with_server(() => {
-    Peers.remembers = false
-    Peers.lags["a"] = 20s
+    Peers.forgetful = all_printers
+    Peers.next_send_takes["a"] = 20s
     (ann, bo) = (sign_up("ann"), sign_up("bo"))
     expect submit(bo, "ahead").status() == 201
     expect submit(ann, "a").status() == 201
@@ -147,14 +147,14 @@ test "whatever fails during a send to a printer that keeps no record, it isn't i
 
     // A printer that takes a page and answers 500 has made no doubtful send, as NOTES.md says.
     if since.was_logged("answered 500") { return }
-    expect texts(Peers.printed).last_items(3) == ["a", "b 1", "b 2"] and Peers.delayed.is_empty()
+    expect texts(Peers.printed).last_items(3) == ["a", "b 1", "b 2"] and Peers.pending.is_empty()
   })
 }
 
 test "whatever fails as a job is moved, each page is printed once, and its piles say where" {
   set_time_limit(5m)
   with_server(() => {
-    Peers.delays["a 2"] = 2s
+    Peers.answers_202_for["a 2"] = 2s
     (ann, bo) = (sign_up("ann"), sign_up("bo"))
     id = submit(ann, document("a", 3)).text_at("id")
     behind = submit(bo, "b").text_at("id")

@@ -8,7 +8,7 @@ import ./print_room {
   with_server,
 }
 
-with scenarios, Peers = FakePrinters { forgetful: "annex" }
+with scenarios, Peers = FakePrinters { forgetful: ["annex"] }
 
 const never_acknowledges: List<Handling> = List.filled(100, :prints_and_answers(204))
 

@@ -8,14 +8,14 @@ import ./print_room {
   submit, texts, with_server,
 }
 
-with scenarios, Peers = FakePrinters { forgetful: "annex" }
+with scenarios, Peers = FakePrinters { forgetful: ["annex"] }
 
 const bobs_pages: List<Text> = ["b 1", "b 2", "b 3", "b 4"]
 
 // Returns Ann's job and Bob's, just after her page 2 has reached annex, which prints it 4.5 s
 // later.
 fn submit_late_page(ann: TestClient, bob: TestClient) -> (Text, Text) {
-  Peers.lags["a 2"] = 4500ms
+  Peers.next_send_takes["a 2"] = 4500ms
   id = submit(ann, document("a", 2), printer: "annex").text_at("id")
   behind = submit(bob, document("b", 4), printer: "annex").text_at("id")
   wait(1100ms)
@@ -45,7 +45,7 @@ fn stop(how: Stop) {
 
 test "the next job waits for two minutes after a doubtful send, and the job itself goes on" {
   with_server(() => {
-    Peers.drops.add("a 2")
+    Peers.scripts["a 2"] = [:prints_and_drops]
     (ann, bob) = (sign_up("ann"), sign_up("bob"))
     (id, behind) = submit_late_page(ann, bob)
     dropped_at = scenarios.now()
@@ -106,7 +106,7 @@ test "a send that a stop cuts off isn't one of its page's three" {
 
 test "a page that outlasts a shutdown is waited for, from the next start" {
   with_server(() => {
-    Peers.lags["a"] = 1m
+    Peers.next_send_takes["a"] = 1m
     (ann, bob) = (sign_up("ann"), sign_up("bob"))
     expect submit(ann, "a", printer: "annex").status() == 201
     behind = submit(bob, document("b", 4), printer: "annex").text_at("id")
@@ -210,7 +210,7 @@ test "whatever becomes of a job and its sends, none of them is printed in a late
   with_server(() => {
     pages: List<Text> = ["a 1", "a 2", "b 1"]
     for i, fate in fates {
-      Peers.lags[pages[i]] = 1s * fate.lag
+      Peers.next_send_takes[pages[i]] = 1s * fate.lag
       Peers.scripts[pages[i]] = copy fate.sends[..]
     }
 

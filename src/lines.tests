@@ -3,7 +3,7 @@ import server/scenarios { Peers, anonymous, kill, set_peer, start, wait }
 import ./main
 import ./print_room { FakePrinters, await_status, document, line_of, sign_up, submit, with_server }
 
-with scenarios, Peers = FakePrinters { forgetful: "annex" }
+with scenarios, Peers = FakePrinters { forgetful: ["annex"] }
 
 test "any desk sees a line's totals, and nothing more" {
   with_server(() => {

@@ -4,8 +4,8 @@ import server/scenarios {
   Peers, TestClient, becomes_true, kill, power_loss, send_sigterm, set_peer, start, wait,
 }
 import ./print_room {
-  FakePrinters, document, error_of, move, release, set_copies, sign_up, status_of, submit, texts,
-  with_server,
+  FakePrinters, all_printers, document, error_of, move, release, set_copies, sign_up, status_of,
+  submit, texts, with_server,
 }
 import ./paper
 
@@ -80,7 +80,7 @@ fn submit_job(desk: TestClient, upload: Upload, title: Str) -> ModelJob {
 // printed twice running counts once.
 fn ModelJob.printed(self) -> List<Text> {
   var pages = Peers.printed.filter(page => page.text.starts_with(@title) and page.id != @spare_id)
-  if not Peers.remembers { pages.dedup_by(page => page.id) }
+  if not Peers.forgetful.is_empty() { pages.dedup_by(page => page.id) }
   pages.map(page => page.text)
 }
 
@@ -101,7 +101,7 @@ fn ModelJob.check_report(edit self, desk: TestClient, since: Size) {
 
   if report.text_at("status") == "held" {
     id = "{@id}-{@sheets[confirmed].copy_number}-{@sheets[confirmed].page}"
-    expect not Peers.remembers and Peers.sent.count(page => page.id == id) >= 3
+    expect not Peers.forgetful.is_empty() and Peers.sent.count(page => page.id == id) >= 3
   }
 
   expect report.text_at("printer") == @printer.name
@@ -200,6 +200,17 @@ fn release_held(desks: [TestClient], jobs: [ModelJob]) -> Bool {
   statuses.has(200)
 }
 
+fn lose_next_answer(text: Str) {
+  script = Peers.scripts.get(text) else []
+  if not script.has(:prints_and_drops) { Peers.scripts[text] = [:prints_and_drops] + script }
+}
+
+// These come after any answer that's still to be lost.
+fn give_bare_answers(text: Str) {
+  lost = (Peers.scripts.get(text) else []).filter(handling => handling is :prints_and_drops)
+  Peers.scripts[text] = lost + List.filled(3, :prints_and_answers(204))
+}
+
 // A printer, and the title of a job that has joined its line.
 type Joining = (Tray, Text)
 
@@ -218,11 +229,11 @@ fn suffer(
       wait(5s)
       set_peer(printer.name, :ok)
     }
-    :lost_answers => for job in jobs { Peers.drops.extend(job.sheets.map(sheet => sheet.text)) }
+    :lost_answers => for job in jobs {
+      for sheet in job.sheets { lose_next_answer(sheet.text) }
+    }
     :bare_answers => for job in jobs {
-      for sheet in job.sheets {
-        Peers.scripts[sheet.text] = List.filled(3, :prints_and_answers(204))
-      }
+      for sheet in job.sheets { give_bare_answers(sheet.text) }
     }
     :releases => _ = release_held(desks, jobs)
     :delete(number) => {
@@ -252,11 +263,11 @@ fn check_reports(desks: [TestClient], edit jobs: List<ModelJob>, since: Size) {
 
 test "each printer prints its jobs whole and in turn, whatever happens" (
   steps: Steps,
-  remembers: Bool,
+  keeps_record: Bool,
 ) {
   set_time_limit(5m)
   with_server(() => {
-    Peers.remembers = remembers
+    if not keeps_record { Peers.forgetful = all_printers }
     Peers.refused = bad_page
     desks = [sign_up("ann"), sign_up("bo")]
     var jobs = List<ModelJob>(), joinings = List<Joining>(), since: Size = 0

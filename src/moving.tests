@@ -34,7 +34,7 @@ test "a queued job joins the back of its new line, however old it is" {
 
 test "a job that's queued behind a deleted job's page moves at once, and wakes an idle printer" {
   with_server(() => {
-    Peers.delays["a"] = forever
+    Peers.answers_202_for["a"] = forever
     ann = sign_up("ann")
     (first, id) = (submit(ann, "a").text_at("id"), submit(ann, "b").text_at("id"))
     await_status(ann, first, "interrupted")

@@ -7,12 +7,12 @@ import server/scenarios {
 }
 import ./main
 
-// Runs a scene in a room with three printers, "lobby", "hall" and "annex".
+pub const all_printers: List<Text> = ["lobby", "hall", "annex"]
+
+// Runs a scene in a room that has all the printers.
 pub fn with_server(scene: fn()) {
-  addresses = json.object()
-    .put("lobby", "{peer_address("lobby")}")
-    .put("hall", "{peer_address("hall")}")
-    .put("annex", "{peer_address("annex")}")
+  var addresses = json.object()
+  for name in all_printers { addresses = addresses.put(name, "{peer_address(name)}") }
   config = json.object().object("printers", addresses).finish()
   scenarios.run(main.main, files: [("printers.json", config.bytes)], scene)
 }
@@ -88,38 +88,35 @@ pub type Handling =
 pub type SuccessStatus = Int where 200 <= it <= 299
 
 // All the printers. `sent` is every page that arrived, and `printed` is those that used paper.
-// - `remembers`: each keeps its own record of ids, so it can be asked, and doesn't print a repeat.
-// - `forgetful`: one of them that keeps no record even so.
+// - `forgetful`: those that keep no record of ids. The others can be asked, and print no repeat.
 // - `scripts`: for each of these texts, what they do with its next sends.
-// - `drops`: for each of these texts, one connection drops after that page has been printed.
-// - `delays`: for each of these texts, they answer 202 until they print the page this much later.
-// - `lags`: for each of these texts, its next send takes this long, and later sends overtake it.
+// - `answers_202_for`: for each of these texts, how long they answer 202 before they print it.
+// - `next_send_takes`: for each of these texts, how slow its next send is. Later ones overtake it.
 // - `refused`: a text that they won't print.
+// - `pending`: the pages that they've yet to print, and when they will.
 pub shared type FakePrinters {
-  pub remembers: Bool = true,
-  pub forgetful: Text? = none,
+  pub forgetful: List<Text> = [],
   pub page_time: Duration = 1s,
   pub scripts: Map<Text, List<Handling>> = Map(),
-  pub drops: Set<Text> = Set(),
-  pub delays: Map<Text, Duration> = Map(),
-  pub lags: Map<Text, Duration> = Map(),
+  pub answers_202_for: Map<Text, Duration> = Map(),
+  pub next_send_takes: Map<Text, Duration> = Map(),
   pub refused: Text? = none,
   pub sent: List<Arrival> = [],
   pub printed: List<Arrival> = [],
-  pub delayed: List<(Arrival, MonotonicTime)> = [],
+  pub pending: List<(Arrival, MonotonicTime)> = [],
 }
 
 pub FakePrinters is Peers {
   fn respond(edit self, request: PeerRequest) -> FakeResponse {
     [method, "pages", id] = request.route else return FakeResponse { status: 404 }
     now = Clock.monotonic()  // A printer takes no longer if the date is set back.
-    @print_delayed(now)
+    @print_pending(now)
     acknowledgment = FakeResponse { body: json.object().put("printed", id).finish() }
-    keeps_record = @remembers and @forgetful != request.peer
+    keeps_record = not @forgetful.has(request.peer)
     is_known = keeps_record and @printed.any(page => page.is_at(request.peer, id))
     if method == "GET" {
       if is_known { return acknowledgment }
-      if keeps_record and @delayed.any(((page, _)) => page.is_at(request.peer, id)) {
+      if keeps_record and @pending.any(((page, _)) => page.is_at(request.peer, id)) {
         return FakeResponse { status: 202 }
       }
 
@@ -129,15 +126,15 @@ pub FakePrinters is Peers {
     page = Arrival { printer: request.peer, id, text: request.body }
     @sent.push(page)
     if @refused == page.text { return FakeResponse { status: 422 } }
-    if @delays.get(page.text) is some(delay) {
-      @delayed.push((page, now + delay))
+    if @answers_202_for.get(page.text) is some(delay) {
+      @pending.push((page, now + delay))
       return FakeResponse { status: 202 }
     }
 
     handling = @next_handling(page.text)
-    lag = @lags.swap_remove(page.text)
+    lag = @next_send_takes.swap_remove(page.text)
     if not is_known and handling is not :drops | :is_busy {
-      if lag is some(time) { @delayed.push((page, now + time)) } else { @printed.push(page) }
+      if lag is some(time) { @pending.push((page, now + time)) } else { @printed.push(page) }
     }
 
     match handling {
@@ -151,16 +148,15 @@ pub FakePrinters is Peers {
 }
 
 // The printers only act when they're called, so each call first catches up with the time.
-fn FakePrinters.print_delayed(edit self, now: MonotonicTime) {
-  for (page, due) in @delayed {
+fn FakePrinters.print_pending(edit self, now: MonotonicTime) {
+  for (page, due) in @pending {
     if due <= now { @printed.push(page) }
   }
 
-  @delayed.retain(((_, due)) => due > now)
+  @pending.retain(((_, due)) => due > now)
 }
 
 fn FakePrinters.next_handling(edit self, text: Str) -> Handling {
-  if @drops.swap_remove(text) { return :prints_and_drops }
   edit script = @scripts.get(text) else return :acknowledges
   if script.is_empty() { :acknowledges } else { script.remove(0) }
 }

@@ -3,8 +3,8 @@ import tasks
 import server/scenarios { Peers, anonymous, set_peer }
 import server/two_worlds
 import ./print_room {
-  FakePrinters, await_status, document, move, release, set_copies, sign_up, submit, texts,
-  with_server,
+  FakePrinters, all_printers, await_status, document, move, release, set_copies, sign_up, submit,
+  texts, with_server,
 }
 
 with scenarios, Peers = FakePrinters {}
@@ -64,7 +64,7 @@ test "another desk's events are refused just as those of a job that doesn't exis
 
 test "another desk's held job is refused any change just as one that doesn't exist" {
   with_server(() => {
-    Peers.remembers = false
+    Peers.forgetful = all_printers
     Peers.scripts["a"] = List.filled(3, :drops)
     (ann, bo) = (sign_up("ann"), sign_up("bo"))
     id = submit(ann, "a").text_at("id")

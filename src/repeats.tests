@@ -2,11 +2,11 @@
 // Annex keeps no record.
 import server/scenarios { Peers, Reply, TestClient, day, kill, set_peer, start, wait }
 import ./print_room {
-  FakePrinters, await_status, error_of, move, release, set_copies, sign_up, submit, texts,
-  with_server,
+  FakePrinters, all_printers, await_status, error_of, move, release, set_copies, sign_up, submit,
+  texts, with_server,
 }
 
-with scenarios, Peers = FakePrinters { forgetful: "annex" }
+with scenarios, Peers = FakePrinters { forgetful: ["annex"] }
 
 fn keyed(desk: TestClient, key: Str) -> TestClient { desk.with_header("idempotency-key", key) }
 
@@ -97,7 +97,7 @@ test "whatever a desk has asked of its job, and whenever, a key that has worked 
 ) {
   set_time_limit(5m)
   with_server(() => {
-    Peers.remembers = false
+    Peers.forgetful = all_printers
     Peers.scripts["a"] = List.filled(100, :drops)
     ann = sign_up("ann")
     id = submit(ann, "a").text_at("id")

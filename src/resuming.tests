@@ -3,8 +3,8 @@ import server/scenarios {
   Peers, becomes_true, day, kill, power_loss, send_sigterm, set_disk_fault, set_peer, start, wait,
 }
 import ./print_room {
-  FakePrinters, await_status, document, line_of, move, set_copies, sign_up, status_of, submit,
-  texts, with_server,
+  FakePrinters, all_printers, await_status, document, line_of, move, set_copies, sign_up, status_of,
+  submit, texts, with_server,
 }
 
 with scenarios, Peers = FakePrinters {}
@@ -59,11 +59,12 @@ test "a printer whose only job is deleted during an outage takes the next one" {
 
 test "a page whose acknowledgment is lost is sent again only if the printer keeps no record" {
   with_server(() => {
-    Peers.remembers = each(true, false)
-    Peers.drops.add("p 2")
+    keeps_record = each(true, false)
+    if not keeps_record { Peers.forgetful = all_printers }
+    Peers.scripts["p 2"] = [:prints_and_drops]
     ann = sign_up("ann")
     await_status(ann, submit(ann, document("p", 3)).text_at("id"), "done")
-    if Peers.remembers {
+    if keeps_record {
       expect texts(Peers.sent) == ["p 1", "p 2", "p 3"]
     } else {
       expect texts(Peers.sent) == ["p 1", "p 2", "p 2", "p 3"] and Peers.sent[1] == Peers.sent[2]
@@ -73,14 +74,15 @@ test "a page whose acknowledgment is lost is sent again only if the printer keep
 
 test "after a kill or a power loss, only the page that was printing may be sent again" {
   with_server(() => {
-    Peers.remembers = each(true, false)
+    keeps_record = each(true, false)
+    if not keeps_record { Peers.forgetful = all_printers }
     ann = sign_up("ann")
     id = submit(ann, document("p", 4)).text_at("id")
     wait(2500ms)
     if each(true, false) { kill() } else { power_loss() }
     start([])
     await_status(ann, id, "done")
-    if Peers.remembers {
+    if keeps_record {
       expect texts(Peers.sent) == ["p 1", "p 2", "p 3", "p 4"]
     } else {
       expect texts(Peers.sent) == ["p 1", "p 2", "p 3", "p 3", "p 4"]
@@ -91,7 +93,7 @@ test "after a kill or a power loss, only the page that was printing may be sent 
 // A shutdown gives running work about 8 s. A slower page is left unacknowledged, as by a kill.
 test "SIGTERM starts no page, and waits a few seconds for the one that's printing" {
   with_server(() => {
-    Peers.remembers = false
+    Peers.forgetful = all_printers
     Peers.page_time = each(1s, 7s, 20s)
     ann = sign_up("ann")
     id = submit(ann, document("p", 4)).text_at("id")
@@ -111,7 +113,7 @@ test "SIGTERM starts no page, and waits a few seconds for the one that's printin
 
 test "SIGTERM starts no page even if the printer is just being asked about it" {
   with_server(() => {
-    Peers.remembers = false
+    Peers.forgetful = all_printers
     Peers.page_time = 0s
     ann = sign_up("ann")
     set_peer("lobby", :slow(5s))
@@ -128,7 +130,7 @@ test "SIGTERM starts no page even if the printer is just being asked about it" {
 // Each call takes a second, so the signal comes during every call of two pages and of the next job.
 test "whenever SIGTERM comes, no page is sent after it, and none is lost or repeated" {
   with_server(() => {
-    Peers.remembers = each(true, false)
+    if each(false, true) { Peers.forgetful = all_printers }
     Peers.page_time = 0s
     ann = sign_up("ann")
     set_peer("lobby", :slow(1s))
@@ -148,7 +150,7 @@ test "whenever SIGTERM comes, no page is sent after it, and none is lost or repe
 
 test "while an acknowledgment can't be saved, nothing more is sent" {
   with_server(() => {
-    Peers.remembers = false
+    Peers.forgetful = all_printers
     ann = sign_up("ann")
     id = submit(ann, document("p", 3)).text_at("id")
     wait(1500ms)
@@ -164,7 +166,7 @@ test "while an acknowledgment can't be saved, nothing more is sent" {
 
 test "a full disk stops all printing and every change, and shows no trouble, until there's room" {
   with_server(() => {
-    Peers.forgetful = "annex"
+    Peers.forgetful = ["annex"]
     ann = sign_up("ann")
     printers: List<Text> = ["lobby", "annex"]
     ids = printers.map(printer => submit(ann, document("a", 3), printer: printer).text_at("id"))

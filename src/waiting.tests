@@ -6,11 +6,11 @@ import server/scenarios {
 }
 import ./paper
 import ./print_room {
-  FakePrinters, Handling, await_status, document, error_of, json_list, line_of, move, pile, release,
-  sign_up, start_with_only, status_of, submit, texts, with_server,
+  FakePrinters, Handling, all_printers, await_status, document, error_of, json_list, line_of, move,
+  pile, release, sign_up, start_with_only, status_of, submit, texts, with_server,
 }
 
-with scenarios, Peers = FakePrinters { forgetful: "annex" }
+with scenarios, Peers = FakePrinters { forgetful: ["annex"] }
 
 test "a job whose printer is stuck goes on elsewhere, at its first unacknowledged page" {
   with_server(() => {
@@ -43,7 +43,7 @@ test "a job whose printer is stuck goes on elsewhere, at its first unacknowledge
 
 // Returns Ann's job, whose page 2 lobby takes 30 s over, and Bob's, which is behind it.
 fn submit_slow_job(ann: TestClient, bob: TestClient, page_count: Size) -> (Text, Text) {
-  Peers.delays["a 2"] = 30s
+  Peers.answers_202_for["a 2"] = 30s
   id = submit(ann, document("a", page_count)).text_at("id")
   behind = submit(bob, "b 1").text_at("id")
   await_status(ann, id, "interrupted")
@@ -112,7 +112,7 @@ test "the next job still waits for a moving job's page if that job is deleted" {
 
 test "the wait for a moving job that's deleted counts from the deletion" {
   with_server(() => {
-    Peers.delays["a"] = forever
+    Peers.answers_202_for["a"] = forever
     ann = sign_up("ann")
     (id, behind) = (submit(ann, "a").text_at("id"), submit(ann, "b").text_at("id"))
     await_status(ann, id, "interrupted")
@@ -171,7 +171,7 @@ test "a held job that's moving can't be released, and its page can still be ackn
     wait(5s)
     expect error_of(release(ann, id)) == "409 not_held"
 
-    Peers.forgetful = none
+    Peers.forgetful = []
     set_peer("annex", :ok)
     await_status(ann, id, "done")
     expect texts(Peers.sent, "annex").size == 3 and texts(Peers.sent, "hall") == ["a 2"]
@@ -180,7 +180,7 @@ test "a held job that's moving can't be released, and its page can still be ackn
 
 test "changing lines gives a page three more doubtful sends" {
   with_server(() => {
-    Peers.remembers = false
+    Peers.forgetful = all_printers
     Peers.scripts["a"] = List.filled(100, :drops)
     ann = sign_up("ann")
     id = submit(ann, "a").text_at("id")
@@ -257,7 +257,7 @@ test "unsure pages stay listed, oldest first, even once their printer has acknow
     ann = sign_up("ann")
     id = submit(ann, document("a", 5), "2,5", copies: "2").text_at("id")
     wait(2500ms)
-    Peers.delays["a 5"] = 3m
+    Peers.answers_202_for["a 5"] = 3m
     await_status(ann, id, "interrupted")
     set_peer("hall", :status(501))
     expect move(ann, id, "hall").status() == 200
@@ -334,7 +334,7 @@ test "however jobs are moved, their reports match the paper, and no confirmed pa
     pages: List<Text> = ["a 1", "a 3", "b 2", "b 3"]
     for i, fate in fates {
       match fate {
-        :printed_late(seconds) => Peers.delays[pages[i]] = 1s * seconds
+        :printed_late(seconds) => Peers.answers_202_for[pages[i]] = 1s * seconds
         :first_send(handling) => Peers.scripts[pages[i]] = [handling]
       }
     }
