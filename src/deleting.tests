@@ -1,10 +1,11 @@
 // Scenes about a job that's deleted while its page has had no final answer.
 import server/scenarios {
-  Checkpoint, Peers, TestClient, becomes_true, checkpoint, kill, move_clock, power_loss,
-  send_sigterm, set_peer, start, wait,
+  Checkpoint, Peers, TestClient, becomes_true, checkpoint, kill, move_clock, power_loss, set_peer,
+  start, wait,
 }
+import ./mishaps { PageMishap, Stop, restart }
 import ./print_room {
-  FakePrinters, Handling, await_status, document, sign_up, status_of, submit, texts, with_server,
+  FakePrinters, await_status, document, sign_up, status_of, submit, texts, with_server,
 }
 
 with scenarios, Peers = FakePrinters {}
@@ -39,14 +40,7 @@ fn leave_stray(ann: TestClient) {
   expect ann.delete("/jobs/{id}").status() == 204
 }
 
-type Meanwhile =
-  | nothing
-  | kill
-  | sigterm
-  | questions_stall
-  | outage
-  | another_deletion
-  | date_set_back
+type Meanwhile = nothing | restart | questions_stall | outage | another_deletion | date_set_back
 
 test "the next job waits two minutes from the deletion, and no longer" {
   with_server(() => {
@@ -59,15 +53,13 @@ test "the next job waits two minutes from the deletion, and no longer" {
     meanwhile = each(Meanwhile.all)
     match meanwhile {
       :nothing => {}
-      :kill => kill()
-      :sigterm => _ = send_sigterm()
+      :restart => restart(each(Stop.all))
       :questions_stall => set_peer("lobby", :stall)
       :outage => set_peer("lobby", :down)
       :another_deletion => expect ann.delete("/jobs/{ahead}").status() == 204
       :date_set_back => move_clock(-1h)
     }
 
-    if meanwhile is :kill | :sigterm { start([]) }
     wait(Duration.from_ms(deadline - scenarios.now()) - 100ms)
     expect texts(Peers.sent) == ["a 1", "a 2"]
     expect status_of(bob, id) == "queued"
@@ -125,27 +117,18 @@ test "a page isn't sent if its job is deleted while the printer is asked about i
   })
 }
 
-type Seconds = Int where 1 <= it <= 100
-type Fate = printed_late(Seconds) | first_send(Handling)
 type Pause = Int where 0 <= it <= 20
 type Target = first_job | second_job | account
 data Deletion { pause: Pause, target: Target, restarts: Bool }
 
 // Ann has the first two jobs, and Bob the third. The printer is slow enough to be caught in a call.
 test "whenever jobs are deleted, none of their pages is sent afterward, or lands in another job" (
-  fates: [Fate; 4],
+  page_mishaps: [PageMishap; 4],
   deletions: [Deletion; 2],
 ) {
   set_time_limit(5m)
   with_server(() => {
-    pages: List<Text> = ["a 1", "a 2", "b 1", "b 2"]
-    for i, fate in fates {
-      match fate {
-        :printed_late(seconds) => Peers.answers_202_for[pages[i]] = 1s * seconds
-        :first_send(handling) => Peers.scripts[pages[i]] = [handling]
-      }
-    }
-
+    mishaps.arrange(["a 1", "a 2", "b 1", "b 2"], page_mishaps, latest: 100s)
     set_peer("lobby", :slow(2s))
     (ann, bob) = (sign_up("ann"), sign_up("bob"))
     ids = ["a", "b"].map(title => submit(ann, document(title, 2)).text_at("id"))

@@ -1,8 +1,7 @@
 // Scenes about the wait after a doubtful send, which keeps a late page out of the next job's pile.
 // Annex keeps no record.
-import server/scenarios {
-  Peers, TestClient, becomes_true, kill, move_clock, power_loss, send_sigterm, start, wait,
-}
+import server/scenarios { Peers, TestClient, becomes_true, move_clock, start, wait }
+import ./mishaps { Stop, restart, stop }
 import ./print_room {
   FakePrinters, Handling, await_status, document, line_of, move, release, sign_up, status_of,
   submit, texts, with_server,
@@ -33,16 +32,6 @@ fn check_wait(bob: TestClient, id: Str, since_ms: Int) {
   await_status(bob, id, "done")
 }
 
-type Stop = kill | power_loss | sigterm
-
-fn stop(how: Stop) {
-  match how {
-    :kill => kill()
-    :power_loss => power_loss()
-    :sigterm => _ = send_sigterm()
-  }
-}
-
 test "the next job waits for two minutes after a doubtful send, and the job itself goes on" {
   with_server(() => {
     Peers.scripts["a 2"] = [:prints_and_drops]
@@ -53,10 +42,7 @@ test "the next job waits for two minutes after a doubtful send, and the job itse
     expect ann.get("/jobs/{id}").int_at("confirmed") == 2
 
     wait(30s)
-    if each(false, true) {
-      stop(each(Stop.all))
-      start([])
-    }
+    if each(false, true) { restart(each(Stop.all)) }
 
     check_wait(bob, behind, dropped_at)
     expect texts(Peers.printed, "annex") == ["a 1", "a 2", "a 2"] + bobs_pages
@@ -95,8 +81,7 @@ test "a send that a stop cuts off isn't one of its page's three" {
     id = submit(ann, "a", printer: "annex").text_at("id")
     for how in Stop.all {
       wait(1s)
-      stop(how)
-      start([])
+      restart(how)
     }
 
     await_status(ann, id, "held")
@@ -188,30 +173,29 @@ test "a restart makes no wait if no page is on its way, or the printer keeps a r
     ann = sign_up("ann")
     expect submit(ann, "a", printer: printer).status() == 201
     wait(time)
-    stop(each(Stop.all))
-    start([])
+    restart(each(Stop.all))
     id = submit(ann, "b", printer: printer).text_at("id")
     expect becomes_true(2s, () => status_of(ann, id) == "done")
   })
 }
 
 type Seconds = Int where 0 <= it <= 115
-data Fate { lag: Seconds, sends: [Handling; 3] }
+data Sends { first_takes: Seconds, script: [Handling; 3] }
 type Pause = Int where 0 <= it <= 10
 type Act = restart(Stop) | release | delete | move_away | move_back
 data Step { pause: Pause, act: Act, is_second_job: Bool }
 
 // Annex prints each send within two minutes, if at all. A page's text begins with its job's title.
 test "whatever becomes of a job and its sends, none of them is printed in a later job's pile" (
-  fates: [Fate; 3],
+  sends_by_page: [Sends; 3],
   steps: [Step; 3],
 ) {
   set_time_limit(5m)
   with_server(() => {
     pages: List<Text> = ["a 1", "a 2", "b 1"]
-    for i, fate in fates {
-      Peers.next_send_takes[pages[i]] = 1s * fate.lag
-      Peers.scripts[pages[i]] = copy fate.sends[..]
+    for i, sends in sends_by_page {
+      Peers.next_send_takes[pages[i]] = 1s * sends.first_takes
+      Peers.scripts[pages[i]] = copy sends.script[..]
     }
 
     desk = sign_up("ann")
@@ -224,10 +208,7 @@ test "whatever becomes of a job and its sends, none of them is printed in a late
       wait(1s * step.pause + 300ms)
       (id, title) = if step.is_second_job { (ids[1], "b") } else { (ids[0], "a") }
       match step.act {
-        :restart(how) => {
-          stop(how)
-          start([])
-        }
+        :restart(how) => restart(how)
         :release => _ = release(desk, id)
         :delete => _ = desk.delete("/jobs/{id}")
         :move_away => _ = move(desk, id, "hall")

@@ -1,8 +1,7 @@
 // Runs generated days in the print room, and compares the paper and the desks' reports with a plain
 // model. This covers what joins the proved parts: the form, the queue, the store and the JSON.
-import server/scenarios {
-  Peers, TestClient, becomes_true, kill, power_loss, send_sigterm, set_peer, start, wait,
-}
+import server/scenarios { Peers, TestClient, becomes_true, set_peer, wait }
+import ./mishaps { Stop, restart }
 import ./print_room {
   FakePrinters, all_printers, document, error_of, move, release, set_copies, sign_up, status_of,
   submit, texts, with_server,
@@ -23,9 +22,7 @@ type Few = Int where 1 <= it <= 3
 data Upload { desk: Desk, printer: Tray, ends: [(PageNumber, PageNumber); 2], copies: Few }
 
 type Mishap =
-  | kill
-  | power_loss
-  | sigterm
+  | restart(Stop)
   | outage(Tray)
   | lost_answers
   | bare_answers
@@ -221,9 +218,7 @@ fn suffer(
   edit joinings: List<Joining>,
 ) {
   match mishap {
-    :kill => kill()
-    :power_loss => power_loss()
-    :sigterm => _ = send_sigterm()
+    :restart(how) => restart(how)
     :outage(printer) => {
       set_peer(printer.name, :down)
       wait(5s)
@@ -251,8 +246,6 @@ fn suffer(
       job.recount(desks[Int(job.upload.desk)], copies)
     }
   }
-
-  if mishap is :kill | :power_loss | :sigterm { start([]) }
 }
 
 fn check_reports(desks: [TestClient], edit jobs: List<ModelJob>, since: Size) {

@@ -1,13 +1,13 @@
 // Scenes about moving a job that has started, which first waits for its page. Annex keeps no
 // record.
 import server/scenarios {
-  Peers, TestClient, becomes_true, kill, move_clock, power_loss, send_sigterm, set_peer, start,
-  wait,
+  Peers, TestClient, becomes_true, kill, move_clock, power_loss, set_peer, start, wait,
 }
+import ./mishaps { PageMishap, Stop, restart }
 import ./paper
 import ./print_room {
-  FakePrinters, Handling, all_printers, await_status, document, error_of, json_list, line_of, move,
-  pile, release, sign_up, start_with_only, status_of, submit, texts, with_server,
+  FakePrinters, all_printers, await_status, document, error_of, json_list, line_of, move, pile,
+  release, sign_up, start_with_only, status_of, submit, texts, with_server,
 }
 
 with scenarios, Peers = FakePrinters { forgetful: ["annex"] }
@@ -193,7 +193,7 @@ test "changing lines gives a page three more doubtful sends" {
   })
 }
 
-type Meanwhile = nothing | kill | power_loss | sigterm | questions_stall | date_set_back
+type Meanwhile = nothing | restart | questions_stall | date_set_back
 
 test "a job whose printer is off moves after two minutes, and its page is listed as unsure" {
   with_server(() => {
@@ -210,14 +210,11 @@ test "a job whose printer is off moves after two minutes, and its page is listed
     meanwhile = each(Meanwhile.all)
     match meanwhile {
       :nothing => {}
-      :kill => kill()
-      :power_loss => power_loss()
-      :sigterm => _ = send_sigterm()
+      :restart => restart(each(Stop.all))
       :questions_stall => set_peer("lobby", :stall)
       :date_set_back => move_clock(-1h)
     }
 
-    if meanwhile is :kill | :power_loss | :sigterm { start([]) }
     wait(Duration.from_ms(deadline - scenarios.now()) - 100ms)
     expect texts(Peers.sent, "hall").is_empty() and status_of(ann, id) == "moving"
     wait(1s)
@@ -318,27 +315,18 @@ test "a moving job joins its new line even if that printer is unlisted meanwhile
   })
 }
 
-type Seconds = Int where 1 <= it <= 200
-type Fate = printed_late(Seconds) | first_send(Handling)
 type Pause = Int where 0 <= it <= 20
 type Tray = lobby | hall
 data Step { pause: Pause, is_bobs: Bool, printer: Tray, restarts: Bool }
 
 // The printers are slow enough to be caught in a call, and a late page may outlast a move's wait.
 test "however jobs are moved, their reports match the paper, and no confirmed page is sent again" (
-  fates: [Fate; 4],
+  page_mishaps: [PageMishap; 4],
   steps: [Step; 6],
 ) {
   set_time_limit(5m)
   with_server(() => {
-    pages: List<Text> = ["a 1", "a 3", "b 2", "b 3"]
-    for i, fate in fates {
-      match fate {
-        :printed_late(seconds) => Peers.answers_202_for[pages[i]] = 1s * seconds
-        :first_send(handling) => Peers.scripts[pages[i]] = [handling]
-      }
-    }
-
+    mishaps.arrange(["a 1", "a 3", "b 2", "b 3"], page_mishaps, latest: 200s)
     for printer in Tray.all { set_peer(printer.name, :slow(2s), optional: true) }
     (desks, titles) = ([sign_up("ann"), sign_up("bob")], ["a", "b"])
     ids = List.filled_by(2, i => submit(desks[i], document(titles[i], 4)).text_at("id"))
