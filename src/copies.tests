@@ -2,8 +2,8 @@
 import tasks
 import server/scenarios { Peers, Reply, kill, power_loss, start, wait }
 import ./print_room {
-  FakePrinters, await_status, document, error_of, json_list, line_of, move, pile, release,
-  set_copies, sign_up, status_of, submit, texts, with_server,
+  FakePrinters, await_status, document, error_of, json_list, line_of, move, never_acknowledges,
+  pile, release, set_copies, sign_up, status_of, submit, texts, with_server,
 }
 
 with scenarios, Peers = FakePrinters { forgetful: ["annex"] }
@@ -83,7 +83,7 @@ test "a queued job keeps its place in line, and a repeated upload is compared wi
 
 test "a held job stays held until it's released" {
   with_server(() => {
-    Peers.scripts["a 2"] = List.filled(100, :prints_and_answers(204))
+    Peers.scripts["a 2"] = never_acknowledges
     ann = sign_up("ann")
     id = submit(ann, document("a", 3), copies: "3", printer: "annex").text_at("id")
     await_status(ann, id, "held")
@@ -100,7 +100,7 @@ test "a held job stays held until it's released" {
 
 test "an interrupted job's page keeps its tally of doubtful sends" {
   with_server(() => {
-    Peers.scripts["a"] = List.filled(100, :prints_and_answers(204))
+    Peers.scripts["a"] = never_acknowledges
     ann = sign_up("ann")
     id = submit(ann, "a", printer: "annex").text_at("id")
     wait(2s)

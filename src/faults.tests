@@ -3,8 +3,8 @@
 import server/scenarios { Peers, TestClient, wait }
 import ./paper
 import ./print_room {
-  FakePrinters, all_printers, await_status, document, move, release, set_copies, sign_up, status_of,
-  submit, texts, with_server,
+  FakePrinters, all_printers, await_status, document, move, never_acknowledges, release, set_copies,
+  sign_up, status_of, submit, texts, with_server,
 }
 
 with scenarios, Peers = FakePrinters { page_time: 100ms }
@@ -89,7 +89,7 @@ test "whatever fails, a page that's never acknowledged is held, and stays first 
   set_time_limit(5m)
   with_server(() => {
     Peers.forgetful = all_printers
-    Peers.scripts["a"] = List.filled(100, :prints_and_answers(204))
+    Peers.scripts["a"] = never_acknowledges
     ann = sign_up("ann")
     id = submit(ann, "a").text_at("id")
     behind = submit(ann, "b").text_at("id")

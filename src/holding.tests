@@ -4,17 +4,11 @@ import server/scenarios {
   Peers, becomes_true, kill, power_loss, set_disk_fault, set_peer, start, wait,
 }
 import ./print_room {
-  FakePrinters, Handling, await_status, document, release, sign_up, status_of, submit, texts,
-  with_server,
+  FakePrinters, Handling, await_status, document, error_of, never_acknowledges, release, sign_up,
+  status_of, submit, texts, with_server,
 }
 
 with scenarios, Peers = FakePrinters { forgetful: ["annex"] }
-
-const never_acknowledges: List<Handling> = List.filled(100, :prints_and_answers(204))
-
-fn is_not_held(reply: scenarios.Reply) -> Bool {
-  reply.status() == 409 and reply.text_at("error") == "not_held"
-}
 
 test "a page that's never acknowledged is sent three times, and then its job is held" {
   with_server(() => {
@@ -45,7 +39,8 @@ test "only its desk releases a held job, which goes on at the same page" {
     await_status(ann, first, "held")
     kill()
     start([])
-    expect release(bob, first).status() == 404 and is_not_held(release(bob, second))
+    expect release(bob, first).status() == 404
+    expect error_of(release(bob, second)) == "409 not_held"
 
     Peers.scripts.clear()
     job = release(ann, first)
@@ -53,7 +48,7 @@ test "only its desk releases a held job, which goes on at the same page" {
     expect job.int_at("confirmed") == 1 and job.json_at("next") == `{"page":2,"copy":1}`
     await_status(bob, second, "done")
     expect texts(Peers.sent, "annex")[4..] == ["a 2", "a 3", "b"]
-    expect status_of(ann, first) == "done" and is_not_held(release(ann, first))
+    expect status_of(ann, first) == "done" and error_of(release(ann, first)) == "409 not_held"
   })
 }
 
@@ -63,7 +58,7 @@ test "a release gives three more sends, even if it's asked for twice at once" {
     ann = sign_up("ann")
     id = submit(ann, "a", printer: "annex").text_at("id")
     await_status(ann, id, "interrupted")
-    expect is_not_held(release(ann, id))
+    expect error_of(release(ann, id)) == "409 not_held"
     await_status(ann, id, "held")
 
     // A new job gives the printer a turn, which finds the first one either held or released.

@@ -87,6 +87,9 @@ pub type Handling =
 
 pub type SuccessStatus = Int where 200 <= it <= 299
 
+// A script that prints every send of a page, and acknowledges none.
+pub const never_acknowledges: List<Handling> = List.filled(100, :prints_and_answers(204))
+
 // All the printers. `sent` is every page that arrived, and `printed` is those that used paper.
 // - `forgetful`: those that keep no record of ids. The others can be asked, and print no repeat.
 // - `scripts`: for each of these texts, what they do with its next sends.

@@ -2,8 +2,8 @@
 // Annex keeps no record.
 import server/scenarios { Peers, Reply, TestClient, day, kill, set_peer, start, wait }
 import ./print_room {
-  FakePrinters, all_printers, await_status, error_of, move, release, set_copies, sign_up, submit,
-  texts, with_server,
+  FakePrinters, all_printers, await_status, error_of, move, never_acknowledges, release, set_copies,
+  sign_up, submit, texts, with_server,
 }
 
 with scenarios, Peers = FakePrinters { forgetful: ["annex"] }
@@ -12,7 +12,7 @@ fn keyed(desk: TestClient, key: Str) -> TestClient { desk.with_header("idempoten
 
 test "a release or a change of count isn't made again, however late it's repeated" {
   with_server(() => {
-    Peers.scripts["a"] = List.filled(100, :prints_and_answers(204))
+    Peers.scripts["a"] = never_acknowledges
     ann = sign_up("ann")
     id = submit(ann, "a", printer: "annex").text_at("id")
     await_status(ann, id, "held")

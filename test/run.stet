@@ -56,6 +56,10 @@ fn start(variables: List<exec.EnvVar> = []) -> exec.Child {
   server
 }
 
+fn stop_cleanly(server: exec.Child) {
+  if exec.stop(server, :term, 10s) is not :exited(0) { panic("the server didn't stop cleanly") }
+}
+
 fn sign_up(name: Str) -> web.Client {
   url = settings.url("URL") else panic("URL isn't set")
   var api = web.Client { site: web.site(url), timeout: 1m }
@@ -116,7 +120,7 @@ fn check_leaving() {
   _ = leaver.request("/me", web.Request { method: "DELETE" })
   await_confirmed(next_in_line, memo, 1)
   _ = Arrivals.take_all()
-  if exec.stop(server, :term, 10s) is not :exited(0) { panic("the server didn't stop cleanly") }
+  stop_cleanly(server)
 }
 
 // Sends documents of tiny pages, as many as a desk's quota allows, until an upload gets 507.
@@ -154,7 +158,7 @@ fn check_printing_when_full() {
   for job in jobs { _ = move(ann, job, "lobby") }
   for job in jobs { await_confirmed(ann, job, 1) }
   if Arrivals.take_all() != pages { panic("a large page is wrong") }
-  if exec.stop(server, :term, 10s) is not :exited(0) { panic("the server didn't stop cleanly") }
+  stop_cleanly(server)
 }
 
 // Cy moves a job as often as he may, and lowers its count. Then Ann deletes her job, and Bob his
@@ -190,7 +194,7 @@ fn check_deleting_when_full() {
   after = Arrivals.take_all()
   if after.count(text => text is not "memo" | "last") > 1 { panic("printing went on") }
   if (before + after).last_items(2) != ["memo", "last"] { panic("the next jobs are wrong") }
-  if exec.stop(server, :term, 10s) is not :exited(0) { panic("the server didn't stop cleanly") }
+  stop_cleanly(server)
 }
 
 // Here a request has less memory left than one copy of the job's list of pages would take.
@@ -204,7 +208,7 @@ fn check_deleting_most_pages() {
   fill_memory(List.filled_by(5, i => sign_up("desk{i}")), 5000)
   if set_copies(ann, job, 10_000).total != 1_000_000_000 { panic("the count wasn't raised") }
   _ = ann.request("/jobs/{job.id}", web.Request { method: "DELETE" })
-  if exec.stop(server, :term, 10s) is not :exited(0) { panic("the server didn't stop cleanly") }
+  stop_cleanly(server)
   _ = Arrivals.take_all()
 }
 
@@ -270,7 +274,7 @@ fn run_checks() {
   api = sign_up("ann")
   check_resuming(api, edit server)
   check_largest_jobs(api)
-  if exec.stop(server, :term, 10s) is not :exited(0) { panic("the server didn't stop cleanly") }
+  stop_cleanly(server)
 }
 
 fn main() {
