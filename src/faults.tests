@@ -44,11 +44,11 @@ test "whatever fails, an accepted job is kept, and each page is printed once and
 test "whatever fails as a printer goes from one job to the next, the two aren't mixed" {
   set_time_limit(5m)
   with_server(() => {
-    (ann, bo) = (sign_up("ann"), sign_up("bo"))
+    (ann, bob) = (sign_up("ann"), sign_up("bob"))
     expect submit(ann, document("a", 2)).status() == 201
-    second = submit(bo, document("b", 2)).text_at("id")
+    second = submit(bob, document("b", 2)).text_at("id")
     simulate(() => wait(1s))
-    await_status(bo, second, "done")
+    await_status(bob, second, "done")
     wait(40s)
     expect texts(Peers.printed) == ["a 1", "a 2", "b 1", "b 2"]
   })
@@ -116,9 +116,9 @@ test "whatever fails as a job is deleted, its late page doesn't land in the next
   set_time_limit(5m)
   with_server(() => {
     Peers.answers_202_for["a 1"] = 20s
-    (ann, bo) = (sign_up("ann"), sign_up("bo"))
+    (ann, bob) = (sign_up("ann"), sign_up("bob"))
     first = submit(ann, document("a", 1)).text_at("id")
-    second = submit(bo, document("b", 2)).text_at("id")
+    second = submit(bob, document("b", 2)).text_at("id")
     await_status(ann, first, "interrupted")
     simulate(() => {
       _ = ann.delete("/jobs/{first}")
@@ -126,7 +126,7 @@ test "whatever fails as a job is deleted, its late page doesn't land in the next
     })
 
     expect ann.delete("/jobs/{first}").status() is 204 | 404
-    await_status(bo, second, "done")
+    await_status(bob, second, "done")
     expect texts(Peers.printed) == ["a 1", "b 1", "b 2"] and Peers.sent == Peers.printed
   })
 }
@@ -136,14 +136,14 @@ test "whatever fails during a send to a printer that keeps no record, it isn't i
   with_server(() => {
     Peers.forgetful = all_printers
     Peers.next_send_takes["a"] = 20s
-    (ann, bo) = (sign_up("ann"), sign_up("bo"))
-    expect submit(bo, "ahead").status() == 201
+    (ann, bob) = (sign_up("ann"), sign_up("bob"))
+    expect submit(bob, "ahead").status() == 201
     expect submit(ann, "a").status() == 201
-    behind = submit(bo, document("b", 2)).text_at("id")
+    behind = submit(bob, document("b", 2)).text_at("id")
     since = scenarios.checkpoint()
     simulate(() => wait(1s))
     wait(150s)
-    await_status(bo, behind, "done")
+    await_status(bob, behind, "done")
 
     // A printer that takes a page and answers 500 has made no doubtful send, as NOTES.md says.
     if since.was_logged("answered 500") { return }
@@ -155,9 +155,9 @@ test "whatever fails as a job is moved, each page is printed once, and its piles
   set_time_limit(5m)
   with_server(() => {
     Peers.answers_202_for["a 2"] = 2s
-    (ann, bo) = (sign_up("ann"), sign_up("bo"))
+    (ann, bob) = (sign_up("ann"), sign_up("bob"))
     id = submit(ann, document("a", 3)).text_at("id")
-    behind = submit(bo, "b").text_at("id")
+    behind = submit(bob, "b").text_at("id")
     await_status(ann, id, "interrupted")
     reply = simulate(() => {
       moved = move(ann, id, "hall")
@@ -166,7 +166,7 @@ test "whatever fails as a job is moved, each page is printed once, and its piles
     })
 
     await_status(ann, id, "done")
-    await_status(bo, behind, "done")
+    await_status(bob, behind, "done")
     wait(40s)
     report = ann.get("/jobs/{id}")
     paper.check(report, [(1, 1), (1, 2), (1, 3)])
@@ -181,16 +181,16 @@ test "whatever fails as a job is moved, each page is printed once, and its piles
 test "whatever fails as a count is changed, the job prints the old count or the new one" {
   set_time_limit(5m)
   with_server(() => {
-    (ann, bo) = (sign_up("ann"), sign_up("bo"))
+    (ann, bob) = (sign_up("ann"), sign_up("bob"))
     id = submit(ann, "a", copies: "3").text_at("id")
-    behind = submit(bo, "b").text_at("id")
+    behind = submit(bob, "b").text_at("id")
     reply = simulate(() => {
       changed = set_copies(ann, id, 2)
       wait(150ms)
       changed
     })
 
-    await_status(bo, behind, "done")
+    await_status(bob, behind, "done")
     wait(40s)
     copies = ann.get("/jobs/{id}").int_at("copies")
     expect if reply.end is :status(200) { copies == 2 } else { copies is 2 | 3 }

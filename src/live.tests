@@ -12,8 +12,8 @@ fn next_progress(desk: TestClient, id: Str, events: OpenStream) -> Text {
 
 test "a desk sees its job wait, print page by page and end" {
   with_server(() => {
-    (ann, bo) = (sign_up("ann"), sign_up("bo"))
-    expect submit(bo, document("b", 2)).status() == 201
+    (ann, bob) = (sign_up("ann"), sign_up("bob"))
+    expect submit(bob, document("b", 2)).status() == 201
     id = submit(ann, document("a", 2)).text_at("id")
     events = ann.stream("/jobs/{id}/events")
     for expected in ["queued 0", "printing 0", "printing 1", "done 2"] {
@@ -21,7 +21,7 @@ test "a desk sees its job wait, print page by page and end" {
     }
 
     expect events.read_for(10s).is_empty()
-    expect bo.get("/jobs/{id}/events").status() == 404
+    expect bob.get("/jobs/{id}/events").status() == 404
   })
 }
 

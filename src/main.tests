@@ -153,13 +153,13 @@ test "a desk can't use one idempotency key for two different jobs" with scenario
     expect submit(ann, report, printer: "annex").status() == 409
     expect count_files_containing("report 3") == 1
 
-    expect submit(sign_up("bo").with_header("idempotency-key", "k"), report).text_at("id") != id
+    expect submit(sign_up("bob").with_header("idempotency-key", "k"), report).text_at("id") != id
   })
 }
 
 test "a desk sees its own jobs, newest first" with scenarios {
   with_server(() => {
-    (ann, bo) = (sign_up("ann"), sign_up("bo"))
+    (ann, bob) = (sign_up("ann"), sign_up("bob"))
     older = submit(ann, document("report", 9), "7,3", copies: "2").text_at("id")
     newer = submit(ann, "memo").text_at("id")
 
@@ -170,8 +170,8 @@ test "a desk sees its own jobs, newest first" with scenarios {
     expect first.int_at("jobs.size") == 1 and first.text_at("jobs.0.id") == newer
     expect ann.get("/jobs?from={first.text_at("next")}").text_at("jobs.0.id") == older
 
-    expect bo.get("/jobs").int_at("jobs.size") == 0
-    expect bo.get("/jobs/{older}").status() == 404 and bo.delete("/jobs/{older}").status() == 404
+    expect bob.get("/jobs").int_at("jobs.size") == 0
+    expect bob.get("/jobs/{older}").status() == 404 and bob.delete("/jobs/{older}").status() == 404
   })
 }
 
@@ -220,7 +220,7 @@ test "a job of any size is deleted within the rules, and erased even after a kil
   with_server(() => {
     ann = sign_up("ann")
     id = submit(ann, "my secret\u{c}".repeat(size * 100)).text_at("id")
-    expect submit(sign_up("bo"), "his minutes").status() == 201
+    expect submit(sign_up("bob"), "his minutes").status() == 201
     expect ann.delete(if with_account { "/me" } else { "/jobs/{id}" }).status() == 204
     kill()
     start([])

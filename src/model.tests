@@ -15,7 +15,7 @@ const page_count = 4
 // The printers refuse this page, which is in the second job if that selects it.
 const bad_page = "job1 3"
 
-type Desk = ann | bo
+type Desk = ann | bob
 type Tray = lobby | annex
 type PageNumber = Int where 1 <= it <= page_count
 type Few = Int where 1 <= it <= 3
@@ -262,7 +262,7 @@ test "each printer prints its jobs whole and in turn, whatever happens" (
   with_server(() => {
     if not keeps_record { Peers.forgetful = all_printers }
     Peers.refused = bad_page
-    desks = [sign_up("ann"), sign_up("bo")]
+    desks = [sign_up("ann"), sign_up("bob")]
     var jobs = List<ModelJob>(), joinings = List<Joining>(), since: Size = 0
     for number, step in steps {
       jobs.push(submit_job(desks[Int(step.upload.desk)], step.upload, "job{number}"))

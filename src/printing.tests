@@ -55,8 +55,8 @@ test "a rejected job prints nothing" {
 
 test "a printer takes its jobs in turn, and doesn't hold up another printer" {
   with_server(() => {
-    (ann, bo) = (sign_up("ann"), sign_up("bo"))
-    expect submit(bo, document("b", 3)).text_at("status") == "printing"
+    (ann, bob) = (sign_up("ann"), sign_up("bob"))
+    expect submit(bob, document("b", 3)).text_at("status") == "printing"
     second = submit(ann, document("a", 2))
     expect second.text_at("status") == "queued"
     expect submit(ann, "c", printer: "annex").text_at("status") == "printing"
@@ -71,7 +71,7 @@ test "a printer takes its jobs in turn, and doesn't hold up another printer" {
 test "jobs that desks submit at the same time aren't mixed" {
   with_server(() => {
     Peers.page_time = 0s
-    desks = [sign_up("ann"), sign_up("bo"), sign_up("cy")]
+    desks = [sign_up("ann"), sign_up("bob"), sign_up("cy")]
     simulate(only: [], () => {
       _ = tasks.map_index(3, i => submit(desks[i], document("{i}", 2)))
       expect becomes_true(1m, () => Peers.sent.size == 6)

@@ -13,18 +13,18 @@ with scenarios, Peers = FakePrinters {}
 test "a desk can't tell that another has a job" {
   set_time_limit(5m)
   two_worlds.run(with_server, worlds => {
-    (ann, bo) = (sign_up("ann"), sign_up("bo"))
-    own = submit(bo, "memo").text_at("id")
-    await_status(bo, own, "done")
-    _ = worlds.secretly(owner: ann, outsiders: [bo, anonymous()], () => {
+    (ann, bob) = (sign_up("ann"), sign_up("bob"))
+    own = submit(bob, "memo").text_at("id")
+    await_status(bob, own, "done")
+    _ = worlds.secretly(owner: ann, outsiders: [bob, anonymous()], () => {
       reply = submit(ann.with_header("idempotency-key", "k"), "payslips")
       await_status(ann, reply.text_at("id"), "done")
       reply
     })
 
-    expect submit(bo.with_header("idempotency-key", "k"), "minutes").status() == 201
-    expect release(bo, own).status() == 409 and move(bo, own, "hall").status() == 409
-    expect set_copies(bo, own, 2).status() == 409
+    expect submit(bob.with_header("idempotency-key", "k"), "minutes").status() == 201
+    expect release(bob, own).status() == 409 and move(bob, own, "hall").status() == 409
+    expect set_copies(bob, own, 2).status() == 409
     worlds.also_get(["/jobs?limit=1"])
   })
 }
@@ -33,20 +33,20 @@ test "a desk can't tell that another has a job" {
 test "a desk that waits behind another's job can't tell what it is" {
   set_time_limit(5m)
   two_worlds.run(with_server, worlds => {
-    (ann, bo) = (sign_up("ann"), sign_up("bo"))
+    (ann, bob) = (sign_up("ann"), sign_up("bob"))
     set_peer("lobby", :down)
     _ = worlds.secretly_either(
       owner: ann,
-      outsiders: [bo, anonymous()],
+      outsiders: [bob, anonymous()],
       () => submit(ann.with_header("idempotency-key", "k"), "payslips", copies: "18"),
       () => submit(ann, document("notice", 9), "2-7", copies: "3"),
     )
 
-    behind = submit(bo.with_header("idempotency-key", "k"), "payslips")
+    behind = submit(bob.with_header("idempotency-key", "k"), "payslips")
     expect behind.text_at("status") == "queued"
-    expect release(bo, behind.text_at("id")).status() == 409
-    expect set_copies(bo, behind.text_at("id"), 2).status() == 200
-    expect move(bo, behind.text_at("id"), "hall").status() == 200
+    expect release(bob, behind.text_at("id")).status() == 409
+    expect set_copies(bob, behind.text_at("id"), 2).status() == 200
+    expect move(bob, behind.text_at("id"), "hall").status() == 200
   })
 }
 
@@ -54,9 +54,9 @@ test "a desk that waits behind another's job can't tell what it is" {
 // So the scenes below do that.
 test "another desk's events are refused just as those of a job that doesn't exist" {
   with_server(() => {
-    (ann, bo) = (sign_up("ann"), sign_up("bo"))
+    (ann, bob) = (sign_up("ann"), sign_up("bob"))
     id = submit(ann, document("a", 60)).text_at("id")
-    (real, made_up) = (bo.get("/jobs/{id}/events"), bo.get("/jobs/{"0".repeat(32)}/events"))
+    (real, made_up) = (bob.get("/jobs/{id}/events"), bob.get("/jobs/{"0".repeat(32)}/events"))
     expect real.status() == 404 and made_up.status() == 404 and real.body == made_up.body
     expect anonymous().get("/jobs/{id}/events").status() == 401
   })
@@ -66,13 +66,13 @@ test "another desk's held job is refused any change just as one that doesn't exi
   with_server(() => {
     Peers.forgetful = all_printers
     Peers.scripts["a"] = List.filled(3, :drops)
-    (ann, bo) = (sign_up("ann"), sign_up("bo"))
+    (ann, bob) = (sign_up("ann"), sign_up("bob"))
     id = submit(ann, "a").text_at("id")
     await_status(ann, id, "held")
     for (real, made_up) in [
-      (release(bo, id), release(bo, "0".repeat(32))),
-      (move(bo, id, "hall"), move(bo, "0".repeat(32), "hall")),
-      (set_copies(bo, id, 2), set_copies(bo, "0".repeat(32), 2)),
+      (release(bob, id), release(bob, "0".repeat(32))),
+      (move(bob, id, "hall"), move(bob, "0".repeat(32), "hall")),
+      (set_copies(bob, id, 2), set_copies(bob, "0".repeat(32), 2)),
     ] {
       expect real.status() == 404 and made_up.status() == 404 and real.body == made_up.body
     }
@@ -85,9 +85,9 @@ test "another desk's held job is refused any change just as one that doesn't exi
 
 test "a desk gets no event when other desks' jobs come, print or go" {
   with_server(() => {
-    (ann, bo) = (sign_up("ann"), sign_up("bo"))
+    (ann, bob) = (sign_up("ann"), sign_up("bob"))
     ahead = submit(ann, document("a", 60)).text_at("id")
-    events = bo.stream("/jobs/{submit(bo, "memo").text_at("id")}/events")
+    events = bob.stream("/jobs/{submit(bob, "memo").text_at("id")}/events")
     expect events.next(1s).contains("changed")
 
     behind = submit(ann, "behind").text_at("id")
@@ -118,7 +118,7 @@ test "a stream ends soon after its desk logs out" {
 
 test "desks that use one idempotency key at the same time each get a job of their own" {
   with_server(() => {
-    desks = [sign_up("ann"), sign_up("bo")].map(desk => desk.with_header("idempotency-key", "k"))
+    desks = [sign_up("ann"), sign_up("bob")].map(desk => desk.with_header("idempotency-key", "k"))
     contents: List<Text> = ["memo", each("memo", "payslips")]
     ids = simulate(only: [], () => {
       tasks.map_index(4, i => submit(desks[i % 2], contents[i % 2]).text_at("id"))
@@ -137,9 +137,9 @@ test "desks that use one idempotency key at the same time each get a job of thei
 
 test "another desk's cursor lists none of its jobs" {
   with_server(() => {
-    (ann, bo) = (sign_up("ann"), sign_up("bo"))
-    for desk in [ann, bo, ann, bo] { expect submit(desk, "memo").status() == 201 }
-    for (owner, other) in [(ann, bo), (bo, ann)] {
+    (ann, bob) = (sign_up("ann"), sign_up("bob"))
+    for desk in [ann, bob, ann, bob] { expect submit(desk, "memo").status() == 201 }
+    for (owner, other) in [(ann, bob), (bob, ann)] {
       jobs = owner.get("/jobs")
       listed = other.get("/jobs?from={owner.get("/jobs?limit=1").text_at("next")}")
       expect listed.status() == 200

@@ -112,7 +112,7 @@ fn await_confirmed(api: web.Client, job: Job, count: Int) {
 // The desk's documents are within its quota, but don't fit in the server's memory all at once.
 fn check_leaving() {
   server = start([exec.EnvVar { name: "STET_MEMORY", value: "128M" }])
-  (leaver, next_in_line) = (sign_up("bo"), sign_up("cy"))
+  (leaver, next_in_line) = (sign_up("bob"), sign_up("cy"))
   _ = submit(leaver, "page\u{c}".repeat(100), "", copies: 10_000)
   for _ in 0..80 { _ = submit(leaver, "a".repeat(2 << 20), "", copies: 1) }
   memo = submit(next_in_line, "memo", "", copies: 1)

@@ -37,9 +37,9 @@ fn blank_document(page_count: PageCount) -> Document {
 
 test "only its desk adds or removes a job" {
   expect is_allowed("ann", state => add_job(edit state, ("ann", "1")))
-  expect not is_allowed("bo", state => add_job(edit state, ("ann", "1")))
+  expect not is_allowed("bob", state => add_job(edit state, ("ann", "1")))
   expect is_allowed("ann", state => state.remove_job(("ann", "0"), Moment.epoch()))
-  expect not is_allowed("bo", state => state.remove_job(("ann", "0"), Moment.epoch()))
+  expect not is_allowed("bob", state => state.remove_job(("ann", "0"), Moment.epoch()))
 }
 
 fn confirm_next(edit state: State, key: JobKey) {
@@ -102,7 +102,7 @@ test "a job stays done, or refused until its desk moves it" {
     _ = state.jobs.update(key, job => { job.trouble = :interrupted })
   })
 
-  for user_id in ["ann", "bo", ""] {
+  for user_id in ["ann", "bob", ""] {
     expect is_allowed_from(before, user_id, state => change_lines(edit state, key))
       == (user_id == "ann" and not is_done)
   }
@@ -141,8 +141,8 @@ test "a page keeps its tally until it's released or moved" {
 
 test "no desk edits a job, except to release, move or recount its own" {
   key: JobKey = ("ann", "0")
-  expect not is_allowed(each("ann", "bo"), state => confirm_next(edit state, key))
-  for user_id in ["ann", "bo", ""] {
+  expect not is_allowed(each("ann", "bob"), state => confirm_next(edit state, key))
+  for user_id in ["ann", "bob", ""] {
     expect is_allowed_from(state_in_doubt(3), user_id, state => _ = state.release(key))
       == (user_id == "ann")
   }
@@ -172,7 +172,7 @@ fn state_between_copies() -> State {
 
 test "only its desk changes a job's copies, and drops no started page" {
   key: JobKey = ("ann", "0")
-  for user_id in ["ann", "bo", ""] {
+  for user_id in ["ann", "bob", ""] {
     expect is_allowed(user_id, state => force_copies(edit state, key, 3)) == (user_id == "ann")
   }
 
@@ -185,7 +185,7 @@ test "only its desk changes a job's copies, and drops no started page" {
 test "a change of copies may end a job that's queued, but not one that's refused" {
   key: JobKey = ("ann", "0")
   var before = state_between_copies()
-  add_job(edit before, ("bo", "1"), printer: "hall")
+  add_job(edit before, ("bob", "1"), printer: "hall")
   _ = before.record("lobby", key, Place { copy_number: 2, index: 0 }, :sent(:refused), "2")
   is_moved = each(false, true)
   if is_moved { change_lines(edit before, key) }
@@ -214,26 +214,26 @@ test "nothing else changes with a job's copies, and a job that's done keeps them
 test "a new job joins the back of its printer's line" {
   var before = State {}
   for id in ["2", "4"] { add_job(edit before, ("ann", id)) }
-  expect is_allowed_from(before, "bo", state => add_job(edit state, ("bo", "5")))
+  expect is_allowed_from(before, "bob", state => add_job(edit state, ("bob", "5")))
 
-  early: JobKey = ("bo", each("1", "3", "4"))
+  early: JobKey = ("bob", each("1", "3", "4"))
   sim.allow_panics(1)
   expect tasks.isolated(
-    () => is_allowed_from(before, "bo", state => add_job(edit state, early))
+    () => is_allowed_from(before, "bob", state => add_job(edit state, early))
   ) fails tasks.StopReport { .. }
 }
 
-// Returns a State in which Ann's job "1" is queued on lobby, and Bo's job "2" is on hall.
+// Returns a State in which Ann's job "1" is queued on lobby, and Bob's job "2" is on hall.
 fn state_with_lines() -> State {
   var state = State {}
   for id in ["0", "1"] { add_job(edit state, ("ann", id)) }
-  add_job(edit state, ("bo", "2"), printer: "hall")
+  add_job(edit state, ("bob", "2"), printer: "hall")
   state
 }
 
 test "only its desk moves a job, which joins the back of its new line" {
   key: JobKey = ("ann", "1")
-  for user_id in ["ann", "bo"] {
+  for user_id in ["ann", "bob"] {
     expect is_allowed_from(
       state_with_lines(),
       user_id,
@@ -363,7 +363,7 @@ test "a job keeps the text that it came with" {
 test "only its desk adds to a job's keys, which last as it does" {
   key: JobKey = ("ann", "0")
   sent = Keyed { key: [1; 32], request: [2; 32] }
-  for user_id in ["ann", "bo", ""] {
+  for user_id in ["ann", "bob", ""] {
     expect is_allowed(user_id, state => state.remember(key, sent)) == (user_id == "ann")
   }
 
@@ -469,10 +469,10 @@ test "whatever jobs a member has, the rules let them all be removed" (job_count:
 test "a removed member's jobs are deleted, and nobody else's are" {
   var state = State {}
   add_job(edit state, ("ann", "0"))
-  add_job(edit state, ("bo", "0"), printer: "annex")
+  add_job(edit state, ("bob", "0"), printer: "annex")
   remove_batch(edit state, "ann")
   state.erase_some(("ann", "0"))
-  expect state.jobs.all().keys() == [("bo", "0")] and state.erasures.size() == 0
-  expect state.chunks.all().keys() == [("bo", "0", 0)]
-  expect state.documents.all().keys() == [("bo", "0")]
+  expect state.jobs.all().keys() == [("bob", "0")] and state.erasures.size() == 0
+  expect state.chunks.all().keys() == [("bob", "0", 0)]
+  expect state.documents.all().keys() == [("bob", "0")]
 }
