@@ -280,17 +280,6 @@ test "a job that's kept waiting by a doubtful send may be lowered to done, and t
   })
 }
 
-test "a change that's repeated under one idempotency key isn't made again" {
-  with_server(() => {
-    ann = sign_up("ann")
-    id = submit(ann, document("a", 9)).text_at("id")
-    keyed = ann.with_header("idempotency-key", "k")
-    first = set_copies(keyed, id, 5)
-    expect set_copies(ann, id, 2).status() == 200 and set_copies(keyed, id, 5).body == first.body
-    expect ann.get("/jobs/{id}").int_at("copies") == 2
-  })
-}
-
 // The changes come just as copy 1 is acknowledged, so each may land before or after that.
 test "changes that race each other and the printer leave just the copies that the job reports" {
   with_server(() => {

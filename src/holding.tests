@@ -72,21 +72,6 @@ test "a release gives three more sends, even if it's asked for twice at once" {
   })
 }
 
-test "a release that's repeated under one idempotency key gives no more sends" {
-  with_server(() => {
-    Peers.scripts["a"] = never_acknowledges
-    ann = sign_up("ann")
-    id = submit(ann, "a", printer: "annex").text_at("id")
-    for _ in 0..2 {
-      wait(1m)
-      expect release(ann.with_header("idempotency-key", "k"), id).status() == 200
-    }
-
-    wait(1m)
-    expect Peers.sent.size == 6
-  })
-}
-
 test "each page of each copy has its own three sends" {
   with_server(() => {
     third_time: List<Handling> = [:prints_and_drops, :prints_and_drops, :acknowledges]

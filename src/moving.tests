@@ -1,4 +1,5 @@
-// Scenes about moving a job that's queued or refused, which changes lines at once.
+// Scenes about moving a job that's queued or refused, which changes lines at once. Those about one
+// that has started are in move_waits.tests.
 import tasks
 import server/scenarios { Peers, becomes_true, kill, start, wait }
 import ./print_room {
@@ -117,21 +118,6 @@ test "a repeated upload is compared with the printer that it first named" {
     repeat = submit(keyed, "a")
     expect repeat.text_at("id") == id and repeat.text_at("printer") == "hall"
     expect error_of(submit(keyed, "a", printer: "hall")) == "409 key_reused"
-  })
-}
-
-test "a move that's repeated under one idempotency key isn't made again" {
-  with_server(() => {
-    Peers.refused = "a"
-    ann = sign_up("ann")
-    id = submit(ann, "a").text_at("id")
-    for _ in 0..2 {
-      wait(5s)
-      expect move(ann.with_header("idempotency-key", "k"), id, "lobby").status() == 200
-    }
-
-    wait(5s)
-    expect Peers.sent.size == 2
   })
 }
 

@@ -50,8 +50,8 @@ test "a desk that waits behind another's job can't tell what it is" {
   })
 }
 
-// The access test in main.tests can't judge events, which carry no data, and never repeats a key.
-// So the scenes below do that.
+// access.tests can't judge events, which carry no data, and never repeats a key. So the scenes
+// below do that.
 test "another desk's events are refused just as those of a job that doesn't exist" {
   with_server(() => {
     (ann, bob) = (sign_up("ann"), sign_up("bob"))

@@ -2,13 +2,54 @@
 // Annex keeps no record.
 import server/scenarios { Peers, Reply, TestClient, day, kill, set_peer, start, wait }
 import ./print_room {
-  FakePrinters, all_printers, await_status, error_of, move, never_acknowledges, release, set_copies,
-  sign_up, submit, texts, with_server,
+  FakePrinters, all_printers, await_status, document, error_of, move, never_acknowledges, release,
+  set_copies, sign_up, submit, texts, with_server,
 }
 
 with scenarios, Peers = FakePrinters { forgetful: ["annex"] }
 
 fn keyed(desk: TestClient, key: Str) -> TestClient { desk.with_header("idempotency-key", key) }
+
+test "a release that's repeated under one idempotency key gives no more sends" {
+  with_server(() => {
+    Peers.scripts["a"] = never_acknowledges
+    ann = sign_up("ann")
+    id = submit(ann, "a", printer: "annex").text_at("id")
+    for _ in 0..2 {
+      wait(1m)
+      expect release(keyed(ann, "k"), id).status() == 200
+    }
+
+    wait(1m)
+    expect Peers.sent.size == 6
+  })
+}
+
+test "a move that's repeated under one idempotency key isn't made again" {
+  with_server(() => {
+    Peers.refused = "a"
+    ann = sign_up("ann")
+    id = submit(ann, "a").text_at("id")
+    for _ in 0..2 {
+      wait(5s)
+      expect move(keyed(ann, "k"), id, "lobby").status() == 200
+    }
+
+    wait(5s)
+    expect Peers.sent.size == 2
+  })
+}
+
+test "a change of count that's repeated under one idempotency key isn't made again" {
+  with_server(() => {
+    ann = sign_up("ann")
+    id = submit(ann, document("a", 9)).text_at("id")
+    desk = keyed(ann, "k")
+    first = set_copies(desk, id, 5)
+    expect set_copies(ann, id, 2).status() == 200 and set_copies(desk, id, 5).body == first.body
+    expect ann.get("/jobs/{id}").int_at("copies") == 2
+  })
+}
 
 test "a release or a change of count isn't made again, however late it's repeated" {
   with_server(() => {
