@@ -22,7 +22,6 @@ type Few = Int where 1 <= it <= 3
 data Upload { desk: Desk, printer: Tray, ends: [(PageNumber, PageNumber); 2], copies: Few }
 
 type Mishap =
-  | restart(Stop)
   | outage(Tray)
   | lost_answers
   | bare_answers
@@ -31,8 +30,8 @@ type Mishap =
   | move(Few, Tray)
   | copies(Few, Few)
 
-// Each step submits a job, lets it print for a while, and may then have something go wrong.
-data Step { upload: Upload, pause: Few, mishap: Mishap? }
+// Each step submits a job, lets it print for a while, and may then have a mishap and a restart.
+data Step { upload: Upload, pause: Few, mishap: Mishap?, stop: Stop? }
 type Steps = List<Step> where it.size <= 6
 
 data Sheet { page: Int, copy_number: Int, text: Text }
@@ -218,7 +217,6 @@ fn suffer(
   edit joinings: List<Joining>,
 ) {
   match mishap {
-    :restart(how) => restart(how)
     :outage(printer) => {
       set_peer(printer.name, :down)
       wait(5s)
@@ -269,6 +267,7 @@ test "each printer prints its jobs whole and in turn, whatever happens" (
       joinings.push((step.upload.printer, "job{number}"))
       wait(700ms * step.pause)
       if step.mishap is some(mishap) { suffer(mishap, desks, edit jobs, edit joinings) }
+      if step.stop is some(how) { restart(how) }
       check_reports(desks, edit jobs, since)
       since = Peers.sent.size
     }
