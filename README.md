@@ -23,8 +23,8 @@ Build it and the fake printer, and start both:
 
 Sign up as a desk, submit a job and watch it. Stop and start either program meanwhile, if you like.
 
-    TOKEN=$(curl -s 127.0.0.1:8080/join --json '{"name": "ann", "password": "a long password"}' |
-      sed 's/.*"token":"\([^"]*\)".*/\1/')
+    TOKEN=$(curl -s --retry 5 --retry-connrefused 127.0.0.1:8080/join \
+      --json '{"name": "ann", "password": "a long password"}' | sed 's/.*"token":"\([^"]*\)".*/\1/')
     printf 'This is page %s.\n\f' $(seq 12) > tmp/report.txt
     JOB=$(curl -s 127.0.0.1:8080/jobs -H "Authorization: Bearer $TOKEN" -F document=@tmp/report.txt \
       -F printer=lobby -F pages=1-3,7,10-12 -F copies=2 | cut -d '"' -f 4)
@@ -192,138 +192,56 @@ job still says `printing`, and its line isn't `stalled`. An upload, a deletion, 
 of count each get 507, so no desk can make room. Once there is room, printing goes on by itself, and
 no page is sent twice because of it.
 
-## What's proved, and what isn't
+## What's proved, and what's only tested
 
-The proofs take the library's word for its store, its job queue and its HTTP client. Those about
-saved data cover every route and all background work, but not rows that are edited from outside.
-They're about what the spooler saves and sends, and not about the paper in a tray. That a move, a
-release, a deletion or a change of count acts on the job, printer and count that its request names
-is only tested, and so is which error it gets.
+`stet prove --thorough` checks the proofs, and `stet test --thorough --scripts` runs the tests. The
+proofs are about what the spooler saves and sends, and not about the paper in a tray. They trust the
+library's storage and networking, and don't cover data that's edited from outside.
 
-A *try* is one attempt at a page: the question to the printer, and then the send if one is needed. A
-*turn* is a printer's entry in the job queue, which makes its next try. A job has *started* once
-it's first in line, unless its printer is still waiting for a deleted job's page, or for another
-job's doubtful send.
+**You get the pages that you chose.** It's proved that a document is cut only at its form feeds, and
+that a selection gives exactly its pages, in ascending order with no duplicates. It's rejected if a
+page lies beyond the document. Spellings other than `7` and `10-12` are only tested.
 
-Proved, about which pages a job has:
-- A document is cut at its form feeds and nowhere else. No text is left out but line breaks at its
-  end.
-- A selection expands to exactly its pages, in ascending order with no duplicates, and a blank one
-  to all of them. It's rejected exactly when an item can't be read or a page lies beyond the
-  document. An item written as `7` or `10-12` is read as those pages. Other spellings are only
-  tested.
-- A new job is saved with the printer, pages and copies of its form, and the text that those pages
-  were found in. Its page count is the length of its list of pages. None of these changes later,
-  except its printer by a move, and its copies by a change of count.
-- An upload is accepted only if its form has nothing but `document`, `printer`, `pages` and
-  `copies`. A new job's printer is a listed one.
-- A repeated upload is only ever answered with a job of that desk's, which has the same pages and
-  document hash, and first had that printer and that copy count. That a repeat is recognized is only
-  tested.
+**A page goes out as it was written.** It's proved that what's sent is that page's own text, in
+pieces that are in order, with no gap or overlap. They go on to the page's end, unless the send
+fails or the printer stops taking it. That those bytes arrive is only tested.
 
-About printing and resuming:
-- The resume point is the first unacknowledged page of the expanded list, and a page that was
-  confirmed is never the resume point again.
-- Each try forwards at most one page, which is the saved resume point of the job that's first in
-  that printer's line. It sends that page's own id and length, and only after the printer has
-  answered that it hasn't had that id, or keeps no record. Another job id, copy or page number gives
-  another id.
-- What goes out is that page's own text, in pieces of at most 64 KiB, in order and with no gap or
-  overlap. The body ends only with the page, unless the printer has stopped taking it.
-- A try reports a page as printed exactly when the printer has acknowledged its id. Saving that
-  report adds one to the job's count if the job is on that printer and is waiting on that page, and
-  nothing else adds to it.
-- A job's confirmed count never exceeds its page count times its copies, never goes down, and rises
-  by at most one in any change.
-- A job is refused only if its printer turned down the page, and one that's done stays so. So
-  does one that's refused, unless its own desk moves it.
-- A printer is given a turn in the queue only if it has none. It's left with one after each new job,
-  and after each saved try that leaves it work. The queue is told to run one at a time for it.
+**No page is skipped, and no confirmed page is sent again.** It's proved that the spooler only picks
+a job's first unacknowledged page, and only counts a page that the job's own printer acknowledged.
+The count never goes down, and never exceeds the job's pages times its copies. A job that's done
+stays done, and a refused one stays refused unless its desk moves it.
 
-About holding and deleting:
-- A try reports a send as doubtful exactly when it is. Saving that report adds one to the page's
-  tally, which only goes down when the page is confirmed, the job's own desk releases it, or the job
-  changes lines. A send isn't counted if the spooler stops before that report is saved.
-- No try picks a page whose saved tally is three, or any page behind it. That job stays held until
-  its desk releases, moves or deletes it.
-- Deleting a job that has started saves its resume point as a page to wait for. While that's saved,
-  no try picks a page for that printer, and no desk can end the wait or extend it. When the wait
-  ends is only tested.
-- Saving a doubtful send begins its printer's wait afresh, whatever has become of the job, and no
-  other answer begins or ends that wait. While it's saved, no try picks another job's page for that
-  printer, and no desk can end it. When it ends is only tested.
-- A page only goes to a printer that keeps no record once the call that saves a note of the send has
-  returned, and no other printer's send is noted. That the note becomes a wait after a stop, and
-  only then, is only tested.
-- A deleted job's text is listed for erasing in the same change, and stays listed until none of it
-  is left in the table.
+**No other job starts in the middle of yours.** It's proved that the spooler only picks the first
+job in a line, which stays first until it's done, refused, moved or deleted. While it waits for one
+job's late page, it picks no other job. That a job joins the back of its line is checked on every
+call. How long a wait lasts, and that a stop during a send begins one, are only tested.
 
-About moving:
-- A job only goes to the printer that its own desk moves it to. Once that printer is found to be
-  listed, a move is refused exactly when the job is done, is moving, is in that line already or has
-  moved 20 times.
-- A job that has started is first `moving`, and any other changes lines at once. No try picks a page
-  of a moving job, or of one behind it, and no desk can end its wait or extend it, except by
-  deleting the job.
-- A moving job only leaves its printer once that has acknowledged or refused its page or answered
-  404 for it, or else with that page listed in `unsure`. When the wait runs out is only tested, and
-  so is that `unsure` has nothing else.
-- A report's piles, in order, hold each confirmed page exactly once. Where one pile ends and the
-  next begins, and which printer each names, are only tested.
+**A printer that doesn't answer wastes little paper.** It's proved that a job is held once three
+doubtful sends of a page are saved, until its desk releases, moves or deletes it.
 
-About changing a copy count:
-- Only its own desk changes a job's count, and nothing else in the job or its document changes with
-  it. That includes its tally of doubtful sends, a refusal and a move that it's waiting on.
-- A change is refused if the job is done, or if the count leaves out a confirmed page. A count that
-  leaves nothing more to print is refused too, if the job has started or is `refused`. In every
-  other case the job gets that count.
-- The resume point stays where it is, unless every page of the new count is confirmed. No job joins
-  a line or changes its place in one, and only a job that's now done leaves it.
+**A move or a new copy count loses nothing.** It's proved that a job only goes where its desk moves
+it. One that has started only leaves once the printer has acknowledged or refused its page, or
+answered 404 for it, or else with that page listed in `unsure`. A new count never leaves out a
+confirmed page, and changes neither the rest of what was ordered nor the order of a line.
 
-About repeats:
-- While a job exists, only its own desk changes its list of keys. A deleted job stays listed for
-  erasing until that's gone too. That the list has the latest 20, and that a repeat isn't made
-  again, is only tested.
+**What you're shown is what's saved.** That's proved of a job's count and resume point, and of
+whether it's `held`, `moving`, `done` or `refused`. It's also proved that its piles hold each
+confirmed page exactly once. Which printer has which pages, the other statuses, a line's totals and
+when events are sent are only tested.
 
-About what a desk can do and see:
-- Only its own desk adds or removes a job, and no desk edits one, except to release its own held
-  job, to move its own or to change its copy count. None of those changes its confirmed count or its
-  selection.
-- A job's report has its saved count and resume point, and says `held`, `moving`, `done` or
-  `refused` exactly when that's so. Showing, listing and watching jobs only make reports on the
-  caller's own.
-- Other desks' jobs make no difference to `GET /jobs/ID`, or to what its events watch, except
-  between `queued` and `printing`. That includes a 404. The proof says nothing of timing, and trusts
-  those two routes to add nothing to the job's report.
+**Your job is yours alone.** It's proved that no other desk can change or delete it, or get its
+report by reading, listing or watching jobs. Signing in, and that no other reply gives your job
+away, are only tested.
 
-Checked at every change:
-- A job that joins a line, new or moved, goes behind every job in it. Given that check, it's proved
-  that a job stays first in line until it's done, refused, moved or deleted.
-- A desk stays in its quota.
-- A change removes at most 500 jobs, and erases at most 256 KiB of text.
+These are only tested too:
+- Each printer is sent one page at a time, and its answer is saved before the next page is picked.
+  The rules above on resending, other jobs, holding and moving rest on this too.
+- An accepted job is printed in the end, despite kills, power losses, disk faults, dropped
+  connections and full memory.
+- A request acts on the job, printer and count that it names, and gets the right JSON or error. A
+  printer's name leads to its own address.
+- A repeated request is recognized, and isn't made again.
+- A deleted job stops printing and its text is erased. Deleting works when memory is full.
+- A file that isn't text, or a form that's too large, is rejected.
 
-Only tested:
-- That the queue runs a printer's turns one at a time, under that printer's name, and saves each
-  try's own report before it starts the next. "A confirmed page is never sent again", "nobody else's
-  pages land in my pile", "at most three doubtful sends" and "a page only goes to another printer
-  after its wait" rest on that as well as on the proofs.
-- That jobs survive and resume after kills, power losses, disk faults and dropped connections. A
-  printer that keeps a record prints each page once. One that doesn't may print the page that was in
-  doubt again.
-- That no page is started after SIGTERM, that a job is shown as `interrupted` when it is, and that
-  two names for one address are refused. The proofs know a printer only by its name.
-- That a printer goes on after a release, a move, a deletion or a doubtful send, and how long it
-  waits for a page.
-- That a page isn't sent if its job is moved or deleted while the printer is asked about it.
-- That a new copy count outlasts a kill, works when memory is full, and is what the printer prints.
-- A line's totals, whether it's stalled, and that they give away nothing more.
-- That deleting a job or an account stops its printing and erases its documents, even after a kill.
-  test/run.stet deletes them with memory full, and "Running it" says what can still go wrong then.
-- That a valid upload is accepted and is printed in the end, even if its printer closes connections
-  or memory is full, and that a file that isn't text or a form that's too large is rejected.
-- Taking a form apart, finding a printer's address by its name, signing a desk in, and the JSON of a
-  report. src/model.tests compares the whole server with a plain model.
-- That a list has all of the desk's jobs, and when events are sent.
-- That no other reply, idempotency key or event gives away another desk's job. src/access.tests
-  can't judge an idempotency key, and never releases a job. src/privacy.tests covers keys and
-  events, and src/model.tests covers releases.
+A desk's quota is checked at every change.
