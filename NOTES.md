@@ -56,7 +56,7 @@ None.
 
 ### The two-minute waits
 - They run on while the spooler is stopped, and setting the date forward can end them early. If a
-  move's wait is up when the spooler starts, the page is listed in `unsure` with no further question.
+  move's wait is up when the spooler starts, the page is listed in `unsure` without asking again.
 - The wait after a deletion, a move or a stop is made even if the page never went out. So behind a
   deleted job that had started, the next is `queued` for the two minutes if the printer is off or
   unlisted. Likewise, `unsure` may list a page that the old printer never got, if that's off, is
