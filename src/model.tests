@@ -252,11 +252,7 @@ fn check_reports(desks: [TestClient], edit jobs: List<ModelJob>, since: Size) {
   }
 }
 
-test "each printer prints its jobs whole and in turn, whatever happens" (
-  steps: Steps,
-  keeps_record: Bool,
-) {
-  set_time_limit(5m)
+fn check_day(steps: [Step], keeps_record: Bool) {
   with_server(() => {
     if not keeps_record { Peers.forgetful = all_printers }
     Peers.refused = bad_page
@@ -291,4 +287,19 @@ test "each printer prints its jobs whole and in turn, whatever happens" (
       }
     }
   })
+}
+
+test "each printer prints its jobs whole and in turn, whatever happens" (
+  steps: Steps,
+  keeps_record: Bool,
+) {
+  set_time_limit(5m)
+  check_day(steps, keeps_record)
+}
+
+// A drawn outage often finds its printer idle.
+test "a job is printed whole if its printer goes off in the middle of it" {
+  printer = each(Tray.all)
+  upload = Upload { desk: :ann, printer, ends: [(1, 2), (3, 4)], copies: 2 }
+  check_day([Step { upload, pause: 2, mishap: :outage(printer), stop: none }], each(true, false))
 }
